@@ -1,0 +1,18 @@
+# Notes
+
+## Open questions
+- May a deleted entry's identifier be given to a new entry? The spec only says that an identifier
+  never changes. An old envelope would then name another coin, so it's never given out again.
+- Which page is "its page" for a record that has already moved? We take it to be the page that the
+  record is in now. So a record that shrinks stays where it is, even if it would fit at home again.
+
+## Rules that must always hold
+1. The identifier on an envelope finds that coin's latest description until the entry is deleted,
+   and never finds another coin's.
+2. Changing one entry never changes or loses another.
+3. However often an entry has moved, reading it follows at most one forwarding pointer.
+4. A listing shows each entry once, under its original identifier.
+5. A record moves only when compacting its page wouldn't make room.
+6. If a command is killed at any moment, even halfway through writing a page, the catalog has the
+   complete old description or the complete new one. Once it reports success, it has the new one.
+7. A damaged page is reported, and is never shown as if it were a description.
