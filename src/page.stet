@@ -1,0 +1,97 @@
+// One slotted page, as it's held in memory.
+//
+// A Page has no offsets. Those are chosen afresh whenever it's written, which compacts it, so all
+// of its free space is always usable.
+
+pub const page_size = 8192
+pub const checksum_size = 4
+pub const slot_count_size = 2
+pub const directory_entry_size = 5
+pub const address_size = 6
+
+// The bytes that the slot directory and the records share.
+pub const capacity = page_size - checksum_size - slot_count_size
+
+// The longest description that can still move, since it fits in an otherwise empty page along with
+// the address of its home.
+pub const max_description_size = capacity - directory_entry_size - address_size
+
+pub type Description = Text where it.size <= max_description_size
+
+// A slot in the file. An entry's identifier is the address of the slot that it was added to, which
+// is called its home.
+pub data Address { page: u32, slot: u16 }
+
+pub type Slot =
+  | vacant                                          // free to use, as it's never been an identifier
+  | entry(Description)                              // an entry that's at home
+  | forward(Address)                                // the home of an entry that has moved
+  | moved(home: Address, description: Description)  // where that entry is now
+  | deleted                                         // keeps an identifier from being used again
+
+// The bytes that a slot's record takes up. Even the shortest entry reserves enough for a forwarding
+// pointer, or it couldn't leave a full page.
+pub fn Slot.record_size(self) -> Size {
+  claim result <= capacity - directory_entry_size
+
+  match self {
+    :vacant | :deleted => 0
+    :entry(description) => max(description.size, address_size)
+    :forward(_) => address_size
+    :moved(_, description) => address_size + description.size
+  }
+}
+
+// The bytes that these slots take up in a compacted page.
+pub fn space_used(slots: [Slot]) -> Int {
+  slots.sum(slot => directory_entry_size + slot.record_size())
+}
+
+pub type Page { pub readonly slots: List<Slot> = [] }
+  claim space_used(@slots) <= capacity
+
+pub fn Page.empty() -> Page { Page {} }
+
+// The slots past the end of the directory are vacant.
+pub fn Page.slot(self, index: u16) -> Slot { @slots.get(index) else :vacant }
+
+pub fn Page.free_space(self) -> Int { capacity - space_used(@slots) }
+
+// The size of the largest record that `insert` can take.
+pub fn Page.room(self) -> Int {
+  if @slots.has(:vacant) { @free_space() } else { @free_space() - directory_entry_size }
+}
+
+// Puts a record in the first vacant slot, and returns that slot's index.
+pub fn Page.insert(edit self, take slot: Slot) -> u16 {
+  require slot.record_size() <= @room()
+
+  claim (old self).slot(result) is :vacant and @slot(result) == old slot
+  claim every other: u16 { other == result or @slot(other) == (old self).slot(other) }
+
+  if @slots.find(:vacant) is some(index) {
+    @slots[index] = slot
+    return u16(index)
+  }
+
+  @slots.push(slot)
+  u16(@slots.size - 1)
+}
+
+// Whether the page, once it's compacted, has room for this record in place of the slot's own.
+pub fn Page.can_replace(self, index: u16, slot: Slot) -> Bool {
+  index < @slots.size and slot.record_size() <= @free_space() + @slots[index].record_size()
+}
+
+pub fn Page.replace(edit self, index: u16, take slot: Slot) {
+  require @can_replace(index, slot)
+
+  claim @slot(index) == old slot
+  claim every other: u16 { other == index or @slot(other) == (old self).slot(other) }
+
+  @slots[index] = slot
+
+  // Vacant slots at the end of the directory give their space back. The others can't, since that
+  // would renumber the slots after them.
+  while @slots.last() is some(:vacant) { @slots.pop() }
+}
