@@ -52,6 +52,11 @@ pub type Page { pub readonly slots: List<Slot> = [] }
 
 pub fn Page.empty() -> Page { Page {} }
 
+// Returns none if the slots don't fit in a page.
+pub fn Page.of_slots(take slots: List<Slot>) -> Page? {
+  if space_used(slots) <= capacity { Page { slots } } else { none }
+}
+
 // The slots past the end of the directory are vacant.
 pub fn Page.slot(self, index: u16) -> Slot { @slots.get(index) else :vacant }
 
