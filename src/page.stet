@@ -22,6 +22,10 @@ pub type Description = Text where it.size <= max_description_size
 // is called its home.
 pub data Address { page: u32, slot: u16 }
 
+pub Address is Shown {
+  fn text(self) -> LogLine { "{@page}:{@slot}" }
+}
+
 pub type Slot =
   | vacant                                          // free to use, as it's never been an identifier
   | entry(Description)                              // an entry that's at home
@@ -69,7 +73,7 @@ pub fn Page.room(self) -> Int {
 
 // Puts a record in the first vacant slot, and returns that slot's index.
 pub fn Page.insert(edit self, take slot: Slot) -> u16 {
-  require slot.record_size() <= @room()
+  proved require slot.record_size() <= @room()
 
   claim (old self).slot(result) is :vacant and @slot(result) == old slot
   claim every other: u16 { other == result or @slot(other) == (old self).slot(other) }
@@ -89,7 +93,7 @@ pub fn Page.can_replace(self, index: u16, slot: Slot) -> Bool {
 }
 
 pub fn Page.replace(edit self, index: u16, take slot: Slot) {
-  require @can_replace(index, slot)
+  proved require @can_replace(index, slot)
 
   claim @slot(index) == old slot
   claim every other: u16 { other == index or @slot(other) == (old self).slot(other) }
