@@ -6,58 +6,89 @@ import ./page { Address, Description, Page, Slot }
 // Some or all of a catalog's slotted pages, by number.
 pub type Pages = Map<u32, Page>
 
-pub type Error = no_such_entry(Address)
+pub type Error = no_such_entry(Address) | broken_pointer(Address)
 
 Error is Shown {
   fn text(self) -> LogLine {
     match self {
       :no_such_entry(id) => "there's no entry {id}"
+      :broken_pointer(id) => "the forwarding pointer of entry {id} is damaged"
     }
   }
 }
 
-// The description that an identifier stands for, if any. The claims below are stated with this.
-pub spec fn description_of(pages: Pages, id: Address) -> Description? {
-  if slot_at(pages, id) is :entry(description) { description } else { none }
-}
+// ## The rules
 
-// Whether every identifier but `id` stands for what it did before.
-spec fn keeps_other_entries(before: Pages, after: Pages, id: Address) -> Bool {
-  every other: Address {
-    other == id or description_of(after, other) == description_of(before, other)
+// The description that an identifier stands for, if any. It's at most one pointer away.
+pub spec fn description_of(pages: Pages, id: Address) -> Description? {
+  match slot_at(pages, id) {
+    :entry(description) => description
+    :forward(target) => if slot_at(pages, target) is :moved(home, description) and home == id {
+      description
+    } else {
+      none
+    }
+    else => none
   }
 }
+
+// Every pointer leads straight to its record, so there are no chains, and no moved record is left
+// behind without a pointer.
+pub spec fn is_linked(pages: Pages) -> Bool {
+  every address: Address {
+    match slot_at(pages, address) {
+      :forward(target) => slot_at(pages, target) is :moved(home, _) and home == address
+      :moved(home, _) => slot_at(pages, home) == :forward(address)
+      else => true
+    }
+  }
+}
+
+// Every identifier but `id` stands for what it did before. Its record hasn't moved, and if it was
+// deleted, it still is.
+spec fn keeps_other_entries(before: Pages, after: Pages, id: Address) -> Bool {
+  every other: Address {
+    other == id
+      or (description_of(after, other) == description_of(before, other)
+        and (slot_at(before, other) is :vacant | :moved(_, _)
+          or slot_at(after, other) == slot_at(before, other)))
+  }
+}
+
+// With this description, the entry's record would overflow the page that it's in, even if nothing
+// were wasted there.
+spec fn outgrows_its_page(pages: Pages, id: Address, description: Description) -> Bool {
+  location = location_of(pages, id)
+  needed = if location == id { description.size } else { page.address_size + description.size }
+  pages.get(location.page) is some(found)
+    and page.space_used(found.slots) - found.slot(location.slot).record_size() + needed
+      > page.capacity
+}
+
+// ## Reading
 
 pub fn slot_at(pages: Pages, address: Address) -> Slot {
   if pages.get(address.page) is some(found) { found.slot(address.slot) } else { :vacant }
 }
 
-// Adds an entry to a page that has room for it, and returns its identifier.
-pub fn add(edit pages: Pages, number: u32, description: Description) -> Address {
-  proved require has_room(pages, number, :entry(description))
-
-  claim slot_at(old pages, result) is :vacant
-  claim description_of(pages, result) == description
-  claim keeps_other_entries(old pages, pages, result)
-
-  insert(edit pages, number, :entry(description))
+// Where an entry's description is. Its page has to be loaded, as well as the entry's home.
+pub fn location_of(pages: Pages, id: Address) -> Address {
+  if slot_at(pages, id) is :forward(target) { target } else { id }
 }
 
 pub fn read(pages: Pages, id: Address) -> Description {
   claim fails == (description_of(pages, id) is none)
   claim if succeeds { description_of(pages, id) == result }
+  claim if is_linked(pages) and is_home(slot_at(pages, id)) { succeeds }
 
-  :entry(description) = slot_at(pages, id) else fail Error.no_such_entry(id)
-  description
-}
-
-pub fn delete(edit pages: Pages, id: Address) {
-  claim fails == (description_of(old pages, id) is none)
-  claim if succeeds { slot_at(pages, id) is :deleted } else { identical(pages, old pages) }
-  claim keeps_other_entries(old pages, pages, id)
-
-  _ = read(pages, id)
-  replace(edit pages, id, :deleted)
+  match slot_at(pages, id) {
+    :entry(description) => description
+    :forward(target) => match slot_at(pages, target) {
+      :moved(home, description) if home == id => description
+      else => fail Error.broken_pointer(id)
+    }
+    :vacant | :deleted | :moved(_, _) => fail Error.no_such_entry(id)
+  }
 }
 
 // The identifiers of the entries whose home is this page, in order.
@@ -84,6 +115,85 @@ pub fn ids_on_page(pages: Pages, number: u32) -> List<Address> {
 }
 
 fn is_home(slot: Slot) -> Bool { slot is :entry(_) | :forward(_) }
+
+// ## Changing
+
+// Adds an entry to a page that has room for it, and returns its identifier.
+pub fn add(edit pages: Pages, number: u32, description: Description) -> Address {
+  proved require has_room(pages, number, :entry(description))
+
+  claim slot_at(old pages, result) is :vacant
+  claim description_of(pages, result) == description
+  claim keeps_other_entries(old pages, pages, result)
+  claim if is_linked(old pages) { is_linked(pages) }
+
+  insert(edit pages, number, :entry(description))
+}
+
+// Whether this update fits neither where the record is now nor at its home.
+pub fn needs_spare_page(pages: Pages, id: Address, description: Description) -> Bool {
+  not can_stay(pages, id, description) and not can_replace(pages, id, :entry(description))
+}
+
+// Replaces an entry's description. If the record has to move, it goes back home if there's room,
+// and otherwise to the spare page.
+pub fn update(edit pages: Pages, id: Address, description: Description, spare: u32?) {
+  proved require if needs_spare_page(pages, id, description) {
+    spare is some(number) and has_room(pages, number, :moved(id, description))
+  }
+
+  claim fails == (description_of(old pages, id) is none)
+  claim if succeeds {
+    description_of(pages, id) == description
+  } else {
+    identical(pages, old pages)
+  }
+
+  claim keeps_other_entries(old pages, pages, id)
+  claim if is_linked(old pages) { is_linked(pages) }
+  claim if location_of(pages, id) != location_of(old pages, id) {
+    outgrows_its_page(old pages, id, description)
+  }
+
+  _ = read(pages, id)
+  location = location_of(pages, id)
+  if can_stay(pages, id, description) {
+    replace(edit pages, location, record_for(id, location, description))
+    return
+  }
+
+  if can_replace(pages, id, :entry(description)) {
+    replace(edit pages, id, :entry(description))
+  } else {
+    number = spare else panic("a record that has to move has a spare page")
+    target = insert(edit pages, number, :moved(id, description))
+    replace(edit pages, id, :forward(target))
+  }
+
+  // The page that it leaves keeps no pointer, so there's never a second one to follow.
+  if location != id { replace(edit pages, location, :vacant) }
+}
+
+pub fn delete(edit pages: Pages, id: Address) {
+  claim fails == (description_of(old pages, id) is none)
+  claim if succeeds { slot_at(pages, id) is :deleted } else { identical(pages, old pages) }
+  claim keeps_other_entries(old pages, pages, id)
+  claim if is_linked(old pages) { is_linked(pages) }
+
+  _ = read(pages, id)
+  location = location_of(pages, id)
+  replace(edit pages, id, :deleted)
+  if location != id { replace(edit pages, location, :vacant) }
+}
+
+fn can_stay(pages: Pages, id: Address, description: Description) -> Bool {
+  location = location_of(pages, id)
+  can_replace(pages, location, record_for(id, location, description))
+}
+
+fn record_for(id: Address, location: Address, description: Description) -> Slot {
+  if location == id { :entry(description) } else { :moved(id, description) }
+}
 
 pub fn has_room(pages: Pages, number: u32, slot: Slot) -> Bool {
   pages.get(number) is some(found) and slot.record_size() <= found.room()

@@ -27,3 +27,78 @@ test "a deleted entry's identifier isn't given to another coin" {
   expect read(pages, sold) fails :no_such_entry(_)
   expect ids_on_page(pages, 1) == [dime]
 }
+
+fn text_of_size(size: Size) -> Description { "x".repeat(size) }
+
+fn at(number: u32, slot: u16) -> Address { Address { page: number, slot } }
+
+const coin = Address { page: 1, slot: 0 }
+const neighbor = Address { page: 1, slot: 1 }
+
+// Page 1 has room for `coin` to grow to 176 bytes.
+fn crowded_pages() -> Pages {
+  var pages = empty_pages()
+  expect add(edit pages, 1, "cent") == coin
+  expect add(edit pages, 1, text_of_size(8000)) == neighbor
+  pages
+}
+
+test "a record stays until its page is one byte short, and then leaves a pointer" {
+  var pages = crowded_pages()
+  update(edit pages, coin, text_of_size(176), 2)
+  expect slot_at(pages, coin) == :entry(text_of_size(176))
+
+  update(edit pages, coin, text_of_size(177), 2)
+  expect slot_at(pages, coin) == :forward(at(2, 0))
+  expect read(pages, coin) == text_of_size(177)
+}
+
+test "a record that moves again is still one pointer away" {
+  var pages = crowded_pages()
+  update(edit pages, coin, text_of_size(200), 2)
+  _ = add(edit pages, 2, text_of_size(7000))
+  update(edit pages, coin, text_of_size(1170), 3)
+  expect slot_at(pages, coin) == :forward(at(2, 0))
+
+  update(edit pages, coin, text_of_size(1171), 3)
+  expect slot_at(pages, coin) == :forward(at(3, 0))
+  expect slot_at(pages, at(2, 0)) == :vacant
+  expect read(pages, coin) == text_of_size(1171)
+}
+
+test "a moved record goes back home only when it has to move anyway" {
+  var pages = crowded_pages()
+  update(edit pages, coin, text_of_size(200), 2)
+  _ = add(edit pages, 2, text_of_size(7000))
+  delete(edit pages, neighbor)
+  update(edit pages, coin, "cent", none)
+  expect slot_at(pages, coin) == :forward(at(2, 0))
+
+  update(edit pages, coin, text_of_size(2000), none)
+  expect slot_at(pages, coin) == :entry(text_of_size(2000))
+  expect slot_at(pages, at(2, 0)) == :vacant
+}
+
+test "the slot that a record has moved to isn't an identifier" {
+  var pages = crowded_pages()
+  update(edit pages, coin, text_of_size(200), 2)
+  expect ids_on_page(pages, 1) == [coin, neighbor] and ids_on_page(pages, 2) == []
+  expect read(pages, at(2, 0)) fails :no_such_entry(_)
+  expect update(edit pages, at(2, 0), "dime", none) fails :no_such_entry(_)
+  expect delete(edit pages, at(2, 0)) fails :no_such_entry(_)
+}
+
+test "deleting a moved entry frees its record too" {
+  var pages = crowded_pages()
+  update(edit pages, coin, text_of_size(200), 2)
+  delete(edit pages, coin)
+  expect slot_at(pages, coin) == :deleted and pages.get(2) == Page.empty()
+}
+
+test "a pointer to another coin's record is reported" {
+  var pages = crowded_pages()
+  update(edit pages, coin, text_of_size(200), 2)
+  replace(edit pages, neighbor, :forward(at(2, 0)))
+  expect read(pages, neighbor) fails :broken_pointer(_)
+  expect delete(edit pages, neighbor) fails :broken_pointer(_)
+}
