@@ -1,0 +1,67 @@
+import system { FakeDisk }
+
+with Fs, Disk, FileInfo, FileControl = FakeDisk.new()
+
+// Each pair is a page's number and the byte to fill it with.
+fn commit_filled(fills: [(u32, u8)]) {
+  open_to_write("shop").commit(Map.of(fills, ((number, byte)) => (number, filled(byte))))
+}
+
+fn filled(byte: u8) -> Body { List.filled(body_size, byte) }
+
+// The byte that fills each page after the header.
+fn read_fills() -> List<u8> {
+  pager = open_to_read("shop")
+  var fills = List<u8>()
+  for number in 1..pager.page_count {
+    body = pager.read(u32(number))
+    expect body == filled(body[0])
+    fills.push(body[0])
+  }
+
+  fills
+}
+
+fn create_with_two_pages() {
+  create("shop")
+  commit_filled([(1, 'a'), (2, 'b')])
+}
+
+test "pages can be added and written over" {
+  create_with_two_pages()
+  commit_filled([(3, 'c'), (1, 'A')])
+  expect read_fills() == "Abc".bytes
+  expect io.read("shop/pages").size == 4 * page_size
+}
+
+test "a catalog is only made on request, and never over another" {
+  expect open_to_write("shop") fails Error.no_catalog
+  create_with_two_pages()
+  expect create("shop") fails Error.exists
+  expect read_fills() == "ab".bytes
+}
+
+test "a changed byte is caught, wherever it is" {
+  create_with_two_pages()
+  number = each(u32(0), 1, 2)
+  at = offset_of(number) + each(0, 4096, body_size - 1, page_size - 1)
+  Fs.files["shop/pages"][at] ^= 1
+  expect read_fills() fails Error.damaged_page(number)
+}
+
+test "a sound page in the wrong place is caught" {
+  create_with_two_pages()
+  Fs.files["shop/pages"].copy_items(offset_of(1), offset_of(2), page_size)
+  expect read_fills() fails Error.damaged_page(2)
+}
+
+test "a file that has lost its last page isn't taken for a smaller catalog" {
+  create_with_two_pages()
+  Fs.files["shop/pages"].truncate(offset_of(2))
+  expect read_fills() fails Error.damaged_page(2)
+}
+
+test "another format is refused" {
+  Fs.files["shop/pages"] = seal(0, filled('x'))
+  expect open_to_read("shop") fails Error.unknown_format
+}
