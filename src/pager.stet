@@ -2,7 +2,13 @@
 //
 // Each page is a body followed by a CRC-32C of its number and that body. Page 0 is the header,
 // whose body has `magic` and then the number of pages. The other bodies belong to the caller.
+//
+// Pages are written in place, so a kill can tear one, or come between two that belong together.
+// A commit therefore first saves the pages that it will overwrite in the file `journal`, and takes
+// effect at the moment that it removes that file. While there's a journal, its pages are the true
+// ones: a reader uses them in place of the file's, and the next writer puts them back.
 
+import bytes { Bytes }
 import crc
 import io
 import ./page { page_size }
@@ -15,7 +21,17 @@ pub type Body = List<u8> where it.size == body_size
 // Pages by number.
 pub type Bodies = Map<u32, Body>
 
-pub type Error = no_catalog | exists | unknown_format | damaged_page(u32)
+// The journal's file has a CRC-32C of this, and then this.
+data Journal { originals: Bodies }
+Journal is Bytes { is_saved = true }
+
+pub type Error =
+  | no_catalog
+  | exists
+  | unknown_format
+  | damaged_page(u32)
+  | damaged_journal
+  | unconfirmed(io.Error)  // the only failure after which a commit may have taken effect
 
 Error is Shown {
   fn text(self) -> LogLine {
@@ -24,16 +40,26 @@ Error is Shown {
       :exists => "there's already a catalog in that folder"
       :unknown_format => "that folder's file of pages isn't a catalog that this version can read"
       :damaged_page(number) => "page {number} is damaged"
+      :damaged_journal => "the journal is damaged"
+      :unconfirmed(cause) => "the change may or may not have been saved: {cause}"
     }
   }
 }
 
 // An open catalog. Until it's dropped, a writer keeps out all others, and a reader keeps out
 // writers.
-pub type Pager { file: io.File, pub readonly page_count: u32 }
+pub type Pager {
+  folder: Path,
+  file: io.File,
+  journal: Journal?,  // of a commit that was interrupted
+  pub readonly page_count: u32,
+}
 
 // Makes a catalog that has only its header.
 pub fn create(folder: Path) {
+  // Another catalog's journal would be rolled back into this one.
+  if io.exists(journal_path(folder)) { fail Error.exists }
+
   io.make_folders(folder)
   io.save_new(pages_path(folder), seal(0, header(1))) catch io.Error { reason: :exists, .. } {
     fail Error.exists
@@ -42,23 +68,27 @@ pub fn create(folder: Path) {
 
 pub fn open_to_read(folder: Path) -> Pager { open(folder, is_writer: false) }
 
-pub fn open_to_write(folder: Path) -> Pager { open(folder, is_writer: true) }
+pub fn open_to_write(folder: Path) -> Pager {
+  var pager = open(folder, is_writer: true)
+  if pager.journal.take() is some(journal) { pager.roll_back(journal) }
+  pager
+}
 
 fn open(folder: Path, is_writer: Bool) -> Pager {
-  path = pages_path(folder)
-  file = (if is_writer {
-    io.open_to_write(path, create: false)
-  } else {
-    io.open(path)
-  }) catch io.Error { reason: :missing, .. } {
+  file = open_pages(folder, is_writer) catch io.Error { reason: :missing, .. } {
     fail Error.no_catalog
   }
 
   file.lock(shared: not is_writer)
 
-  var pager = Pager { file, page_count: 1 }
+  var pager = Pager { folder, file, journal: read_journal(folder), page_count: 1 }
   pager.page_count = pager.read_header()
   pager
+}
+
+fn open_pages(folder: Path, is_writer: Bool) -> io.File {
+  path = pages_path(folder)
+  if is_writer { io.open_to_write(path, create: false) } else { io.open(path) }
 }
 
 // Returns the number of pages.
@@ -73,20 +103,62 @@ fn Pager.read_header(self) -> u32 {
 pub fn Pager.read(self, number: u32) -> Body {
   require number < @page_count
 
+  if @journal is some(journal) and journal.originals.get(number) is some(body) { return body }
+
   sealed = @file.read_exact(offset_of(number), page_size) else fail Error.damaged_page(number)
   unseal(number, sealed) else fail Error.damaged_page(number)
 }
 
-// Writes these pages. Any that are new have to follow the last page, with no gap.
+// Writes all of these pages or none. Any that are new have to follow the last page, with no gap.
 pub fn Pager.commit(take self, take changes: Bodies) {
+  claim before io.File.write_at(_, _, _) { io.save returned _ and not io.File.sync called }
+  claim before io.remove(_, _) { io.File.sync returned _ }
+  claim if succeeds { io.remove returned _ }
+
   page_count = @page_count + u32(changes.count((number, _) => number >= @page_count))
   if changes.any((number, _) => number == 0 or number >= page_count) {
     panic("a change is to the header, or leaves a gap in the file")
   }
 
   if page_count > @page_count { changes[0] = header(page_count) }
+
+  var originals = Bodies()
+  for number, _ in changes {
+    if number < @page_count { originals[number] = @read(number) }
+  }
+
+  save_journal(@folder, Journal { originals })
   write_pages(@file, changes)
   @file.sync()
+  io.remove(journal_path(@folder)) catch cause { fail Error.unconfirmed(cause) }
+}
+
+// Undoes an interrupted commit. If this is interrupted too, the next writer does it again.
+fn Pager.roll_back(self, journal: Journal) {
+  claim before io.File.write_at(_, _, _) { io.sync returned _ and not io.File.sync called }
+  claim before io.remove(_, _) { io.File.sync returned _ }
+
+  // The commit may have been killed before its journal's name was durable.
+  io.sync(@folder)
+  write_pages(@file, journal.originals)
+  @file.resize(offset_of(@page_count))
+  @file.sync()
+  io.remove(journal_path(@folder))
+}
+
+// The journal gets its name only once it's complete, so it's never torn.
+fn save_journal(folder: Path, journal: Journal) {
+  encoded = bytes.encode(journal)
+  io.save(journal_path(folder), concat([crc.crc32c(0, encoded).le_bytes(), encoded]))
+}
+
+fn read_journal(folder: Path) -> Journal? {
+  saved = io.read(journal_path(folder)) catch io.Error { reason: :missing, .. } { return none }
+  if saved.size < 4 or saved.load_le32(0) != crc.crc32c(0, saved[4..]) {
+    fail Error.damaged_journal
+  }
+
+  bytes.try_decode<Journal>(saved[4..]) else fail Error.damaged_journal
 }
 
 fn write_pages(file: io.File, bodies: Bodies) {
@@ -94,6 +166,8 @@ fn write_pages(file: io.File, bodies: Bodies) {
 }
 
 fn pages_path(folder: Path) -> Path { "{folder}/pages" }
+
+fn journal_path(folder: Path) -> Path { "{folder}/journal" }
 
 fn offset_of(number: u32) -> Int { Int(number) * page_size }
 

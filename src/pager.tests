@@ -65,3 +65,49 @@ test "another format is refused" {
   Fs.files["shop/pages"] = seal(0, filled('x'))
   expect open_to_read("shop") fails Error.unknown_format
 }
+
+test "a power cut at any point of a commit leaves all the old pages or all the new" {
+  create_with_two_pages()
+  Disk.garbles_torn_writes = true
+  changes_before_cut = each(0..=16)
+  Disk.power_loss_after = changes_before_cut
+  var is_confirmed = true
+  commit_filled([(1, 'A'), (3, 'C'), (2, 'B')]) catch _ { is_confirmed = false }
+  if changes_before_cut == 16 { expect is_confirmed }  // So no point was left out.
+  Disk.restart(each(0..10))
+
+  found = read_fills()
+  expect found == "ABC".bytes or (found == "ab".bytes and not is_confirmed)
+
+  // A writer's recovery agrees with what the reader saw.
+  _ = open_to_write("shop")
+  expect read_fills() == found and not io.exists("shop/journal")
+  expect io.read("shop/pages").size == (1 + found.size) * page_size
+}
+
+// Leaves the files as a commit does that's killed halfway through writing page 2.
+fn create_with_torn_page() {
+  create_with_two_pages()
+  save_journal("shop", Journal { originals: Map.of_pairs([(u32(2), filled('b'))]) })
+  Fs.files["shop/pages"][offset_of(2)..offset_of(2) + 4096].fill('B')
+}
+
+test "a reader sees past a torn page without writing anything" {
+  create_with_torn_page()
+  changes_tried = Disk.changes_tried
+  expect read_fills() == "ab".bytes
+  expect Disk.changes_tried == changes_tried
+}
+
+test "a damaged journal is reported, and isn't rolled back" {
+  create_with_torn_page()
+  Fs.files["shop/journal"][100] ^= 1
+  expect open_to_read("shop") fails Error.damaged_journal
+  expect open_to_write("shop") fails Error.damaged_journal
+}
+
+test "a new catalog isn't made beside an old journal" {
+  create_with_torn_page()
+  io.remove("shop/pages")
+  expect create("shop") fails Error.exists
+}
