@@ -53,7 +53,7 @@ pub type Pager {
   file: io.File,
   journal: Journal?,  // of a commit that was interrupted
   pub readonly page_count: u32,
-}
+} where page_count > 0
 
 // Makes a catalog that has only its header.
 pub fn create(folder: Path) {
