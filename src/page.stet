@@ -66,7 +66,7 @@ pub fn Page.slot(self, index: u16) -> Slot { @slots.get(index) else :vacant }
 
 pub fn Page.free_space(self) -> Int { capacity - space_used(@slots) }
 
-// The size of the largest record that `insert` can take.
+// The size of the largest record that `insert` can take. It's negative if not even a slot fits.
 pub fn Page.room(self) -> Int {
   if @slots.has(:vacant) { @free_space() } else { @free_space() - directory_entry_size }
 }

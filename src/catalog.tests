@@ -1,0 +1,127 @@
+import random
+import system { FakeDisk }
+
+with Fs, Disk, FileInfo, FileControl = FakeDisk.new()
+
+// Every slot in the file, as it is on the disk.
+fn slots_on_disk() -> Map<Address, Slot> {
+  file = pager.open_to_read("shop")
+  var pages = Pages(), slots = Map<Address, Slot>()
+  for number in 0..file.page_count { load_page(file, edit pages, number) }
+  for number, found in pages {
+    for index, slot in found.slots { slots[Address { page: number, slot: u16(index) }] = slot }
+  }
+
+  slots
+}
+
+fn place_of(slots: Map<Address, Slot>, id: Address) -> Address {
+  if slots[id] is :forward(target) { target } else { id }
+}
+
+// The size of the page at `place` with nothing wasted, if that slot had a description of this size.
+// It's worked out from the format, with none of the code's sizes.
+fn compacted_size(slots: Map<Address, Slot>, place: Address, new_size: Int) -> Int {
+  var total = 4 + 2
+  for address, slot in slots {
+    if address.page != place.page { continue }
+    total += 5 + match slot {
+      :entry(text) => max(6, if address == place { new_size } else { text.size })
+      :moved(_, text) => 6 + if address == place { new_size } else { text.size }
+      :forward(_) => 6
+      :vacant | :deleted => 0
+    }
+  }
+
+  total
+}
+
+// Pointers and moved records pair up, so there are no chains and no strays.
+fn expect_linked(slots: Map<Address, Slot>) {
+  for address, slot in slots {
+    if slot is :forward(target) { expect slots[target] is :moved(home, _) and home == address }
+    if slot is :moved(home, _) { expect slots[home] == :forward(address) }
+  }
+}
+
+// Each description has its step's number, so that a stale one can't pass for it.
+fn random_description(edit rng: random.Rng, step: Int) -> Description {
+  largest = [8, 300, 3000, 3000, 8175][rng.below(5)]
+  "{step} ".repeat(largest).first_bytes(rng.below(largest + 1))
+}
+
+test "the catalog agrees with a plain map, and moves a record just when it must" (seed: u32) {
+  set_time_limit(120s)
+  pager.create("shop")
+  var rng = random.new(seed), model = Map<Address, Description>(), ids = List<Address>()
+  for step in 0..60 {
+    description = random_description(edit rng, step)
+    action = rng.below(10)
+    if ids.is_empty() or action < 2 {
+      id = add("shop", description)
+      expect not ids.has(id)
+      ids.push(id)
+      model[id] = description
+    } else {
+      id = ids[rng.below(ids.size)]
+      if not model.has(id) {
+        expect update("shop", id, description) fails records.Error.no_such_entry(_)
+        expect read("shop", id) fails records.Error.no_such_entry(_)
+      } else if action == 2 {
+        delete("shop", id)
+        _ = model.swap_remove(id)
+      } else {
+        before = slots_on_disk()
+        place = place_of(before, id)
+        update("shop", id, description)
+        model[id] = description
+        has_moved = place_of(slots_on_disk(), id) != place
+        expect has_moved == (compacted_size(before, place, description.size) > 8192)
+        expect read("shop", id) == description
+      }
+    }
+
+    expect_linked(slots_on_disk())
+    expected = model.map((id, text) => Entry { id, description: text })
+    expect list("shop") == expected.sorted_by(entry => (entry.id.page, entry.id.slot))
+  }
+}
+
+test "after many moves, a read takes the header, the home and one more page" {
+  pager.create("shop")
+  coin = add("shop", "cent")
+  var places = Set<Address>()
+  for move in 1..=8 {
+    // Once the page that it's in is full, one more byte moves the record.
+    place = place_of(slots_on_disk(), coin)
+    var pages = Pages()
+    load_page(pager.open_to_read("shop"), edit pages, place.page)
+    _ = add("shop", "x".repeat(pages[place.page].room()))
+    update("shop", coin, "c".repeat(100 + move))
+    places.add(place_of(slots_on_disk(), coin))
+  }
+
+  expect places.size == 8
+
+  reads_before = Disk.read_at.calls.size
+  expect read("shop", coin) == "c".repeat(108)
+  expect Disk.read_at.calls.size - reads_before == 3
+}
+
+test "the space of a deleted entry is used again" {
+  pager.create("shop")
+  for slot in 0..5 {
+    id = add("shop", "x".repeat(8000))
+    expect id == Address { page: 2, slot: u16(slot) }
+    delete("shop", id)
+  }
+}
+
+test "the header, a map and a page past the end have no entries" {
+  pager.create("shop")
+  _ = add("shop", "cent")
+  id = Address { page: each(u32(0), 1, 3, u32.max_value()), slot: 0 }
+  expect read("shop", id) fails records.Error.no_such_entry(_)
+  expect update("shop", id, "dime") fails records.Error.no_such_entry(_)
+  expect delete("shop", id) fails records.Error.no_such_entry(_)
+}
