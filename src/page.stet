@@ -23,7 +23,19 @@ pub type Description = Text where it.size <= max_description_size
 pub data Address { page: u32, slot: u16 }
 
 pub Address is Shown {
-  fn text(self) -> LogLine { "{@page}:{@slot}" }
+  fn text(self) -> Text { "{@page}:{@slot}" }
+}
+
+pub Address is FromText {
+  misfit = "must be a page and a slot, as in 2:0"
+
+  fn read(text: Str) -> Address? {
+    (page, some(slot)) = text.cut(':') else return none
+    Address {
+      page: try u32.of(try page.parse_digits(10)),
+      slot: try u16.of(try slot.parse_digits(10)),
+    }
+  }
 }
 
 pub type Slot =
