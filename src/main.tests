@@ -1,5 +1,8 @@
 // These tests run the real main on a simulated machine.
-import server/scenarios { CommandResult, read_file_bytes, run_command, write_file }
+import tasks
+import server/scenarios {
+  CommandResult, check_all_or_nothing, check_concurrent, read_file_bytes, run_command, write_file,
+}
 
 // Runs a test's commands on a machine that has an empty catalog in the folder `shop`.
 fn with_catalog(scene: fn()) {
@@ -80,5 +83,84 @@ test "a damaged description is reported, and isn't shown" with scenarios {
     damage_page(2)
     expect run_command("shop read 2:0") == failure(3, "page 2 is damaged")
     expect run_command("shop update 2:0 cent") == failure(3, "page 2 is damaged")
+  })
+}
+
+// Entry 2:0 is at home, and entry 2:1 has moved to page 3. Pages 2, 3 and 4 have about 1,100, 200
+// and 3,200 bytes free.
+fn with_crowded_catalog(scene: fn()) {
+  with_catalog(() => {
+    expect shop("add cent") + shop("add dime") == "2:0\n2:1\n"
+    expect shop("add", input: "a".repeat(7000)) == "2:2\n"
+    _ = shop("update 2:1", input: "d".repeat(2000))
+    expect shop("add", input: "b".repeat(6000)) == "3:1\n"
+    expect shop("add", input: "c".repeat(5000)) == "4:0\n"
+    scene()
+  })
+}
+
+// Each way that a command can change that catalog.
+table Change             | command: Str | size: Size {
+  add_to_old_page        | "add"        | 100
+  add_to_new_page        | "add"        | 8000
+  grow_at_home           | "update 2:0" | 500
+  move_to_old_page       | "update 2:0" | 3000
+  move_to_new_page       | "update 2:0" | 8000
+  grow_while_away        | "update 2:1" | 2100
+  move_again_to_old_page | "update 2:1" | 3000
+  move_again_to_new_page | "update 2:1" | 8000
+  delete_at_home         | "delete 2:0" | 0
+  delete_while_away      | "delete 2:1" | 0
+}
+
+fn Change.input(self) -> Text { "n".repeat(@size) }
+
+test "after a kill, a power cut or a disk error, a change is whole or absent" with scenarios {
+  set_time_limit(300s)
+  change = each(Change.all)
+  with_crowded_catalog(() => {
+    check_all_or_nothing("shop {change.command}", input: change.input(), reads: ["shop list"])
+  })
+}
+
+test "an interrupted move back home leaves the old description or the new" with scenarios {
+  with_crowded_catalog(() => {
+    _ = shop("delete 2:2")
+    check_all_or_nothing("shop update 2:1", input: "n".repeat(6000), reads: ["shop list"])
+  })
+}
+
+test "an interrupted init leaves an empty catalog or none" with scenarios {
+  scenarios.run(main, autostart: false, () => check_all_or_nothing("shop init", reads: [
+    "shop list",
+  ]))
+}
+
+test "a command beside a move acts as if one ran after the other" with scenarios {
+  set_time_limit(120s)
+  other = each(
+    "shop add",
+    "shop update 2:0",
+    "shop update 2:1",
+    "shop delete 2:1",
+    "shop read 2:1",
+    "shop list",
+  )
+  (first, second) = each(("shop update 2:1", other), (other, "shop update 2:1"))
+  with_crowded_catalog(() => {
+    check_concurrent(
+      first,
+      second,
+      reads: ["shop list"],
+      first_input: "1".repeat(3000),
+      second_input: "2".repeat(3000),
+    )
+  })
+}
+
+test "entries that are added at the same time get their own identifiers" with scenarios {
+  with_catalog(() => {
+    ids = simulate(only: [], () => tasks.map_index(3, i => shop("add coin{i}")))
+    for i, id in ids { expect shop("read {id.trim()}") == "coin{i}\n" }
   })
 }
