@@ -9,6 +9,20 @@ import ./space_map
 
 pub data Entry { id: Address, description: Description }
 
+// The entries are in the order of their identifiers.
+pub data Listing { entries: List<Entry> = [], unreadable: List<Unreadable> = [] }
+
+pub type Unreadable = page(u32) | entry(Address)
+
+Unreadable is Shown {
+  fn text(self) -> LogLine {
+    match self {
+      :page(number) => "page {number} is damaged, so any entries on it are left out"
+      :entry(id) => "entry {id} is left out, as the record that it forwards to is damaged"
+    }
+  }
+}
+
 pub fn add(folder: Path, description: Description) -> Address {
   file = pager.open_to_write(folder)
   var pages = Pages()
@@ -49,20 +63,40 @@ pub fn delete(folder: Path, id: Address) {
   commit(file, loaded, pages)
 }
 
-// Returns every entry, in the order of their identifiers.
-pub fn list(folder: Path) -> List<Entry> {
+// Goes on past damage, so that one bad page doesn't hide the rest of the catalog.
+pub fn list(folder: Path) -> Listing {
   file = pager.open_to_read(folder)
-  var entries = List<Entry>()
+  var listing = Listing {}
   for number in 0..file.page_count {
     var pages = Pages()
-    load_page(file, edit pages, number)
+    load_page(file, edit pages, number) catch pager.Error(_) {
+      listing.unreadable.push(:page(number))
+      continue
+    }
+
     for id in records.ids_on_page(pages, number) {
-      load_entry(file, edit pages, id)
-      entries.push(Entry { id, description: records.read(pages, id) })
+      if read_if_sound(file, edit pages, id) is some(description) {
+        listing.entries.push(Entry { id, description })
+      } else {
+        listing.unreadable.push(:entry(id))
+      }
     }
   }
 
-  entries
+  listing
+}
+
+fn read_if_sound(file: Pager, edit pages: Pages, id: Address) -> Description? {
+  load_entry(file, edit pages, id) catch pager.Error(_) { return none }
+  records.read(pages, id) catch records.Error(_) { return none }
+}
+
+// Returns every slotted page, to show where the records are.
+pub fn layout(folder: Path) -> Pages {
+  file = pager.open_to_read(folder)
+  var pages = Pages()
+  for number in 0..file.page_count { load_page(file, edit pages, number) }
+  pages
 }
 
 // Loads an entry's home, and the page that it has moved to.

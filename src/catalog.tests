@@ -5,10 +5,8 @@ with Fs, Disk, FileInfo, FileControl = FakeDisk.new()
 
 // Every slot in the file, as it is on the disk.
 fn slots_on_disk() -> Map<Address, Slot> {
-  file = pager.open_to_read("shop")
-  var pages = Pages(), slots = Map<Address, Slot>()
-  for number in 0..file.page_count { load_page(file, edit pages, number) }
-  for number, found in pages {
+  var slots = Map<Address, Slot>()
+  for number, found in layout("shop") {
     for index, slot in found.slots { slots[Address { page: number, slot: u16(index) }] = slot }
   }
 
@@ -83,7 +81,8 @@ test "the catalog agrees with a plain map, and moves a record just when it must"
 
     expect_linked(slots_on_disk())
     expected = model.map((id, text) => Entry { id, description: text })
-    expect list("shop") == expected.sorted_by(entry => (entry.id.page, entry.id.slot))
+    expect list("shop")
+      == Listing { entries: expected.sorted_by(entry => (entry.id.page, entry.id.slot)) }
   }
 }
 
@@ -94,9 +93,7 @@ test "after many moves, a read takes the header, the home and one more page" {
   for move in 1..=8 {
     // Once the page that it's in is full, one more byte moves the record.
     place = place_of(slots_on_disk(), coin)
-    var pages = Pages()
-    load_page(pager.open_to_read("shop"), edit pages, place.page)
-    _ = add("shop", "x".repeat(pages[place.page].room()))
+    _ = add("shop", "x".repeat(layout("shop")[place.page].room()))
     update("shop", coin, "c".repeat(100 + move))
     places.add(place_of(slots_on_disk(), coin))
   }
@@ -124,4 +121,29 @@ test "the header, a map and a page past the end have no entries" {
   expect read("shop", id) fails records.Error.no_such_entry(_)
   expect update("shop", id, "dime") fails records.Error.no_such_entry(_)
   expect delete("shop", id) fails records.Error.no_such_entry(_)
+}
+
+// Writes over a page, with a good checksum.
+fn overwrite(number: u32, body: pager.Body) {
+  pager.open_to_write("shop").commit(Map.of_pairs([(number, body)]))
+}
+
+test "a pointer that doesn't lead to its record is reported" {
+  pager.create("shop")
+  (cent, dime) = (add("shop", "cent"), add("shop", "dime"))
+  target = Address { page: each(u32(0), 1, 2, 3), slot: each(u16(0), 1, 2) }
+  broken = Page.of_slots([:forward(target), :entry("dime")]) else panic("the slots fit")
+  overwrite(2, page_format.encode(broken))
+
+  expect read("shop", cent) fails records.Error.broken_pointer(_)
+  expect update("shop", cent, "x".repeat(8175)) fails records.Error.broken_pointer(_)
+  expect list("shop")
+    == Listing { entries: [Entry { id: dime, description: "dime" }], unreadable: [:entry(cent)] }
+}
+
+test "a map that promises room that isn't there is reported" {
+  pager.create("shop")
+  _ = add("shop", "x".repeat(8000))
+  overwrite(1, List.filled(page_format.body_size, u8(0xff)))
+  expect add("shop", "y".repeat(8000)) fails pager.Error.damaged_page(1)
 }

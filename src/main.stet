@@ -24,6 +24,7 @@ type Command =
   | update(id: Address, description: Text?)  // replace an entry's description
   | delete(id: Address)                      // delete an entry, and retire its identifier
   | list                                     // print every entry, one to a line
+  | layout                                   // print what each page's slots hold
 
 Options is cli.Cli { catalog as "CATALOG", command as "COMMAND" }
 
@@ -44,6 +45,12 @@ data UnprintedId { id: Address, cause: io.Error }
 
 UnprintedId is Shown {
   fn text(self) -> LogLine { "added entry {@id}, but couldn't print that: {@cause}" }
+}
+
+data IncompleteListing {}
+
+IncompleteListing is Shown {
+  fn text(self) -> LogLine { "the listing is incomplete" }
 }
 
 // Exit codes. A wrong command line exits with 2.
@@ -71,6 +78,12 @@ fn read_input() -> List<u8> {
 
 fn print(text: Str) { io.with_stdout(add => add(text)) }
 
+fn print_listing(listing: catalog.Listing) {
+  print(report.listing(listing.entries))
+  for unreadable in listing.unreadable { Log.line("coins: {unreadable}") }
+  if not listing.unreadable.is_empty() { fail IncompleteListing {} }
+}
+
 fn run(folder: Path, command: Command) {
   match command {
     :init => pager.create(folder)
@@ -81,7 +94,8 @@ fn run(folder: Path, command: Command) {
     :read(id) => print("{catalog.read(folder, id)}\n")
     :update(id, description) => catalog.update(folder, id, description_from(description))
     :delete(id) => catalog.delete(folder, id)
-    :list => print(report.listing(catalog.list(folder)))
+    :list => print_listing(catalog.list(folder))
+    :layout => print(report.layout(catalog.layout(folder)))
   }
 }
 
@@ -91,7 +105,7 @@ fn main() -> u8 {
     exit_code = match failure {
       BadDescription(_) | space_map.Full(_) => refused
       records.Error(:no_such_entry(_)) | pager.Error(:no_catalog | :exists) => refused
-      records.Error(:broken_pointer(_)) => damaged
+      records.Error(:broken_pointer(_)) | IncompleteListing(_) => damaged
       pager.Error(:unknown_format | :damaged_page(_) | :damaged_journal) => damaged
       io.Error(_) | pager.Error(:unconfirmed(_)) | UnprintedId(_) => io_failed
     }

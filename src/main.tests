@@ -99,6 +99,42 @@ fn with_crowded_catalog(scene: fn()) {
   })
 }
 
+test "the layout shows a record that has moved twice, one pointer away" with scenarios {
+  with_crowded_catalog(() => {
+    _ = shop("update 2:1", input: "n".repeat(3000))
+    _ = shop("delete 2:0")
+    expect shop("layout") == """
+      page 2: 1,165 bytes free
+        2:0 deleted
+        2:1 forwards to 4:1
+        2:2 entry, 7,000 bytes
+      page 3: 2,176 bytes free
+        3:0 vacant
+        3:1 entry, 6,000 bytes
+      page 4: 170 bytes free
+        4:0 entry, 5,000 bytes
+        4:1 moved from 2:1, 3,000 bytes
+
+      """
+  })
+}
+
+test "a listing goes on past a damaged page, and says what it left out" with scenarios {
+  with_crowded_catalog(() => {
+    damage_page(3)
+    expect run_command("shop list") == CommandResult {
+      exit_code: 3,
+      stdout: "2:0\tcent\n2:2\t{"a".repeat(7000)}\n4:0\t{"c".repeat(5000)}\n",
+      stderr: """
+        coins: entry 2:1 is left out, as the record that it forwards to is damaged
+        coins: page 3 is damaged, so any entries on it are left out
+        coins: the listing is incomplete
+
+        """,
+    }
+  })
+}
+
 // Each way that a command can change that catalog.
 table Change             | command: Str | size: Size {
   add_to_old_page        | "add"        | 100

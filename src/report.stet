@@ -1,6 +1,8 @@
 // The text that commands print.
 
 import ./catalog { Entry }
+import ./page { Slot }
+import ./records { Pages }
 
 // A line for each entry, with its identifier, a tab and its description.
 pub fn listing(entries: [Entry]) -> Text {
@@ -8,6 +10,29 @@ pub fn listing(entries: [Entry]) -> Text {
   for entry in entries { text.add("{entry.id}\t{on_one_line(entry.description)}\n") }
   text
 }
+
+// A line for each page, and one below it for each of its slots.
+pub fn layout(pages: Pages) -> Text {
+  var text = ""
+  for number, found in pages {
+    text.add("page {number}: {byte_count(found.free_space())} free\n")
+    for index, slot in found.slots { text.add("  {number}:{index} {summary(slot)}\n") }
+  }
+
+  text
+}
+
+fn summary(slot: Slot) -> Text {
+  match slot {
+    :vacant => "vacant"
+    :entry(description) => "entry, {byte_count(description.size)}"
+    :forward(target) => "forwards to {target}"
+    :moved(home, description) => "moved from {home}, {byte_count(description.size)}"
+    :deleted => "deleted"
+  }
+}
+
+fn byte_count(size: Int) -> Text { size.with_noun("byte", "bytes") }
 
 // Escapes whatever could pass for another line of a listing, or control the terminal.
 fn on_one_line(description: Str) -> Text {
