@@ -1,0 +1,92 @@
+#!/usr/bin/env python3
+"""Interrupts the built program as it moves a record, and checks what the next command finds."""
+import os
+import random
+import resource
+import subprocess
+import time
+
+PAGE_SIZE = 8192
+SHOP = [os.environ["PROGRAM"], "shop"]
+
+
+def shop(*words):
+    return subprocess.run(SHOP + list(words), check=True, stdout=subprocess.PIPE, text=True).stdout
+
+
+def listing():
+    rows = [tuple(line.split("\t")) for line in shop("list").splitlines()]
+    assert len(rows) == len(dict(rows)), "an entry is listed twice"
+    return dict(rows)
+
+
+def add(entries, description):
+    identifier = shop("add", description).strip()
+    assert identifier not in entries
+    entries[identifier] = description
+    return identifier
+
+
+def page_bytes(number):
+    with open("shop/pages", "rb") as pages:
+        pages.seek(number * PAGE_SIZE)
+        return pages.read(PAGE_SIZE)
+
+
+def tear_a_page(entries):
+    """A limit on file size makes the kernel cut the write of a page in the middle."""
+    coin = add(entries, "c" * 500)
+    add(entries, "n" * 7500)
+    home = int(coin.split(":")[0])
+    limit = home * PAGE_SIZE + PAGE_SIZE // 2
+    before = page_bytes(home)
+
+    outcome = subprocess.run(
+        SHOP + ["update", coin, "C" * 5000],
+        preexec_fn=lambda: resource.setrlimit(resource.RLIMIT_FSIZE, (limit, limit)),
+        stderr=subprocess.DEVNULL,
+    )
+    torn, half = page_bytes(home), PAGE_SIZE // 2
+    assert outcome.returncode != 0
+    assert torn[:half] != before[:half] and torn[half:] == before[half:], "the page isn't torn"
+    assert listing() == entries
+
+    shop("update", coin, "C" * 5000)
+    entries[coin] = "C" * 5000
+    assert listing() == entries and not os.path.exists("shop/journal")
+
+
+def kill_at_random(entries):
+    rng = random.Random(1)
+    started = time.monotonic()
+    coins = [add(entries, f"coin {i}") for i in range(12)]
+    command_time = (time.monotonic() - started) / len(coins)
+
+    journals_left = 0
+    for turn in range(300):
+        coin = rng.choice(coins)
+        description = (f"{turn} " * 4100)[: rng.randint(5, 8175)]
+        process = subprocess.Popen(SHOP + ["update", coin, description])
+        time.sleep(rng.uniform(0, 1.5 * command_time))
+        process.kill()
+        exit_code = process.wait()
+        assert exit_code in (0, -9)
+        journals_left += os.path.exists("shop/journal")
+
+        found = listing()
+        if exit_code == 0 or found[coin] == description:
+            entries[coin] = description
+        assert found == entries, f"turn {turn} left neither the old catalog nor the new"
+
+    print(f"{journals_left} of 300 kills left a journal")
+
+
+shop("init")
+catalog = {}
+
+# These put the torn page far enough into the file that the journal stays under the limit.
+for _ in range(8):
+    add(catalog, "x" * 8175)
+
+tear_a_page(catalog)
+kill_at_random(catalog)
