@@ -79,7 +79,7 @@ fn read_input() -> List<u8> {
 fn print(text: Str) { io.with_stdout(add => add(text)) }
 
 fn print_listing(listing: catalog.Listing) {
-  print(report.listing(listing.entries))
+  io.with_stdout(add => for entry in listing.entries { add(report.listing_line(entry)) })
   for unreadable in listing.unreadable { Log.line("coins: {unreadable}") }
   if not listing.unreadable.is_empty() { fail IncompleteListing {} }
 }

@@ -4,12 +4,7 @@ import ./catalog { Entry }
 import ./page { Slot }
 import ./records { Pages }
 
-// A line for each entry, with its identifier, a tab and its description.
-pub fn listing(entries: [Entry]) -> Text {
-  var text = ""
-  for entry in entries { text.add("{entry.id}\t{on_one_line(entry.description)}\n") }
-  text
-}
+pub fn listing_line(entry: Entry) -> Text { "{entry.id}\t{on_one_line(entry.description)}\n" }
 
 // A line for each page, and one below it for each of its slots.
 pub fn layout(pages: Pages) -> Text {
