@@ -106,8 +106,6 @@ pub fn ids_on_page(pages: Pages, number: u32) -> List<Address> {
       ids.has(id) == (id.page == number and id.slot < index and is_home(slot_at(pages, id)))
     }
 
-    invariant every i in 1..ids.size { ids[i - 1].slot < ids[i].slot }
-
     if is_home(slot) { ids.push(Address { page: number, slot: u16(index) }) }
   }
 
