@@ -140,6 +140,8 @@ fn commit(take file: Pager, loaded: Pages, pages: Pages) {
   for number, changed in pages {
     if loaded.get(number) == changed { continue }
     changes[number] = page_format.encode(changed)
+
+    // Every record has at least 6 bytes, so 0 also does for a page with no room for a slot.
     space_map.set_room(file, edit changes, number, u16(max(changed.room(), 0)))
   }
 

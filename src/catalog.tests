@@ -147,3 +147,16 @@ test "a map that promises room that isn't there is reported" {
   overwrite(1, List.filled(page_format.body_size, u8(0xff)))
   expect add("shop", "y".repeat(8000)) fails pager.Error.damaged_page(1)
 }
+
+test "a page that has a good checksum but no slot directory is reported" {
+  pager.create("shop")
+  cent = add("shop", "cent")
+  overwrite(2, List.filled(page_format.body_size, u8(0xff)))
+  expect read("shop", cent) fails pager.Error.damaged_page(2)
+}
+
+test "a page that's filled to its last byte gets no more entries" {
+  pager.create("shop")
+  ids = ["x".repeat(8170), "sixsix", ""].map(text => "{add("shop", text)}")
+  expect ids == ["2:0", "2:1", "3:0"] and layout("shop")[2].free_space() == 0
+}

@@ -52,3 +52,9 @@ test "bytes that aren't a page are refused" {
   body[at] = byte
   expect decode(body) is none
 }
+
+test "records that overlap can't add up to more than a page" {
+  var body = encode(page_of([:entry("x".repeat(5000)), :deleted]))
+  body.copy_items(directory_offset(0), directory_offset(1), directory_entry_size)
+  expect decode(body) is none
+}
