@@ -16,3 +16,15 @@
 6. If a command is killed at any moment, even halfway through writing a page, the catalog has the
    complete old description or the complete new one. Once it reports success, it has the new one.
 7. A damaged page is reported, and is never shown as if it were a description.
+
+## Other rules that a user would notice
+- A new or moving record goes to the first page with room, so identifiers aren't in order of age. A
+  record that has to move again goes back to its original slot if it fits there.
+- One final newline is dropped from standard input, and `read` adds one. Empty standard input is
+  refused, so that a failed pipeline can't erase a description. An empty argument is allowed.
+- `list` escapes backslashes, newlines, tabs and other control characters. `read` escapes nothing.
+- `list` goes on past a damaged page, says what it left out, and exits with 3. Any other command
+  stops at a damaged page that it needs, and that includes the page that an `add` would use. Nothing
+  repairs damage that didn't come from an interrupted command, so restore a backup.
+- An `add` that's killed before it prints may still have added its entry. `list` shows whether it did.
+- A deleted entry keeps 5 bytes of its page forever, and deleting never shrinks the file.
