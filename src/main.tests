@@ -1,4 +1,5 @@
 // These tests run the real main on a simulated machine.
+import crc
 import tasks
 import server/scenarios {
   CommandResult, check_all_or_nothing, check_concurrent, read_file_bytes, run_command, write_file,
@@ -36,6 +37,42 @@ test "entries are added, read, updated, deleted and listed" with scenarios {
     expect shop("update 2:0 ''") == ""
     expect shop("list") == "2:0\t\n2:2\t-1 denarius\n"
     expect run_command("shop read 2:1") == failure(1, "there's no entry 2:1")
+  })
+}
+
+test "standard input loses one final newline, and nothing else" with scenarios {
+  (input, description) = each(
+    ("cent", "cent"),
+    ("cent\n", "cent"),
+    ("cent\n\n", "cent\n"),
+    ("\n", ""),
+    ("\n\n\n", "\n\n"),
+    ("cent\r\n", "cent\r"),
+    ("\u{feff}\n cent\t \n", "\u{feff}\n cent\t "),
+  )
+  with_catalog(() => {
+    expect shop("add", input: input) == "2:0\n"
+    expect shop("read 2:0") == "{description}\n"
+
+    // So piping `read` into `update` changes nothing.
+    expect shop("update 2:0", input: shop("read 2:0")) == ""
+    expect shop("read 2:0") == "{description}\n"
+  })
+}
+
+test "an argument is stored just as it's given" with scenarios {
+  with_catalog(() => {
+    expect shop("add ' cent\n'", input: "ignored") == "2:0\n"
+    expect shop("read 2:0") == " cent\n\n"
+  })
+}
+
+test "a listing escapes what would control the terminal, and read doesn't" with scenarios {
+  with_catalog(() => {
+    description = "\u{1b}[2J\u{0}\u{7f}\u{9b}\u{202e}"
+    expect shop("add", input: description) == "2:0\n"
+    expect shop("list") == "2:0\t" + `\u001b[2J\u0000\u007f\u009b\u202e` + "\n"
+    expect shop("read 2:0") == "{description}\n"
   })
 }
 
@@ -83,6 +120,73 @@ test "a damaged description is reported, and isn't shown" with scenarios {
     damage_page(2)
     expect run_command("shop read 2:0") == failure(3, "page 2 is damaged")
     expect run_command("shop update 2:0 cent") == failure(3, "page 2 is damaged")
+    expect run_command("shop delete 2:0") == failure(3, "page 2 is damaged")
+    expect run_command("shop add dime") == failure(3, "page 2 is damaged")
+    expect run_command("shop layout") == failure(3, "page 2 is damaged")
+  })
+}
+
+// Changes a byte of a page, and gives the page a checksum to match.
+fn forge_byte(number: u32, at: Size, byte: u8) {
+  var pages = read_file_bytes("shop/pages") else panic("the catalog exists")
+  start = Int(number) * 8192
+  pages[start + at] = byte
+  checksum = crc.crc32c(0, concat([number.le_bytes(), pages[start..start + 8188]]))
+  pages.store_le32(start + 8188, checksum)
+  write_file("shop/pages", pages)
+}
+
+// Every command that opens the catalog has to fail like this, and leave its files alone.
+fn expect_every_command_to_give(expected: CommandResult) {
+  files = (read_file_bytes("shop/pages"), read_file_bytes("shop/journal"))
+  for command in ["add dime", "read 2:0", "update 2:0 dime", "delete 2:0", "list", "layout"] {
+    expect run_command("shop {command}") == expected
+    expect (read_file_bytes("shop/pages"), read_file_bytes("shop/journal")) == files
+  }
+}
+
+test "a damaged journal stops every command" with scenarios {
+  journal = each(
+    "",                      // no checksum
+    "not a journal",         // a wrong one
+    "\u{0}\u{0}\u{0}\u{0}",  // the right one, of nothing
+  )
+  with_catalog(() => {
+    expect shop("add cent") == "2:0\n"
+    write_file("shop/journal", journal)
+    expect_every_command_to_give(failure(3, "the journal is damaged"))
+  })
+}
+
+test "a later format stops every command" with scenarios {
+  with_catalog(() => {
+    expect shop("add cent") == "2:0\n"
+    forge_byte(0, "coin catalog, format ".size, '2')
+    expect_every_command_to_give(
+      failure(3, "that folder's file of pages isn't a catalog that this version can read")
+    )
+  })
+}
+
+test "a damaged header stops every command" with scenarios {
+  with_catalog(() => {
+    expect shop("add cent") == "2:0\n"
+    forge_byte(0, "coin catalog, format 1\n".size, 0)  // It counts no pages, not even itself.
+    expect_every_command_to_give(failure(3, "page 0 is damaged"))
+    damage_page(0)
+    expect_every_command_to_give(failure(3, "page 0 is damaged"))
+  })
+}
+
+test "a damaged map stops every change, but hides no entry" with scenarios {
+  with_catalog(() => {
+    expect shop("add cent") == "2:0\n"
+    damage_page(1)
+    for command in ["add dime", "update 2:0 dime", "delete 2:0"] {
+      expect run_command("shop {command}") == failure(3, "page 1 is damaged")
+    }
+
+    expect shop("read 2:0") == "cent\n" and shop("list") == "2:0\tcent\n"
   })
 }
 
@@ -131,6 +235,16 @@ test "a listing goes on past a damaged page, and says what it left out" with sce
         coins: the listing is incomplete
 
         """,
+    }
+  })
+}
+
+test "a broken pointer is damage, and not a missing entry" with scenarios {
+  with_crowded_catalog(() => {
+    forge_byte(3, 2, 0)  // The slot that 2:1 forwards to is now vacant.
+    for command in ["read 2:1", "update 2:1 dime", "delete 2:1"] {
+      expect run_command("shop {command}")
+        == failure(3, "the forwarding pointer of entry 2:1 is damaged")
     }
   })
 }

@@ -51,3 +51,12 @@ test on_one_line {
   `a\n`             => `a\\n`
   "\r"              => `\u000d`
 }
+
+// The ranges are Unicode's control characters, and its two separators of lines.
+test "every control character is escaped" {
+  for code in 0..=0x2029 {
+    if code is not 0..=0x1f | 0x7f..=0x9f | 0x2028 | 0x2029 { continue }
+    char = Char.of(u32(code)) else panic("these are all characters")
+    if char is not '\n' | '\t' { expect on_one_line("a{char}b") == "a\\u{code.hex(4)}b" }
+  }
+}
