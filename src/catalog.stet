@@ -1,6 +1,7 @@
 // The storage engine's operations. Each one opens the catalog in a folder, loads the few pages that
 // it needs, and commits whatever it changed in one step.
 
+import io
 import ./page { Address, Description, Page, Slot }
 import ./page_format
 import ./pager { Bodies, Pager }
@@ -65,6 +66,9 @@ pub fn delete(folder: Path, id: Address) {
 
 // Goes on past damage, so that one bad page doesn't hide the rest of the catalog.
 pub fn list(folder: Path) -> Listing {
+  // A read of the disk that fails isn't damage, so it's never passed over.
+  claim if succeeds { io.File.read_exact never failed }
+
   file = pager.open_to_read(folder)
   var listing = Listing {}
   for number in 0..file.page_count {

@@ -2,7 +2,8 @@
 import crc
 import tasks
 import server/scenarios {
-  CommandResult, check_all_or_nothing, check_concurrent, read_file_bytes, run_command, write_file,
+  CommandResult, check_all_or_nothing, check_concurrent, main_host, read_file_bytes, run_command,
+  write_file,
 }
 
 // Runs a test's commands on a machine that has an empty catalog in the folder `shop`.
@@ -246,6 +247,28 @@ test "a broken pointer is damage, and not a missing entry" with scenarios {
       expect run_command("shop {command}")
         == failure(3, "the forwarding pointer of entry 2:1 is damaged")
     }
+  })
+}
+
+test "a failed read of the disk is reported as that, and not as damage" with scenarios {
+  command = each("shop list", "shop read 2:1", "shop layout")
+  with_crowded_catalog(() => {
+    sound = run_command(command)
+    var failures = 0
+    for calls_that_pass in 0..40 {
+      main_host().edit_disk(disk => { disk.failing_calls = [calls_that_pass] })
+      outcome = run_command(command)
+      if main_host().edit_disk(disk => not disk.failing_calls.is_empty()) {
+        expect outcome == sound and failures >= 3  // It made fewer calls, so each has had its turn.
+        return
+      }
+
+      expect outcome.exit_code == 4 and outcome.stdout == ""
+      expect not outcome.stderr.contains("damaged")
+      failures += 1
+    }
+
+    panic("the command made more calls than were tried")
   })
 }
 
