@@ -46,7 +46,7 @@ pub spec fn is_linked(pages: Pages) -> Bool {
 
 // Every identifier but `id` stands for what it did before. Its record hasn't moved, and if it was
 // deleted, it still is.
-spec fn keeps_other_entries(before: Pages, after: Pages, id: Address) -> Bool {
+pub spec fn keeps_other_entries(before: Pages, after: Pages, id: Address) -> Bool {
   every other: Address {
     other == id
       or (description_of(after, other) == description_of(before, other)
@@ -55,9 +55,31 @@ spec fn keeps_other_entries(before: Pages, after: Pages, id: Address) -> Bool {
   }
 }
 
+// Only the entry's own slots differ: its home, the slot that its record left and the one that it
+// took. Unlike `is_linked`, this asks nothing of pointers to or from pages that aren't loaded, so
+// it's what carries the rules above from a few pages to the whole catalog.
+pub spec fn changes_only(before: Pages, after: Pages, id: Address) -> Bool {
+  from = location_of(before, id)
+  to = location_of(after, id)
+  (description_of(before, id) is not none or slot_at(before, id) is :vacant)
+    and (description_of(after, id) is not none or slot_at(after, id) is :deleted)
+    and (from == id or from == to or slot_at(after, from) is :vacant)
+    and (to == id or to == from or slot_at(before, to) is :vacant)
+    and every address: Address {
+      address == id
+        or address == from
+        or address == to
+        or slot_at(after, address) == slot_at(before, address)
+    }
+}
+
+pub spec fn has_same_pages(before: Pages, after: Pages) -> Bool {
+  every number: u32 { after.has(number) == before.has(number) }
+}
+
 // With this description, the entry's record would overflow the page that it's in, even if nothing
 // were wasted there.
-spec fn outgrows_its_page(pages: Pages, id: Address, description: Description) -> Bool {
+pub spec fn outgrows_its_page(pages: Pages, id: Address, description: Description) -> Bool {
   location = location_of(pages, id)
   needed = if location == id { description.size } else { page.address_size + description.size }
   pages.get(location.page) is some(found)
@@ -122,6 +144,7 @@ pub fn add(edit pages: Pages, number: u32, description: Description) -> Address 
 
   claim slot_at(old pages, result) is :vacant
   claim description_of(pages, result) == description
+  claim changes_only(old pages, pages, result) and has_same_pages(old pages, pages)
   claim keeps_other_entries(old pages, pages, result)
   claim if is_linked(old pages) { is_linked(pages) }
 
@@ -145,6 +168,10 @@ pub fn update(edit pages: Pages, id: Address, description: Description, spare: u
     description_of(pages, id) == description
   } else {
     identical(pages, old pages)
+  }
+
+  claim if succeeds {
+    changes_only(old pages, pages, id) and has_same_pages(old pages, pages)
   }
 
   claim keeps_other_entries(old pages, pages, id)
@@ -175,6 +202,10 @@ pub fn update(edit pages: Pages, id: Address, description: Description, spare: u
 pub fn delete(edit pages: Pages, id: Address) {
   claim fails == (description_of(old pages, id) is none)
   claim if succeeds { slot_at(pages, id) is :deleted } else { identical(pages, old pages) }
+  claim if succeeds {
+    changes_only(old pages, pages, id) and has_same_pages(old pages, pages)
+  }
+
   claim keeps_other_entries(old pages, pages, id)
   claim if is_linked(old pages) { is_linked(pages) }
 
@@ -205,6 +236,7 @@ fn insert(edit pages: Pages, number: u32, take slot: Slot) -> Address {
   proved require has_room(pages, number, slot)
 
   claim slot_at(old pages, result) is :vacant and slot_at(pages, result) == old slot
+  claim has_same_pages(old pages, pages)
   claim every other: Address {
     other == result or slot_at(pages, other) == slot_at(old pages, other)
   }
@@ -217,10 +249,57 @@ fn replace(edit pages: Pages, address: Address, take slot: Slot) {
   proved require can_replace(pages, address, slot)
 
   claim slot_at(pages, address) == old slot
+  claim has_same_pages(old pages, pages)
   claim every other: Address {
     other == address or slot_at(pages, other) == slot_at(old pages, other)
   }
 
   edit found = pages.get(address.page) else panic("a page with room is loaded")
   found.replace(address.slot, slot)
+}
+
+// ## From the loaded pages to the whole catalog
+
+// Each of these pages is as the catalog has it. One that the catalog doesn't have yet is empty.
+pub spec fn is_part_of(pages: Pages, catalog: Pages) -> Bool {
+  every address: Address {
+    if pages.has(address.page) { slot_at(pages, address) == slot_at(catalog, address) }
+  }
+}
+
+// `after` is the catalog `before` with these pages in place of its own.
+pub spec fn is_written_back(pages: Pages, before: Pages, after: Pages) -> Bool {
+  every address: Address {
+    slot_at(after, address)
+      == if pages.has(address.page) { slot_at(pages, address) } else { slot_at(before, address) }
+  }
+}
+
+// A change to a few loaded pages keeps the rules in whatever catalog they came from.
+pub proof fn holds_of_catalog(
+  loaded: Pages,
+  changed: Pages,
+  id: Address,
+  before: Pages,
+  after: Pages,
+) {
+  require changes_only(loaded, changed, id), has_same_pages(loaded, changed)
+  require is_part_of(loaded, before), is_written_back(changed, before, after)
+
+  claim slot_at(before, id) == slot_at(loaded, id) and slot_at(after, id) == slot_at(changed, id)
+  claim description_of(before, id) == description_of(loaded, id)
+  claim description_of(after, id) == description_of(changed, id)
+  claim keeps_other_entries(before, after, id)
+  claim if is_linked(before) { is_linked(after) }
+
+  prove changes_only(before, after, id)
+
+  keeps_the_rules(before, after, id)
+}
+
+proof fn keeps_the_rules(before: Pages, after: Pages, id: Address) {
+  require changes_only(before, after, id)
+
+  claim keeps_other_entries(before, after, id)
+  claim if is_linked(before) { is_linked(after) }
 }
