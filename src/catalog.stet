@@ -113,6 +113,8 @@ fn load_entry(file: Pager, edit pages: Pages, id: Address) {
 
 // If the file has no slotted page with this number, nothing is loaded, so no entry is found there.
 fn load_page(file: Pager, edit pages: Pages, number: u32) {
+  claim if are_slotted(old pages) { are_slotted(pages) }
+
   if pages.has(number) or number >= file.page_count or not space_map.is_slotted_page(number) {
     return
   }
@@ -123,6 +125,7 @@ fn load_page(file: Pager, edit pages: Pages, number: u32) {
 // Returns the page's number. It's a new page if no other has room.
 fn load_page_with_room(file: Pager, edit pages: Pages, slot: Slot) -> u32 {
   claim if succeeds { records.has_room(pages, result, slot) }
+  claim if are_slotted(old pages) { are_slotted(pages) }
 
   number = space_map.find_room(file, slot.record_size())
   if number < file.page_count {
@@ -140,8 +143,24 @@ fn load_page_with_room(file: Pager, edit pages: Pages, slot: Slot) -> u32 {
 
 // Saves each page that's no longer as it was loaded.
 fn commit(take file: Pager, loaded: Pages, pages: Pages) {
+  proved require are_slotted(pages)
+
+  claim before Pager.commit(_, changes) { saves_what_changed(changes, loaded, pages) }
+  claim Pager.commit.calls.size <= 1
+  claim if succeeds { Pager.commit returned _ }
+
   var changes = Bodies()
   for number, changed in pages {
+    invariant every other: u32 {
+      if space_map.is_slotted_page(other) {
+        if _rest.has(other) {
+          not changes.has(other)
+        } else {
+          is_saved(changes, loaded, pages, other)
+        }
+      }
+    }
+
     if loaded.get(number) == changed { continue }
     changes[number] = page_format.encode(changed)
 
@@ -150,4 +169,27 @@ fn commit(take file: Pager, loaded: Pages, pages: Pages) {
   }
 
   file.commit(changes)
+}
+
+// ## Proofs
+
+spec fn are_slotted(pages: Pages) -> Bool {
+  every number: u32 {
+    if pages.has(number) { space_map.is_slotted_page(number) }
+  }
+}
+
+// Of the slotted pages, `changes` has just those that aren't as they were loaded.
+spec fn saves_what_changed(changes: Bodies, loaded: Pages, pages: Pages) -> Bool {
+  every number: u32 {
+    if space_map.is_slotted_page(number) { is_saved(changes, loaded, pages, number) }
+  }
+}
+
+spec fn is_saved(changes: Bodies, loaded: Pages, pages: Pages, number: u32) -> Bool {
+  if pages.get(number) is some(changed) and loaded.get(number) != changed {
+    changes.get(number) is some(body) and page_format.decode(body) == changed
+  } else {
+    not changes.has(number)
+  }
 }

@@ -46,6 +46,10 @@ pub fn find_room(file: Pager, record_size: Size) -> u32 {
 pub fn set_room(file: Pager, edit changes: Bodies, number: u32, room: u16) {
   require is_slotted_page(number)
 
+  claim every other: u32 {
+    if is_slotted_page(other) { changes.get(other) == (old changes).get(other) }
+  }
+
   map = map_of(number)
   edit body = changes.get_or_insert_by(map, () => {
     if map < file.page_count { file.read(map) } else { List.filled(body_size, u8(0)) }
