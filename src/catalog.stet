@@ -5,7 +5,7 @@ import io
 import ./page { Address, Description, Page, Slot }
 import ./page_format
 import ./pager { Bodies, Pager }
-import ./records { Pages }
+import ./records { Pages, description_of, is_part_of, location_of, slot_at }
 import ./space_map
 
 pub data Entry { id: Address, description: Description }
@@ -24,24 +24,127 @@ Unreadable is Shown {
   }
 }
 
+// ## The rules
+//
+// They're about the whole catalog, and not just the pages that a command loads.
+
+// The file may hold this catalog, for all that the command has seen of it. A catalog is the file's
+// slotted pages, without any that are damaged.
+spec fn may_hold(catalog: Pages) -> Bool {
+  every pager.open(_, _) returned file { agrees_with_reads(file.page_count, catalog) }
+}
+
+spec fn agrees_with_reads(page_count: u32, catalog: Pages) -> Bool {
+  (every number: u32 {
+    if catalog.has(number) { number < page_count and space_map.is_slotted_page(number) }
+  })
+    and every Pager.read(_, number) returned body {
+      not space_map.is_slotted_page(number) or page_format.decode(body) == catalog.get(number)
+    }
+}
+
+// Committing these changes turns the catalog `before` into `after`.
+spec fn leads_to(changes: Bodies, before: Pages, after: Pages) -> Bool {
+  opaque
+
+  every number: u32 {
+    after.get(number)
+      == if space_map.is_slotted_page(number) and changes.get(number) is some(body) {
+        page_format.decode(body)
+      } else {
+        before.get(number)
+      }
+  }
+}
+
+spec fn harms_nothing_else(before: Pages, after: Pages, id: Address) -> Bool {
+  opaque
+
+  records.keeps_other_entries(before, after, id)
+    and (not records.is_linked(before) or records.is_linked(after))
+}
+
+// ## The operations
+
 pub fn add(folder: Path, description: Description) -> Address {
+  claim before Pager.commit(_, changes) {
+    every before: Pages {
+      every after: Pages {
+        if may_hold(before) and leads_to(changes, before, after) {
+          last records.add returned id
+            and slot_at(before, id) is :vacant
+            and description_of(after, id) == description
+            and harms_nothing_else(before, after, id)
+        }
+      }
+    }
+  }
+
+  claim Pager.commit.calls.size <= 1 and pager.open.calls.size <= 1
+  claim if succeeds { Pager.commit returned _ }
+  claim if succeeds { last records.add returned result }
+
   file = pager.open_to_write(folder)
   var pages = Pages()
   number = load_page_with_room(file, edit pages, :entry(description))
 
   loaded = copy pages
   id = records.add(edit pages, number, description)
-  commit(file, loaded, pages)
+  prove every catalog: Pages {
+    if agrees_with_reads(file.page_count, catalog) { is_part_of(loaded, catalog) }
+  }
+
+  commit(file, loaded, pages, proof_only(id))
   id
 }
 
 pub fn read(folder: Path, id: Address) -> Description {
+  claim every catalog: Pages {
+    if succeeds and may_hold(catalog) { description_of(catalog, id) == result }
+  }
+
+  claim every catalog: Pages {
+    if fails records.Error and may_hold(catalog) { description_of(catalog, id) is none }
+  }
+
+  // The header, the entry's home, and the page that it has moved to.
+  claim Pager.read.calls.size <= 3
+
   var pages = Pages()
   load_entry(pager.open_to_read(folder), edit pages, id)
   records.read(pages, id)
 }
 
 pub fn update(folder: Path, id: Address, description: Description) {
+  claim before Pager.commit(_, changes) {
+    every before: Pages {
+      every after: Pages {
+        if may_hold(before) and leads_to(changes, before, after) {
+          description_of(before, id) is not none
+            and description_of(after, id) == description
+            and harms_nothing_else(before, after, id)
+        }
+      }
+    }
+  }
+
+  claim before Pager.commit(_, changes) {
+    every before: Pages {
+      every after: Pages {
+        if may_hold(before) and leads_to(changes, before, after) {
+          location_of(after, id) == location_of(before, id)
+            or records.outgrows_its_page(before, id, description)
+        }
+      }
+    }
+  }
+
+  claim Pager.commit.calls.size <= 1 and pager.open.calls.size <= 1
+  claim if succeeds { Pager.commit returned _ }
+  claim every catalog: Pages {
+    if fails records.Error and may_hold(catalog) { description_of(catalog, id) is none }
+  }
+
   file = pager.open_to_write(folder)
   var pages = Pages(), spare: u32? = none
   load_entry(file, edit pages, id)
@@ -51,17 +154,51 @@ pub fn update(folder: Path, id: Address, description: Description) {
 
   loaded = copy pages
   records.update(edit pages, id, description, spare)
-  commit(file, loaded, pages)
+  prove every catalog: Pages {
+    if agrees_with_reads(file.page_count, catalog) { is_part_of(loaded, catalog) }
+  }
+
+  commit(file, loaded, pages, proof_only(id))
 }
 
 pub fn delete(folder: Path, id: Address) {
+  claim before Pager.commit(_, changes) {
+    every before: Pages {
+      every after: Pages {
+        if may_hold(before) and leads_to(changes, before, after) {
+          description_of(before, id) is not none
+            and slot_at(after, id) is :deleted
+            and harms_nothing_else(before, after, id)
+        }
+      }
+    }
+  }
+
+  claim Pager.commit.calls.size <= 1 and pager.open.calls.size <= 1
+  claim if succeeds { Pager.commit returned _ }
+  claim every catalog: Pages {
+    if fails records.Error and may_hold(catalog) { description_of(catalog, id) is none }
+  }
+
   file = pager.open_to_write(folder)
   var pages = Pages()
   load_entry(file, edit pages, id)
 
   loaded = copy pages
   records.delete(edit pages, id)
-  commit(file, loaded, pages)
+  prove every before: Pages {
+    every after: Pages {
+      if is_part_of(loaded, before) and records.is_written_back(pages, before, after) {
+        description_of(before, id) is not none
+          and slot_at(after, id) is :deleted
+          and harms_nothing_else(before, after, id)
+      }
+    }
+  } by {
+    records.holds_of_catalog(loaded, pages, id, before, after)
+  }
+
+  commit(file, loaded, pages, proof_only(id))
 }
 
 // Goes on past damage, so that one bad page doesn't hide the rest of the catalog.
@@ -106,14 +243,28 @@ pub fn layout(folder: Path) -> Pages {
 // Loads an entry's home, and the page that it has moved to.
 fn load_entry(file: Pager, edit pages: Pages, id: Address) {
   claim Pager.read.calls.size <= 2
+  claim every catalog: Pages {
+    if agrees_with_reads(file.page_count, catalog) and is_part_of(old pages, catalog) {
+      is_part_of(pages, catalog) and (fails or has_loaded(pages, catalog, id))
+    }
+  }
 
   load_page(file, edit pages, id.page)
-  load_page(file, edit pages, records.location_of(pages, id).page)
+  load_page(file, edit pages, location_of(pages, id).page)
 }
 
 // If the file has no slotted page with this number, nothing is loaded, so no entry is found there.
 fn load_page(file: Pager, edit pages: Pages, number: u32) {
   claim if are_slotted(old pages) { are_slotted(pages) }
+  claim every other: u32 {
+    if (old pages).has(other) { pages.get(other) == (old pages).get(other) }
+  }
+
+  claim every catalog: Pages {
+    if agrees_with_reads(file.page_count, catalog) and is_part_of(old pages, catalog) {
+      is_part_of(pages, catalog) and (fails or pages.has(number) or not catalog.has(number))
+    }
+  }
 
   if pages.has(number) or number >= file.page_count or not space_map.is_slotted_page(number) {
     return
@@ -126,6 +277,13 @@ fn load_page(file: Pager, edit pages: Pages, number: u32) {
 fn load_page_with_room(file: Pager, edit pages: Pages, slot: Slot) -> u32 {
   claim if succeeds { records.has_room(pages, result, slot) }
   claim if are_slotted(old pages) { are_slotted(pages) }
+  claim every catalog: Pages {
+    if agrees_with_reads(file.page_count, catalog) and is_part_of(old pages, catalog) {
+      is_part_of(pages, catalog) and every id: Address {
+        if has_loaded(old pages, catalog, id) { has_loaded(pages, catalog, id) }
+      }
+    }
+  }
 
   number = space_map.find_room(file, slot.record_size())
   if number < file.page_count {
@@ -142,10 +300,21 @@ fn load_page_with_room(file: Pager, edit pages: Pages, slot: Slot) -> u32 {
 }
 
 // Saves each page that's no longer as it was loaded.
-fn commit(take file: Pager, loaded: Pages, pages: Pages) {
-  proved require are_slotted(pages)
+fn commit(take file: Pager, loaded: Pages, pages: Pages, id: ProofOnly<Address>) {
+  proved require are_slotted(pages), records.has_same_pages(loaded, pages)
+  proved require records.changes_only(loaded, pages, id)
 
   claim before Pager.commit(_, changes) { saves_what_changed(changes, loaded, pages) }
+  claim before Pager.commit(_, changes) {
+    every before: Pages {
+      every after: Pages {
+        if is_part_of(loaded, before) and leads_to(changes, before, after) {
+          carries_over(loaded, pages, id, before, after)
+        }
+      }
+    }
+  }
+
   claim Pager.commit.calls.size <= 1
   claim if succeeds { Pager.commit returned _ }
 
@@ -168,19 +337,40 @@ fn commit(take file: Pager, loaded: Pages, pages: Pages) {
     space_map.set_room(file, edit changes, number, u16(max(changed.room(), 0)))
   }
 
+  prove saves_what_changed(changes, loaded, pages)
+  prove every before: Pages {
+    every after: Pages {
+      if is_part_of(loaded, before) and leads_to(changes, before, after) {
+        carries_over(loaded, pages, id, before, after)
+      }
+    }
+  } by {
+    holds_once_saved(changes, loaded, pages, id, before, after)
+  }
+
   file.commit(changes)
 }
 
 // ## Proofs
 
 spec fn are_slotted(pages: Pages) -> Bool {
+  opaque
+
   every number: u32 {
     if pages.has(number) { space_map.is_slotted_page(number) }
   }
 }
 
+// The entry's home and its record are among these pages, if the catalog has them.
+spec fn has_loaded(pages: Pages, catalog: Pages, id: Address) -> Bool {
+  slot_at(pages, id) == slot_at(catalog, id)
+    and slot_at(pages, location_of(catalog, id)) == slot_at(catalog, location_of(catalog, id))
+}
+
 // Of the slotted pages, `changes` has just those that aren't as they were loaded.
 spec fn saves_what_changed(changes: Bodies, loaded: Pages, pages: Pages) -> Bool {
+  opaque
+
   every number: u32 {
     if space_map.is_slotted_page(number) { is_saved(changes, loaded, pages, number) }
   }
@@ -192,4 +382,41 @@ spec fn is_saved(changes: Bodies, loaded: Pages, pages: Pages, number: u32) -> B
   } else {
     not changes.has(number)
   }
+}
+
+// What happened to the entry `id` in the loaded pages has happened to it in the whole catalog.
+spec fn carries_over(
+  loaded: Pages,
+  pages: Pages,
+  id: Address,
+  before: Pages,
+  after: Pages,
+) -> Bool {
+  has_loaded(loaded, before, id)
+    and has_loaded(pages, after, id)
+    and harms_nothing_else(before, after, id)
+    and every description: Description {
+      if records.outgrows_its_page(loaded, id, description) {
+        records.outgrows_its_page(before, id, description)
+      }
+    }
+}
+
+proof fn holds_once_saved(
+  changes: Bodies,
+  loaded: Pages,
+  pages: Pages,
+  id: Address,
+  before: Pages,
+  after: Pages,
+) {
+  require saves_what_changed(changes, loaded, pages), leads_to(changes, before, after)
+  require records.changes_only(loaded, pages, id), records.has_same_pages(loaded, pages)
+  require are_slotted(pages), is_part_of(loaded, before)
+
+  claim carries_over(loaded, pages, id, before, after)
+
+  prove records.is_written_back(pages, before, after)
+
+  records.holds_of_catalog(loaded, pages, id, before, after)
 }

@@ -59,6 +59,8 @@ pub spec fn keeps_other_entries(before: Pages, after: Pages, id: Address) -> Boo
 // took. Unlike `is_linked`, this asks nothing of pointers to or from pages that aren't loaded, so
 // it's what carries the rules above from a few pages to the whole catalog.
 pub spec fn changes_only(before: Pages, after: Pages, id: Address) -> Bool {
+  opaque
+
   from = location_of(before, id)
   to = location_of(after, id)
   (description_of(before, id) is not none or slot_at(before, id) is :vacant)
@@ -74,12 +76,16 @@ pub spec fn changes_only(before: Pages, after: Pages, id: Address) -> Bool {
 }
 
 pub spec fn has_same_pages(before: Pages, after: Pages) -> Bool {
+  opaque
+
   every number: u32 { after.has(number) == before.has(number) }
 }
 
 // With this description, the entry's record would overflow the page that it's in, even if nothing
 // were wasted there.
 pub spec fn outgrows_its_page(pages: Pages, id: Address, description: Description) -> Bool {
+  opaque
+
   location = location_of(pages, id)
   needed = if location == id { description.size } else { page.address_size + description.size }
   pages.get(location.page) is some(found)
@@ -262,8 +268,10 @@ fn replace(edit pages: Pages, address: Address, take slot: Slot) {
 
 // Each of these pages is as the catalog has it. One that the catalog doesn't have yet is empty.
 pub spec fn is_part_of(pages: Pages, catalog: Pages) -> Bool {
-  every address: Address {
-    if pages.has(address.page) { slot_at(pages, address) == slot_at(catalog, address) }
+  opaque
+
+  every number: u32 {
+    if pages.get(number) is some(found) { found == (catalog.get(number) else Page.empty()) }
   }
 }
 
@@ -289,6 +297,10 @@ pub proof fn holds_of_catalog(
   claim slot_at(before, id) == slot_at(loaded, id) and slot_at(after, id) == slot_at(changed, id)
   claim description_of(before, id) == description_of(loaded, id)
   claim description_of(after, id) == description_of(changed, id)
+  claim every description: Description {
+    if outgrows_its_page(loaded, id, description) { outgrows_its_page(before, id, description) }
+  }
+
   claim keeps_other_entries(before, after, id)
   claim if is_linked(before) { is_linked(after) }
 
