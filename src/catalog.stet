@@ -31,16 +31,23 @@ Unreadable is Shown {
 // The file may hold this catalog, for all that the command has seen of it. A catalog is the file's
 // slotted pages, without any that are damaged.
 spec fn may_hold(catalog: Pages) -> Bool {
-  every pager.open(_, _) returned file { agrees_with_reads(file.page_count, catalog) }
+  every pager.open(_, _) returned file { agrees_with_reads(file, catalog) }
 }
 
-spec fn agrees_with_reads(page_count: u32, catalog: Pages) -> Bool {
+spec fn agrees_with_reads(file: Pager, catalog: Pages) -> Bool {
   (every number: u32 {
-    if catalog.has(number) { number < page_count and space_map.is_slotted_page(number) }
+    if catalog.has(number) {
+      number < file.page_count and space_map.is_slotted_page(number)
+    }
   })
     and every Pager.read(_, number) returned body {
       not space_map.is_slotted_page(number) or page_format.decode(body) == catalog.get(number)
     }
+}
+
+// Only a listing goes on past a page that it can't read, and its catalog is then the other pages.
+spec fn lacks_unread_pages(catalog: Pages) -> Bool {
+  every Pager.read(_, number) failed _ { not catalog.has(number) }
 }
 
 // Committing these changes turns the catalog `before` into `after`.
@@ -62,6 +69,33 @@ spec fn harms_nothing_else(before: Pages, after: Pages, id: Address) -> Bool {
 
   records.keeps_other_entries(before, after, id)
     and (not records.is_linked(before) or records.is_linked(after))
+}
+
+spec fn is_entry_of(catalog: Pages, entry: Entry) -> Bool {
+  description_of(catalog, entry.id) == entry.description
+}
+
+// The identifiers rise, so none comes twice.
+spec fn is_in_order(entries: [Entry]) -> Bool {
+  every j in 0..entries.size {
+    every i in 0..j {
+      (entries[i].id.page, entries[i].id.slot) < (entries[j].id.page, entries[j].id.slot)
+    }
+  }
+}
+
+spec fn is_lost(catalog: Pages, item: Unreadable) -> Bool {
+  match item {
+    :page(number) => space_map.is_slotted_page(number) and not catalog.has(number)
+    :entry(id) => slot_at(catalog, id) is :forward(_) and description_of(catalog, id) is none
+  }
+}
+
+spec fn page_of(item: Unreadable) -> u32 {
+  match item {
+    :page(number) => number
+    :entry(id) => id.page
+  }
 }
 
 // ## The operations
@@ -91,7 +125,7 @@ pub fn add(folder: Path, description: Description) -> Address {
   loaded = copy pages
   id = records.add(edit pages, number, description)
   prove every catalog: Pages {
-    if agrees_with_reads(file.page_count, catalog) { is_part_of(loaded, catalog) }
+    if agrees_with_reads(file, catalog) { is_part_of(loaded, catalog) }
   }
 
   commit(file, loaded, pages, proof_only(id))
@@ -155,7 +189,7 @@ pub fn update(folder: Path, id: Address, description: Description) {
   loaded = copy pages
   records.update(edit pages, id, description, spare)
   prove every catalog: Pages {
-    if agrees_with_reads(file.page_count, catalog) { is_part_of(loaded, catalog) }
+    if agrees_with_reads(file, catalog) { is_part_of(loaded, catalog) }
   }
 
   commit(file, loaded, pages, proof_only(id))
@@ -186,16 +220,8 @@ pub fn delete(folder: Path, id: Address) {
 
   loaded = copy pages
   records.delete(edit pages, id)
-  prove every before: Pages {
-    every after: Pages {
-      if is_part_of(loaded, before) and records.is_written_back(pages, before, after) {
-        description_of(before, id) is not none
-          and slot_at(after, id) is :deleted
-          and harms_nothing_else(before, after, id)
-      }
-    }
-  } by {
-    records.holds_of_catalog(loaded, pages, id, before, after)
+  prove every catalog: Pages {
+    if agrees_with_reads(file, catalog) { is_part_of(loaded, catalog) }
   }
 
   commit(file, loaded, pages, proof_only(id))
@@ -203,24 +229,92 @@ pub fn delete(folder: Path, id: Address) {
 
 // Goes on past damage, so that one bad page doesn't hide the rest of the catalog.
 pub fn list(folder: Path) -> Listing {
+  // It has every entry under its own identifier, with its description, and nothing else.
+  claim every catalog: Pages {
+    if succeeds and may_hold(catalog) and lacks_unread_pages(catalog) {
+      every entry: Entry { result.entries.has(entry) == is_entry_of(catalog, entry) }
+    }
+  }
+
+  claim if succeeds { is_in_order(result.entries) }
+
+  // It names each damaged page, and each entry whose record is lost, and nothing else.
+  claim every catalog: Pages {
+    if succeeds and may_hold(catalog) and lacks_unread_pages(catalog) {
+      any pager.open(_, _) returned file {
+        every item: Unreadable {
+          result.unreadable.has(item)
+            == (page_of(item) < file.page_count and is_lost(catalog, item))
+        }
+      }
+    }
+  }
+
   // A read of the disk that fails isn't damage, so it's never passed over.
   claim if succeeds { io.File.read_exact never failed }
 
   file = pager.open_to_read(folder)
   var listing = Listing {}
   for number in 0..file.page_count {
-    var pages = Pages()
-    load_page(file, edit pages, number) catch pager.Error(_) {
-      listing.unreadable.push(:page(number))
-      continue
+    invariant is_in_order(listing.entries)
+    invariant every entry in listing.entries { entry.id.page < number }
+    invariant every catalog: Pages {
+      if is_readable_part(file, catalog) { lists_pages(listing, catalog, 0, number) }
     }
 
-    for id in records.ids_on_page(pages, number) {
-      if read_if_sound(file, edit pages, id) is some(description) {
-        listing.entries.push(Entry { id, description })
-      } else {
-        listing.unreadable.push(:entry(id))
+    on_page = list_page(file, number)
+    listing.entries.append(take on_page.entries)
+    listing.unreadable.append(take on_page.unreadable)
+  }
+
+  listing
+}
+
+// Lists the entries whose home is this page.
+fn list_page(file: Pager, number: u32) -> Listing {
+  require number < file.page_count
+
+  claim if succeeds { is_in_order(result.entries) }
+  claim if succeeds {
+    every entry in result.entries { entry.id.page == number }
+  }
+
+  claim if succeeds { io.File.read_exact never failed }
+  claim every catalog: Pages {
+    if succeeds and is_readable_part(file, catalog) {
+      lists_pages(result, catalog, number, number + 1)
+    }
+  }
+
+  var pages = Pages(), listing = Listing {}
+  load_page(file, edit pages, number) catch pager.Error(_) {
+    return Listing { unreadable: [:page(number)] }
+  }
+
+  ids = records.ids_on_page(pages, number)
+  prove every catalog: Pages {
+    if is_readable_part(file, catalog) {
+      not is_lost(catalog, :page(number)) and every id: Address {
+        ids.has(id) == (id.page == number and slot_at(catalog, id) is :entry(_) | :forward(_))
       }
+    }
+  }
+
+  for done, id in ids {
+    invariant io.File.read_exact never failed
+    invariant is_in_order(listing.entries)
+    invariant every entry in listing.entries { ids[..done].has(entry.id) }
+    invariant every catalog: Pages {
+      if is_readable_part(file, catalog) {
+        is_part_of(pages, catalog) and lists_ids(listing, catalog, ids[..done])
+      }
+    }
+
+    prove every earlier in ids[..done] { earlier.page == id.page and earlier.slot < id.slot }
+    if read_if_sound(file, edit pages, id) is some(description) {
+      listing.entries.push(Entry { id, description })
+    } else {
+      listing.unreadable.push(:entry(id))
     }
   }
 
@@ -228,6 +322,12 @@ pub fn list(folder: Path) -> Listing {
 }
 
 fn read_if_sound(file: Pager, edit pages: Pages, id: Address) -> Description? {
+  claim every catalog: Pages {
+    if succeeds and is_readable_part(file, catalog) and is_part_of(old pages, catalog) {
+      is_part_of(pages, catalog) and result == description_of(catalog, id)
+    }
+  }
+
   load_entry(file, edit pages, id) catch pager.Error(_) { return none }
   records.read(pages, id) catch records.Error(_) { return none }
 }
@@ -244,8 +344,14 @@ pub fn layout(folder: Path) -> Pages {
 fn load_entry(file: Pager, edit pages: Pages, id: Address) {
   claim Pager.read.calls.size <= 2
   claim every catalog: Pages {
-    if agrees_with_reads(file.page_count, catalog) and is_part_of(old pages, catalog) {
+    if agrees_with_reads(file, catalog) and is_part_of(old pages, catalog) {
       is_part_of(pages, catalog) and (fails or has_loaded(pages, catalog, id))
+    }
+  }
+
+  claim every catalog: Pages {
+    if fails and is_readable_part(file, catalog) and is_part_of(old pages, catalog) {
+      description_of(catalog, id) is none
     }
   }
 
@@ -261,10 +367,18 @@ fn load_page(file: Pager, edit pages: Pages, number: u32) {
   }
 
   claim every catalog: Pages {
-    if agrees_with_reads(file.page_count, catalog) and is_part_of(old pages, catalog) {
+    if agrees_with_reads(file, catalog) and is_part_of(old pages, catalog) {
       is_part_of(pages, catalog) and (fails or pages.has(number) or not catalog.has(number))
     }
   }
+
+  claim every catalog: Pages {
+    if is_readable_part(file, catalog) and not (old pages).has(number) {
+      fails == (number < file.page_count and is_lost(catalog, :page(number)))
+    }
+  }
+
+  claim if (old pages).has(number) { succeeds }
 
   if pages.has(number) or number >= file.page_count or not space_map.is_slotted_page(number) {
     return
@@ -278,7 +392,7 @@ fn load_page_with_room(file: Pager, edit pages: Pages, slot: Slot) -> u32 {
   claim if succeeds { records.has_room(pages, result, slot) }
   claim if are_slotted(old pages) { are_slotted(pages) }
   claim every catalog: Pages {
-    if agrees_with_reads(file.page_count, catalog) and is_part_of(old pages, catalog) {
+    if agrees_with_reads(file, catalog) and is_part_of(old pages, catalog) {
       is_part_of(pages, catalog) and every id: Address {
         if has_loaded(old pages, catalog, id) { has_loaded(pages, catalog, id) }
       }
@@ -365,6 +479,31 @@ spec fn are_slotted(pages: Pages) -> Bool {
 spec fn has_loaded(pages: Pages, catalog: Pages, id: Address) -> Bool {
   slot_at(pages, id) == slot_at(catalog, id)
     and slot_at(pages, location_of(catalog, id)) == slot_at(catalog, location_of(catalog, id))
+}
+
+spec fn is_readable_part(file: Pager, catalog: Pages) -> Bool {
+  agrees_with_reads(file, catalog) and lacks_unread_pages(catalog)
+}
+
+// The listing is that of the pages in `from..to`.
+spec fn lists_pages(listing: Listing, catalog: Pages, from: Int, to: Int) -> Bool {
+  (every entry: Entry {
+    listing.entries.has(entry) == (from <= entry.id.page < to and is_entry_of(catalog, entry))
+  })
+    and every item: Unreadable {
+      listing.unreadable.has(item) == (from <= page_of(item) < to and is_lost(catalog, item))
+    }
+}
+
+// The listing is that of these identifiers.
+spec fn lists_ids(listing: Listing, catalog: Pages, ids: [Address]) -> Bool {
+  (every entry: Entry {
+    listing.entries.has(entry) == (ids.has(entry.id) and is_entry_of(catalog, entry))
+  })
+    and every item: Unreadable {
+      listing.unreadable.has(item)
+        == (item is :entry(id) and ids.has(id) and description_of(catalog, id) is none)
+    }
 }
 
 // Of the slotted pages, `changes` has just those that aren't as they were loaded.
