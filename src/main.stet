@@ -66,6 +66,11 @@ fn description_from(argument: Text?) -> Description {
 
 // Drops one final newline, as `read` adds one.
 fn read_input() -> List<u8> {
+  claim if succeeds {
+    last io.read_stdin returned input
+      and input == if input.last() == '\n' { result + ['\n'] } else { result }
+  }
+
   var input = io.read_stdin(max_description_size + 1) catch io.Error { reason: :too_large, .. } {
     fail BadDescription.too_long
   }
@@ -78,13 +83,27 @@ fn read_input() -> List<u8> {
 
 fn print(text: Str) { io.with_stdout(add => add(text)) }
 
+// Each entry's line, once and in order.
+spec fn lines_of(entries: [catalog.Entry]) -> [u8] {
+  entries.flat_map(entry => report.listing_line(entry).bytes)
+}
+
 fn print_listing(listing: catalog.Listing) {
+  claim if succeeds or fails IncompleteListing(_) { io.printed() == lines_of(listing.entries) }
+  claim if succeeds { listing.unreadable.is_empty() }
+
   io.with_stdout(add => for entry in listing.entries { add(report.listing_line(entry)) })
   for unreadable in listing.unreadable { Log.line("coins: {unreadable}") }
   if not listing.unreadable.is_empty() { fail IncompleteListing {} }
 }
 
 fn run(folder: Path, command: Command) {
+  claim if command is :list and succeeds {
+    any catalog.list(_) returned listing {
+      listing.unreadable.is_empty() and io.printed() == lines_of(listing.entries)
+    }
+  }
+
   match command {
     :init => pager.create(folder)
     :add(description) => {

@@ -31,8 +31,13 @@ fn byte_count(size: Int) -> Text { size.with_noun("byte", "bytes") }
 
 // Escapes whatever could pass for another line of a listing, or control the terminal.
 fn on_one_line(description: Str) -> Text {
+  // It has none of ASCII's control characters, such as a newline, a tab or an escape.
+  claim every byte in result.bytes { byte >= 0x20 and byte != 0x7f }
+
   var line = ""
   for char in description.chars {
+    invariant every byte in line.bytes { byte >= 0x20 and byte != 0x7f }
+
     match char {
       '\\' => line.add(`\\`)
       '\n' => line.add(`\n`)
