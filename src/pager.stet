@@ -114,6 +114,52 @@ pub fn Pager.commit(take self, take changes: Bodies) {
   claim before io.File.write_at(_, _, _) { io.save returned _ and not io.File.sync called }
   claim before io.remove(_, _) { io.File.sync returned _ }
   claim if succeeds { io.remove returned _ }
+  claim if fails and io.remove called { fails Error.unconfirmed(_) }
+
+  // Each write is of one whole page. Unless that page is new, the journal has it as it was read.
+  claim before io.File.write_at(_, at, sealed) {
+    at % page_size == 0
+      and sealed.size == page_size
+      and last save_journal(_, journal) returned _
+      and (at >= offset_of(@page_count) or journal.originals.has(u32(at / page_size)))
+  }
+
+  claim before save_journal(folder, journal) {
+    folder == @folder and not io.File.write_at called and every number, body in journal.originals {
+      any Pager.read(_, asked) returned found { asked == number and found == body }
+    }
+  }
+
+  // It takes effect only when every change has been written.
+  claim before io.remove(path, durable) {
+    path == journal_path(@folder) and durable and has_written(old changes)
+  }
+
+  claim before io.remove(_, _) {
+    (every number, _ in old changes { number < @page_count })
+      or io.File.write_at(_, 0, _) returned _
+  }
+
+  // Nothing else is written, but for a header that counts the old pages and the new.
+  claim before io.File.write_at(_, at, sealed) {
+    if at == 0 {
+      sealed.le32(magic.size) is some(count)
+        and count >= @page_count
+        and every number, _ in old changes { number < count }
+    } else {
+      any number, body in old changes {
+        at == offset_of(number) and is_sealed(sealed, number, body)
+      }
+    }
+  }
+
+  claim never uses files except [
+    files.read,
+    save_journal,
+    io.File.write_at,
+    io.File.sync,
+    io.remove,
+  ]
 
   page_count = @page_count + u32(changes.count((number, _) => number >= @page_count))
   if changes.any((number, _) => number == 0 or number >= page_count) {
@@ -124,6 +170,14 @@ pub fn Pager.commit(take self, take changes: Bodies) {
 
   var originals = Bodies()
   for number, _ in changes {
+    invariant every other: u32 {
+      originals.has(other) == (other < @page_count and changes.has(other) and not _rest.has(other))
+    }
+
+    invariant every other, body in originals {
+      any Pager.read(_, asked) returned found { asked == other and found == body }
+    }
+
     if number < @page_count { originals[number] = @read(number) }
   }
 
@@ -162,7 +216,21 @@ fn read_journal(folder: Path) -> Journal? {
 }
 
 fn write_pages(file: io.File, bodies: Bodies) {
+  claim if succeeds { has_written(bodies) }
+
   for number, body in bodies { file.write_at(offset_of(number), seal(number, body)) }
+}
+
+spec fn has_written(bodies: Bodies) -> Bool {
+  every number, body in bodies {
+    any io.File.write_at(_, at, sealed) returned _ {
+      at == offset_of(number) and is_sealed(sealed, number, body)
+    }
+  }
+}
+
+spec fn is_sealed(sealed: [u8], number: u32, body: Body) -> Bool {
+  sealed == body + checksum(number, body).le_bytes()[..]
 }
 
 fn pages_path(folder: Path) -> Path { "{folder}/pages" }
@@ -172,6 +240,8 @@ fn journal_path(folder: Path) -> Path { "{folder}/journal" }
 fn offset_of(number: u32) -> Int { Int(number) * page_size }
 
 fn header(page_count: u32) -> Body {
+  claim result.le32(magic.size) == page_count
+
   var body = copy magic.bytes
   body.put_le32(page_count)
   body.grow_to(body_size, 0)
@@ -182,6 +252,8 @@ fn header(page_count: u32) -> Body {
 fn checksum(number: u32, body: [u8]) -> u32 { crc.crc32c(crc.crc32c(0, number.le_bytes()), body) }
 
 fn seal(number: u32, body: Body) -> List<u8> {
+  claim is_sealed(result, number, body)
+
   var sealed = copy body
   sealed.put_le32(checksum(number, body))
   sealed
