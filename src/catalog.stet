@@ -415,7 +415,7 @@ fn load_page_with_room(file: Pager, edit pages: Pages, slot: Slot) -> u32 {
 
 // Saves each page that's no longer as it was loaded.
 fn commit(take file: Pager, loaded: Pages, pages: Pages, id: ProofOnly<Address>) {
-  proved require are_slotted(pages), records.has_same_pages(loaded, pages)
+  proved require file.is_recovered(), are_slotted(pages), records.has_same_pages(loaded, pages)
   proved require records.changes_only(loaded, pages, id)
 
   claim before Pager.commit(_, changes) { saves_what_changed(changes, loaded, pages) }

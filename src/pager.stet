@@ -69,12 +69,29 @@ pub fn create(folder: Path) {
 pub fn open_to_read(folder: Path) -> Pager { open(folder, is_writer: false) }
 
 pub fn open_to_write(folder: Path) -> Pager {
+  claim before io.File.lock(_, _, is_shared) { not is_shared }
+  claim if succeeds { result.is_recovered() }
+  claim if succeeds {
+    last read_journal(_) returned found
+      and (found is none or any Pager.roll_back(_, journal) returned _ { found == journal })
+  }
+
   var pager = open(folder, is_writer: true)
   if pager.journal.take() is some(journal) { pager.roll_back(journal) }
   pager
 }
 
+// No interrupted commit is waiting to be undone.
+pub spec fn Pager.is_recovered(self) -> Bool { @journal is none }
+
 fn open(folder: Path, is_writer: Bool) -> Pager {
+  // Otherwise it could take a running commit's journal for an interrupted one's.
+  claim before io.read(_, _) { io.File.lock returned _ }
+  claim before io.File.read_exact(_, _, _) { read_journal returned _ }
+  claim if succeeds {
+    last read_journal(_) returned found and result.journal == found
+  }
+
   file = open_pages(folder, is_writer) catch io.Error { reason: :missing, .. } {
     fail Error.no_catalog
   }
@@ -103,6 +120,18 @@ fn Pager.read_header(self) -> u32 {
 pub fn Pager.read(self, number: u32) -> Body {
   require number < @page_count
 
+  // A page that's in the journal comes from there, whatever a kill has left in the file. Any other
+  // is read from its own place, and has the right checksum.
+  claim if @journal is some(journal) and journal.originals.get(number) is some(body) {
+    succeeds and result == body
+  } else if succeeds {
+    any io.File.read_exact(_, at, _) returned some(sealed) {
+      at == offset_of(number) and is_sealed(sealed, number, result)
+    }
+  }
+
+  claim if succeeds or fails Error(_) { io.File.read_exact never failed }
+
   if @journal is some(journal) and journal.originals.get(number) is some(body) { return body }
 
   sealed = @file.read_exact(offset_of(number), page_size) else fail Error.damaged_page(number)
@@ -111,6 +140,9 @@ pub fn Pager.read(self, number: u32) -> Body {
 
 // Writes all of these pages or none. Any that are new have to follow the last page, with no gap.
 pub fn Pager.commit(take self, take changes: Bodies) {
+  // Or its journal would replace one that's still needed.
+  proved require @is_recovered()
+
   claim before io.File.write_at(_, _, _) { io.save returned _ and not io.File.sync called }
   claim before io.remove(_, _) { io.File.sync returned _ }
   claim if succeeds { io.remove returned _ }
@@ -191,6 +223,20 @@ pub fn Pager.commit(take self, take changes: Bodies) {
 fn Pager.roll_back(self, journal: Journal) {
   claim before io.File.write_at(_, _, _) { io.sync returned _ and not io.File.sync called }
   claim before io.remove(_, _) { io.File.sync returned _ }
+  claim if succeeds { io.remove returned _ }
+
+  // It puts back every page in the journal, and writes nothing else.
+  claim before io.remove(path, _) {
+    path == journal_path(@folder) and has_written(journal.originals)
+  }
+
+  claim before io.File.write_at(_, at, sealed) {
+    any number, body in journal.originals {
+      at == offset_of(number) and is_sealed(sealed, number, body)
+    }
+  }
+
+  claim before io.File.resize(_, size) { size == offset_of(@page_count) }
 
   // The commit may have been killed before its journal's name was durable.
   io.sync(@folder)
@@ -202,17 +248,52 @@ fn Pager.roll_back(self, journal: Journal) {
 
 // The journal gets its name only once it's complete, so it's never torn.
 fn save_journal(folder: Path, journal: Journal) {
-  encoded = bytes.encode(journal)
-  io.save(journal_path(folder), concat([crc.crc32c(0, encoded).le_bytes(), encoded]))
+  claim if succeeds {
+    any io.save(path, saved, durable) returned _ {
+      path == journal_path(folder) and durable and holds_journal(saved, journal)
+    }
+  }
+
+  io.save(journal_path(folder), encode_journal(journal))
 }
 
 fn read_journal(folder: Path) -> Journal? {
-  saved = io.read(journal_path(folder)) catch io.Error { reason: :missing, .. } { return none }
-  if saved.size < 4 or saved.load_le32(0) != crc.crc32c(0, saved[4..]) {
-    fail Error.damaged_journal
+  claim before io.read(path, _) { path == journal_path(folder) }
+  claim if succeeds {
+    result is not none or io.read failed io.Error { reason: :missing, .. }
   }
 
-  bytes.try_decode<Journal>(saved[4..]) else fail Error.damaged_journal
+  // A journal reads back as it was saved.
+  claim every io.read(_, _) returned saved {
+    every journal: Journal {
+      if holds_journal(saved, journal) { succeeds and result == journal }
+    }
+  }
+
+  saved = io.read(journal_path(folder)) catch io.Error { reason: :missing, .. } { return none }
+  decode_journal(saved) else fail Error.damaged_journal
+}
+
+fn encode_journal(journal: Journal) -> List<u8> {
+  claim holds_journal(result, journal)
+
+  encoded = bytes.encode(journal)
+  concat([crc.crc32c(0, encoded).le_bytes(), encoded])
+}
+
+fn decode_journal(saved: [u8]) -> Journal? {
+  claim every journal: Journal {
+    if holds_journal(saved, journal) { result == journal }
+  }
+
+  if saved.size < 4 or saved.load_le32(0) != crc.crc32c(0, saved[4..]) { return none }
+  bytes.try_decode<Journal>(saved[4..])
+}
+
+spec fn holds_journal(saved: [u8], journal: Journal) -> Bool {
+  saved.size >= 4
+    and saved.le32(0) == crc.crc32c(0, saved[4..])
+    and bytes.spells(saved[4..], journal)
 }
 
 fn write_pages(file: io.File, bodies: Bodies) {
