@@ -59,6 +59,14 @@ const damaged: u8 = 3
 const io_failed: u8 = 4
 
 fn description_from(argument: Text?) -> Description {
+  claim if succeeds {
+    if argument is some(word) {
+      result.bytes == system.raw_name_bytes(word)
+    } else {
+      last read_input returned input and result.bytes == input
+    }
+  }
+
   given = if argument is some(word) { system.raw_name_bytes(word) } else { read_input() }
   text = given.utf8() else fail BadDescription.not_utf8
   Description.of(text) else fail BadDescription.too_long
@@ -98,6 +106,21 @@ fn print_listing(listing: catalog.Listing) {
 }
 
 fn run(folder: Path, command: Command) {
+  // A description goes into the catalog and comes out of it just as it is.
+  claim before catalog.add(_, given) { last description_from(_) returned given }
+  claim before catalog.update(_, _, given) { last description_from(_) returned given }
+  claim if command is :read(id) and succeeds {
+    any catalog.read(_, asked) returned description {
+      asked == id and io.printed() == description.bytes + ['\n']
+    }
+  }
+
+  claim if command is :add(_) and succeeds {
+    any catalog.add(_, _) returned id { io.printed() == "{id}\n".bytes }
+  }
+
+  claim if command is :update(id, _) and succeeds { catalog.update(_, id, _) returned _ }
+  claim if command is :delete(id) and succeeds { catalog.delete(_, id) returned _ }
   claim if command is :list and succeeds {
     any catalog.list(_) returned listing {
       listing.unreadable.is_empty() and io.printed() == lines_of(listing.entries)
@@ -119,6 +142,8 @@ fn run(folder: Path, command: Command) {
 }
 
 fn main() -> u8 {
+  claim if result == 0 { run never failed }
+
   options = cli.read<Options>("coins") catch e { return cli.report(e) }
   run(options.catalog.path(), options.command) catch failure {
     exit_code = match failure {

@@ -50,3 +50,9 @@ test "vacant slots at the end of the directory give their space back" {
   page.replace(1, :vacant)
   expect page == Page.empty()
 }
+
+test "an identifier is read as it was printed" (id: Address) { expect Address.read("{id}") == id }
+
+test "the largest identifier is read" {
+  expect Address.read("4294967295:65535") == Address { page: u32.max_value(), slot: 65535 }
+}
