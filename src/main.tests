@@ -240,6 +240,22 @@ test "a listing goes on past a damaged page, and says what it left out" with sce
   })
 }
 
+test "a listing names every damaged page" with scenarios {
+  with_crowded_catalog(() => {
+    for number in 2..=4 { damage_page(number) }
+    expect run_command("shop list") == CommandResult {
+      exit_code: 3,
+      stderr: """
+        coins: page 2 is damaged, so any entries on it are left out
+        coins: page 3 is damaged, so any entries on it are left out
+        coins: page 4 is damaged, so any entries on it are left out
+        coins: the listing is incomplete
+
+        """,
+    }
+  })
+}
+
 test "a broken pointer is damage, and not a missing entry" with scenarios {
   with_crowded_catalog(() => {
     forge_byte(3, 2, 0)  // The slot that 2:1 forwards to is now vacant.
@@ -269,6 +285,37 @@ test "a failed read of the disk is reported as that, and not as damage" with sce
     }
 
     panic("the command made more calls than were tried")
+  })
+}
+
+test "a failed write exits with 4, and says so if the entry may have changed" with scenarios {
+  changes_that_pass = each(0..=14)
+  with_crowded_catalog(() => {
+    before = shop("list")
+    main_host().edit_disk(disk => { disk.failing_changes = [changes_that_pass] })
+    outcome = run_command("shop update 2:1", input: "n".repeat(3000))
+    has_failed = main_host().edit_disk(disk => replace(edit disk.failing_changes, []).is_empty())
+    if changes_that_pass == 14 { expect not has_failed }  // So no change was left out.
+
+    expect outcome.exit_code == if has_failed { 4 } else { 0 }
+    after = before.replace("d".repeat(2000), "n".repeat(3000))
+    if outcome.stderr.starts_with("coins: the change may or may not have been saved") {
+      expect shop("list") == before or shop("list") == after
+    } else {
+      expect shop("list") == if has_failed { before } else { after }
+    }
+  })
+}
+
+test "a catalog that can't be opened isn't taken for a missing or a damaged one" with scenarios {
+  path = each("shop/pages", "shop/journal")
+  with_catalog(() => {
+    expect shop("add cent") == "2:0\n"
+    main_host().edit_disk(disk => { disk.denied = [path] })
+    for command in ["shop list", "shop read 2:0", "shop add dime"] {
+      outcome = run_command(command)
+      expect outcome.exit_code == 4 and outcome.stdout == "" and outcome.stderr.contains(path)
+    }
   })
 }
 

@@ -1,3 +1,4 @@
+import file_details
 import system { FakeDisk }
 
 with Fs, Disk, FileInfo, FileControl = FakeDisk.new()
@@ -97,6 +98,13 @@ test "a reader sees past a torn page without writing anything" {
   changes_tried = Disk.changes_tried
   expect read_fills() == "ab".bytes
   expect Disk.changes_tried == changes_tried
+}
+
+test "a catalog that can't be written, such as a backup, can still be read" {
+  create_with_torn_page()
+  file_details.chmod("shop/pages", 0o444)
+  expect open_to_write("shop") fails io.Error { reason: :denied, .. }
+  expect read_fills() == "ab".bytes
 }
 
 test "a damaged journal is reported, and isn't rolled back" {
