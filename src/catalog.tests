@@ -42,6 +42,26 @@ fn expect_linked(slots: Map<Address, Slot>) {
   }
 }
 
+// The largest record that each page could take, from the format again. The first item is page 2's.
+fn rooms(slots: Map<Address, Slot>) -> List<Int> {
+  List.filled_by(max(pager.open_to_read("shop").page_count, 2) - 2, index => {
+    number = u32(2 + index)
+    free = 8192 - compacted_size(slots, Address { page: number, slot: u16.max_value() }, 0)
+    has_vacant_slot = slots.any((address, slot) => address.page == number and slot is :vacant)
+    if has_vacant_slot { free } else { max(free - 5, 0) }
+  })
+}
+
+fn first_page_with_room(slots: Map<Address, Slot>, record_size: Int) -> Int {
+  known = rooms(slots)
+  2 + (known.find_where(room => room >= record_size) else known.size)
+}
+
+fn expect_map_is_current(slots: Map<Address, Slot>) {
+  map = pager.open_to_read("shop").read(1)
+  for index, room in rooms(slots) { expect map.load_le16(2 * index) == room }
+}
+
 // Each description has its step's number, so that a stale one can't pass for it.
 fn random_description(edit rng: random.Rng, step: Int) -> Description {
   largest = [8, 300, 3000, 3000, 8175][rng.below(5)]
@@ -56,8 +76,9 @@ test "the catalog agrees with a plain map, and moves a record just when it must"
     description = random_description(edit rng, step)
     action = rng.below(10)
     if ids.is_empty() or action < 2 {
+      expected_page = first_page_with_room(slots_on_disk(), max(description.size, 6))
       id = add("shop", description)
-      expect not ids.has(id)
+      expect not ids.has(id) and id.page == expected_page
       ids.push(id)
       model[id] = description
     } else {
@@ -73,13 +94,20 @@ test "the catalog agrees with a plain map, and moves a record just when it must"
         place = place_of(before, id)
         update("shop", id, description)
         model[id] = description
-        has_moved = place_of(slots_on_disk(), id) != place
+        new_place = place_of(slots_on_disk(), id)
+        has_moved = new_place != place
         expect has_moved == (compacted_size(before, place, description.size) > 8192)
+        if has_moved and new_place != id {
+          expect new_place.page == first_page_with_room(before, 6 + description.size)
+        }
+
         expect read("shop", id) == description
       }
     }
 
-    expect_linked(slots_on_disk())
+    slots = slots_on_disk()
+    expect_linked(slots)
+    expect_map_is_current(slots)
     expected = model.map((id, text) => Entry { id, description: text })
     expect list("shop")
       == Listing { entries: expected.sorted_by(entry => (entry.id.page, entry.id.slot)) }

@@ -29,6 +29,9 @@ pub fn map_of(number: u32) -> u32 {
 pub fn find_room(file: Pager, record_size: Size) -> u32 {
   claim if succeeds { is_slotted_page(result) }
 
+  // The header can count it.
+  claim if succeeds { result < u32.max_value() }
+
   page_count = Int(file.page_count)
   for map in 1..page_count by group_size {
     body = file.read(u32(map))
