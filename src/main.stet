@@ -3,6 +3,9 @@
 // Reads the command line, calls the catalog and prints its answer. A description is read before the
 // catalog is locked, and an answer is printed after it's unlocked, so that one command can be piped
 // into another.
+
+must only panic explicitly
+
 import cli
 import io
 import system

@@ -193,7 +193,8 @@ pub fn Pager.commit(take self, take changes: Bodies) {
     io.remove,
   ]
 
-  page_count = @page_count + u32(changes.count((number, _) => number >= @page_count))
+  new_pages = changes.count((number, _) => number >= @page_count)
+  page_count = u32.of(@page_count + new_pages) else panic("the header can count the new pages")
   if changes.any((number, _) => number == 0 or number >= page_count) {
     panic("a change is to the header, or leaves a gap in the file")
   }
