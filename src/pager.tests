@@ -119,3 +119,18 @@ test "a new catalog isn't made beside an old journal" {
   io.remove("shop/pages")
   expect create("shop") fails Error.exists
 }
+
+// A later version has to read the catalogs, and the leftover journals, that this one writes.
+test "the files' bytes stay as they are" {
+  create_with_torn_page()
+  pages = io.read("shop/pages")
+  expect pages[..27] == concat(["coin catalog, format 1\n", [3, 0, 0, 0]])
+  expect pages[27..8188].all(byte => byte == 0)
+  expect (pages.load_le32(8188), pages.load_le32(8192 + 8188)) == (0x15d85457, 0xa511f56e)
+
+  // The journal has its checksum, what std/bytes wrote here for page 2, and that page's body.
+  journal = io.read("shop/journal")
+  expect journal.size == 12 + 8188 and journal.load_le32(0) == 0xd49a5d8d
+  expect journal[4..12] == [0x81, 0x18, 0x82, 0x62, 0x02, 0x59, 0xfc, 0x1f]
+  expect journal.last_items(8188) == filled('b')
+}
