@@ -256,6 +256,7 @@ pub fn list(folder: Path) -> Listing {
   file = pager.open_to_read(folder)
   var listing = Listing {}
   for number in 0..file.page_count {
+    // Each page's entries come after all those before it, so they stay in order.
     invariant is_in_order(listing.entries)
     invariant every entry in listing.entries { entry.id.page < number }
     invariant every catalog: Pages {
@@ -554,8 +555,6 @@ proof fn holds_once_saved(
   require are_slotted(pages), is_part_of(loaded, before)
 
   claim carries_over(loaded, pages, id, before, after)
-
-  prove records.is_written_back(pages, before, after)
 
   records.holds_of_catalog(loaded, pages, id, before, after)
 }

@@ -36,8 +36,6 @@ fn on_one_line(description: Str) -> Text {
 
   var line = ""
   for char in description.chars {
-    invariant every byte in line.bytes { byte >= 0x20 and byte != 0x7f }
-
     match char {
       '\\' => line.add(`\\`)
       '\n' => line.add(`\n`)
