@@ -26,5 +26,8 @@
 - `list` goes on past a damaged page, says what it left out, and exits with 3. Any other command
   stops at a damaged page that it needs, and that includes the page that an `add` would use. Nothing
   repairs damage that didn't come from an interrupted command, so restore a backup.
+- A damaged header or journal stops every command, `list` included. A damaged map of free space stops
+  only changes: `read`, `list` and `layout` don't look at the map, so they don't report it.
+- A failed read of the disk isn't damage. It stops any command with 4, and `list` then prints nothing.
 - An `add` that's killed before it prints may still have added its entry. `list` shows whether it did.
 - A deleted entry keeps 5 bytes of its page forever, and deleting never shrinks the file.

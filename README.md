@@ -51,27 +51,61 @@ longer one is refused. Commands can run at the same time, and wait for each othe
 
 ## What's proved
 
-Of pages in memory:
+**Of the whole catalog,** though a command loads only a few of its pages (src/catalog.stet):
 - An add or an update makes the identifier find the new description, and a delete retires it. An add
-  never takes an identifier that's in use or retired. Only an identifier that finds nothing is
-  refused, and then nothing changes.
+  never takes an identifier that's in use or retired. Each is one commit, which has every slotted
+  page that changed, and it succeeds only if that commit did.
 - No add, update or delete changes or moves another entry.
-- Those three keep every pointer leading straight to its record, and leave no moved record without a
-  pointer. Loading an entry reads at most two pages.
-- A page's identifiers are each listed once, and a slot that a record has moved to isn't among them.
-- A record moves only if it would overflow its compacted page. That goes by the code's own count of
-  a page's bytes, which is only tested against the format.
+- If every pointer leads straight to its record and no moved record lacks a pointer, as in a new
+  catalog, that's still so afterward. A read takes at most the header and two pages.
+- A read returns the identifier's description. "No entry" and "the forwarding pointer is damaged"
+  are only said of an identifier that finds no description.
+- A record moves only if it would overflow its compacted page, by the code's own count of its bytes.
+- A listing has every entry that can be read once, in order and under its own identifier, and
+  nothing else. It reports just the damaged slotted pages and the entries whose records are lost,
+  and never takes a failed read of the disk for damage.
+
+These compare the pages that a command reads with those that it commits. They suppose that nothing
+else changes the file meanwhile, and stop short of saying that the next command reads what this one
+committed. Nor do they say that a command succeeds on a sound catalog.
+
+**Of the file** (src/pager.stet, src/page_format.stet):
+- Before a commit writes anything, it has durably saved a journal with every old page that it will
+  overwrite, as it read that page. It writes only its changes and a header that counts the new
+  pages. It removes the journal only after all of them are written and synced.
+- A journal reads back as it was saved, and isn't looked for until the catalog is locked. A reader
+  uses its pages in place of the file's. A writer puts them all back and syncs before it removes it,
+  and never commits over a journal that it found.
+- Any other page that's returned came from its own place in the file, with a matching checksum.
 - A page's bytes decode to the same page, and no bytes make the decoder panic.
 
-Of the disk, only the order of a change's steps: it saves a journal before it writes a page, and
-syncs after its last write and before it removes the journal.
+Those are the steps that recovery rests on. There's no model of a crash, so that they're enough is
+only tested.
+
+**Of the command line** (src/main.stet, src/report.stet):
+- A description reaches the catalog as it was given, less one final newline of standard input.
+  `read` prints it with a newline, and `add` prints the new identifier.
+- `list` prints one line for each entry, and succeeds only if nothing was left out. A description in
+  a listing has no ASCII control character.
+- The program's own code has no overflow or index out of range. It can panic only at a `panic` that's
+  written out.
 
 ## What's only tested
 
-- Recovery. Each kind of change gets a simulated kill, power cut and disk error at each file
-  operation. The built program is also killed at random, and has a write cut off in mid-page.
-- That commands load and save the right pages, and that a listing covers them all. Random
-  histories are compared with a plain map, and one script fills 4,100 pages.
-- The map of free space, locking, checksums and the command line.
+- Recovery as a whole. Each kind of change gets a simulated kill, power cut and disk error at each
+  file operation. The built program is also killed at random, and has a write cut off in mid-page.
+- That locking keeps commands apart, and that each reads what the last one committed. Commands run
+  side by side, random histories are compared with a plain map, and one script fills 4,100 pages.
+- The map of free space, the choice of a page, and the count of a page's bytes. Those histories
+  check them against sizes that are worked out from the format.
+- That checksums catch damage, and that the files' format stays the same.
+- Which exit code and message each failure gets, how identifiers are spelled, the rest of a
+  listing's escapes, and `init` and `layout`.
 
-Each page's checksum, and that a pointer leads to its own entry's record, are checked on every read.
+The refusal of a catalog that has run out of page numbers, at 32 TiB, isn't tested.
+
+## What's checked at run time
+
+Each page's checksum, the journal's, and that a pointer leads to its own entry's record, are checked
+on every read. A page is checked for the room that the map promised, and a commit for leaving no gap
+in the file.

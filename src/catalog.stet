@@ -238,7 +238,7 @@ pub fn list(folder: Path) -> Listing {
 
   claim if succeeds { is_in_order(result.entries) }
 
-  // It names each damaged page, and each entry whose record is lost, and nothing else.
+  // It names each damaged slotted page, and each entry whose record is lost, and nothing else.
   claim every catalog: Pages {
     if succeeds and may_hold(catalog) and lacks_unread_pages(catalog) {
       any pager.open(_, _) returned file {
@@ -414,7 +414,8 @@ fn load_page_with_room(file: Pager, edit pages: Pages, slot: Slot) -> u32 {
   number
 }
 
-// Saves each page that's no longer as it was loaded.
+// Saves each page that's no longer as it was loaded. Every change goes through here, and has to
+// prove that it touched only the slots of the entry `id`.
 fn commit(take file: Pager, loaded: Pages, pages: Pages, id: ProofOnly<Address>) {
   proved require file.is_recovered(), are_slotted(pages), records.has_same_pages(loaded, pages)
   proved require records.changes_only(loaded, pages, id)
