@@ -110,6 +110,10 @@ fn print_listing(listing: catalog.Listing) {
 
 fn run(folder: Path, command: Command) {
   // A description goes into the catalog and comes out of it just as it is.
+  claim before description_from(argument) {
+    command is :add(given) | :update(_, given) and given == argument
+  }
+
   claim before catalog.add(_, given) { last description_from(_) returned given }
   claim before catalog.update(_, _, given) { last description_from(_) returned given }
   claim if command is :read(id) and succeeds {

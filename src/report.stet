@@ -4,7 +4,17 @@ import ./catalog { Entry }
 import ./page { Slot }
 import ./records { Pages }
 
-pub fn listing_line(entry: Entry) -> Text { "{entry.id}\t{on_one_line(entry.description)}\n" }
+pub fn listing_line(entry: Entry) -> Text {
+  // It's the identifier, a tab, text that can't end the line or control a terminal, and a newline.
+  spec label = "{entry.id}\t"
+  claim result.starts_with(label) and result.size > label.size and result.ends_with("\n")
+  claim every at in label.size..result.size - 1 { is_printable(result.bytes[at]) }
+
+  "{entry.id}\t{on_one_line(entry.description)}\n"
+}
+
+// It isn't one of ASCII's control characters, such as a newline, a tab or an escape.
+spec fn is_printable(byte: u8) -> Bool { byte >= 0x20 and byte != 0x7f }
 
 // A line for each page, and one below it for each of its slots.
 pub fn layout(pages: Pages) -> Text {
@@ -31,8 +41,7 @@ fn byte_count(size: Int) -> Text { size.with_noun("byte", "bytes") }
 
 // Escapes whatever could pass for another line of a listing, or control the terminal.
 fn on_one_line(description: Str) -> Text {
-  // It has none of ASCII's control characters, such as a newline, a tab or an escape.
-  claim every byte in result.bytes { byte >= 0x20 and byte != 0x7f }
+  claim every byte in result.bytes { is_printable(byte) }
 
   var line = ""
   for char in description.chars {
