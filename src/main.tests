@@ -319,6 +319,37 @@ test "a catalog that can't be opened isn't taken for a missing or a damaged one"
   })
 }
 
+// Fails the command's disk at the first point where that leaves a journal.
+fn interrupt(command: Str) {
+  for changes_that_pass in 0..20 {
+    main_host().edit_disk(disk => { disk.failing_changes = [changes_that_pass] })
+    expect run_command("shop {command}").exit_code == 4
+    if read_file_bytes("shop/journal") is not none { return }
+  }
+
+  panic("the command never left a journal")
+}
+
+test "a leftover journal isn't rolled back into a backup that's copied in" with scenarios {
+  with_crowded_catalog(() => {
+    backup = read_file_bytes("shop/pages") else panic("the catalog exists")
+    listing = shop("list")
+    _ = shop("delete 2:1")
+    interrupt("update 2:0 penny")
+
+    write_file("shop/pages", backup)
+    expect_every_command_to_give(
+      failure(
+        3,
+        "the journal is from another copy of the catalog (if you've restored a backup, delete the journal)",
+      )
+    )
+
+    main_host().edit_disk(disk => { _ = disk.files.swap_remove("shop/journal") })
+    expect shop("list") == listing
+  })
+}
+
 // Each way that a command can change that catalog.
 table Change             | command: Str | size: Size {
   add_to_old_page        | "add"        | 100
