@@ -1,4 +1,5 @@
 import file_details
+import random
 import system { FakeDisk }
 
 with Fs, Disk, FileInfo, FileControl = FakeDisk.new()
@@ -118,6 +119,56 @@ test "a new catalog isn't made beside an old journal" {
   create_with_torn_page()
   io.remove("shop/pages")
   expect create("shop") fails Error.exists
+}
+
+// A copy of the catalog's folder, and the pages that it had then.
+data Backup { pages: List<u8>, journal: List<u8>?, fills: List<u8> }
+
+fn back_up() -> Backup {
+  Backup {
+    pages: io.read("shop/pages"),
+    journal: Fs.files.get("shop/journal"),
+    fills: read_fills(),
+  }
+}
+
+// Like `cp -r backup/. shop`, it leaves alone a journal that the backup has none to replace with.
+fn copy_in(backup: Backup) {
+  io.save("shop/pages", backup.pages)
+  if backup.journal is some(journal) { io.save("shop/journal", journal) }
+}
+
+// There are few bytes to choose from, so that different copies often have pages in common.
+fn commit_at_random(edit rng: random.Rng) {
+  page_count = read_fills().size + 1
+  fills = List.filled_by(2, _ => (u32(1 + rng.below(page_count)), u8(rng.below(2))))
+  if rng.below(2) == 0 { Disk.failing_changes = [rng.below(16)] }
+  commit_filled(fills) catch io.Error(_) | Error.unconfirmed(_) {}
+  Disk.failing_changes = []
+}
+
+test "a backup that's copied in at any time is read just as it was, or is refused" (seed: u32) {
+  set_time_limit(120s)
+  create("shop")
+  var rng = random.new(seed), backups: List<Backup> = [back_up()]
+  for _ in 0..15 {
+    commit_at_random(edit rng)
+    backups.push(back_up())
+    if rng.below(2) == 0 { continue }
+
+    backup = backups[rng.below(backups.size)]
+    copy_in(backup)
+    _ = read_fills() catch Error(refusal) {
+      // Only a stray journal is refused, and deleting it is then all that it takes.
+      expect backup.journal is none and io.exists("shop/journal")
+      expect open_to_write("shop") fails Error(same) and same == refusal
+      io.remove("shop/journal")
+    }
+
+    expect read_fills() == backup.fills
+    _ = open_to_write("shop")
+    expect read_fills() == backup.fills
+  }
 }
 
 // A later version has to read the catalogs, and the leftover journals, that this one writes.
