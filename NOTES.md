@@ -16,6 +16,7 @@
 6. If a command is killed at any moment, even halfway through writing a page, the catalog has the
    complete old description or the complete new one. Once it reports success, it has the new one.
 7. A damaged page is reported, and is never shown as if it were a description.
+8. A journal is only ever rolled back into the copy of the catalog that left it.
 
 ## Other rules that a user would notice
 - A new or moving record goes to the first page with room, so identifiers aren't in order of age. A

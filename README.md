@@ -46,8 +46,10 @@ longer one is refused. Commands can run at the same time, and wait for each othe
   never form a chain. Even the shortest entry reserves room for one (src/records.stet).
 - **Recovery.** A change first saves the pages that it will overwrite in `shop/journal`, then writes
   `shop/pages`, and takes effect when it removes the journal. Readers use a leftover journal's
-  pages, and the next writer puts them back (src/pager.stet). So never delete a journal. To back up
-  a catalog, copy its whole folder while no command is running.
+  pages, and the next writer puts them back (src/pager.stet). So don't delete a journal.
+- **Backups.** While no command is running, copy the catalog's whole folder. To restore it, put that
+  copy in the folder's place. If you copy its files over the old ones instead, and that leaves a
+  stray journal, every command exits with 3 and says to delete it. Only then is that safe.
 
 ## What's proved
 

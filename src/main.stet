@@ -157,7 +157,7 @@ fn main() -> u8 {
       BadDescription(_) | space_map.Full(_) => refused
       records.Error(:no_such_entry(_)) | pager.Error(:no_catalog | :exists) => refused
       records.Error(:broken_pointer(_)) | IncompleteListing(_) => damaged
-      pager.Error(:unknown_format | :damaged_page(_) | :damaged_journal) => damaged
+      pager.Error(:unknown_format | :damaged_page(_) | :damaged_journal | :stray_journal) => damaged
       io.Error(_) | pager.Error(:unconfirmed(_)) | UnprintedId(_) => io_failed
     }
 

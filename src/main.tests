@@ -341,7 +341,7 @@ test "a leftover journal isn't rolled back into a backup that's copied in" with 
     expect_every_command_to_give(
       failure(
         3,
-        "the journal is from another copy of the catalog (if you've restored a backup, delete the journal)",
+        "the journal is from another copy of the catalog (after restoring a backup, delete the journal)",
       )
     )
 

@@ -1,12 +1,15 @@
 // A catalog's file of fixed-size pages, which is `pages` in the catalog's folder.
 //
 // Each page is a body followed by a CRC-32C of its number and that body. Page 0 is the header,
-// whose body has `magic` and then the number of pages. The other bodies belong to the caller.
+// whose body has `magic`, the number of pages and a stamp. The other bodies belong to the caller.
 //
 // Pages are written in place, so a kill can tear one, or come between two that belong together.
 // A commit therefore first saves the pages that it will overwrite in the file `journal`, and takes
 // effect at the moment that it removes that file. While there's a journal, its pages are the true
 // ones: a reader uses them in place of the file's, and the next writer puts them back.
+//
+// A journal would spoil any other copy of the file, such as a backup that's copied in beside it.
+// So each commit gives the header a new stamp, which its journal has too.
 
 import bytes { Bytes }
 import crc
@@ -16,13 +19,23 @@ import ./page_format { body_size }
 
 const magic = "coin catalog, format 1\n"
 
+const stamp_offset = magic.size + 4
+
+// A random number that tells one commit from every other, in any copy of the catalog. It's 0 in a
+// header that no commit has stamped.
+type Stamp = u64
+
 pub type Body = List<u8> where it.size == body_size
 
 // Pages by number.
 pub type Bodies = Map<u32, Body>
 
 // The journal's file has a CRC-32C of this, and then this.
-data Journal { originals: Bodies }
+data Journal {
+  originals: Bodies,
+  stamp: Stamp? = none,  // of the header that its commit writes; earlier versions saved none
+}
+
 Journal is Bytes { is_saved = true }
 
 pub type Error =
@@ -31,6 +44,7 @@ pub type Error =
   | unknown_format
   | damaged_page(u32)
   | damaged_journal
+  | stray_journal
   | unconfirmed(io.Error)  // the only failure after which a commit may have taken effect
 
 Error is Shown {
@@ -41,6 +55,7 @@ Error is Shown {
       :unknown_format => "that folder's file of pages isn't a catalog that this version can read"
       :damaged_page(number) => "page {number} is damaged"
       :damaged_journal => "the journal is damaged"
+      :stray_journal => "the journal is from another copy of the catalog (after restoring a backup, delete the journal)"
       :unconfirmed(cause) => "the change may or may not have been saved: {cause}"
     }
   }
@@ -61,7 +76,7 @@ pub fn create(folder: Path) {
   if io.exists(journal_path(folder)) { fail Error.exists }
 
   io.make_folders(folder)
-  io.save_new(pages_path(folder), seal(0, header(1))) catch io.Error { reason: :exists, .. } {
+  io.save_new(pages_path(folder), seal(0, header(1, 0))) catch io.Error { reason: :exists, .. } {
     fail Error.exists
   }
 }
@@ -92,13 +107,20 @@ fn open(folder: Path, is_writer: Bool) -> Pager {
     last read_journal(_) returned found and result.journal == found
   }
 
+  claim if succeeds and result.journal is some(journal) {
+    last is_journal_of(_, journal) returned true
+  }
+
   file = open_pages(folder, is_writer) catch io.Error { reason: :missing, .. } {
     fail Error.no_catalog
   }
 
   file.lock(shared: not is_writer)
 
-  var pager = Pager { folder, file, journal: read_journal(folder), page_count: 1 }
+  journal = read_journal(folder)
+  if journal is some(found) and not is_journal_of(file, found) { fail Error.stray_journal }
+
+  var pager = Pager { folder, file, journal, page_count: 1 }
   pager.page_count = pager.read_header()
   pager
 }
@@ -106,6 +128,15 @@ fn open(folder: Path, is_writer: Bool) -> Pager {
 fn open_pages(folder: Path, is_writer: Bool) -> io.File {
   path = pages_path(folder)
   if is_writer { io.open_to_write(path, create: false) } else { io.open(path) }
+}
+
+// Whether the file's header is one that this journal's commit can have left: the old one, the new
+// one or a torn one.
+fn is_journal_of(file: io.File, journal: Journal) -> Bool {
+  stamp = journal.stamp else return true
+  sealed = file.read_exact(0, page_size) else fail Error.damaged_page(0)
+  body = unseal(0, sealed) else return true
+  body == journal.originals.get(0) or body.load_le64(stamp_offset) == stamp
 }
 
 // Returns the number of pages.
@@ -167,16 +198,16 @@ pub fn Pager.commit(take self, take changes: Bodies) {
     path == journal_path(@folder) and durable and has_written(old changes)
   }
 
-  claim before io.remove(_, _) {
-    (every number, _ in old changes { number < @page_count })
-      or io.File.write_at(_, 0, _) returned _
-  }
+  claim before io.remove(_, _) { io.File.write_at(_, 0, _) returned _ }
 
-  // Nothing else is written, but for a header that counts the old pages and the new.
+  // Nothing else is written, but for a header that counts the old pages and the new, and has the
+  // journal's stamp.
   claim before io.File.write_at(_, at, sealed) {
     if at == 0 {
       sealed.le32(magic.size) is some(count)
         and count >= @page_count
+        and last save_journal(_, journal) returned _
+        and journal.stamp == sealed.le64(stamp_offset)
         and every number, _ in old changes { number < count }
     } else {
       any number, body in old changes {
@@ -199,7 +230,8 @@ pub fn Pager.commit(take self, take changes: Bodies) {
     panic("a change is to the header, or leaves a gap in the file")
   }
 
-  if page_count > @page_count { changes[0] = header(page_count) }
+  stamp = Random.bytes(8).load_le64(0)
+  changes[0] = header(page_count, stamp)
 
   var originals = Bodies()
   for number, _ in changes {
@@ -214,7 +246,7 @@ pub fn Pager.commit(take self, take changes: Bodies) {
     if number < @page_count { originals[number] = @read(number) }
   }
 
-  save_journal(@folder, Journal { originals })
+  save_journal(@folder, Journal { originals, stamp })
   write_pages(@file, changes)
   @file.sync()
   io.remove(journal_path(@folder)) catch cause { fail Error.unconfirmed(cause) }
@@ -321,11 +353,12 @@ fn journal_path(folder: Path) -> Path { "{folder}/journal" }
 
 fn offset_of(number: u32) -> Int { Int(number) * page_size }
 
-fn header(page_count: u32) -> Body {
-  claim result.le32(magic.size) == page_count
+fn header(page_count: u32, stamp: Stamp) -> Body {
+  claim result.le32(magic.size) == page_count and result.le64(stamp_offset) == stamp
 
   var body = copy magic.bytes
   body.put_le32(page_count)
+  body.put_le64(stamp)
   body.grow_to(body_size, 0)
   body
 }

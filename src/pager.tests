@@ -90,7 +90,8 @@ test "a power cut at any point of a commit leaves all the old pages or all the n
 // Leaves the files as a commit does that's killed halfway through writing page 2.
 fn create_with_torn_page() {
   create_with_two_pages()
-  save_journal("shop", Journal { originals: Map.of_pairs([(u32(2), filled('b'))]) })
+  originals = Map.of_pairs([(u32(2), filled('b')), (u32(0), open_to_read("shop").read(0))])
+  save_journal("shop", Journal { originals, stamp: 7 })
   Fs.files["shop/pages"][offset_of(2)..offset_of(2) + 4096].fill('B')
 }
 
@@ -171,17 +172,52 @@ test "a backup that's copied in at any time is read just as it was, or is refuse
   }
 }
 
+test "a journal is used whether its commit left the old header, the new one or a torn one" {
+  create_with_torn_page()
+  bytes_written = each(0, stamp_offset + 4, 4096, page_size)
+  Fs.files["shop/pages"][..bytes_written].copy_from(seal(0, header(4, 7))[..bytes_written])
+  expect read_fills() == "ab".bytes
+  _ = open_to_write("shop")
+  expect read_fills() == "ab".bytes and not io.exists("shop/journal")
+}
+
+test "a journal isn't rolled back into a file that has lost its header" {
+  create_with_torn_page()
+  Fs.files["shop/pages"].truncate(100)
+  expect open_to_write("shop") fails Error.damaged_page(0)
+}
+
 // A later version has to read the catalogs, and the leftover journals, that this one writes.
 test "the files' bytes stay as they are" {
-  create_with_torn_page()
+  create_with_two_pages()
+  Random.bytes.answer_next([1, 2, 3, 4, 5, 6, 7, 8])
+  commit_filled([])
   pages = io.read("shop/pages")
-  expect pages[..27] == concat(["coin catalog, format 1\n", [3, 0, 0, 0]])
-  expect pages[27..8188].all(byte => byte == 0)
-  expect (pages.load_le32(8188), pages.load_le32(8192 + 8188)) == (0x15d85457, 0xa511f56e)
+  expect pages[..35] == concat(["coin catalog, format 1\n", [3, 0, 0, 0], [1, 2, 3, 4, 5, 6, 7, 8]])
+  expect pages[35..8188].all(byte => byte == 0)
+  expect (pages.load_le32(8188), pages.load_le32(8192 + 8188)) == (0x50e2da64, 0xa511f56e)
 
-  // The journal has its checksum, what std/bytes wrote here for page 2, and that page's body.
+  // The journal has its checksum, what std/bytes wrote for the stamp and page 2, and that body.
+  save_journal("shop", Journal { originals: Map.of_pairs([(u32(2), filled('b'))]), stamp: 7 })
   journal = io.read("shop/journal")
-  expect journal.size == 12 + 8188 and journal.load_le32(0) == 0xd49a5d8d
-  expect journal[4..12] == [0x81, 0x18, 0x82, 0x62, 0x02, 0x59, 0xfc, 0x1f]
+  expect journal.size == 15 + 8188 and journal.load_le32(0) == 0xf5445d6f
+  expect journal[4..15] == [0x82, 0xc6, 0x0d, 0x18, 0x82, 0x07, 0x62, 0x02, 0x59, 0xfc, 0x1f]
   expect journal.last_items(8188) == filled('b')
+}
+
+test "a catalog and a journal from before there were stamps are still recovered" {
+  create_with_torn_page()
+  var first_page = concat(["coin catalog, format 1\n", [3, 0, 0, 0]])
+  first_page.grow_to(8188, 0)
+  first_page.put_le32(0x15d85457)
+  Fs.files["shop/pages"][..8192].copy_from(first_page)
+  Fs.files["shop/journal"] = concat([
+    u32(0xd49a5d8d).le_bytes(),
+    [0x81, 0x18, 0x82, 0x62, 0x02, 0x59, 0xfc, 0x1f],
+    filled('b'),
+  ])
+
+  expect read_fills() == "ab".bytes
+  commit_filled([(1, 'A')])
+  expect read_fills() == "Ab".bytes
 }
