@@ -1,6 +1,7 @@
 import file_details
 import random
 import system { FakeDisk }
+import tasks
 
 with Fs, Disk, FileInfo, FileControl = FakeDisk.new()
 
@@ -170,6 +171,43 @@ test "a backup that's copied in at any time is read just as it was, or is refuse
     _ = open_to_write("shop")
     expect read_fills() == backup.fills
   }
+}
+
+// Each way that the catalog's name can come to stand for other pages, or for none.
+type Replacement = folder_moved_in | file_moved_in | file_written_over | folder_moved_away
+
+// Runs a command that has to wait for its turn, and meanwhile replaces the pages "ab" with "xy".
+fn while_replacing(replacement: Replacement, command: fn()) {
+  create_with_two_pages()
+  create("backup")
+  open_to_write("backup").commit(Map.of_pairs([(u32(1), filled('x')), (u32(2), filled('y'))]))
+
+  blocker = open_to_write("shop")
+  _ = tasks.all(command, () => {
+    _ = tasks.sleep(1s)
+    if replacement is :folder_moved_in | :folder_moved_away { io.rename("shop", "old") }
+    match replacement {
+      :folder_moved_in => io.rename("backup", "shop")
+      :file_moved_in => io.rename("backup/pages", "shop/pages")
+      :file_written_over => blocker.file.write_at(0, io.read("backup/pages"))
+      :folder_moved_away => {}
+    }
+
+    blocker.file.unlock()
+  })
+}
+
+test "a command that has waited uses the catalog that's there when its turn comes" {
+  replacement = each(Replacement.all)
+  is_writer = each(false, true)
+  while_replacing(replacement, () => {
+    if replacement is :folder_moved_away {
+      expect open("shop", is_writer) fails Error.no_catalog
+    } else {
+      if is_writer { commit_filled([(1, 'X')]) }
+      expect read_fills() == (if is_writer { "Xy" } else { "xy" }).bytes
+    }
+  })
 }
 
 test "a journal is used whether its commit left the old header, the new one or a torn one" {
