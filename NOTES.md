@@ -31,4 +31,5 @@
   only changes: `read`, `list` and `layout` don't look at the map, so they don't report it.
 - A failed read of the disk isn't damage. It stops any command with 4, and `list` then prints nothing.
 - An `add` that's killed before it prints may still have added its entry. `list` shows whether it did.
+- A command that has waited for another uses the catalog that's in the folder when its turn comes.
 - A deleted entry keeps 5 bytes of its page forever, and deleting never shrinks the file.

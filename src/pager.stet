@@ -111,18 +111,30 @@ fn open(folder: Path, is_writer: Bool) -> Pager {
     last is_journal_of(_, journal) returned true
   }
 
-  file = open_pages(folder, is_writer) catch io.Error { reason: :missing, .. } {
-    fail Error.no_catalog
-  }
-
-  file.lock(shared: not is_writer)
-
+  file = lock_pages(folder, is_writer)
   journal = read_journal(folder)
   if journal is some(found) and not is_journal_of(file, found) { fail Error.stray_journal }
 
   var pager = Pager { folder, file, journal, page_count: 1 }
   pager.page_count = pager.read_header()
   pager
+}
+
+// Starts again if the file was replaced while it waited, as by a backup.
+fn lock_pages(folder: Path, is_writer: Bool) -> io.File {
+  claim if succeeds { io.File.lock returned _ }
+  claim before io.File.lock(_, _, is_shared) { is_shared != is_writer }
+
+  loop {
+    file = open_pages(folder, is_writer) catch io.Error { reason: :missing, .. } {
+      fail Error.no_catalog
+    }
+
+    file.lock(shared: not is_writer)
+    if io.stat(pages_path(folder)) is some(named) and named.is_same_file(file.stat()) {
+      return file
+    }
+  }
 }
 
 fn open_pages(folder: Path, is_writer: Bool) -> io.File {
