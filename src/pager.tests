@@ -110,6 +110,27 @@ test "a catalog that can't be written, such as a backup, can still be read" {
   expect read_fills() == "ab".bytes
 }
 
+test "whatever a killed commit leaves is open to just those who may use the pages" {
+  create_with_two_pages()
+  mode = each(0o600, 0o640, 0o664)
+  file_details.chmod("shop/pages", mode)
+  file_details.chown("shop/pages", none, 50)
+  Fs.default_umask = each(0o022, 0o077)
+
+  changes_before_kill = each(0..=24)
+  Disk.snapshot_at = changes_before_kill
+  commit_filled([(1, 'A')])
+  if changes_before_kill == 24 { expect not Disk.has_snapshot() }  // So no point was left out.
+  if not Disk.has_snapshot() { return }
+
+  with Fs, Disk, FileInfo, FileControl = Disk.at_snapshot() {
+    for name in io.list_names("shop") {
+      found = file_details.metadata("shop/{name}", follow: false) else panic("it was listed")
+      if found.size > 0 { expect (name, found.mode, found.group) == (name, mode, 50) }
+    }
+  }
+}
+
 test "a damaged journal is reported, and isn't rolled back" {
   create_with_torn_page()
   Fs.files["shop/journal"][100] ^= 1
