@@ -32,4 +32,6 @@
 - A failed read of the disk isn't damage. It stops any command with 4, and `list` then prints nothing.
 - An `add` that's killed before it prints may still have added its entry. `list` shows whether it did.
 - A command that has waited for another uses the catalog that's in the folder when its turn comes.
+- A journal has the permissions of `pages`. If the disk or the user's groups don't allow that, it
+  gets fewer, with a warning, and the change goes ahead.
 - A deleted entry keeps 5 bytes of its page forever, and deleting never shrinks the file.

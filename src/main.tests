@@ -288,6 +288,10 @@ test "a failed read of the disk is reported as that, and not as damage" with sce
   })
 }
 
+// The change to the disk that gives the journal its permissions. If it fails, the journal stays
+// private to its owner, and the command goes on.
+const journal_chmod = 1
+
 test "a failed write exits with 4, and says so if the entry may have changed" with scenarios {
   changes_that_pass = each(0..=14)
   with_crowded_catalog(() => {
@@ -297,12 +301,13 @@ test "a failed write exits with 4, and says so if the entry may have changed" wi
     has_failed = main_host().edit_disk(disk => replace(edit disk.failing_changes, []).is_empty())
     if changes_that_pass == 14 { expect not has_failed }  // So no change was left out.
 
-    expect outcome.exit_code == if has_failed { 4 } else { 0 }
+    is_stopped = has_failed and changes_that_pass != journal_chmod
+    expect outcome.exit_code == if is_stopped { 4 } else { 0 }
     after = before.replace("d".repeat(2000), "n".repeat(3000))
     if outcome.stderr.starts_with("coins: the change may or may not have been saved") {
       expect shop("list") == before or shop("list") == after
     } else {
-      expect shop("list") == if has_failed { before } else { after }
+      expect shop("list") == if is_stopped { before } else { after }
     }
   })
 }
@@ -321,7 +326,7 @@ test "a catalog that can't be opened isn't taken for a missing or a damaged one"
 
 // Fails the command's disk at the first point where that leaves a journal.
 fn interrupt(command: Str) {
-  for changes_that_pass in 0..20 {
+  for changes_that_pass in journal_chmod + 1..20 {
     main_host().edit_disk(disk => { disk.failing_changes = [changes_that_pass] })
     expect run_command("shop {command}").exit_code == 4
     if read_file_bytes("shop/journal") is not none { return }

@@ -93,6 +93,7 @@ pub fn open_to_write(folder: Path) -> Pager {
 
   var pager = open(folder, is_writer: true)
   if pager.journal.take() is some(journal) { pager.roll_back(journal) }
+  io.remove(draft_path(folder), durable: false)
   pager
 }
 
@@ -186,7 +187,7 @@ pub fn Pager.commit(take self, take changes: Bodies) {
   // Or its journal would replace one that's still needed.
   proved require @is_recovered()
 
-  claim before io.File.write_at(_, _, _) { io.save returned _ and not io.File.sync called }
+  claim before io.File.write_at(_, _, _) { io.rename returned _ and not io.File.sync called }
   claim before io.remove(_, _) { io.File.sync returned _ }
   claim if succeeds { io.remove returned _ }
   claim if fails and io.remove called { fails Error.unconfirmed(_) }
@@ -291,15 +292,23 @@ fn Pager.roll_back(self, journal: Journal) {
   io.remove(journal_path(@folder))
 }
 
-// The journal gets its name only once it's complete, so it's never torn.
+// The journal gets its name only once it's complete, so it's never torn. It has the permissions of
+// the file of pages, since it holds descriptions, and all who use the catalog may need to read it.
 fn save_journal(folder: Path, journal: Journal) {
-  claim if succeeds {
-    any io.save(path, saved, durable) returned _ {
-      path == journal_path(folder) and durable and holds_journal(saved, journal)
-    }
+  claim before io.rename(from, to, durable) {
+    to == journal_path(folder)
+      and durable
+      and last io.stage(like, saved, at, _) returned _
+      and like == pages_path(folder)
+      and at == from
+      and holds_journal(saved, journal)
   }
 
-  io.save(journal_path(folder), encode_journal(journal))
+  claim if succeeds { io.rename returned _ }
+
+  // The rename makes it durable.
+  io.stage(pages_path(folder), encode_journal(journal), at: draft_path(folder), durable: false)
+  io.rename(draft_path(folder), journal_path(folder))
 }
 
 fn read_journal(folder: Path) -> Journal? {
@@ -362,6 +371,9 @@ spec fn is_sealed(sealed: [u8], number: u32, body: Body) -> Bool {
 fn pages_path(folder: Path) -> Path { "{folder}/pages" }
 
 fn journal_path(folder: Path) -> Path { "{folder}/journal" }
+
+// Where a journal is written. A kill may leave part of one here, which the next writer removes.
+fn draft_path(folder: Path) -> Path { "{folder}/.journal.draft" }
 
 fn offset_of(number: u32) -> Int { Int(number) * page_size }
 
