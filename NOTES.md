@@ -22,7 +22,8 @@
 - A new or moving record goes to the first page with room, so identifiers aren't in order of age. A
   record that has to move again goes back to its original slot if it fits there.
 - One final newline is dropped from standard input, and `read` adds one. Empty standard input is
-  refused, so that a failed pipeline can't erase a description. An empty argument is allowed.
+  refused, so a pipeline that fails before it prints can't erase a description. An empty argument is
+  allowed.
 - `list` escapes backslashes, newlines, tabs and other control characters. `read` escapes nothing.
 - `list` goes on past a damaged page, says what it left out, and exits with 3. Any other command
   stops at a damaged page that it needs, and that includes the page that an `add` would use. Nothing

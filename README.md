@@ -14,7 +14,7 @@ Build it with `stet build -o tmp/coins`, and put that on your PATH.
     2:0
     $ coins shop add '1916-D dime'
     2:1
-    $ { coins shop read 2:0; echo 'VF-30, ex Hale'; } | coins shop update 2:0
+    $ { coins shop read 2:0 && echo 'VF-30, ex Hale'; } | coins shop update 2:0
     $ coins shop list
     2:0	1909-S VDB cent\nVF-30, ex Hale
     2:1	1916-D dime
@@ -30,6 +30,9 @@ Build it with `stet build -o tmp/coins`, and put that on your PATH.
 `shop` is the catalog's folder. `add` and `update` take the description as an argument (after `--`
 if it starts with a dash), or else from standard input. It's UTF-8 text of up to 8,175 bytes, and a
 longer one is refused. Commands can run at the same time, and wait for each other.
+
+Keep the `&&` when you add a note as above, or a failed `read` would leave just the note. That
+pipeline is two commands, so if two people add to one entry at once, one note can be lost.
 
 | Exit code | Meaning |
 |-|-|

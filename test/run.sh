@@ -23,9 +23,14 @@ expect_exit 0 "$PROGRAM" shop add '1909-S VDB cent'
 expect_text out 2:0
 
 # Neither end of a pipeline holds the lock while it waits for the other.
-{ sleep 0.2; "$PROGRAM" shop read 2:0; echo VF-30; } | timeout 20 "$PROGRAM" shop update 2:0
+{ sleep 0.2; "$PROGRAM" shop read 2:0 && echo VF-30; } | timeout 20 "$PROGRAM" shop update 2:0
 expect_exit 0 "$PROGRAM" shop list
 printf '2:0\t1909-S VDB cent\\nVF-30\n' | diff - out
+
+# If the read fails, README.md's way to add a note changes nothing.
+expect_exit 1 sh -c '{ "$PROGRAM" shop read 2:9 && echo ex Hale; } | "$PROGRAM" shop update 2:0'
+expect_exit 0 "$PROGRAM" shop read 2:0
+printf '1909-S VDB cent\nVF-30\n' | diff - out
 
 expect_exit 1 "$PROGRAM" shop read 2:1
 expect_text err "there's no entry 2:1"
