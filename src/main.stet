@@ -109,6 +109,12 @@ fn print_listing(listing: catalog.Listing) {
 }
 
 fn run(folder: Path, command: Command) {
+  // A command changes only the entry that it names, and one that just looks changes nothing.
+  claim before catalog.add(_, _) { command is :add(_) and not catalog.add called }
+  claim before catalog.update(_, id, _) { command is :update(named, _) and named == id }
+  claim before catalog.delete(_, id) { command == :delete(id) }
+  claim if command is :read(_) | :list | :layout { pager.open_to_write never called }
+
   // A description goes into the catalog and comes out of it just as it is.
   claim before description_from(argument) {
     command is :add(given) | :update(_, given) and given == argument

@@ -112,6 +112,11 @@ fn open(folder: Path, is_writer: Bool) -> Pager {
     last is_journal_of(_, journal) returned true
   }
 
+  // It has as many pages as its header counts, so none is left out or taken for a new one.
+  claim if succeeds {
+    last Pager.read(_, 0) returned body and body.le32(magic.size) == result.page_count
+  }
+
   file = lock_pages(folder, is_writer)
   journal = read_journal(folder)
   if journal is some(found) and not is_journal_of(file, found) { fail Error.stray_journal }
