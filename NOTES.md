@@ -5,6 +5,21 @@
   never changes. An old envelope would then name another coin, so it's never given out again.
 - Which page is "its page" for a record that has already moved? We take it to be the page that the
   record is in now. So a record that shrinks stays where it is, even if it would fit at home again.
+- What should happen to identifiers given out since a backup, once it's restored? Today they're
+  given out again, so those envelopes can name other coins, and have to be relabeled. Avoiding that
+  would take a record of identifiers that's kept outside the catalog.
+- Should there be a command that repairs damage? Today one bad byte in the header hides every entry,
+  one in the map stops every change while `list` exits with 0, and one in a page stops every `add`
+  that would fit there. The header and the map could be rebuilt from the other pages.
+- Must what `read` or `list` has shown survive a power cut? The spec only speaks of kills. If a
+  change is killed or fails in its very last step, it shows at once, but a power cut just after can
+  undo it, and an undone `add`'s identifier is given out again. Readers could sync the folder first,
+  but then they could fail on a disk that can still be read.
+- Should a description of `-` mean standard input, as in many tools? Today it's text like any other,
+  so `cat notes | coins shop update 2:0 -` replaces the description with a dash.
+- Should a page that's sound but out of date be detected, as when a disk drops a write or someone
+  deletes a journal that's needed? Today its old descriptions are shown. It would take a record of
+  each page's latest checksum.
 
 ## Rules that must always hold
 1. The identifier on an envelope finds that coin's latest description until the entry is deleted,
@@ -16,7 +31,7 @@
 6. If a command is killed at any moment, even halfway through writing a page, the catalog has the
    complete old description or the complete new one. Once it reports success, it has the new one.
 7. A damaged page is reported, and is never shown as if it were a description.
-8. A journal is only ever rolled back into the copy of the catalog that left it.
+8. A journal is used only with the copy of the catalog that left it, but for the cases below.
 
 ## Other rules that a user would notice
 - A new or moving record goes to the first page with room, so identifiers aren't in order of age. A
@@ -28,11 +43,17 @@
 - `list` goes on past a damaged page, says what it left out, and exits with 3. Any other command
   stops at a damaged page that it needs, and that includes the page that an `add` would use. Nothing
   repairs damage that didn't come from an interrupted command, so restore a backup.
-- A damaged header or journal stops every command, `list` included. A damaged map of free space stops
-  only changes: `read`, `list` and `layout` don't look at the map, so they don't report it.
-- A failed read of the disk isn't damage. It stops any command with 4, and `list` then prints nothing.
-- An `add` that's killed before it prints may still have added its entry. `list` shows whether it did.
+- A damaged header or journal stops every command, `list` included. A damaged map of free space
+  stops only changes: `read`, `list` and `layout` don't look at the map, so they don't report it.
+- A stray journal isn't noticed if the header is damaged too, if it's from before there were stamps,
+  or if neither copy has a stamp yet and both have the same number of pages.
+- A failed read of the disk isn't damage. It stops any command with 4, and `list` then prints
+  nothing.
+- An `add` that's killed before it prints may still have added its entry. `list` shows whether it
+  did, unless the power fails just then.
 - A command that has waited for another uses the catalog that's in the folder when its turn comes.
+  Replacing it under a command that's already at work, or sharing `pages` between folders by a hard
+  link, can lose changes.
 - A journal has the permissions of `pages`. If the disk or the user's groups don't allow that, it
   gets fewer, with a warning, and the change goes ahead.
 - A deleted entry keeps 5 bytes of its page forever, and deleting never shrinks the file.

@@ -38,7 +38,7 @@ pipeline is two commands, so if two people add to one entry at once, one note ca
 |-|-|
 | 1 | Refused: no such entry or catalog, a catalog that exists already, or an unusable description |
 | 2 | The command line is wrong |
-| 3 | The catalog is damaged |
+| 3 | The catalog is damaged, or its journal is from another copy |
 | 4 | Reading or writing failed. No entry has changed, unless the message says that one has or may have |
 
 ## How it works
@@ -49,7 +49,8 @@ pipeline is two commands, so if two people add to one entry at once, one note ca
   never form a chain. Even the shortest entry reserves room for one (src/records.stet).
 - **Recovery.** A change first saves the pages that it will overwrite in `shop/journal`, then writes
   `shop/pages`, and takes effect when it removes the journal. Readers use a leftover journal's
-  pages, and the next writer puts them back (src/pager.stet). So don't delete a journal.
+  pages, and the next writer puts them back (src/pager.stet). So don't delete a journal. Each
+  change puts a random stamp in the header and in its journal, to show that they belong together.
 - **Backups.** While no command is running, copy the catalog's whole folder. To restore it, put that
   copy in the folder's place. If you copy its files over the old ones instead, and that leaves a
   stray journal, every command exits with 3 and says to delete it. Only then is that safe.
@@ -76,29 +77,35 @@ committed. Nor do they say that a command succeeds on a sound catalog.
 
 **Of the file** (src/pager.stet, src/page_format.stet):
 - Before a commit writes anything, it has durably saved a journal with every old page that it will
-  overwrite, as it read that page. It writes only its changes and a header that counts the new
-  pages. It removes the journal only after all of them are written and synced.
+  overwrite, as it read that page. It writes only its changes, and a header that counts the new
+  pages and has the journal's stamp. It removes the journal only after all are written and synced.
 - A journal reads back as it was saved, and isn't looked for until the catalog is locked. A reader
   uses its pages in place of the file's. A writer puts them all back and syncs before it removes it,
   and never commits over a journal that it found.
-- Any other page that's returned came from its own place in the file, with a matching checksum.
+- Any other page that's returned came from its own place in the file, with a matching checksum. An
+  open catalog has as many pages as its header counts.
 - A page's bytes decode to the same page, and no bytes make the decoder panic.
 
 Those are the steps that recovery rests on. There's no model of a crash, so that they're enough is
 only tested.
 
 **Of the command line** (src/main.stet, src/report.stet):
+- `update` and `delete` act only on the identifier that they're given, and `add` adds at most once.
+  `read`, `list` and `layout` never open the catalog to write.
 - A description reaches the catalog as it was given, less one final newline of standard input.
   `read` prints it with a newline, and `add` prints the new identifier.
 - `list` prints one line for each entry, and succeeds only if nothing was left out. A description in
   a listing has no ASCII control character.
-- The program's own code has no overflow or index out of range. It can panic only at a `panic` that's
-  written out.
+- The program's own code has no overflow or index out of range. It can panic only at a `panic`
+  that's written out.
 
 ## What's only tested
 
 - Recovery as a whole. Each kind of change gets a simulated kill, power cut and disk error at each
   file operation. The built program is also killed at random, and has a write cut off in mid-page.
+- That a journal is told from another copy's, and has the permissions of `pages`. Backups are copied
+  in at random points of random histories.
+- That a command that has waited notices if the catalog was replaced meanwhile.
 - That locking keeps commands apart, and that each reads what the last one committed. Commands run
   side by side, random histories are compared with a plain map, and one script fills 4,100 pages.
 - The map of free space, the choice of a page, and the count of a page's bytes. Those histories
@@ -111,6 +118,6 @@ The refusal of a catalog that has run out of page numbers, at 32 TiB, isn't test
 
 ## What's checked at run time
 
-Each page's checksum, the journal's, and that a pointer leads to its own entry's record, are checked
-on every read. A page is checked for the room that the map promised, and a commit for leaving no gap
-in the file.
+Each page's checksum, the journal's checksum and stamp, and that a pointer leads to its own entry's
+record, are checked on every read. A page is checked for the room that the map promised, and a
+commit for leaving no gap in the file.
