@@ -68,6 +68,20 @@ test "an argument is stored just as it's given" with scenarios {
   })
 }
 
+test "a dash stands for standard input" with scenarios {
+  with_catalog(() => {
+    expect shop("add -", input: "1909-S VDB cent\n") == "2:0\n"
+    expect shop("update 2:0 -", input: "1909-S VDB cent\nVF-30, ex Hale\n") == ""
+    expect run_command("shop update 2:0 -")
+      == failure(1, "no description was given, and standard input is empty")
+    expect shop("add -- -", input: "1916-D dime\n") == "2:1\n"
+    expect shop("add", input: "-\n") == "2:2\n"
+    expect shop("add -- '- no date'", input: "not this\n") == "2:3\n"
+    expect shop("list")
+      == "2:0\t1909-S VDB cent\\nVF-30, ex Hale\n2:1\t1916-D dime\n2:2\t-\n2:3\t- no date\n"
+  })
+}
+
 test "a listing escapes what would control the terminal, and read doesn't" with scenarios {
   with_catalog(() => {
     description = "\u{1b}[2J\u{0}\u{7f}\u{9b}\u{202e}"
