@@ -63,7 +63,7 @@ const io_failed: u8 = 4
 
 fn description_from(argument: Text?) -> Description {
   claim if succeeds {
-    if argument is some(word) {
+    if argument is some(word) and word != "-" {
       result.bytes == system.raw_name_bytes(word)
     } else {
       last read_input returned input and result.bytes == input

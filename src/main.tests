@@ -61,10 +61,11 @@ test "standard input loses one final newline, and nothing else" with scenarios {
   })
 }
 
-test "an argument is stored just as it's given" with scenarios {
+test "any argument but a lone dash is stored just as it's given" with scenarios {
+  argument = each(" cent\n", " -", "- ", "-\n", "--", "---")
   with_catalog(() => {
-    expect shop("add ' cent\n'", input: "ignored") == "2:0\n"
-    expect shop("read 2:0") == " cent\n\n"
+    expect shop("add -- '{argument}'", input: "ignored") == "2:0\n"
+    expect shop("read 2:0") == "{argument}\n"
   })
 }
 
@@ -79,6 +80,20 @@ test "a dash stands for standard input" with scenarios {
     expect shop("add -- '- no date'", input: "not this\n") == "2:3\n"
     expect shop("list")
       == "2:0\t1909-S VDB cent\\nVF-30, ex Hale\n2:1\t1916-D dime\n2:2\t-\n2:3\t- no date\n"
+  })
+}
+
+test "any input has the same outcome with a dash as with no argument" (text: Text) with scenarios {
+  command = each("add", "update 2:0", "update 2:1")
+  dash = each("-", "-- -")
+  input = each(copy text.bytes, concat([text, [0xff]]), concat([text, "x".repeat(8175)]))
+  with_catalog(() => {
+    expect shop("add cent") == "2:0\n"
+    pages = read_file_bytes("shop/pages") else panic("the catalog exists")
+    expected = (run_command("shop {command}", input: input), shop("list"))
+
+    write_file("shop/pages", pages)
+    expect (run_command("shop {command} {dash}", input: input), shop("list")) == expected
   })
 }
 
