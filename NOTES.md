@@ -15,8 +15,6 @@
   change is killed or fails in its very last step, it shows at once, but a power cut just after can
   undo it, and an undone `add`'s identifier is given out again. Readers could sync the folder first,
   but then they could fail on a disk that can still be read.
-- Should a description of `-` mean standard input, as in many tools? Today it's text like any other,
-  so `cat notes | coins shop update 2:0 -` replaces the description with a dash.
 - Should a page that's sound but out of date be detected, as when a disk drops a write or someone
   deletes a journal that's needed? Today its old descriptions are shown. It would take a record of
   each page's latest checksum.

@@ -28,8 +28,9 @@ Build it with `stet build -o tmp/coins`, and put that on your PATH.
     $ coins shop delete 2:1
 
 `shop` is the catalog's folder. `add` and `update` take the description as an argument (after `--`
-if it starts with a dash), or else from standard input. It's UTF-8 text of up to 8,175 bytes, and a
-longer one is refused. Commands can run at the same time, and wait for each other.
+if it starts with a dash). If that's left out, or is just `-`, they read it from standard input,
+which is also the way to store a lone dash. It's UTF-8 text of up to 8,175 bytes, and a longer one
+is refused. Commands can run at the same time, and wait for each other.
 
 Keep the `&&` when you add a note as above, or a failed `read` would leave just the note. That
 pipeline is two commands, so if two people add to one entry at once, one note can be lost.
@@ -92,8 +93,9 @@ only tested.
 **Of the command line** (src/main.stet, src/report.stet):
 - `update` and `delete` act only on the identifier that they're given, and `add` adds at most once.
   `read`, `list` and `layout` never open the catalog to write.
-- A description reaches the catalog as it was given, less one final newline of standard input.
-  `read` prints it with a newline, and `add` prints the new identifier.
+- A description reaches the catalog as it was given. If the argument is left out or is `-`, it's
+  standard input, less one final newline. `read` prints it with a newline, and `add` prints the new
+  identifier.
 - `list` prints one line for each entry, and succeeds only if nothing was left out. A description in
   a listing has no ASCII control character.
 - The program's own code has no overflow or index out of range. It can panic only at a `panic`

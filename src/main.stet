@@ -17,7 +17,7 @@ import ./report
 import ./space_map
 
 // Keeps coin descriptions in the folder CATALOG, each under a permanent identifier such as 2:0.
-// A description that's left out is read from standard input.
+// A description that's left out, or is just -, is read from standard input.
 data Options { catalog: cli.File, command: Command }
 
 type Command =
@@ -70,7 +70,11 @@ fn description_from(argument: Text?) -> Description {
     }
   }
 
-  given = if argument is some(word) { system.raw_name_bytes(word) } else { read_input() }
+  given = match argument {
+    none | some("-") => read_input()
+    some(word) => system.raw_name_bytes(word)
+  }
+
   text = given.utf8() else fail BadDescription.not_utf8
   Description.of(text) else fail BadDescription.too_long
 }
