@@ -138,9 +138,9 @@ test "a mistaken command changes nothing" with scenarios {
   })
 }
 
-fn damage_page(number: Size) {
+fn damage_page(number: Size, at: Size = 8000) {
   var pages = read_file_bytes("shop/pages") else panic("the catalog exists")
-  pages[number * 8192 + 8000] ^= 1
+  pages[number * 8192 + at] ^= 1
   write_file("shop/pages", pages)
 }
 
@@ -151,7 +151,6 @@ test "a damaged description is reported, and isn't shown" with scenarios {
     expect run_command("shop read 2:0") == failure(3, "page 2 is damaged")
     expect run_command("shop update 2:0 cent") == failure(3, "page 2 is damaged")
     expect run_command("shop delete 2:0") == failure(3, "page 2 is damaged")
-    expect run_command("shop add dime") == failure(3, "page 2 is damaged")
     expect run_command("shop layout") == failure(3, "page 2 is damaged")
   })
 }
@@ -217,6 +216,52 @@ test "a damaged map stops every change, but hides no entry" with scenarios {
     }
 
     expect shop("read 2:0") == "cent\n" and shop("list") == "2:0\tcent\n"
+  })
+}
+
+// Entries 2:0, 3:0 and 4:0 have 5,000 bytes each, and then a bit is flipped in each of these pages.
+fn with_damaged_pages(numbers: [Size], scene: fn()) {
+  with_catalog(() => {
+    for letter in ["a", "b", "c"] { _ = shop("add", input: letter.repeat(5000)) }
+    for number in numbers { damage_page(number, at: 100) }
+    scene()
+  })
+}
+
+fn page_bytes(number: Size) -> List<u8> {
+  pages = read_file_bytes("shop/pages") else panic("the catalog exists")
+  copy pages[number * 8192..(number + 1) * 8192]
+}
+
+fn passed_over(number: Size) -> Text { "coins: page {number} is damaged, so it's passed over\n" }
+
+test "a new or moving record passes over a damaged page" with scenarios {
+  with_damaged_pages([2], () => {
+    damaged_bytes = page_bytes(2)
+    expect run_command("shop add 'new coin'")
+      == CommandResult { stdout: "3:1\n", stderr: passed_over(2) }
+
+    // Once page 3 is nearly full, the new coin has to move in order to grow.
+    expect run_command("shop add", input: "d".repeat(3000))
+      == CommandResult { stdout: "3:2\n", stderr: passed_over(2) }
+    expect run_command("shop update 3:1", input: "n".repeat(1000))
+      == CommandResult { stderr: passed_over(2) }
+    expect shop("read 3:1") == "n".repeat(1000) + "\n"
+
+    for command in ["read 2:0", "update 2:0 cent", "delete 2:0"] {
+      expect run_command("shop {command}") == failure(3, "page 2 is damaged")
+    }
+
+    listing = run_command("shop list")
+    expect listing.exit_code == 3 and listing.stderr.contains("page 2 is damaged")
+    expect page_bytes(2) == damaged_bytes
+  })
+}
+
+test "a new page is begun if only damaged ones have room" with scenarios {
+  with_damaged_pages([2, 3, 4], () => {
+    expect run_command("shop add 'new coin'")
+      == CommandResult { stdout: "5:0\n", stderr: passed_over(2) + passed_over(3) + passed_over(4) }
   })
 }
 
