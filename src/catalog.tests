@@ -108,9 +108,7 @@ test "the catalog agrees with a plain map, and moves a record just when it must"
     slots = slots_on_disk()
     expect_linked(slots)
     expect_map_is_current(slots)
-    expected = model.map((id, text) => Entry { id, description: text })
-    expect list("shop")
-      == Listing { entries: expected.sorted_by(entry => (entry.id.page, entry.id.slot)) }
+    expect list("shop") == Listing { entries: entries_of(model) }
   }
 }
 
@@ -187,4 +185,115 @@ test "a page that's filled to its last byte gets no more entries" {
   pager.create("shop")
   ids = ["x".repeat(8170), "sixsix", ""].map(text => "{add("shop", text)}")
   expect ids == ["2:0", "2:1", "3:0"] and layout("shop")[2].free_space() == 0
+}
+
+// ## Damage
+
+// A bit to flip in each of these pages, by its place in the page.
+type Flips = Map<u32, Size>
+
+// Doing this a second time undoes it, which lets a test see what the damaged pages hold.
+fn flip(flips: Flips) {
+  for number, bit in flips {
+    Fs.files["shop/pages"][8192 * Int(number) + bit / 8] ^= 1 << (bit % 8)
+  }
+}
+
+fn bytes_of(flips: Flips) -> List<List<u8>> {
+  flips.map((number, _) => copy Fs.files["shop/pages"][8192 * Int(number)..][..8192])
+}
+
+fn first_sound_page_with_room(slots: Map<Address, Slot>, flips: Flips, record_size: Int) -> Int {
+  known = rooms(slots)
+  for index, room in known {
+    if room >= record_size and not flips.has(u32(2 + index)) { return 2 + index }
+  }
+
+  2 + known.size
+}
+
+fn is_on_damaged_page(slots: Map<Address, Slot>, flips: Flips, id: Address) -> Bool {
+  flips.has(id.page) or flips.has(place_of(slots, id).page)
+}
+
+fn entries_of(model: Map<Address, Description>) -> List<Entry> {
+  entries = model.map((id, description) => Entry { id, description })
+  entries.sorted_by(entry => (entry.id.page, entry.id.slot))
+}
+
+test "damage stops only the work on its own entries, and is never written over" (seed: u32) {
+  set_time_limit(120s)
+  pager.create("shop")
+  var rng = random.new(seed), model = Map<Address, Description>(), ids = Set<Address>()
+  var flips = Flips()
+  for step in 0..40 {
+    page_count = pager.open_to_read("shop").page_count
+    if page_count > 2 and rng.below(8) == 0 {
+      flips[u32(2 + rng.below(page_count - 2))] = rng.below(8 * 8192)
+    }
+
+    before = slots_on_disk()
+    flip(flips)
+    damaged_bytes = bytes_of(flips)
+
+    // If a record needs a page, this has its entry and the page that it should get.
+    var placed: (Address, Int)? = none
+    description = random_description(edit rng, step)
+    action = rng.below(10)
+    if model.is_empty() or action < 4 {
+      id = add("shop", description)
+      expect not ids.has(id)
+      ids.add(id)
+      model[id] = description
+      placed = (id, first_sound_page_with_room(before, flips, max(description.size, 6)))
+    } else {
+      id = model.keys()[rng.below(model.size)]
+      if is_on_damaged_page(before, flips, id) {
+        expect read("shop", id) fails pager.Error.damaged_page(_)
+        expect update("shop", id, description) fails pager.Error.damaged_page(_)
+        expect delete("shop", id) fails pager.Error.damaged_page(_)
+      } else if action == 4 {
+        delete("shop", id)
+        _ = model.swap_remove(id)
+      } else {
+        update("shop", id, description)
+        model[id] = description
+        if [id, place_of(before, id)].all(
+          at => compacted_size(before, at, description.size) > 8192
+        ) {
+          placed = (id, first_sound_page_with_room(before, flips, 6 + description.size))
+        }
+      }
+    }
+
+    expect bytes_of(flips) == damaged_bytes
+    listed = list("shop").entries
+
+    // With the damage undone, nothing has been lost.
+    flip(flips)
+    after = slots_on_disk()
+    expect_linked(after)
+    expect list("shop") == Listing { entries: entries_of(model) }
+    expect listed
+      == entries_of(model).filter(entry => not is_on_damaged_page(after, flips, entry.id))
+    if placed is some((id, number)) { expect place_of(after, id).page == number }
+  }
+}
+
+test "a page is passed over however it's damaged, and its identifiers aren't used again" {
+  pager.create("shop")
+  _ = add("shop", "x".repeat(8175))
+  _ = add("shop", "cent")
+  match each("zeroed", "misplaced", "malformed", "cut short", "cut off") {
+    "zeroed" => Fs.files["shop/pages"][3 * 8192..].fill(0)
+    "misplaced" => Fs.files["shop/pages"].copy_items(2 * 8192, 3 * 8192, 8192)
+    "malformed" => overwrite(3, List.filled(page_format.body_size, u8(0xff)))
+    "cut short" => Fs.files["shop/pages"].truncate(3 * 8192 + 100)
+    else => Fs.files["shop/pages"].truncate(3 * 8192)
+  }
+
+  damaged_bytes = copy Fs.files["shop/pages"][3 * 8192..]
+  expect add("shop", "dime") == Address { page: 4, slot: 0 }
+  expect Fs.files["shop/pages"][3 * 8192..].starts_with(damaged_bytes)
+  expect list("shop").unreadable == [:page(3)]
 }
