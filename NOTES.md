@@ -30,17 +30,19 @@
    complete old description or the complete new one. Once it reports success, it has the new one.
 7. A damaged page is reported, and is never shown as if it were a description.
 8. A journal is used only with the copy of the catalog that left it, but for the cases below.
+9. A damaged page of entries is never written over, and no identifier on it is ever given to another
+   coin.
 
 ## Other rules that a user would notice
-- A new or moving record goes to the first page with room, so identifiers aren't in order of age. A
-  record that has to move again goes back to its original slot if it fits there.
+- A new or moving record goes to the first sound page with room, so identifiers aren't in order of
+  age. A record that has to move again goes back to its original slot if it fits there.
 - One final newline is dropped from standard input, and `read` adds one. Empty standard input is
   refused, so a pipeline that fails before it prints can't erase a description. An empty argument is
   allowed.
 - `list` escapes backslashes, newlines, tabs and other control characters. `read` escapes nothing.
-- `list` goes on past a damaged page, says what it left out, and exits with 3. Any other command
-  stops at a damaged page that it needs, and that includes the page that an `add` would use. Nothing
-  repairs damage that didn't come from an interrupted command, so restore a backup.
+- `list` goes on past a damaged page of entries, says what it left out, and exits with 3. A new or
+  moving record passes over one, and names it on standard error each time. `layout` stops at one
+  with 3, and so do `read`, `update` and `delete` if their entry's slot or record is on it.
 - A damaged header or journal stops every command, `list` included. A damaged map of free space
   stops only changes: `read`, `list` and `layout` don't look at the map, so they don't report it.
 - A stray journal isn't noticed if the header is damaged too, if it's from before there were stamps,

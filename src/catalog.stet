@@ -45,7 +45,8 @@ spec fn agrees_with_reads(file: Pager, catalog: Pages) -> Bool {
     }
 }
 
-// Only a listing goes on past a page that it can't read, and its catalog is then the other pages.
+// A listing's catalog is just the pages that it can read. The rules for a change don't suppose
+// this, so they hold whatever a damaged page had on it.
 spec fn lacks_unread_pages(catalog: Pages) -> Bool {
   every Pager.read(_, number) failed _ { not catalog.has(number) }
 }
@@ -388,7 +389,7 @@ fn load_page(file: Pager, edit pages: Pages, number: u32) {
   pages[number] = page_format.decode(file.read(number)) else fail pager.Error.damaged_page(number)
 }
 
-// Returns the page's number. It's a new page if no other has room.
+// Returns the page's number. It's a new page if no sound one has room.
 fn load_page_with_room(file: Pager, edit pages: Pages, slot: Slot) -> u32 {
   claim if succeeds { records.has_room(pages, result, slot) }
   claim if are_slotted(old pages) { are_slotted(pages) }
@@ -400,18 +401,22 @@ fn load_page_with_room(file: Pager, edit pages: Pages, slot: Slot) -> u32 {
     }
   }
 
-  number = space_map.find_room(file, slot.record_size())
-  if number < file.page_count {
-    load_page(file, edit pages, number)
-  } else {
-    pages[number] = Page.empty()
-  }
+  var number: u32 = 0
+  loop {
+    number = space_map.find_room(file, slot.record_size(), after: number)
+    if number >= file.page_count {
+      pages[number] = Page.empty()
+      return number
+    }
 
-  if not records.has_room(pages, number, slot) {
+    load_page(file, edit pages, number) catch pager.Error(_) {
+      Log.line("coins: page {number} is damaged, so it's passed over")
+      continue
+    }
+
+    if records.has_room(pages, number, slot) { return number }
     fail pager.Error.damaged_page(space_map.map_of(number))
   }
-
-  number
 }
 
 // Saves each page that's no longer as it was loaded. Every change goes through here, and has to

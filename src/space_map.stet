@@ -25,8 +25,9 @@ pub fn map_of(number: u32) -> u32 {
   number - (number - 1) % group_size
 }
 
-// Returns the first slotted page with room for a record of this size, or else the next new one.
-pub fn find_room(file: Pager, record_size: Size) -> u32 {
+// Returns the first slotted page past `after` with room for a record of this size, or else the next
+// new one.
+pub fn find_room(file: Pager, record_size: Size, after: u32 = 0) -> u32 {
   claim if succeeds { is_slotted_page(result) }
 
   // The header can count it.
@@ -34,8 +35,9 @@ pub fn find_room(file: Pager, record_size: Size) -> u32 {
 
   page_count = Int(file.page_count)
   for map in 1..page_count by group_size {
+    if map + pages_per_map <= after { continue }
     body = file.read(u32(map))
-    for index in 0..min(pages_per_map, page_count - map - 1) {
+    for index in max(after - map, 0)..min(pages_per_map, page_count - map - 1) {
       if body.load_le16(2 * index) >= record_size { return u32(map + 1 + index) }
     }
   }

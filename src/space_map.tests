@@ -14,7 +14,9 @@ fn commit_rooms(rooms: [(u32, u16)]) {
   file.commit(changes)
 }
 
-fn page_for(record_size: Size) -> u32 { find_room(pager.open_to_read("shop"), record_size) }
+fn page_for(record_size: Size, after: u32 = 0) -> u32 {
+  find_room(pager.open_to_read("shop"), record_size, after)
+}
 
 test is_slotted_page {
   0    => false
@@ -32,6 +34,8 @@ test "the first page with room is chosen, and otherwise a new one" {
   commit_rooms([(2, 10), (3, 500), (4, 100)])
   expect page_for(10) == 2 and page_for(11) == 3 and page_for(500) == 3 and page_for(501) == 5
 
+  expect page_for(10, after: 2) == 3 and page_for(10, after: 3) == 4 and page_for(10, after: 4) == 5
+
   commit_rooms([(3, 0)])
   expect page_for(10) == 2 and page_for(11) == 4
 }
@@ -44,4 +48,5 @@ test "a second map begins when the first has no entries left" {
 
   commit_rooms([(4097, 100), (4095, 50)])
   expect page_for(50) == 4095 and page_for(100) == 4097 and page_for(101) == 4098
+  expect [u32(4094), 4095, 4097].map(after => page_for(50, after)) == [4095, 4097, 4098]
 }
