@@ -207,18 +207,6 @@ test "a damaged header stops every command" with scenarios {
   })
 }
 
-test "a damaged map stops every change, but hides no entry" with scenarios {
-  with_catalog(() => {
-    expect shop("add cent") == "2:0\n"
-    damage_page(1)
-    for command in ["add dime", "update 2:0 dime", "delete 2:0"] {
-      expect run_command("shop {command}") == failure(3, "page 1 is damaged")
-    }
-
-    expect shop("read 2:0") == "cent\n" and shop("list") == "2:0\tcent\n"
-  })
-}
-
 // Entries 2:0, 3:0 and 4:0 have 5,000 bytes each, and then a bit is flipped in each of these pages.
 fn with_damaged_pages(numbers: [Size], scene: fn()) {
   with_catalog(() => {
@@ -262,6 +250,45 @@ test "a new page is begun if only damaged ones have room" with scenarios {
   with_damaged_pages([2, 3, 4], () => {
     expect run_command("shop add 'new coin'")
       == CommandResult { stdout: "5:0\n", stderr: passed_over(2) + passed_over(3) + passed_over(4) }
+  })
+}
+
+const map_rebuilt = "coins: page 1 is damaged, so this map of free space is being rebuilt\n"
+
+test "a damaged map hides no entry, and a change does just what it would have" with scenarios {
+  (command, stdout) =
+    each(("add 'new coin'", "2:1\n"), ("update 4:0 short", ""), ("delete 4:0", ""))
+  with_damaged_pages([], () => {
+    sound = read_file_bytes("shop/pages") else panic("the catalog exists")
+    listing = shop("list")
+    expect shop(command) == stdout
+    expected = [1, 2, 3, 4].map(number => page_bytes(number))
+
+    write_file("shop/pages", sound)
+    damage_page(1, at: 100)
+    expect shop("read 2:0") == "a".repeat(5000) + "\n" and shop("list") == listing
+    expect run_command("shop {command}") == CommandResult { stdout, stderr: map_rebuilt }
+    expect [1, 2, 3, 4].map(number => page_bytes(number)) == expected
+  })
+}
+
+test "a map is rebuilt without a page of entries that's damaged too" with scenarios {
+  with_damaged_pages([1, 2], () => {
+    damaged_bytes = page_bytes(2)
+    expect run_command("shop add 'new coin'")
+      == CommandResult { stdout: "3:1\n", stderr: map_rebuilt + passed_over(2) }
+    expect shop("add dime") == "3:2\n" and page_bytes(2) == damaged_bytes
+  })
+}
+
+test "a change that's refused doesn't write the map" with scenarios {
+  with_damaged_pages([1], () => {
+    pages = read_file_bytes("shop/pages")
+    for command in ["update 4:1 dime", "delete 4:1"] {
+      outcome = run_command("shop {command}")
+      expect outcome.exit_code == 1 and outcome.stderr.ends_with("there's no entry 4:1\n")
+      expect read_file_bytes("shop/pages") == pages
+    }
   })
 }
 
