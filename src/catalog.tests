@@ -57,9 +57,11 @@ fn first_page_with_room(slots: Map<Address, Slot>, record_size: Int) -> Int {
   2 + (known.find_where(room => room >= record_size) else known.size)
 }
 
-fn expect_map_is_current(slots: Map<Address, Slot>) {
+fn expect_map_is_current(slots: Map<Address, Slot>, damaged: [u32] = []) {
   map = pager.open_to_read("shop").read(1)
-  for index, room in rooms(slots) { expect map.load_le16(2 * index) == room }
+  for index, room in rooms(slots) {
+    if not damaged.has(u32(2 + index)) { expect map.load_le16(2 * index) == room }
+  }
 }
 
 // Each description has its step's number, so that a stale one can't pass for it.
@@ -167,11 +169,13 @@ test "a pointer that doesn't lead to its record is reported" {
     == Listing { entries: [Entry { id: dime, description: "dime" }], unreadable: [:entry(cent)] }
 }
 
-test "a map that promises room that isn't there is reported" {
+test "a map that promises room that isn't there is reported, and is rebuilt" {
   pager.create("shop")
   _ = add("shop", "x".repeat(8000))
   overwrite(1, List.filled(page_format.body_size, u8(0xff)))
-  expect add("shop", "y".repeat(8000)) fails pager.Error.damaged_page(1)
+  expect add("shop", "y".repeat(8000)) == Address { page: 3, slot: 0 }
+  expect Log.line.calls.size == 1 and "{Log.line.calls[0].args.s}".contains("page 1 is damaged")
+  expect_map_is_current(slots_on_disk())
 }
 
 test "a page that has a good checksum but no slot directory is reported" {
@@ -236,6 +240,10 @@ test "damage stops only the work on its own entries, and is never written over" 
     flip(flips)
     damaged_bytes = bytes_of(flips)
 
+    var map_flips = Flips()
+    if page_count > 1 and rng.below(3) == 0 { map_flips[1] = rng.below(8 * 8192) }
+    flip(map_flips)
+
     // If a record needs a page, this has its entry and the page that it should get.
     var placed: (Address, Int)? = none
     description = random_description(edit rng, step)
@@ -272,6 +280,8 @@ test "damage stops only the work on its own entries, and is never written over" 
     // With the damage undone, nothing has been lost.
     flip(flips)
     after = slots_on_disk()
+    if after == before { flip(map_flips) }  // With nothing to save, it had no need of the map.
+    expect_map_is_current(after, damaged: flips.keys())
     expect_linked(after)
     expect list("shop") == Listing { entries: entries_of(model) }
     expect listed
@@ -296,4 +306,35 @@ test "a page is passed over however it's damaged, and its identifiers aren't use
   expect add("shop", "dime") == Address { page: 4, slot: 0 }
   expect Fs.files["shop/pages"][3 * 8192..].starts_with(damaged_bytes)
   expect list("shop").unreadable == [:page(3)]
+}
+
+// Every page is full but 4098, which is the second one after the second map.
+fn create_with_two_maps() {
+  pager.create("shop")
+  full = page_format.encode(Page.of_slots([:entry("x".repeat(8175))]) else panic("it fits"))
+  var bodies = Bodies()
+  for number in 1..=4097 {
+    bodies[u32(number)] = if number is 1 | 4096 { List.filled(8188, u8(0)) } else { full }
+  }
+
+  pager.open_to_write("shop").commit(bodies)
+  expect add("shop", "1909-S VDB cent") == Address { page: 4098, slot: 0 }
+}
+
+test "a change leaves sound each map that it read, even one that had no room" {
+  set_time_limit(120s)
+  create_with_two_maps()
+  flip(Map.of_pairs([(u32(1), Size(800)), (u32(4096), Size(800))]))
+  if each(true, false) {
+    expect add("shop", "1916-D dime") == Address { page: 4098, slot: 1 }
+    expect pager.open_to_read("shop").read(1).load_le16(2 * 4093) == 1
+  } else {
+    delete("shop", Address { page: 4097, slot: 0 })
+    expect pager.open_to_read("shop").read(1) fails pager.Error.damaged_page(1)
+  }
+
+  map = pager.open_to_read("shop").read(4096)
+  for number, found in layout("shop") {
+    if number > 4096 { expect map.load_le16(2 * Int(number - 4097)) == found.room() }
+  }
 }
