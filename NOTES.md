@@ -32,6 +32,8 @@
 8. A journal is used only with the copy of the catalog that left it, but for the cases below.
 9. A damaged page of entries is never written over, and no identifier on it is ever given to another
    coin.
+10. A command that's killed at any moment while it works around damage leaves every readable entry
+    with its complete old description or its complete new one, and the next command can go on.
 
 ## Other rules that a user would notice
 - A new or moving record goes to the first sound page with room, so identifiers aren't in order of
@@ -43,8 +45,11 @@
 - `list` goes on past a damaged page of entries, says what it left out, and exits with 3. A new or
   moving record passes over one, and names it on standard error each time. `layout` stops at one
   with 3, and so do `read`, `update` and `delete` if their entry's slot or record is on it.
-- A damaged header or journal stops every command, `list` included. A damaged map of free space
-  stops only changes: `read`, `list` and `layout` don't look at the map, so they don't report it.
+- A damaged header or journal stops every command, `list` included.
+- A change that needs a damaged map of free space names it on standard error, rebuilds it from its
+  pages, and saves it with the change. That includes a map that promises room that isn't there. A
+  rebuilt map gives a damaged page of entries no room, so later changes don't meet or name that page.
+  `read`, `list` and `layout` don't look at the maps, so they don't report them.
 - A stray journal isn't noticed if the header is damaged too, if it's from before there were stamps,
   or if neither copy has a stamp yet and both have the same number of pages.
 - A failed read of the disk isn't damage. It stops any command with 4, and `list` then prints

@@ -6,7 +6,7 @@ import ./page { Address, Description, Page, Slot }
 import ./page_format
 import ./pager { Bodies, Pager }
 import ./records { Pages, description_of, is_part_of, location_of, slot_at }
-import ./space_map
+import ./space_map { Rebuilt }
 
 pub data Entry { id: Address, description: Description }
 
@@ -120,8 +120,8 @@ pub fn add(folder: Path, description: Description) -> Address {
   claim if succeeds { last records.add returned result }
 
   file = pager.open_to_write(folder)
-  var pages = Pages()
-  number = load_page_with_room(file, edit pages, :entry(description))
+  var pages = Pages(), rebuilt = Rebuilt()
+  number = load_page_with_room(file, edit rebuilt, edit pages, :entry(description))
 
   loaded = copy pages
   id = records.add(edit pages, number, description)
@@ -129,7 +129,7 @@ pub fn add(folder: Path, description: Description) -> Address {
     if agrees_with_reads(file, catalog) { is_part_of(loaded, catalog) }
   }
 
-  commit(file, loaded, pages, proof_only(id))
+  commit(file, rebuilt, loaded, pages, proof_only(id))
   id
 }
 
@@ -181,10 +181,10 @@ pub fn update(folder: Path, id: Address, description: Description) {
   }
 
   file = pager.open_to_write(folder)
-  var pages = Pages(), spare: u32? = none
+  var pages = Pages(), rebuilt = Rebuilt(), spare: u32? = none
   load_entry(file, edit pages, id)
   if records.needs_spare_page(pages, id, description) {
-    spare = load_page_with_room(file, edit pages, :moved(id, description))
+    spare = load_page_with_room(file, edit rebuilt, edit pages, :moved(id, description))
   }
 
   loaded = copy pages
@@ -193,7 +193,7 @@ pub fn update(folder: Path, id: Address, description: Description) {
     if agrees_with_reads(file, catalog) { is_part_of(loaded, catalog) }
   }
 
-  commit(file, loaded, pages, proof_only(id))
+  commit(file, rebuilt, loaded, pages, proof_only(id))
 }
 
 pub fn delete(folder: Path, id: Address) {
@@ -225,7 +225,7 @@ pub fn delete(folder: Path, id: Address) {
     if agrees_with_reads(file, catalog) { is_part_of(loaded, catalog) }
   }
 
-  commit(file, loaded, pages, proof_only(id))
+  commit(file, Rebuilt(), loaded, pages, proof_only(id))
 }
 
 // Goes on past damage, so that one bad page doesn't hide the rest of the catalog.
@@ -390,7 +390,7 @@ fn load_page(file: Pager, edit pages: Pages, number: u32) {
 }
 
 // Returns the page's number. It's a new page if no sound one has room.
-fn load_page_with_room(file: Pager, edit pages: Pages, slot: Slot) -> u32 {
+fn load_page_with_room(file: Pager, edit rebuilt: Rebuilt, edit pages: Pages, slot: Slot) -> u32 {
   claim if succeeds { records.has_room(pages, result, slot) }
   claim if are_slotted(old pages) { are_slotted(pages) }
   claim every catalog: Pages {
@@ -403,25 +403,33 @@ fn load_page_with_room(file: Pager, edit pages: Pages, slot: Slot) -> u32 {
 
   var number: u32 = 0
   loop {
-    number = space_map.find_room(file, slot.record_size(), after: number)
+    number = space_map.find_room(file, edit rebuilt, slot.record_size(), after: number)
     if number >= file.page_count {
       pages[number] = Page.empty()
       return number
     }
 
     load_page(file, edit pages, number) catch pager.Error(_) {
-      Log.line("coins: page {number} is damaged, so it's passed over")
+      space_map.report_passed_over(number)
       continue
     }
 
     if records.has_room(pages, number, slot) { return number }
-    fail pager.Error.damaged_page(space_map.map_of(number))
+
+    // The map promised room that isn't there.
+    _ = space_map.rebuild(file, edit rebuilt, space_map.map_of(number))
   }
 }
 
-// Saves each page that's no longer as it was loaded. Every change goes through here, and has to
-// prove that it touched only the slots of the entry `id`.
-fn commit(take file: Pager, loaded: Pages, pages: Pages, id: ProofOnly<Address>) {
+// Saves each page that's no longer as it was loaded, and each map that was rebuilt. Every change
+// goes through here, and has to prove that it touched only the slots of the entry `id`.
+fn commit(
+  take file: Pager,
+  take rebuilt: Rebuilt,
+  loaded: Pages,
+  pages: Pages,
+  id: ProofOnly<Address>,
+) {
   proved require file.is_recovered(), are_slotted(pages), records.has_same_pages(loaded, pages)
   proved require records.changes_only(loaded, pages, id)
 
@@ -439,7 +447,7 @@ fn commit(take file: Pager, loaded: Pages, pages: Pages, id: ProofOnly<Address>)
   claim Pager.commit.calls.size <= 1
   claim if succeeds { Pager.commit returned _ }
 
-  var changes = Bodies()
+  var changes = copy rebuilt.maps
   for number, changed in pages {
     invariant every other: u32 {
       if space_map.is_slotted_page(other) {
@@ -453,9 +461,7 @@ fn commit(take file: Pager, loaded: Pages, pages: Pages, id: ProofOnly<Address>)
 
     if loaded.get(number) == changed { continue }
     changes[number] = page_format.encode(changed)
-
-    // Every record has at least 6 bytes, so 0 also does for a page with no room for a slot.
-    space_map.set_room(file, edit changes, number, u16(max(changed.room(), 0)))
+    space_map.set_room(file, edit rebuilt, edit changes, number, space_map.room_in(changed))
   }
 
   prove saves_what_changed(changes, loaded, pages)
@@ -469,7 +475,7 @@ fn commit(take file: Pager, loaded: Pages, pages: Pages, id: ProofOnly<Address>)
     holds_once_saved(changes, loaded, pages, id, before, after)
   }
 
-  file.commit(changes)
+  file.commit(changes, rebuilt.maps)
 }
 
 // ## Proofs

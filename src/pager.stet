@@ -188,7 +188,10 @@ pub fn Pager.read(self, number: u32) -> Body {
 }
 
 // Writes all of these pages or none. Any that are new have to follow the last page, with no gap.
-pub fn Pager.commit(take self, take changes: Bodies) {
+//
+// A damaged page can't be journaled, so it's only written over if `rebuilt` has what it should have
+// held. Undoing the commit then puts that in its place.
+pub fn Pager.commit(take self, take changes: Bodies, rebuilt: Bodies = Bodies()) {
   // Or its journal would replace one that's still needed.
   proved require @is_recovered()
 
@@ -197,7 +200,8 @@ pub fn Pager.commit(take self, take changes: Bodies) {
   claim if succeeds { io.remove returned _ }
   claim if fails and io.remove called { fails Error.unconfirmed(_) }
 
-  // Each write is of one whole page. Unless that page is new, the journal has it as it was read.
+  // Each write is of one whole page. Unless that page is new, the journal has it as it was read or
+  // rebuilt.
   claim before io.File.write_at(_, at, sealed) {
     at % page_size == 0
       and sealed.size == page_size
@@ -207,7 +211,8 @@ pub fn Pager.commit(take self, take changes: Bodies) {
 
   claim before save_journal(folder, journal) {
     folder == @folder and not io.File.write_at called and every number, body in journal.originals {
-      any Pager.read(_, asked) returned found { asked == number and found == body }
+      rebuilt.get(number) == body
+        or any Pager.read(_, asked) returned found { asked == number and found == body }
     }
   }
 
@@ -258,10 +263,11 @@ pub fn Pager.commit(take self, take changes: Bodies) {
     }
 
     invariant every other, body in originals {
-      any Pager.read(_, asked) returned found { asked == other and found == body }
+      rebuilt.get(other) == body
+        or any Pager.read(_, asked) returned found { asked == other and found == body }
     }
 
-    if number < @page_count { originals[number] = @read(number) }
+    if number < @page_count { originals[number] = rebuilt.get(number) else @read(number) }
   }
 
   save_journal(@folder, Journal { originals, stamp })

@@ -2,10 +2,12 @@
 //
 // After the header, the file is a series of groups. Each has a map page and then up to 4,094
 // slotted pages. The map has two bytes for each of those, with the size of the largest record that
-// it can take. It's committed along with them, so it's never out of date.
+// it can take. It's committed along with them, so it's never out of date. A damaged one is worked
+// out again from its pages.
 
+import ./page { Page }
 import ./page_format { body_size }
-import ./pager { Bodies, Pager }
+import ./pager { Bodies, Body, Pager }
 
 const pages_per_map = body_size / 2
 const group_size = 1 + pages_per_map
@@ -16,6 +18,13 @@ Full is Shown {
   fn text(self) -> LogLine { "the catalog has run out of page numbers" }
 }
 
+// The damaged maps that a command has met, each as it should have been before the command.
+pub type Rebuilt { pub readonly maps: Bodies }
+  // A commit may write over these, so none is a page of entries.
+  claim every number, _ in @maps { not is_slotted_page(number) }
+
+pub fn Rebuilt.new() -> Rebuilt { Rebuilt { maps: Bodies() } }
+
 pub fn is_slotted_page(number: u32) -> Bool { number > 0 and (number - 1) % group_size != 0 }
 
 // The number of the map page that covers a slotted page.
@@ -25,9 +34,12 @@ pub fn map_of(number: u32) -> u32 {
   number - (number - 1) % group_size
 }
 
+// Every record has at least 6 bytes, so 0 also does for a page with no room for a slot.
+pub fn room_in(page: Page) -> u16 { u16(max(page.room(), 0)) }
+
 // Returns the first slotted page past `after` with room for a record of this size, or else the next
 // new one.
-pub fn find_room(file: Pager, record_size: Size, after: u32 = 0) -> u32 {
+pub fn find_room(file: Pager, edit rebuilt: Rebuilt, record_size: Size, after: u32 = 0) -> u32 {
   claim if succeeds { is_slotted_page(result) }
 
   // The header can count it.
@@ -36,7 +48,7 @@ pub fn find_room(file: Pager, record_size: Size, after: u32 = 0) -> u32 {
   page_count = Int(file.page_count)
   for map in 1..page_count by group_size {
     if map + pages_per_map <= after { continue }
-    body = file.read(u32(map))
+    body = read_map(file, edit rebuilt, u32(map))
     for index in max(after - map, 0)..min(pages_per_map, page_count - map - 1) {
       if body.load_le16(2 * index) >= record_size { return u32(map + 1 + index) }
     }
@@ -48,7 +60,7 @@ pub fn find_room(file: Pager, record_size: Size, after: u32 = 0) -> u32 {
 }
 
 // Adds to `changes` the map that says how much room this page now has.
-pub fn set_room(file: Pager, edit changes: Bodies, number: u32, room: u16) {
+pub fn set_room(file: Pager, edit rebuilt: Rebuilt, edit changes: Bodies, number: u32, room: u16) {
   require is_slotted_page(number)
 
   claim every other: u32 {
@@ -57,8 +69,43 @@ pub fn set_room(file: Pager, edit changes: Bodies, number: u32, room: u16) {
 
   map = map_of(number)
   edit body = changes.get_or_insert_by(map, () => {
-    if map < file.page_count { file.read(map) } else { List.filled(body_size, u8(0)) }
+    if map < file.page_count {
+      read_map(file, edit rebuilt, map)
+    } else {
+      List.filled(body_size, u8(0))
+    }
   })
 
   body.store_le16(2 * Int(number - map - 1), room)
+}
+
+fn read_map(file: Pager, edit rebuilt: Rebuilt, map: u32) -> Body {
+  proved require not is_slotted_page(map)
+
+  if rebuilt.maps.get(map) is some(body) { return body }
+  file.read(map) catch pager.Error(_) { rebuild(file, edit rebuilt, map) }
+}
+
+// Works out a damaged map from its pages. Any of those that's damaged too gets no room.
+pub fn rebuild(file: Pager, edit rebuilt: Rebuilt, map: u32) -> Body {
+  proved require not is_slotted_page(map)
+
+  Log.line("coins: page {map} is damaged, so this map of free space is being rebuilt")
+  var body = List.filled(body_size, u8(0))
+  for index in 0..min(pages_per_map, Int(file.page_count) - map - 1) {
+    number = u32(map + 1 + index)
+    found = page_format.decode(file.read(number)) catch pager.Error(_) { none }
+    if found is some(page) {
+      body.store_le16(2 * index, room_in(page))
+    } else {
+      report_passed_over(number)
+    }
+  }
+
+  rebuilt.maps[map] = body
+  body
+}
+
+pub fn report_passed_over(number: u32) {
+  Log.line("coins: page {number} is damaged, so it's passed over")
 }

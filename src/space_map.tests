@@ -5,17 +5,18 @@ with Fs, Disk, FileInfo, FileControl = FakeDisk.new()
 // Commits a blank page for each of these numbers, with that much room.
 fn commit_rooms(rooms: [(u32, u16)]) {
   file = pager.open_to_write("shop")
-  var changes = Bodies()
+  var changes = Bodies(), rebuilt = Rebuilt()
   for (number, room) in rooms {
     changes[number] = List.filled(body_size, u8(0))
-    set_room(file, edit changes, number, room)
+    set_room(file, edit rebuilt, edit changes, number, room)
   }
 
   file.commit(changes)
 }
 
 fn page_for(record_size: Size, after: u32 = 0) -> u32 {
-  find_room(pager.open_to_read("shop"), record_size, after)
+  var rebuilt = Rebuilt()
+  find_room(pager.open_to_read("shop"), edit rebuilt, record_size, after)
 }
 
 test is_slotted_page {
