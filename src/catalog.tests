@@ -338,3 +338,67 @@ test "a change leaves sound each map that it read, even one that had no room" {
     if number > 4096 { expect map.load_le16(2 * Int(number - 4097)) == found.room() }
   }
 }
+
+// Pages 2, 3 and 4 have 5,000 bytes each. Entry 2:1 is short, and has to move to page 4 to grow,
+// because page 3 is damaged. The map may be damaged too.
+fn create_with_damage(has_damaged_map: Bool) -> Flips {
+  pager.create("shop")
+  for letter in ["a", "b", "c"] { _ = add("shop", letter.repeat(5000)) }
+  for description in ["cent", "x".repeat(3000)] { _ = add("shop", description) }
+
+  flips = Map.of_pairs([(u32(3), Size(800))])
+  flip(flips)
+  if has_damaged_map { flip(Map.of_pairs([(u32(1), Size(800))])) }
+  flips
+}
+
+const cent_id = Address { page: 2, slot: 1 }
+
+test "after a power cut in a move past damage, the next change goes on with a true map" {
+  set_time_limit(120s)
+  flips = create_with_damage(has_damaged_map: each(false, true))
+  damaged_bytes = bytes_of(flips)
+  others = list("shop").entries.filter(entry => entry.id != cent_id)
+
+  Disk.garbles_torn_writes = true
+  changes_before_cut = each(0..=18)
+  Disk.power_loss_after = changes_before_cut
+  var is_confirmed = true
+  update("shop", cent_id, "n".repeat(3000)) catch _ { is_confirmed = false }
+  if changes_before_cut == 18 { expect is_confirmed }  // So no point was left out.
+  Disk.restart(each(0..10))
+
+  found = read("shop", cent_id)
+  expect found == "n".repeat(3000) or (found == "cent" and not is_confirmed)
+  expect list("shop").entries.filter(entry => entry.id != cent_id) == others
+
+  // Page 4 has room for just one of the two.
+  expect add("shop", "y".repeat(3000)).page == if found == "cent" { 4 } else { 5 }
+  expect read("shop", cent_id) == found and bytes_of(flips) == damaged_bytes
+  flip(flips)
+  expect_map_is_current(slots_on_disk(), damaged: flips.keys())
+}
+
+test "a change never goes on past a failed read of the disk, as it does past damage" {
+  _ = create_with_damage(has_damaged_map: each(false, true))
+  pages = io.read("shop/pages")
+  reads_before = Disk.read_at.calls.size
+  update("shop", cent_id, "n".repeat(3000))
+  read_count = Disk.read_at.calls.size - reads_before
+
+  var failed_reads = 0
+  for calls_that_pass in 0..40 {
+    Fs.files["shop/pages"] = pages
+    earlier_reads = Disk.read_at.calls.size
+    Disk.failing_calls = [calls_that_pass]
+    var is_stopped = false
+    update("shop", cent_id, "n".repeat(3000)) catch io.Error(_) { is_stopped = true }
+    if not Disk.read_at.calls[earlier_reads..].any(call => call.result is :failed(_)) { continue }
+
+    expect is_stopped and io.read("shop/pages") == pages
+    failed_reads += 1
+    if failed_reads == read_count { return }
+  }
+
+  panic("not every read had its turn to fail")
+}

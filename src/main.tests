@@ -480,6 +480,16 @@ test "after a kill, a power cut or a disk error, a change is whole or absent" wi
   })
 }
 
+test "a change that works around damage is whole or absent too" with scenarios {
+  set_time_limit(300s)
+  change = each(Change.add_to_old_page, :move_again_to_old_page, :delete_while_away)
+  with_crowded_catalog(() => {
+    damage_page(1)
+    damage_page(4)
+    check_all_or_nothing("shop {change.command}", input: change.input(), reads: ["shop list"])
+  })
+}
+
 test "an interrupted move back home leaves the old description or the new" with scenarios {
   with_crowded_catalog(() => {
     _ = shop("delete 2:2")
@@ -512,6 +522,15 @@ test "a command beside a move acts as if one ran after the other" with scenarios
       first_input: "1".repeat(3000),
       second_input: "2".repeat(3000),
     )
+  })
+}
+
+test "of several adds that find the map damaged at the same time, one rebuilds it" with scenarios {
+  with_damaged_pages([1, 2], () => {
+    adds = simulate(only: [], () => tasks.map_index(3, i => run_command("shop add coin{i}")))
+    expect adds.map(add => add.stdout).sorted() == ["3:1\n", "3:2\n", "3:3\n"]
+    expect adds.map(add => add.stderr).join("") == map_rebuilt + passed_over(2)
+    for i, add in adds { expect shop("read {add.stdout.trim()}") == "coin{i}\n" }
   })
 }
 
