@@ -165,11 +165,13 @@ fn forge_byte(number: u32, at: Size, byte: u8) {
   write_file("shop/pages", pages)
 }
 
-// Every command that opens the catalog has to fail like this, and leave its files alone.
-fn expect_every_command_to_give(expected: CommandResult) {
+// Every command that opens the catalog has to fail like this, and leave its files alone. `list` has
+// to print `listed` first.
+fn expect_every_command_to_give(expected: CommandResult, listed: Str = "") {
   files = (read_file_bytes("shop/pages"), read_file_bytes("shop/journal"))
   for command in ["add dime", "read 2:0", "update 2:0 dime", "delete 2:0", "list", "layout"] {
-    expect run_command("shop {command}") == expected
+    stdout = if command == "list" { listed } else { "" }
+    expect run_command("shop {command}") == CommandResult { ..expected, stdout }
     expect (read_file_bytes("shop/pages"), read_file_bytes("shop/journal")) == files
   }
 }
@@ -197,13 +199,13 @@ test "a later format stops every command" with scenarios {
   })
 }
 
-test "a damaged header stops every command" with scenarios {
+test "a damaged header stops every command, but hides no entry" with scenarios {
   with_catalog(() => {
     expect shop("add cent") == "2:0\n"
     forge_byte(0, "coin catalog, format 1\n".size, 0)  // It counts no pages, not even itself.
-    expect_every_command_to_give(failure(3, "page 0 is damaged"))
+    expect_every_command_to_give(failure(3, "page 0 is damaged"), listed: "2:0\tcent\n")
     damage_page(0)
-    expect_every_command_to_give(failure(3, "page 0 is damaged"))
+    expect_every_command_to_give(failure(3, "page 0 is damaged"), listed: "2:0\tcent\n")
   })
 }
 
@@ -289,6 +291,35 @@ test "a change that's refused doesn't write the map" with scenarios {
       expect outcome.exit_code == 1 and outcome.stderr.ends_with("there's no entry 4:1\n")
       expect read_file_bytes("shop/pages") == pages
     }
+  })
+}
+
+test "with a damaged header, a listing has what it can from every whole page" with scenarios {
+  with_damaged_pages([0], () => {
+    (a, b, c) =
+      ("2:0\t{"a".repeat(5000)}\n", "3:0\t{"b".repeat(5000)}\n", "4:0\t{"c".repeat(5000)}\n")
+    stopped = failure(3, "page 0 is damaged")
+    expect_every_command_to_give(stopped, listed: a + b + c)
+
+    damage_page(3)
+    expect run_command("shop list") == CommandResult {
+      exit_code: 3,
+      stdout: a + c,
+      stderr: "coins: page 3 is damaged, so any entries on it are left out\n" + stopped.stderr,
+    }
+
+    pages = read_file_bytes("shop/pages") else panic("the catalog exists")
+    for (size, listed) in [(4 * 8192 - 1, a), (3 * 8192, a), (8192, ""), (100, ""), (0, "")] {
+      write_file("shop/pages", pages[..size])
+      expect_every_command_to_give(stopped, listed)
+    }
+  })
+}
+
+test "a damaged journal stops a listing even if the header is damaged too" with scenarios {
+  with_damaged_pages([0], () => {
+    write_file("shop/journal", "not a journal")
+    expect_every_command_to_give(failure(3, "the journal is damaged"))
   })
 }
 
