@@ -290,6 +290,38 @@ test "damage stops only the work on its own entries, and is never written over" 
   }
 }
 
+test "damage to any one page hides no entry that's wholly on other pages" (seed: u32) {
+  set_time_limit(120s)
+  pager.create("shop")
+  var rng = random.new(seed), ids = List<Address>()
+  for step in 0..20 {
+    description = random_description(edit rng, step)
+    if ids.is_empty() or rng.below(2) == 0 {
+      ids.push(add("shop", description))
+    } else {
+      update("shop", ids[rng.below(ids.size)], description)
+    }
+  }
+
+  // This may leave a journal, and pages that the header doesn't count.
+  Disk.failing_changes = [rng.below(24)]
+  update("shop", ids[0], "n".repeat(8175)) catch io.Error(_) | pager.Error.unconfirmed(_) {}
+
+  slots = slots_on_disk()
+  entries = list("shop").entries
+  expect entries.size == ids.size
+  for number in 0..Fs.files["shop/pages"].size / 8192 {
+    flips = Map.of_pairs([(u32(number), Size(rng.below(8 * 8192)))])
+    flip(flips)
+    listed = list("shop").entries
+    flip(flips)
+
+    expect listed == entries.filter(entry => {
+      listed.has(entry) or not is_on_damaged_page(slots, flips, entry.id)
+    })
+  }
+}
+
 test "a page is passed over however it's damaged, and its identifiers aren't used again" {
   pager.create("shop")
   _ = add("shop", "x".repeat(8175))
