@@ -34,6 +34,8 @@
    coin.
 10. A command that's killed at any moment while it works around damage leaves every readable entry
     with its complete old description or its complete new one, and the next command can go on.
+11. Damage to one page never hides from `list` an entry whose slot and record are both on other
+    pages.
 
 ## Other rules that a user would notice
 - A new or moving record goes to the first sound page with room, so identifiers aren't in order of
@@ -45,7 +47,8 @@
 - `list` goes on past a damaged page of entries, says what it left out, and exits with 3. A new or
   moving record passes over one, and names it on standard error each time. `layout` stops at one
   with 3, and so do `read`, `update` and `delete` if their entry's slot or record is on it.
-- A damaged header or journal stops every command, `list` included.
+- A damaged or stray journal stops every command, `list` included. A damaged header stops all but
+  `list`, which goes by the file's whole pages, so it can't report any that are missing from the end.
 - A change that needs a damaged map of free space names it on standard error, rebuilds it from its
   pages, and saves it with the change. That includes a map that promises room that isn't there. A
   rebuilt map gives a damaged page of entries no room, so later changes don't meet or name that page.

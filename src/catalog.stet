@@ -11,7 +11,11 @@ import ./space_map { Rebuilt }
 pub data Entry { id: Address, description: Description }
 
 // The entries are in the order of their identifiers.
-pub data Listing { entries: List<Entry> = [], unreadable: List<Unreadable> = [] }
+pub data Listing {
+  entries: List<Entry> = [],
+  unreadable: List<Unreadable> = [],
+  has_damaged_header: Bool = false,
+}
 
 pub type Unreadable = page(u32) | entry(Address)
 
@@ -251,11 +255,18 @@ pub fn list(folder: Path) -> Listing {
     }
   }
 
+  claim if succeeds {
+    any pager.open(_, _) returned file { result.has_damaged_header == file.has_damaged_header }
+  }
+
+  // Once the catalog is open, no damage stops it.
+  claim if fails pager.Error(_) { pager.open failed _ }
+
   // A read of the disk that fails isn't damage, so it's never passed over.
   claim if succeeds { io.File.read_exact never failed }
 
-  file = pager.open_to_read(folder)
-  var listing = Listing {}
+  file = pager.open_to_list(folder)
+  var listing = Listing { has_damaged_header: file.has_damaged_header }
   for number in 0..file.page_count {
     // Each page's entries come after all those before it, so they stay in order.
     invariant is_in_order(listing.entries)

@@ -104,11 +104,14 @@ spec fn lines_of(entries: [catalog.Entry]) -> [u8] {
 }
 
 fn print_listing(listing: catalog.Listing) {
-  claim if succeeds or fails IncompleteListing(_) { io.printed() == lines_of(listing.entries) }
-  claim if succeeds { listing.unreadable.is_empty() }
+  claim if not fails io.Error(_) { io.printed() == lines_of(listing.entries) }
+  claim if succeeds {
+    listing.unreadable.is_empty() and not listing.has_damaged_header
+  }
 
   io.with_stdout(add => for entry in listing.entries { add(report.listing_line(entry)) })
   for unreadable in listing.unreadable { Log.line("coins: {unreadable}") }
+  if listing.has_damaged_header { fail pager.Error.damaged_page(0) }
   if not listing.unreadable.is_empty() { fail IncompleteListing {} }
 }
 
@@ -140,7 +143,9 @@ fn run(folder: Path, command: Command) {
   claim if command is :delete(id) and succeeds { catalog.delete(_, id) returned _ }
   claim if command is :list and succeeds {
     any catalog.list(_) returned listing {
-      listing.unreadable.is_empty() and io.printed() == lines_of(listing.entries)
+      listing.unreadable.is_empty()
+        and not listing.has_damaged_header
+        and io.printed() == lines_of(listing.entries)
     }
   }
 

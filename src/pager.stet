@@ -68,6 +68,7 @@ pub type Pager {
   file: io.File,
   journal: Journal?,  // of a commit that was interrupted
   pub readonly page_count: u32,
+  pub readonly has_damaged_header: Bool = false,  // so the count is of the file's whole pages
 } where page_count > 0
 
 // Makes a catalog that has only its header.
@@ -81,7 +82,16 @@ pub fn create(folder: Path) {
   }
 }
 
-pub fn open_to_read(folder: Path) -> Pager { open(folder, is_writer: false) }
+pub fn open_to_read(folder: Path) -> Pager {
+  claim if succeeds { not result.has_damaged_header }
+
+  pager = open_to_list(folder)
+  if pager.has_damaged_header { fail Error.damaged_page(0) }
+  pager
+}
+
+// Opens it to read even if its header is damaged.
+pub fn open_to_list(folder: Path) -> Pager { open(folder, is_writer: false) }
 
 pub fn open_to_write(folder: Path) -> Pager {
   claim before io.File.lock(_, _, is_shared) { not is_shared }
@@ -92,13 +102,14 @@ pub fn open_to_write(folder: Path) -> Pager {
   }
 
   var pager = open(folder, is_writer: true)
+  if pager.has_damaged_header { fail Error.damaged_page(0) }
   if pager.journal.take() is some(journal) { pager.roll_back(journal) }
   io.remove(draft_path(folder), durable: false)
   pager
 }
 
-// No interrupted commit is waiting to be undone.
-pub spec fn Pager.is_recovered(self) -> Bool { @journal is none }
+// No interrupted commit is waiting to be undone, and the header says which pages are new.
+pub spec fn Pager.is_recovered(self) -> Bool { @journal is none and not @has_damaged_header }
 
 fn open(folder: Path, is_writer: Bool) -> Pager {
   // Otherwise it could take a running commit's journal for an interrupted one's.
@@ -113,8 +124,15 @@ fn open(folder: Path, is_writer: Bool) -> Pager {
   }
 
   // It has as many pages as its header counts, so none is left out or taken for a new one.
-  claim if succeeds {
+  claim if succeeds and not result.has_damaged_header {
     last Pager.read(_, 0) returned body and body.le32(magic.size) == result.page_count
+  }
+
+  // Only if the header can't say does it go by the file's size.
+  claim if succeeds and result.has_damaged_header {
+    Pager.read_header failed Error.damaged_page(_)
+      and last io.File.size returned size
+      and result.page_count == size / page_size
   }
 
   file = lock_pages(folder, is_writer)
@@ -122,7 +140,11 @@ fn open(folder: Path, is_writer: Bool) -> Pager {
   if journal is some(found) and not is_journal_of(file, found) { fail Error.stray_journal }
 
   var pager = Pager { folder, file, journal, page_count: 1 }
-  pager.page_count = pager.read_header()
+  pager.page_count = pager.read_header() catch Error.damaged_page(_) {
+    pager.has_damaged_header = true
+    count_whole_pages(pager.file)
+  }
+
   pager
 }
 
@@ -164,6 +186,13 @@ fn Pager.read_header(self) -> u32 {
   page_count = body.load_le32(magic.size)
   if page_count == 0 { fail Error.damaged_page(0) }
   page_count
+}
+
+// A file whose size no catalog could have has nothing to go by but its damaged header.
+fn count_whole_pages(file: io.File) -> u32 {
+  count = file.size() / page_size
+  if not 1 <= count <= u32.max_value() { fail Error.damaged_page(0) }
+  u32(count)
 }
 
 pub fn Pager.read(self, number: u32) -> Body {
