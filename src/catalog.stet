@@ -76,6 +76,20 @@ spec fn harms_nothing_else(before: Pages, after: Pages, id: Address) -> Bool {
     and (not records.is_linked(before) or records.is_linked(after))
 }
 
+// Each slotted page that these changes write is new, or was read and found to be sound.
+spec fn spares_damaged_pages(file: Pager, changes: Bodies) -> Bool {
+  every number: u32 {
+    if changes.has(number) and space_map.is_slotted_page(number) { is_new_or_sound(file, number) }
+  }
+}
+
+spec fn is_new_or_sound(file: Pager, number: u32) -> Bool {
+  number >= file.page_count
+    or any Pager.read(_, asked) returned body {
+      asked == number and page_format.decode(body) is not none
+    }
+}
+
 spec fn is_entry_of(catalog: Pages, entry: Entry) -> Bool {
   description_of(catalog, entry.id) == entry.description
 }
@@ -119,8 +133,10 @@ pub fn add(folder: Path, description: Description) -> Address {
     }
   }
 
+  claim before Pager.commit(file, changes) { spares_damaged_pages(file, changes) }
   claim Pager.commit.calls.size <= 1 and pager.open.calls.size <= 1
   claim if succeeds { Pager.commit returned _ }
+  claim if succeeds { io.File.read_exact never failed }
   claim if succeeds { last records.add returned result }
 
   file = pager.open_to_write(folder)
@@ -178,8 +194,10 @@ pub fn update(folder: Path, id: Address, description: Description) {
     }
   }
 
+  claim before Pager.commit(file, changes) { spares_damaged_pages(file, changes) }
   claim Pager.commit.calls.size <= 1 and pager.open.calls.size <= 1
   claim if succeeds { Pager.commit returned _ }
+  claim if succeeds { io.File.read_exact never failed }
   claim every catalog: Pages {
     if fails records.Error and may_hold(catalog) { description_of(catalog, id) is none }
   }
@@ -213,8 +231,10 @@ pub fn delete(folder: Path, id: Address) {
     }
   }
 
+  claim before Pager.commit(file, changes) { spares_damaged_pages(file, changes) }
   claim Pager.commit.calls.size <= 1 and pager.open.calls.size <= 1
   claim if succeeds { Pager.commit returned _ }
+  claim if succeeds { io.File.read_exact never failed }
   claim every catalog: Pages {
     if fails records.Error and may_hold(catalog) { description_of(catalog, id) is none }
   }
@@ -356,6 +376,7 @@ pub fn layout(folder: Path) -> Pages {
 // Loads an entry's home, and the page that it has moved to.
 fn load_entry(file: Pager, edit pages: Pages, id: Address) {
   claim Pager.read.calls.size <= 2
+  claim loads_no_damage(file, old pages, pages)
   claim every catalog: Pages {
     if agrees_with_reads(file, catalog) and is_part_of(old pages, catalog) {
       is_part_of(pages, catalog) and (fails or has_loaded(pages, catalog, id))
@@ -374,6 +395,7 @@ fn load_entry(file: Pager, edit pages: Pages, id: Address) {
 
 // If the file has no slotted page with this number, nothing is loaded, so no entry is found there.
 fn load_page(file: Pager, edit pages: Pages, number: u32) {
+  claim loads_no_damage(file, old pages, pages)
   claim if are_slotted(old pages) { are_slotted(pages) }
   claim every other: u32 {
     if (old pages).has(other) { pages.get(other) == (old pages).get(other) }
@@ -401,8 +423,13 @@ fn load_page(file: Pager, edit pages: Pages, number: u32) {
 }
 
 // Returns the page's number. It's a new page if no sound one has room.
-fn load_page_with_room(file: Pager, edit rebuilt: Rebuilt, edit pages: Pages, slot: Slot) -> u32 {
+fn load_page_with_room(file: Pager, edit rebuilt: Rebuilt, edit pages: Pages, slot: Slot) -> u32
+    fails io.Error | space_map.Full {
+  // No damage stops it, but a failed read of the disk does.
+  claim if succeeds { io.File.read_exact never failed }
+
   claim if succeeds { records.has_room(pages, result, slot) }
+  claim loads_no_damage(file, old pages, pages)
   claim if are_slotted(old pages) { are_slotted(pages) }
   claim every catalog: Pages {
     if agrees_with_reads(file, catalog) and is_part_of(old pages, catalog) {
@@ -445,6 +472,16 @@ fn commit(
   proved require records.changes_only(loaded, pages, id)
 
   claim before Pager.commit(_, changes) { saves_what_changed(changes, loaded, pages) }
+  claim before Pager.commit(same, changes) {
+    same.page_count == file.page_count and every number: u32 {
+      if changes.has(number) and space_map.is_slotted_page(number) { loaded.has(number) }
+    }
+  }
+
+  claim before Pager.commit(_, _, maps) {
+    every number, _ in maps { not space_map.is_slotted_page(number) }
+  }
+
   claim before Pager.commit(_, changes) {
     every before: Pages {
       every after: Pages {
@@ -457,6 +494,7 @@ fn commit(
 
   claim Pager.commit.calls.size <= 1
   claim if succeeds { Pager.commit returned _ }
+  claim if succeeds { io.File.read_exact never failed }
 
   var changes = copy rebuilt.maps
   for number, changed in pages {
@@ -503,6 +541,12 @@ spec fn are_slotted(pages: Pages) -> Bool {
 spec fn has_loaded(pages: Pages, catalog: Pages, id: Address) -> Bool {
   slot_at(pages, id) == slot_at(catalog, id)
     and slot_at(pages, location_of(catalog, id)) == slot_at(catalog, location_of(catalog, id))
+}
+
+spec fn loads_no_damage(file: Pager, before: Pages, after: Pages) -> Bool {
+  every number: u32 {
+    if after.has(number) and not before.has(number) { is_new_or_sound(file, number) }
+  }
 }
 
 spec fn is_readable_part(file: Pager, catalog: Pages) -> Bool {

@@ -96,6 +96,7 @@ pub fn open_to_list(folder: Path) -> Pager { open(folder, is_writer: false) }
 pub fn open_to_write(folder: Path) -> Pager {
   claim before io.File.lock(_, _, is_shared) { not is_shared }
   claim if succeeds { result.is_recovered() }
+  claim if succeeds { io.File.read_exact never failed }
   claim if succeeds {
     last read_journal(_) returned found
       and (found is none or any Pager.roll_back(_, journal) returned _ { found == journal })
@@ -227,6 +228,7 @@ pub fn Pager.commit(take self, take changes: Bodies, rebuilt: Bodies = Bodies())
   claim before io.File.write_at(_, _, _) { io.rename returned _ and not io.File.sync called }
   claim before io.remove(_, _) { io.File.sync returned _ }
   claim if succeeds { io.remove returned _ }
+  claim if succeeds { io.File.read_exact never failed }
   claim if fails and io.remove called { fails Error.unconfirmed(_) }
 
   // Each write is of one whole page. Unless that page is new, the journal has it as it was read or

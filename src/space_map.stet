@@ -5,6 +5,7 @@
 // it can take. It's committed along with them, so it's never out of date. A damaged one is worked
 // out again from its pages.
 
+import io
 import ./page { Page }
 import ./page_format { body_size }
 import ./pager { Bodies, Body, Pager }
@@ -63,6 +64,7 @@ pub fn find_room(file: Pager, edit rebuilt: Rebuilt, record_size: Size, after: u
 pub fn set_room(file: Pager, edit rebuilt: Rebuilt, edit changes: Bodies, number: u32, room: u16) {
   require is_slotted_page(number)
 
+  claim if succeeds { io.File.read_exact never failed }
   claim every other: u32 {
     if is_slotted_page(other) { changes.get(other) == (old changes).get(other) }
   }
@@ -80,7 +82,10 @@ pub fn set_room(file: Pager, edit rebuilt: Rebuilt, edit changes: Bodies, number
 }
 
 fn read_map(file: Pager, edit rebuilt: Rebuilt, map: u32) -> Body {
+  require map < file.page_count
   proved require not is_slotted_page(map)
+
+  claim if succeeds { io.File.read_exact never failed }
 
   if rebuilt.maps.get(map) is some(body) { return body }
   file.read(map) catch pager.Error(_) { rebuild(file, edit rebuilt, map) }
@@ -89,6 +94,8 @@ fn read_map(file: Pager, edit rebuilt: Rebuilt, map: u32) -> Body {
 // Works out a damaged map from its pages. Any of those that's damaged too gets no room.
 pub fn rebuild(file: Pager, edit rebuilt: Rebuilt, map: u32) -> Body {
   proved require not is_slotted_page(map)
+
+  claim if succeeds { io.File.read_exact never failed }
 
   Log.line("coins: page {map} is damaged, so this map of free space is being rebuilt")
   var body = List.filled(body_size, u8(0))
