@@ -56,7 +56,13 @@ def tear_a_page(entries):
     assert listing() == entries and not os.path.exists("shop/journal")
 
 
-def kill_at_random(entries):
+def damage_map():
+    with open("shop/pages", "r+b") as pages:
+        pages.seek(PAGE_SIZE + 100)
+        pages.write(b"damage")
+
+
+def kill_at_random(entries, before_each=lambda: None):
     rng = random.Random(1)
     started = time.monotonic()
     coins = [add(entries, f"coin {i}") for i in range(12)]
@@ -66,7 +72,8 @@ def kill_at_random(entries):
     for turn in range(300):
         coin = rng.choice(coins)
         description = (f"{turn} " * 4100)[: rng.randint(5, 8175)]
-        process = subprocess.Popen(SHOP + ["update", coin, description])
+        before_each()
+        process = subprocess.Popen(SHOP + ["update", coin, description], stderr=subprocess.DEVNULL)
         time.sleep(rng.uniform(0, 1.5 * command_time))
         process.kill()
         exit_code = process.wait()
@@ -90,3 +97,6 @@ for _ in range(8):
 
 tear_a_page(catalog)
 kill_at_random(catalog)
+kill_at_random(catalog, before_each=damage_map)
+add(catalog, "new coin")
+assert listing() == catalog

@@ -1,6 +1,7 @@
 #!/usr/bin/env python3
-"""Fills a catalog with the longest descriptions, until it needs a second map of free space."""
+"""Fills a catalog with the longest descriptions, until it needs a second map, and then damages it."""
 import os
+import re
 import subprocess
 from concurrent.futures import ThreadPoolExecutor
 
@@ -9,6 +10,20 @@ SHOP = [os.environ["PROGRAM"], "shop"]
 
 def shop(*words):
     return subprocess.run(SHOP + list(words), check=True, stdout=subprocess.PIPE, text=True).stdout
+
+
+def damage(*numbers):
+    with open("shop/pages", "r+b") as pages:
+        for number in numbers:
+            byte = os.pread(pages.fileno(), 1, number * 8192 + 100)[0]
+            os.pwrite(pages.fileno(), bytes([byte ^ 1]), number * 8192 + 100)
+
+
+def shop_with_damage(*words):
+    """Returns the exit code, the output, and the pages that were called damaged."""
+    outcome = subprocess.run(SHOP + list(words), capture_output=True, text=True)
+    named = [int(number) for number in re.findall(r"page (\d+) is damaged", outcome.stderr)]
+    return outcome.returncode, outcome.stdout, named
 
 
 def longest(number):
@@ -34,4 +49,20 @@ entries = {identifier: longest(number) for number, identifier in enumerate(ids)}
 entries.update({"2:0": longest("cent"), "2:1": "dime", "4100:1": "y" * 8175})
 del entries["4100:0"]
 in_order = sorted(entries, key=lambda identifier: [int(part) for part in identifier.split(":")])
-assert shop("list") == "".join(f"{identifier}\t{entries[identifier]}\n" for identifier in in_order)
+listing = "".join(f"{identifier}\t{entries[identifier]}\n" for identifier in in_order)
+assert shop("list") == listing
+
+damage(0)
+assert shop_with_damage("list") == (3, listing, [0])
+damage(0)  # This flips the bit back.
+
+# Both maps are rebuilt, though only the second has room, and not on the first page that had some.
+shop("delete", "4101:0")
+shop("delete", "4102:0")
+damage(1, 4096, 4101)
+assert shop_with_damage("add", "z" * 8175) == (0, "4102:1\n", [1, 4096, 4101])
+assert shop_with_damage("add", "z" * 8175) == (0, "4105:0\n", [])
+
+# With every page but the header damaged, each is named, and a new one is begun.
+damage(*(number for number in range(1, 4106) if number != 4101))
+assert shop_with_damage("add", "nickel") == (0, "4106:0\n", list(range(1, 4106)))
