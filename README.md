@@ -39,7 +39,7 @@ pipeline is two commands, so if two people add to one entry at once, one note ca
 |-|-|
 | 1 | Refused: no such entry or catalog, a catalog that exists already, or an unusable description |
 | 2 | The command line is wrong |
-| 3 | The catalog is damaged, or its journal is from another copy |
+| 3 | Damage stopped the command or was found by `list`, or the journal is from another copy |
 | 4 | Reading or writing failed. No entry has changed, unless the message says that one has or may have |
 
 ## How it works
@@ -55,6 +55,24 @@ pipeline is two commands, so if two people add to one entry at once, one note ca
 - **Backups.** While no command is running, copy the catalog's whole folder. To restore it, put that
   copy in the folder's place. If you copy its files over the old ones instead, and that leaves a
   stray journal, every command exits with 3 and says to delete it. Only then is that safe.
+  **After a restore, identifiers given out since the backup was made are given out again,** so those
+  envelopes need new labels.
+
+## If a page is damaged
+
+A command that meets a damaged page names it on standard error, and goes on if it can.
+
+| Damaged page | What still works |
+|-|-|
+| A page of entries | All but `layout`, and `read`, `update` and `delete` of an entry whose slot or record is on it. `list` prints the other entries and exits with 3. New and moving records pass over the page, and it's never written over |
+| A map of free space | Everything. The next change that needs the map rebuilds it |
+| The header | Only `list`, which prints what it can from every whole page in the file, and exits with 3 |
+
+There's no command for repairs. To get back a page of entries or the header, restore a backup. A
+damaged or stray journal stops every command.
+
+A page that's sound but out of date, as when a disk drops a write or a needed journal is deleted,
+isn't detected, and its old descriptions are shown.
 
 ## What's proved
 
@@ -62,7 +80,9 @@ pipeline is two commands, so if two people add to one entry at once, one note ca
 - An add or an update makes the identifier find the new description, and a delete retires it. An add
   never takes an identifier that's in use or retired. Each is one commit, which has every slotted
   page that changed, and it succeeds only if that commit did.
-- No add, update or delete changes or moves another entry.
+- No add, update or delete changes or moves another entry, even one on a damaged page.
+- A change commits a page of entries only if that page is new, or it read the page and found it
+  sound. It never goes on past a failed read of the disk.
 - If every pointer leads straight to its record and no moved record lacks a pointer, as in a new
   catalog, that's still so afterward. A read takes at most the header and two pages.
 - A read returns the identifier's description. "No entry" and "the forwarding pointer is damaged"
@@ -70,7 +90,8 @@ pipeline is two commands, so if two people add to one entry at once, one note ca
 - A record moves only if it would overflow its compacted page, by the code's own count of its bytes.
 - A listing has every entry that can be read once, in order and under its own identifier, and
   nothing else. It reports just the damaged slotted pages and the entries whose records are lost,
-  and never takes a failed read of the disk for damage.
+  and never takes a failed read of the disk for damage. Once it has opened the catalog, no damage
+  stops it. That a damaged header doesn't stop it from opening is only tested.
 
 These compare the pages that a command reads with those that it commits. They suppose that nothing
 else changes the file meanwhile, and stop short of saying that the next command reads what this one
@@ -78,13 +99,15 @@ committed. Nor do they say that a command succeeds on a sound catalog.
 
 **Of the file** (src/pager.stet, src/page_format.stet):
 - Before a commit writes anything, it has durably saved a journal with every old page that it will
-  overwrite, as it read that page. It writes only its changes, and a header that counts the new
-  pages and has the journal's stamp. It removes the journal only after all are written and synced.
+  overwrite, as it read that page or, for a damaged map, as it rebuilt it. It writes only its
+  changes, and a header that counts the new pages and has the journal's stamp. It removes the
+  journal only after all are written and synced.
 - A journal reads back as it was saved, and isn't looked for until the catalog is locked. A reader
   uses its pages in place of the file's. A writer puts them all back and syncs before it removes it,
   and never commits over a journal that it found.
 - Any other page that's returned came from its own place in the file, with a matching checksum. An
-  open catalog has as many pages as its header counts.
+  open catalog has as many pages as its header counts. If the header is damaged, it has the file's
+  whole pages, and nothing is committed to it.
 - A page's bytes decode to the same page, and no bytes make the decoder panic.
 
 Those are the steps that recovery rests on. There's no model of a crash, so that they're enough is
@@ -96,8 +119,8 @@ only tested.
 - A description reaches the catalog as it was given. If the argument is left out or is `-`, it's
   standard input, less one final newline. `read` prints it with a newline, and `add` prints the new
   identifier.
-- `list` prints one line for each entry, and succeeds only if nothing was left out. A description in
-  a listing has no ASCII control character.
+- `list` prints one line for each entry, and succeeds only if nothing was left out and the header
+  is sound. A description in a listing has no ASCII control character.
 - The program's own code has no overflow or index out of range. It can panic only at a `panic`
   that's written out.
 
@@ -105,6 +128,9 @@ only tested.
 
 - Recovery as a whole. Each kind of change gets a simulated kill, power cut and disk error at each
   file operation. The built program is also killed at random, and has a write cut off in mid-page.
+- That a change goes on past damage, names it, and rebuilds a map rightly. Bits are flipped in
+  random histories, and changes that work around damage get kills and power cuts too. Damage to each
+  page of a random catalog, the header included, is tried against `list`.
 - That a journal is told from another copy's, and has the permissions of `pages`. Backups are copied
   in at random points of random histories.
 - That a command that has waited notices if the catalog was replaced meanwhile.

@@ -422,12 +422,11 @@ fn load_page(file: Pager, edit pages: Pages, number: u32) {
   pages[number] = page_format.decode(file.read(number)) else fail pager.Error.damaged_page(number)
 }
 
-// Returns the page's number. It's a new page if no sound one has room.
+// Returns the page's number. It's a new page if no sound one has room. The list of failures has no
+// pager.Error, since no damage may stop the search.
 fn load_page_with_room(file: Pager, edit rebuilt: Rebuilt, edit pages: Pages, slot: Slot) -> u32
     fails io.Error | space_map.Full {
-  // No damage stops it, but a failed read of the disk does.
   claim if succeeds { io.File.read_exact never failed }
-
   claim if succeeds { records.has_room(pages, result, slot) }
   claim loads_no_damage(file, old pages, pages)
   claim if are_slotted(old pages) { are_slotted(pages) }

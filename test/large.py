@@ -1,5 +1,5 @@
 #!/usr/bin/env python3
-"""Fills a catalog with the longest descriptions, until it needs a second map, and then damages it."""
+"""Fills a catalog with the longest descriptions, until it has two maps, and then damages it."""
 import os
 import re
 import subprocess
