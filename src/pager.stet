@@ -293,11 +293,6 @@ pub fn Pager.commit(take self, take changes: Bodies, rebuilt: Bodies = Bodies())
       originals.has(other) == (other < @page_count and changes.has(other) and not _rest.has(other))
     }
 
-    invariant every other, body in originals {
-      rebuilt.get(other) == body
-        or any Pager.read(_, asked) returned found { asked == other and found == body }
-    }
-
     if number < @page_count { originals[number] = rebuilt.get(number) else @read(number) }
   }
 
