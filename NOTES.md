@@ -6,20 +6,25 @@ None.
 ## Rules that must always hold
 1. The identifier on an envelope finds that coin's latest description until the entry is deleted,
    and never finds another coin's, but for those given out since a backup that's been restored.
-2. Changing one entry never changes or loses another.
-3. However often an entry has moved, reading it follows at most one forwarding pointer.
+2. Changing one entry never changes or loses another, however long either is.
+3. However often an entry has moved, reading it follows at most one forwarding pointer. Besides the
+   header and the entry's own page, it looks only at pages that hold its text or say where that is.
 4. A listing shows each entry once, under its original identifier.
 5. A record moves only when compacting its page wouldn't make room.
 6. If a command is killed at any moment, even halfway through writing a page, the catalog has the
-   complete old description or the complete new one. Once it reports success, it has the new one.
-7. A damaged page is reported, and is never shown as if it were a description.
+   complete old description or the complete new one, however many pages either takes, and loses no
+   room for good. Once it reports success, it has the new one.
+7. A damaged page is reported, and is never shown as if it were a description. Part of a history is
+   never shown as if it were all of it.
 8. A journal is used only with the copy of the catalog that left it, but for the cases below.
 9. A damaged page of entries is never written over, and no identifier on it is ever given to another
    coin.
 10. A command that's killed at any moment while it works around damage leaves every readable entry
     with its complete old description or its complete new one, and the next command can go on.
-11. Damage to one page never hides from `list` an entry whose slot and record are both on other
+11. Damage to one page never hides from `list` an entry whose slot, record and parts are all on other
     pages.
+12. An `append` that reports success adds its note exactly once, whole, after all the text that was
+    there, however many commands run at once.
 
 ## Other rules that a user would notice
 - A new or moving record goes to the first sound page with room, so identifiers aren't in order of
@@ -29,7 +34,12 @@ None.
 - "Its page" is the page that a record is in now, so a moved record that shrinks stays there.
 - One final newline is dropped from standard input, and `read` adds one. Empty standard input is
   refused, so a pipeline that fails before it prints can't erase a description. An empty argument is
-  allowed.
+  allowed, except as a note. Standard input that's just a newline is an empty note.
+- Room that a long description gives up is used again, by long and short entries alike. Replacing a
+  lone entry's 1,000,000 bytes a hundred times leaves the file under 2.2 MB, and a lone history of
+  9,000 notes of 100 bytes leaves it under 1.1 MB.
+- Appending 100 bytes writes under 150 KB, besides what it takes to undo an interrupted command or
+  to save a rebuilt map.
 - `list` escapes backslashes, newlines, tabs and other control characters. `read` escapes nothing.
 - With a damaged header, `list` can't report pages that are missing from the end of the file.
 - A damaged page of entries is named by each change that passes over it. But a rebuilt map gives it
