@@ -14,7 +14,7 @@ Build it with `stet build -o tmp/coins`, and put that on your PATH.
     2:0
     $ coins shop add '1916-D dime'
     2:1
-    $ { coins shop read 2:0 && echo 'VF-30, ex Hale'; } | coins shop update 2:0
+    $ coins shop append 2:0 'VF-30, ex Hale'
     $ coins shop list
     2:0	1909-S VDB cent\nVF-30, ex Hale
     2:1	1916-D dime
@@ -32,12 +32,13 @@ if it starts with a dash). If that's left out, or is just `-`, they read it from
 which is also the way to store a lone dash. It's UTF-8 text of up to 8,175 bytes, and a longer one
 is refused. Commands can run at the same time, and wait for each other.
 
-Keep the `&&` when you add a note as above, or a failed `read` would leave just the note. That
-pipeline is two commands, so if two people add to one entry at once, one note can be lost.
+`append` adds a newline and a note to the end of a description, or just the note if the description
+is empty. The note is given as a description is, but can't be empty. It's one change, so if several
+people add to one entry at once, every note is kept.
 
 | Exit code | Meaning |
 |-|-|
-| 1 | Refused: no such entry or catalog, a catalog that exists already, or an unusable description |
+| 1 | Refused: no such entry or catalog, a catalog that exists already, or an unusable description or note |
 | 2 | The command line is wrong |
 | 3 | Damage stopped the command or was found by `list`, or the journal is from another copy |
 | 4 | Reading or writing failed. No entry has changed, unless the message says that one has or may have |
@@ -64,7 +65,7 @@ A command that meets a damaged page names it on standard error, and goes on if i
 
 | Damaged page | What still works |
 |-|-|
-| A page of entries | All but `layout`, and `read`, `update` and `delete` of an entry whose slot or record is on it. `list` prints the other entries and exits with 3. New and moving records pass over the page, and it's never written over |
+| A page of entries | All but `layout`, and `read`, `update`, `append` and `delete` of an entry whose slot or record is on it. `list` prints the other entries and exits with 3. New and moving records pass over the page, and it's never written over |
 | A map of free space | Everything. The next change that needs the map rebuilds it |
 | The header | Only `list`, which prints what it can from every whole page in the file, and exits with 3 |
 

@@ -2,7 +2,7 @@
 // it needs, and commits whatever it changed in one step.
 
 import io
-import ./page { Address, Description, Page, Slot }
+import ./page { Address, Description, Page, Slot, TooLong }
 import ./page_format
 import ./pager { Bodies, Pager }
 import ./records { Pages, description_of, is_part_of, location_of, slot_at }
@@ -88,6 +88,11 @@ spec fn is_new_or_sound(file: Pager, number: u32) -> Bool {
     or any Pager.read(_, asked) returned body {
       asked == number and page_format.decode(body) is not none
     }
+}
+
+// The old text, one newline and the note, or just the note if there was no text.
+spec fn with_note(history: [u8], note: [u8]) -> [u8] {
+  if history.size == 0 { note } else { history + ['\n'] + note }
 }
 
 spec fn is_entry_of(catalog: Pages, entry: Entry) -> Bool {
@@ -203,8 +208,49 @@ pub fn update(folder: Path, id: Address, description: Description) {
   }
 
   file = pager.open_to_write(folder)
-  var pages = Pages(), rebuilt = Rebuilt(), spare: u32? = none
+  var pages = Pages()
   load_entry(file, edit pages, id)
+  replace_description(file, pages, id, description)
+}
+
+// The catalog stays locked from the read to the commit, so no other command's note can be lost.
+pub fn append(folder: Path, id: Address, note: Description) {
+  claim before Pager.commit(_, changes) {
+    every before: Pages {
+      every after: Pages {
+        if may_hold(before) and leads_to(changes, before, after) {
+          description_of(before, id) is some(history)
+            and description_of(after, id) is some(longer)
+            and longer.bytes == with_note(history.bytes, note.bytes)
+            and harms_nothing_else(before, after, id)
+        }
+      }
+    }
+  }
+
+  claim before Pager.commit(file, changes) { spares_damaged_pages(file, changes) }
+  claim Pager.commit.calls.size <= 1 and pager.open.calls.size <= 1
+  claim if succeeds { Pager.commit returned _ }
+  claim if succeeds { io.File.read_exact never failed }
+  claim every catalog: Pages {
+    if fails records.Error and may_hold(catalog) { description_of(catalog, id) is none }
+  }
+
+  file = pager.open_to_write(folder)
+  var pages = Pages()
+  load_entry(file, edit pages, id)
+
+  var text: Text = records.read(pages, id)
+  if not text.is_empty() { text.push('\n') }
+  text.add(note)
+  replace_description(file, pages, id, Description.of(text) else fail TooLong {})
+}
+
+// Commits a new description for an entry that has been loaded.
+fn replace_description(take file: Pager, take pages: Pages, id: Address, description: Description) {
+  proved require file.is_recovered(), are_slotted(pages)
+
+  var rebuilt = Rebuilt(), spare: u32? = none
   if records.needs_spare_page(pages, id, description) {
     spare = load_page_with_room(file, edit rebuilt, edit pages, :moved(id, description))
   }

@@ -10,14 +10,14 @@ import cli
 import io
 import system
 import ./catalog
-import ./page { Address, Description, max_description_size }
+import ./page { Address, Description, TooLong, max_description_size }
 import ./pager
 import ./records
 import ./report
 import ./space_map
 
 // Keeps coin descriptions in the folder CATALOG, each under a permanent identifier such as 2:0.
-// A description that's left out, or is just -, is read from standard input.
+// A description or a note that's left out, or is just -, is read from standard input.
 data Options { catalog: cli.File, command: Command }
 
 type Command =
@@ -25,20 +25,21 @@ type Command =
   | add(description: Text?)                  // add an entry, and print its identifier
   | read(id: Address)                        // print an entry's description
   | update(id: Address, description: Text?)  // replace an entry's description
+  | append(id: Address, note: Text?)         // add a note to the end of a description
   | delete(id: Address)                      // delete an entry, and retire its identifier
   | list                                     // print every entry, one to a line
   | layout                                   // print what each page's slots hold
 
 Options is cli.Cli { catalog as "CATALOG", command as "COMMAND" }
 
-type BadDescription = too_long | not_utf8 | no_input
+type BadDescription = not_utf8 | no_input | empty_note
 
 BadDescription is Shown {
   fn text(self) -> LogLine {
     match self {
-      :too_long => "a description can have at most {max_description_size} bytes"
       :not_utf8 => "the description isn't UTF-8"
       :no_input => "no description was given, and standard input is empty"
+      :empty_note => "the note is empty"
     }
   }
 }
@@ -76,7 +77,15 @@ fn description_from(argument: Text?) -> Description {
   }
 
   text = given.utf8() else fail BadDescription.not_utf8
-  Description.of(text) else fail BadDescription.too_long
+  Description.of(text) else fail TooLong {}
+}
+
+fn note_from(argument: Text?) -> Description {
+  claim if succeeds { not result.is_empty() }
+
+  note = description_from(argument) catch BadDescription.no_input { fail BadDescription.empty_note }
+  if note.is_empty() { fail BadDescription.empty_note }
+  note
 }
 
 // Drops one final newline, as `read` adds one.
@@ -87,7 +96,7 @@ fn read_input() -> List<u8> {
   }
 
   var input = io.read_stdin(max_description_size + 1) catch io.Error { reason: :too_large, .. } {
-    fail BadDescription.too_long
+    fail TooLong {}
   }
 
   // Otherwise a failure earlier in a pipeline would erase a description.
@@ -119,16 +128,24 @@ fn run(folder: Path, command: Command) {
   // A command changes only the entry that it names, and one that just looks changes nothing.
   claim before catalog.add(_, _) { command is :add(_) and not catalog.add called }
   claim before catalog.update(_, id, _) { command is :update(named, _) and named == id }
+  claim before catalog.append(_, id, _) {
+    command is :append(named, _) and named == id and not catalog.append called
+  }
+
   claim before catalog.delete(_, id) { command == :delete(id) }
   claim if command is :read(_) | :list | :layout { pager.open_to_write never called }
 
   // A description goes into the catalog and comes out of it just as it is.
   claim before description_from(argument) {
-    command is :add(given) | :update(_, given) and given == argument
+    command is :add(given) | :update(_, given) | :append(_, given) and given == argument
   }
 
   claim before catalog.add(_, given) { last description_from(_) returned given }
   claim before catalog.update(_, _, given) { last description_from(_) returned given }
+  claim before catalog.append(_, _, given) {
+    last description_from(_) returned given and not given.is_empty()
+  }
+
   claim if command is :read(id) and succeeds {
     any catalog.read(_, asked) returned description {
       asked == id and io.printed() == description.bytes + ['\n']
@@ -140,6 +157,7 @@ fn run(folder: Path, command: Command) {
   }
 
   claim if command is :update(id, _) and succeeds { catalog.update(_, id, _) returned _ }
+  claim if command is :append(id, _) and succeeds { catalog.append(_, id, _) returned _ }
   claim if command is :delete(id) and succeeds { catalog.delete(_, id) returned _ }
   claim if command is :list and succeeds {
     any catalog.list(_) returned listing {
@@ -157,6 +175,7 @@ fn run(folder: Path, command: Command) {
     }
     :read(id) => print("{catalog.read(folder, id)}\n")
     :update(id, description) => catalog.update(folder, id, description_from(description))
+    :append(id, note) => catalog.append(folder, id, note_from(note))
     :delete(id) => catalog.delete(folder, id)
     :list => print_listing(catalog.list(folder))
     :layout => print(report.layout(catalog.layout(folder)))
@@ -169,7 +188,7 @@ fn main() -> u8 {
   options = cli.read<Options>("coins") catch e { return cli.report(e) }
   run(options.catalog.path(), options.command) catch failure {
     exit_code = match failure {
-      BadDescription(_) | space_map.Full(_) => refused
+      BadDescription(_) | TooLong(_) | space_map.Full(_) => refused
       records.Error(:no_such_entry(_)) | pager.Error(:no_catalog | :exists) => refused
       records.Error(:broken_pointer(_)) | IncompleteListing(_) => damaged
       pager.Error(:unknown_format | :damaged_page(_) | :damaged_journal | :stray_journal) => damaged

@@ -84,7 +84,7 @@ test "a dash stands for standard input" with scenarios {
 }
 
 test "any input has the same outcome with a dash as with no argument" (text: Text) with scenarios {
-  command = each("add", "update 2:0", "update 2:1")
+  command = each("add", "update 2:0", "update 2:1", "append 2:0")
   dash = each("-", "-- -")
   input = each(copy text.bytes, concat([text, [0xff]]), concat([text, "x".repeat(8175)]))
   with_catalog(() => {
@@ -120,6 +120,37 @@ test "the longest description can move, and a longer one is refused" with scenar
   })
 }
 
+test "a note goes on a line of its own, unless the description was empty" with scenarios {
+  with_catalog(() => {
+    expect shop("add '1804 dollar'") + shop("add ''") == "2:0\n2:1\n"
+    expect shop("append 2:1 '1916-D dime'", input: "ignored") == ""
+    expect shop("append 2:0", input: "PR-62\n\n") == ""
+    expect shop("append 2:0 -", input: "ex Hale\n") == ""
+    expect shop("append 2:0 -- '- sold'") == ""
+    expect shop("read 2:0") == "1804 dollar\nPR-62\n\nex Hale\n- sold\n"
+    expect shop("read 2:1") == "1916-D dime\n"
+  })
+}
+
+test "a note that's empty or can't be added is refused, and changes nothing" with scenarios {
+  with_catalog(() => {
+    expect shop("add cent") == "2:0\n"
+    pages = read_file_bytes("shop/pages")
+    for (argument, input) in [("''", "ignored"), ("", ""), ("-", ""), ("", "\n"), ("-", "\n")] {
+      expect run_command("shop append 2:0 {argument}", input: input)
+        == failure(1, "the note is empty")
+    }
+
+    expect run_command("shop append 2:1 worn") == failure(1, "there's no entry 2:1")
+    expect run_command("shop append 2:0", input: [0xff])
+      == failure(1, "the description isn't UTF-8")
+    expect run_command("shop append 2:0", input: "x".repeat(8171))
+      == failure(1, "a description can have at most 8175 bytes")
+    expect run_command("shop append").exit_code == 2
+    expect read_file_bytes("shop/pages") == pages
+  })
+}
+
 test "a mistaken command changes nothing" with scenarios {
   with_catalog(() => {
     expect shop("add cent") == "2:0\n"
@@ -150,6 +181,7 @@ test "a damaged description is reported, and isn't shown" with scenarios {
     damage_page(2)
     expect run_command("shop read 2:0") == failure(3, "page 2 is damaged")
     expect run_command("shop update 2:0 cent") == failure(3, "page 2 is damaged")
+    expect run_command("shop append 2:0 worn") == failure(3, "page 2 is damaged")
     expect run_command("shop delete 2:0") == failure(3, "page 2 is damaged")
     expect run_command("shop layout") == failure(3, "page 2 is damaged")
   })
@@ -169,7 +201,9 @@ fn forge_byte(number: u32, at: Size, byte: u8) {
 // to print `listed` first.
 fn expect_every_command_to_give(expected: CommandResult, listed: Str = "") {
   files = (read_file_bytes("shop/pages"), read_file_bytes("shop/journal"))
-  for command in ["add dime", "read 2:0", "update 2:0 dime", "delete 2:0", "list", "layout"] {
+  for command in [
+    "add dime", "read 2:0", "update 2:0 dime", "append 2:0 worn", "delete 2:0", "list", "layout",
+  ] {
     stdout = if command == "list" { listed } else { "" }
     expect run_command("shop {command}") == CommandResult { ..expected, stdout }
     expect (read_file_bytes("shop/pages"), read_file_bytes("shop/journal")) == files
@@ -356,6 +390,19 @@ test "the layout shows a record that has moved twice, one pointer away" with sce
   })
 }
 
+test "an append places a record just as an update would" with scenarios {
+  (id, size) = (each("2:0", "2:1"), each(1, 170, 171, 1154, 1155, 3000, 6174))
+  with_crowded_catalog(() => {
+    pages = read_file_bytes("shop/pages") else panic("the catalog exists")
+    _ = shop("update {id}", input: shop("read {id}") + "n".repeat(size))
+    expected = (shop("layout"), shop("list"))
+
+    write_file("shop/pages", pages)
+    _ = shop("append {id}", input: "n".repeat(size))
+    expect (shop("layout"), shop("list")) == expected
+  })
+}
+
 test "a listing goes on past a damaged page, and says what it left out" with scenarios {
   with_crowded_catalog(() => {
     damage_page(3)
@@ -391,7 +438,7 @@ test "a listing names every damaged page" with scenarios {
 test "a broken pointer is damage, and not a missing entry" with scenarios {
   with_crowded_catalog(() => {
     forge_byte(3, 2, 0)  // The slot that 2:1 forwards to is now vacant.
-    for command in ["read 2:1", "update 2:1 dime", "delete 2:1"] {
+    for command in ["read 2:1", "update 2:1 dime", "append 2:1 worn", "delete 2:1"] {
       expect run_command("shop {command}")
         == failure(3, "the forwarding pointer of entry 2:1 is damaged")
     }
@@ -497,6 +544,7 @@ table Change             | command: Str | size: Size {
   grow_while_away        | "update 2:1" | 2100
   move_again_to_old_page | "update 2:1" | 3000
   move_again_to_new_page | "update 2:1" | 8000
+  append_and_move        | "append 2:1" | 1000
   delete_at_home         | "delete 2:0" | 0
   delete_while_away      | "delete 2:1" | 0
 }
@@ -540,6 +588,7 @@ test "a command beside a move acts as if one ran after the other" with scenarios
     "shop add",
     "shop update 2:0",
     "shop update 2:1",
+    "shop append 2:1",
     "shop delete 2:1",
     "shop read 2:1",
     "shop list",
@@ -569,5 +618,14 @@ test "entries that are added at the same time get their own identifiers" with sc
   with_catalog(() => {
     ids = simulate(only: [], () => tasks.map_index(3, i => shop("add coin{i}")))
     for i, id in ids { expect shop("read {id.trim()}") == "coin{i}\n" }
+  })
+}
+
+test "notes that are appended at the same time are all kept, once each" with scenarios {
+  with_catalog(() => {
+    expect shop("add cent") == "2:0\n"
+    _ = simulate(only: [], () => tasks.map_index(3, i => shop("append 2:0 note{i}")))
+    lines = shop("read 2:0").lines().map(line => "{line}")
+    expect lines[0] == "cent" and lines[1..].sorted() == ["note0", "note1", "note2"]
   })
 }

@@ -18,6 +18,14 @@ pub const max_description_size = capacity - directory_entry_size - address_size
 
 pub type Description = Text where it.size <= max_description_size
 
+pub data TooLong {}
+
+TooLong is Shown {
+  fn text(self) -> LogLine {
+    "a description can have at most {max_description_size} bytes"
+  }
+}
+
 // A slot in the file. An entry's identifier is the address of the slot that it was added to, which
 // is called its home.
 pub data Address { page: u32, slot: u16 }

@@ -27,7 +27,7 @@ expect_text out 2:0
 expect_exit 0 "$PROGRAM" shop list
 printf '2:0\t1909-S VDB cent\\nVF-30\n' | diff - out
 
-# If the read fails, README.md's way to add a note changes nothing.
+# If the read fails, a pipeline into `update` changes nothing.
 expect_exit 1 sh -c '{ "$PROGRAM" shop read 2:9 && echo ex Hale; } | "$PROGRAM" shop update 2:0'
 expect_exit 0 "$PROGRAM" shop read 2:0
 printf '1909-S VDB cent\nVF-30\n' | diff - out
