@@ -2,7 +2,7 @@
 // it needs, and commits whatever it changed in one step.
 
 import io
-import ./page { Address, Description, Page, Slot, TooLong }
+import ./page { Address, Content, Description, Page, Slot, TooLong }
 import ./page_format
 import ./pager { Bodies, Pager }
 import ./records { Pages, description_of, is_part_of, location_of, slot_at }
@@ -146,10 +146,10 @@ pub fn add(folder: Path, description: Description) -> Address {
 
   file = pager.open_to_write(folder)
   var pages = Pages(), rebuilt = Rebuilt()
-  number = load_page_with_room(file, edit rebuilt, edit pages, :entry(description))
+  number = load_page_with_room(file, edit rebuilt, edit pages, :entry(:short(description)))
 
   loaded = copy pages
-  id = records.add(edit pages, number, description)
+  id = records.add(edit pages, number, :short(description))
   prove every catalog: Pages {
     if agrees_with_reads(file, catalog) { is_part_of(loaded, catalog) }
   }
@@ -193,7 +193,7 @@ pub fn update(folder: Path, id: Address, description: Description) {
       every after: Pages {
         if may_hold(before) and leads_to(changes, before, after) {
           location_of(after, id) == location_of(before, id)
-            or records.outgrows_its_page(before, id, description)
+            or records.outgrows_its_page(before, id, :short(description))
         }
       }
     }
@@ -251,12 +251,12 @@ fn replace_description(take file: Pager, take pages: Pages, id: Address, descrip
   proved require file.is_recovered(), are_slotted(pages)
 
   var rebuilt = Rebuilt(), spare: u32? = none
-  if records.needs_spare_page(pages, id, description) {
-    spare = load_page_with_room(file, edit rebuilt, edit pages, :moved(id, description))
+  if records.needs_spare_page(pages, id, :short(description)) {
+    spare = load_page_with_room(file, edit rebuilt, edit pages, :moved(id, :short(description)))
   }
 
   loaded = copy pages
-  records.update(edit pages, id, description, spare)
+  records.update(edit pages, id, :short(description), spare)
   prove every catalog: Pages {
     if agrees_with_reads(file, catalog) { is_part_of(loaded, catalog) }
   }
@@ -647,9 +647,9 @@ spec fn carries_over(
   has_loaded(loaded, before, id)
     and has_loaded(pages, after, id)
     and harms_nothing_else(before, after, id)
-    and every description: Description {
-      if records.outgrows_its_page(loaded, id, description) {
-        records.outgrows_its_page(before, id, description)
+    and every content: Content {
+      if records.outgrows_its_page(loaded, id, content) {
+        records.outgrows_its_page(before, id, content)
       }
     }
 }

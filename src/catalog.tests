@@ -17,6 +17,13 @@ fn place_of(slots: Map<Address, Slot>, id: Address) -> Address {
   if slots[id] is :forward(target) { target } else { id }
 }
 
+fn stored_size(content: Content) -> Int {
+  match content {
+    :short(text) => text.size
+    :long(index) => 4 + 6 * index.parts.size
+  }
+}
+
 // The size of the page at `place` with nothing wasted, if that slot had a description of this size.
 // It's worked out from the format, with none of the code's sizes.
 fn compacted_size(slots: Map<Address, Slot>, place: Address, new_size: Int) -> Int {
@@ -24,8 +31,9 @@ fn compacted_size(slots: Map<Address, Slot>, place: Address, new_size: Int) -> I
   for address, slot in slots {
     if address.page != place.page { continue }
     total += 5 + match slot {
-      :entry(text) => max(6, if address == place { new_size } else { text.size })
-      :moved(_, text) => 6 + if address == place { new_size } else { text.size }
+      :entry(content) => max(6, if address == place { new_size } else { stored_size(content) })
+      :moved(_, content) => 6 + if address == place { new_size } else { stored_size(content) }
+      :part(part) => 8 + part.bytes.size
       :forward(_) => 6
       :vacant | :deleted => 0
     }
@@ -160,7 +168,7 @@ test "a pointer that doesn't lead to its record is reported" {
   pager.create("shop")
   (cent, dime) = (add("shop", "cent"), add("shop", "dime"))
   target = Address { page: each(u32(0), 1, 2, 3), slot: each(u16(0), 1, 2) }
-  broken = Page.of_slots([:forward(target), :entry("dime")]) else panic("the slots fit")
+  broken = Page.of_slots([:forward(target), :entry(:short("dime"))]) else panic("the slots fit")
   overwrite(2, page_format.encode(broken))
 
   expect read("shop", cent) fails records.Error.broken_pointer(_)
@@ -343,7 +351,7 @@ test "a page is passed over however it's damaged, and its identifiers aren't use
 // Every page is full but 4098, which is the second one after the second map.
 fn create_with_two_maps() {
   pager.create("shop")
-  full = page_format.encode(Page.of_slots([:entry("x".repeat(8175))]) else panic("it fits"))
+  full = page_format.encode(Page.of_slots([:entry(:short("x".repeat(8175)))]) else panic("it fits"))
   var bodies = Bodies()
   for number in 1..=4097 {
     bodies[u32(number)] = if number is 1 | 4096 { List.filled(8188, u8(0)) } else { full }

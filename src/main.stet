@@ -190,7 +190,7 @@ fn main() -> u8 {
     exit_code = match failure {
       BadDescription(_) | TooLong(_) | space_map.Full(_) => refused
       records.Error(:no_such_entry(_)) | pager.Error(:no_catalog | :exists) => refused
-      records.Error(:broken_pointer(_)) | IncompleteListing(_) => damaged
+      records.Error(:broken_pointer(_) | :broken_parts(_)) | IncompleteListing(_) => damaged
       pager.Error(:unknown_format | :damaged_page(_) | :damaged_journal | :stray_journal) => damaged
       io.Error(_) | pager.Error(:unconfirmed(_)) | UnprintedId(_) => io_failed
     }

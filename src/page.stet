@@ -8,15 +8,18 @@ pub const checksum_size = 4
 pub const slot_count_size = 2
 pub const directory_entry_size = 5
 pub const address_size = 6
+pub const part_header_size = address_size + 2
 
 // The bytes that the slot directory and the records share.
 pub const capacity = page_size - checksum_size - slot_count_size
 
-// The longest description that can still move, since it fits in an otherwise empty page along with
-// the address of its home.
-pub const max_description_size = capacity - directory_entry_size - address_size
+// The most that a record can hold and still move, since it fits in an otherwise empty page along
+// with the address of its home.
+pub const max_content_size = capacity - directory_entry_size - address_size
+pub const max_description_size = max_content_size
 
 pub type Description = Text where it.size <= max_description_size
+pub type ShortDescription = Text where it.size <= max_content_size
 
 pub data TooLong {}
 
@@ -46,12 +49,37 @@ pub Address is FromText {
   }
 }
 
+// What an entry's record holds. A description that's too long for one is cut into parts.
+pub type Content = short(ShortDescription) | long(Index)
+
+// Says where a long description's parts are, in order. The checksum is a CRC-32C of the whole text,
+// so that parts from different times can't pass for one description.
+pub data Index { checksum: u32, parts: PartAddresses }
+
+pub type PartAddresses = List<Address>
+  where it.size <= (max_content_size - checksum_size) / address_size
+
+// A part may begin or end in the middle of a character. Positions count from 0.
+pub data Part { home: Address, position: u16, bytes: PartBytes }
+
+pub type PartBytes = List<u8> where it.size <= capacity - directory_entry_size - part_header_size
+
+pub fn Content.size(self) -> Size {
+  claim result <= max_content_size
+
+  match self {
+    :short(description) => description.size
+    :long(index) => checksum_size + index.parts.size * address_size
+  }
+}
+
 pub type Slot =
-  | vacant                                          // free to use, as it's never been an identifier
-  | entry(Description)                              // an entry that's at home
-  | forward(Address)                                // the home of an entry that has moved
-  | moved(home: Address, description: Description)  // where that entry is now
-  | deleted                                         // keeps an identifier from being used again
+  | vacant                                  // free to use, as it's never been an identifier
+  | entry(Content)                          // an entry that's at home
+  | forward(Address)                        // the home of an entry that has moved
+  | moved(home: Address, content: Content)  // where that entry is now
+  | part(Part)                              // some of a long description
+  | deleted                                 // keeps an identifier from being used again
 
 // The bytes that a slot's record takes up. Even the shortest entry reserves enough for a forwarding
 // pointer, or it couldn't leave a full page.
@@ -60,9 +88,10 @@ pub fn Slot.record_size(self) -> Size {
 
   match self {
     :vacant | :deleted => 0
-    :entry(description) => max(description.size, address_size)
+    :entry(content) => max(content.size(), address_size)
     :forward(_) => address_size
-    :moved(_, description) => address_size + description.size
+    :moved(_, content) => address_size + content.size()
+    :part(part) => part_header_size + part.bytes.size
   }
 }
 

@@ -1,4 +1,4 @@
-fn entry_of_size(size: Size) -> Slot { :entry("x".repeat(size)) }
+fn entry_of_size(size: Size) -> Slot { :entry(:short("x".repeat(size))) }
 
 const elsewhere = Address { page: 9, slot: 0 }
 
@@ -12,7 +12,7 @@ test "a page can be filled to its last byte" {
 }
 
 test "the longest description can move to an empty page" {
-  moved = Slot.moved(elsewhere, "x".repeat(max_description_size))
+  moved = Slot.moved(elsewhere, :short("x".repeat(max_content_size)))
   expect moved.record_size() == Page.empty().room()
 }
 
@@ -33,7 +33,7 @@ test "even an empty entry in a full page can become a forwarding pointer" {
 
 test "a vacant slot is used again, and a deleted one isn't" {
   var page = Page.empty()
-  for slot in [entry_of_size(9), :moved(elsewhere, "guest"), entry_of_size(9)] {
+  for slot in [entry_of_size(9), :moved(elsewhere, :short("guest")), entry_of_size(9)] {
     _ = page.insert(slot)
   }
 
@@ -45,7 +45,7 @@ test "a vacant slot is used again, and a deleted one isn't" {
 
 test "vacant slots at the end of the directory give their space back" {
   var page = Page.empty()
-  for _ in 0..2 { _ = page.insert(:moved(elsewhere, "guest")) }
+  for _ in 0..2 { _ = page.insert(:moved(elsewhere, :short("guest"))) }
   page.replace(0, :vacant)
   page.replace(1, :vacant)
   expect page == Page.empty()

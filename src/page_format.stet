@@ -8,15 +8,20 @@
 // The kinds are 0 vacant, 1 entry, 2 forward, 3 moved and 4 deleted. An entry's record is its
 // description in UTF-8, and a forwarding pointer's is a page (4 bytes) and a slot (2). A moved
 // record has the address of its home in that form, and then its description.
+//
+// Kinds 5 and 6 are like 1 and 3, with an index in place of the description: a checksum (4 bytes),
+// and then the address of each part. Kind 7 is a part, which has the address of its entry's home,
+// its position (2 bytes) and then its share of the text.
 
 must not panic
 
 import ./page {
-  Address, Description, Page, Slot, address_size, directory_entry_size, slot_count_size, space_used,
+  Address, Content, Index, Page, Part, PartAddresses, PartBytes, ShortDescription, Slot,
+  address_size, checksum_size, directory_entry_size, part_header_size, slot_count_size, space_used,
 }
 
 // A page without its checksum.
-pub const body_size = page.page_size - page.checksum_size
+pub const body_size = page.page_size - checksum_size
 
 pub fn encode(page: Page) -> List<u8> {
   claim result.size == body_size
@@ -91,10 +96,13 @@ fn directory_offset(index: Size) -> Int { slot_count_size + index * directory_en
 fn kind_of(slot: Slot) -> u8 {
   match slot {
     :vacant => 0
-    :entry(_) => 1
+    :entry(:short(_)) => 1
     :forward(_) => 2
-    :moved(_, _) => 3
+    :moved(_, :short(_)) => 3
     :deleted => 4
+    :entry(:long(_)) => 5
+    :moved(_, :long(_)) => 6
+    :part(_) => 7
   }
 }
 
@@ -104,9 +112,25 @@ fn encode_record(slot: Slot) -> List<u8> {
 
   match slot {
     :vacant | :deleted => []
-    :entry(description) => copy description.bytes
+    :entry(content) => encode_content(content)
     :forward(target) => encode_address(target)
-    :moved(home, description) => encode_address(home) + description.bytes
+    :moved(home, content) => encode_address(home) + encode_content(content)
+    :part(part) => encode_address(part.home) + part.position.le_bytes()[..] + part.bytes
+  }
+}
+
+fn encode_content(content: Content) -> List<u8> {
+  claim result.size == content.size()
+  claim result == content_bytes(content)
+
+  match content {
+    :short(description) => copy description.bytes
+    :long(index) => {
+      var bytes = List<u8>()
+      bytes.put_le32(index.checksum)
+      for address in index.parts { bytes.append(encode_address(address)) }
+      bytes
+    }
   }
 }
 
@@ -135,10 +159,13 @@ fn decode_record(kind: u8, record: [u8]) -> Slot? {
 
   match kind {
     0 => :vacant
-    1 => :entry(try decode_description(record))
+    1 => :entry(try decode_short(record))
     2 => :forward(try decode_address(record))
-    3 => :moved(try decode_address(record), try decode_description(record[address_size..]))
+    3 => :moved(try decode_address(record), try decode_short(record[address_size..]))
     4 => :deleted
+    5 => :entry(try decode_long(record))
+    6 => :moved(try decode_address(record), try decode_long(record[address_size..]))
+    7 => :part(try decode_part(record))
     else => none
   }
 }
@@ -151,7 +178,26 @@ fn decode_address(record: [u8]) -> Address? {
   Address { page: try record.le32(0), slot: try record.le16(4) }
 }
 
-fn decode_description(bytes: [u8]) -> Description? { Description.of(try bytes.utf8()) }
+fn decode_short(bytes: [u8]) -> Content? { :short(try ShortDescription.of(try bytes.utf8())) }
+
+fn decode_long(bytes: [u8]) -> Content? {
+  checksum = try bytes.le32(0)
+  var parts = List<Address>(), rest = bytes[checksum_size..]
+  while not rest.is_empty() {
+    parts.push(try decode_address(rest))
+    rest = rest[address_size..]
+  }
+
+  :long(Index { checksum, parts: try PartAddresses.of(parts) })
+}
+
+fn decode_part(record: [u8]) -> Part? {
+  Part {
+    home: try decode_address(record),
+    position: try record.le16(address_size),
+    bytes: try PartBytes.of(copy record[part_header_size..]),
+  }
+}
 
 // ## Proofs
 
@@ -178,10 +224,25 @@ spec fn holds_slot(body: [u8], index: Int, slot: Slot, lowest: Int) -> Bool {
 spec fn record_bytes(slot: Slot) -> [u8] {
   match slot {
     :vacant | :deleted => []
-    :entry(description) => description.bytes
+    :entry(content) => content_bytes(content)
     :forward(target) => address_bytes(target)
-    :moved(home, description) => address_bytes(home) + description.bytes
+    :moved(home, content) => address_bytes(home) + content_bytes(content)
+    :part(part) => address_bytes(part.home) + part.position.le_bytes()[..] + part.bytes
   }
+}
+
+spec fn content_bytes(content: Content) -> [u8] {
+  match content {
+    :short(description) => description.bytes
+    :long(index) => index.checksum.le_bytes()[..] + addresses_bytes(index.parts)
+  }
+}
+
+spec fn addresses_bytes(addresses: [Address]) -> [u8] {
+  claim result.size == addresses.size * address_size
+
+  first = addresses.first() else return []
+  address_bytes(first) + addresses_bytes(addresses[1..])
 }
 
 spec fn address_bytes(address: Address) -> [u8] {

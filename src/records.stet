@@ -1,30 +1,64 @@
 // What each command does to the slots. Nothing here touches the disk: the caller first loads the
 // pages that a function looks at, and afterward saves the ones that changed.
 
-import ./page { Address, Description, Page, Slot }
+import crc
+import ./page { Address, Content, Description, Index, Page, Slot }
 
 // Some or all of a catalog's slotted pages, by number.
 pub type Pages = Map<u32, Page>
 
-pub type Error = no_such_entry(Address) | broken_pointer(Address)
+pub type Error = no_such_entry(Address) | broken_pointer(Address) | broken_parts(Address)
 
 Error is Shown {
   fn text(self) -> LogLine {
     match self {
       :no_such_entry(id) => "there's no entry {id}"
       :broken_pointer(id) => "the forwarding pointer of entry {id} is damaged"
+      :broken_parts(id) => "part of the description of entry {id} is damaged"
     }
   }
 }
 
 // ## The rules
 
-// The description that an identifier stands for, if any. It's at most one pointer away.
+// The description that an identifier stands for, if any. A long one needs all of its parts.
 pub spec fn description_of(pages: Pages, id: Address) -> Description? {
+  match content_of(pages, id) {
+    none => none
+    some(:short(description)) => description
+    some(:long(index)) => {
+      text = text_of(pages, index.parts)
+      if has_parts(pages, id, index.parts)
+          and text.size <= page.max_description_size
+          and crc.crc32c(0, text) == index.checksum
+          and text.utf8() is some(description) {
+        description
+      } else {
+        none
+      }
+    }
+  }
+}
+
+// These are the addresses of the entry's own parts, in order from the first.
+pub spec fn has_parts(pages: Pages, id: Address, parts: [Address]) -> Bool {
+  every i in 0..parts.size {
+    slot_at(pages, parts[i]) is :part(part) and part.home == id and part.position == i
+  }
+}
+
+pub spec fn text_of(pages: Pages, parts: [Address]) -> [u8] {
+  last = parts.last() else return []
+  text_of(pages, parts[..parts.size - 1])
+    + if slot_at(pages, last) is :part(part) { part.bytes[..] } else { [] }
+}
+
+// What an identifier's record holds, if it has one. It's at most one pointer away.
+pub spec fn content_of(pages: Pages, id: Address) -> Content? {
   match slot_at(pages, id) {
-    :entry(description) => description
-    :forward(target) => if slot_at(pages, target) is :moved(home, description) and home == id {
-      description
+    :entry(content) => content
+    :forward(target) => if slot_at(pages, target) is :moved(home, content) and home == id {
+      content
     } else {
       none
     }
@@ -50,7 +84,7 @@ pub spec fn keeps_other_entries(before: Pages, after: Pages, id: Address) -> Boo
   every other: Address {
     other == id
       or (description_of(after, other) == description_of(before, other)
-        and (slot_at(before, other) is :vacant | :moved(_, _)
+        and (slot_at(before, other) is :vacant | :moved(_, _) | :part(_)
           or slot_at(after, other) == slot_at(before, other)))
   }
 }
@@ -63,8 +97,8 @@ pub spec fn changes_only(before: Pages, after: Pages, id: Address) -> Bool {
 
   from = location_of(before, id)
   to = location_of(after, id)
-  (description_of(before, id) is not none or slot_at(before, id) is :vacant)
-    and (description_of(after, id) is not none or slot_at(after, id) is :deleted)
+  (content_of(before, id) is not none or slot_at(before, id) is :vacant)
+    and (content_of(after, id) is not none or slot_at(after, id) is :deleted)
     and (from == id or from == to or slot_at(after, from) is :vacant)
     and (to == id or to == from or slot_at(before, to) is :vacant)
     and every address: Address {
@@ -81,13 +115,13 @@ pub spec fn has_same_pages(before: Pages, after: Pages) -> Bool {
   every number: u32 { after.has(number) == before.has(number) }
 }
 
-// With this description, the entry's record would overflow the page that it's in, even if nothing
+// With this content, the entry's record would overflow the page that it's in, even if nothing
 // were wasted there.
-pub spec fn outgrows_its_page(pages: Pages, id: Address, description: Description) -> Bool {
+pub spec fn outgrows_its_page(pages: Pages, id: Address, content: Content) -> Bool {
   opaque
 
   location = location_of(pages, id)
-  needed = if location == id { description.size } else { page.address_size + description.size }
+  needed = if location == id { content.size() } else { page.address_size + content.size() }
   pages.get(location.page) is some(found)
     and page.space_used(found.slots) - found.slot(location.slot).record_size() + needed
       > page.capacity
@@ -99,7 +133,7 @@ pub fn slot_at(pages: Pages, address: Address) -> Slot {
   if pages.get(address.page) is some(found) { found.slot(address.slot) } else { :vacant }
 }
 
-// Where an entry's description is. Its page has to be loaded, as well as the entry's home.
+// Where an entry's record is. Its page has to be loaded, as well as the entry's home.
 pub fn location_of(pages: Pages, id: Address) -> Address {
   if slot_at(pages, id) is :forward(target) { target } else { id }
 }
@@ -107,15 +141,37 @@ pub fn location_of(pages: Pages, id: Address) -> Address {
 pub fn read(pages: Pages, id: Address) -> Description {
   claim fails == (description_of(pages, id) is none)
   claim if succeeds { description_of(pages, id) == result }
+
+  match take read_content(pages, id) {
+    :short(description) => description
+    :long(index) => join_parts(pages, id, index) else fail Error.broken_parts(id)
+  }
+}
+
+fn join_parts(pages: Pages, id: Address, index: Index) -> Description? {
+  var text = List<u8>()
+  for position, address in index.parts {
+    :part(part) = slot_at(pages, address) else return none
+    if part.home != id or part.position != position { return none }
+    text.extend(part.bytes)
+  }
+
+  if crc.crc32c(0, text) != index.checksum { return none }
+  Description.of(try text.utf8())
+}
+
+fn read_content(pages: Pages, id: Address) -> Content {
+  claim fails == (content_of(pages, id) is none)
+  claim if succeeds { content_of(pages, id) == result }
   claim if is_linked(pages) and is_home(slot_at(pages, id)) { succeeds }
 
   match slot_at(pages, id) {
-    :entry(description) => description
+    :entry(content) => content
     :forward(target) => match slot_at(pages, target) {
-      :moved(home, description) if home == id => description
+      :moved(home, content) if home == id => content
       else => fail Error.broken_pointer(id)
     }
-    :vacant | :deleted | :moved(_, _) => fail Error.no_such_entry(id)
+    :vacant | :deleted | :moved(_, _) | :part(_) => fail Error.no_such_entry(id)
   }
 }
 
@@ -145,36 +201,32 @@ fn is_home(slot: Slot) -> Bool { slot is :entry(_) | :forward(_) }
 // ## Changing
 
 // Adds an entry to a page that has room for it, and returns its identifier.
-pub fn add(edit pages: Pages, number: u32, description: Description) -> Address {
-  proved require has_room(pages, number, :entry(description))
+pub fn add(edit pages: Pages, number: u32, content: Content) -> Address {
+  proved require has_room(pages, number, :entry(content))
 
   claim slot_at(old pages, result) is :vacant
-  claim description_of(pages, result) == description
+  claim content_of(pages, result) == content
   claim changes_only(old pages, pages, result) and has_same_pages(old pages, pages)
   claim keeps_other_entries(old pages, pages, result)
   claim if is_linked(old pages) { is_linked(pages) }
 
-  insert(edit pages, number, :entry(description))
+  insert(edit pages, number, :entry(content))
 }
 
 // Whether this update fits neither where the record is now nor at its home.
-pub fn needs_spare_page(pages: Pages, id: Address, description: Description) -> Bool {
-  not can_stay(pages, id, description) and not can_replace(pages, id, :entry(description))
+pub fn needs_spare_page(pages: Pages, id: Address, content: Content) -> Bool {
+  not can_stay(pages, id, content) and not can_replace(pages, id, :entry(content))
 }
 
-// Replaces an entry's description. If the record has to move, it goes back home if there's room,
-// and otherwise to the spare page.
-pub fn update(edit pages: Pages, id: Address, description: Description, spare: u32?) {
-  proved require if needs_spare_page(pages, id, description) {
-    spare is some(number) and has_room(pages, number, :moved(id, description))
+// Replaces what an entry's record holds. If the record has to move, it goes back home if there's
+// room, and otherwise to the spare page.
+pub fn update(edit pages: Pages, id: Address, content: Content, spare: u32?) {
+  proved require if needs_spare_page(pages, id, content) {
+    spare is some(number) and has_room(pages, number, :moved(id, content))
   }
 
-  claim fails == (description_of(old pages, id) is none)
-  claim if succeeds {
-    description_of(pages, id) == description
-  } else {
-    identical(pages, old pages)
-  }
+  claim fails == (content_of(old pages, id) is none)
+  claim if succeeds { content_of(pages, id) == content } else { identical(pages, old pages) }
 
   claim if succeeds {
     changes_only(old pages, pages, id) and has_same_pages(old pages, pages)
@@ -183,21 +235,21 @@ pub fn update(edit pages: Pages, id: Address, description: Description, spare: u
   claim keeps_other_entries(old pages, pages, id)
   claim if is_linked(old pages) { is_linked(pages) }
   claim if location_of(pages, id) != location_of(old pages, id) {
-    outgrows_its_page(old pages, id, description)
+    outgrows_its_page(old pages, id, content)
   }
 
-  _ = read(pages, id)
+  _ = read_content(pages, id)
   location = location_of(pages, id)
-  if can_stay(pages, id, description) {
-    replace(edit pages, location, record_for(id, location, description))
+  if can_stay(pages, id, content) {
+    replace(edit pages, location, record_for(id, location, content))
     return
   }
 
-  if can_replace(pages, id, :entry(description)) {
-    replace(edit pages, id, :entry(description))
+  if can_replace(pages, id, :entry(content)) {
+    replace(edit pages, id, :entry(content))
   } else {
     number = spare else panic("a record that has to move has a spare page")
-    target = insert(edit pages, number, :moved(id, description))
+    target = insert(edit pages, number, :moved(id, content))
     replace(edit pages, id, :forward(target))
   }
 
@@ -206,7 +258,7 @@ pub fn update(edit pages: Pages, id: Address, description: Description, spare: u
 }
 
 pub fn delete(edit pages: Pages, id: Address) {
-  claim fails == (description_of(old pages, id) is none)
+  claim fails == (content_of(old pages, id) is none)
   claim if succeeds { slot_at(pages, id) is :deleted } else { identical(pages, old pages) }
   claim if succeeds {
     changes_only(old pages, pages, id) and has_same_pages(old pages, pages)
@@ -215,19 +267,19 @@ pub fn delete(edit pages: Pages, id: Address) {
   claim keeps_other_entries(old pages, pages, id)
   claim if is_linked(old pages) { is_linked(pages) }
 
-  _ = read(pages, id)
+  _ = read_content(pages, id)
   location = location_of(pages, id)
   replace(edit pages, id, :deleted)
   if location != id { replace(edit pages, location, :vacant) }
 }
 
-fn can_stay(pages: Pages, id: Address, description: Description) -> Bool {
+fn can_stay(pages: Pages, id: Address, content: Content) -> Bool {
   location = location_of(pages, id)
-  can_replace(pages, location, record_for(id, location, description))
+  can_replace(pages, location, record_for(id, location, content))
 }
 
-fn record_for(id: Address, location: Address, description: Description) -> Slot {
-  if location == id { :entry(description) } else { :moved(id, description) }
+fn record_for(id: Address, location: Address, content: Content) -> Slot {
+  if location == id { :entry(content) } else { :moved(id, content) }
 }
 
 pub fn has_room(pages: Pages, number: u32, slot: Slot) -> Bool {
@@ -295,10 +347,10 @@ pub proof fn holds_of_catalog(
   require is_part_of(loaded, before), is_written_back(changed, before, after)
 
   claim slot_at(before, id) == slot_at(loaded, id) and slot_at(after, id) == slot_at(changed, id)
-  claim description_of(before, id) == description_of(loaded, id)
-  claim description_of(after, id) == description_of(changed, id)
-  claim every description: Description {
-    if outgrows_its_page(loaded, id, description) { outgrows_its_page(before, id, description) }
+  claim content_of(before, id) == content_of(loaded, id)
+  claim content_of(after, id) == content_of(changed, id)
+  claim every content: Content {
+    if outgrows_its_page(loaded, id, content) { outgrows_its_page(before, id, content) }
   }
 
   claim keeps_other_entries(before, after, id)

@@ -1,7 +1,7 @@
 // The text that commands print.
 
 import ./catalog { Entry }
-import ./page { Slot }
+import ./page { Content, Slot }
 import ./records { Pages }
 
 pub fn listing_line(entry: Entry) -> Text {
@@ -30,10 +30,18 @@ pub fn layout(pages: Pages) -> Text {
 fn summary(slot: Slot) -> Text {
   match slot {
     :vacant => "vacant"
-    :entry(description) => "entry, {byte_count(description.size)}"
+    :entry(content) => "entry, {content_summary(content)}"
     :forward(target) => "forwards to {target}"
-    :moved(home, description) => "moved from {home}, {byte_count(description.size)}"
+    :moved(home, content) => "moved from {home}, {content_summary(content)}"
+    :part(part) => "part {Int(part.position) + 1} of {part.home}, {byte_count(part.bytes.size)}"
     :deleted => "deleted"
+  }
+}
+
+fn content_summary(content: Content) -> Text {
+  match content {
+    :short(description) => byte_count(description.size)
+    :long(index) => "in {index.parts.size.with_noun("part", "parts")}"
   }
 }
 
