@@ -5,7 +5,7 @@ import io
 import ./page { Address, Content, Description, Page, Slot, TooLong }
 import ./page_format
 import ./pager { Bodies, Pager }
-import ./records { Pages, description_of, is_part_of, location_of, slot_at }
+import ./records { Pages, content_of, description_of, is_part_of, location_of, slot_at }
 import ./space_map { Rebuilt }
 
 pub data Entry { id: Address, description: Description }
@@ -17,13 +17,14 @@ pub data Listing {
   has_damaged_header: Bool = false,
 }
 
-pub type Unreadable = page(u32) | entry(Address)
+pub type Unreadable = page(u32) | entry(Address) | long_entry(Address)
 
 Unreadable is Shown {
   fn text(self) -> LogLine {
     match self {
       :page(number) => "page {number} is damaged, so any entries on it are left out"
       :entry(id) => "entry {id} is left out, as the record that it forwards to is damaged"
+      :long_entry(id) => "entry {id} is left out, as part of its description is damaged"
     }
   }
 }
@@ -111,14 +112,15 @@ spec fn is_in_order(entries: [Entry]) -> Bool {
 spec fn is_lost(catalog: Pages, item: Unreadable) -> Bool {
   match item {
     :page(number) => space_map.is_slotted_page(number) and not catalog.has(number)
-    :entry(id) => slot_at(catalog, id) is :forward(_) and description_of(catalog, id) is none
+    :entry(id) => slot_at(catalog, id) is :forward(_) and content_of(catalog, id) is none
+    :long_entry(id) => content_of(catalog, id) is not none and description_of(catalog, id) is none
   }
 }
 
 spec fn page_of(item: Unreadable) -> u32 {
   match item {
     :page(number) => number
-    :entry(id) => id.page
+    :entry(id) | :long_entry(id) => id.page
   }
 }
 
@@ -392,6 +394,8 @@ fn list_page(file: Pager, number: u32) -> Listing {
     prove every earlier in ids[..done] { earlier.page == id.page and earlier.slot < id.slot }
     if read_if_sound(file, edit pages, id) is some(description) {
       listing.entries.push(Entry { id, description })
+    } else if records.index_of(pages, id) is not none {
+      listing.unreadable.push(:long_entry(id))
     } else {
       listing.unreadable.push(:entry(id))
     }
@@ -419,7 +423,7 @@ pub fn layout(folder: Path) -> Pages {
   pages
 }
 
-// Loads an entry's home, and the page that it has moved to.
+// Loads an entry's home, the page that it has moved to, and those of its parts.
 fn load_entry(file: Pager, edit pages: Pages, id: Address) {
   claim Pager.read.calls.size <= 2
   claim loads_no_damage(file, old pages, pages)
@@ -437,6 +441,7 @@ fn load_entry(file: Pager, edit pages: Pages, id: Address) {
 
   load_page(file, edit pages, id.page)
   load_page(file, edit pages, location_of(pages, id).page)
+  for part in records.parts_of(pages, id) { load_page(file, edit pages, part.page) }
 }
 
 // If the file has no slotted page with this number, nothing is loaded, so no entry is found there.
@@ -615,7 +620,7 @@ spec fn lists_ids(listing: Listing, catalog: Pages, ids: [Address]) -> Bool {
   })
     and every item: Unreadable {
       listing.unreadable.has(item)
-        == (item is :entry(id) and ids.has(id) and description_of(catalog, id) is none)
+        == (item is :entry(id) | :long_entry(id) and ids.has(id) and is_lost(catalog, item))
     }
 }
 

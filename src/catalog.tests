@@ -1,3 +1,4 @@
+import crc
 import random
 import system { FakeDisk }
 
@@ -197,6 +198,46 @@ test "a page that's filled to its last byte gets no more entries" {
   pager.create("shop")
   ids = ["x".repeat(8170), "sixsix", ""].map(text => "{add("shop", text)}")
   expect ids == ["2:0", "2:1", "3:0"] and layout("shop")[2].free_space() == 0
+}
+
+// Entry 2:0 is "1804 dollar", in parts on pages 4 and 3. Entry 2:1 is short.
+fn create_with_parts() -> Address {
+  pager.create("shop")
+  for size in [1, 1, 8175, 8175] { _ = add("shop", "x".repeat(size)) }
+  id = Address { page: 2, slot: 0 }
+  index = page.Index {
+    checksum: crc.crc32c(0, "1804 dollar"),
+    parts: [Address { page: 4, slot: 0 }, Address { page: 3, slot: 0 }],
+  }
+
+  overwrite_slots(2, [:entry(:long(index)), :entry(:short("dime"))])
+  overwrite_slots(3, [:part(page.Part { home: id, position: 1, bytes: copy "dollar".bytes })])
+  overwrite_slots(4, [:part(page.Part { home: id, position: 0, bytes: copy "1804 ".bytes })])
+  id
+}
+
+fn overwrite_slots(number: u32, slots: List<Slot>) {
+  overwrite(number, page_format.encode(Page.of_slots(slots) else panic("the slots fit")))
+}
+
+const dime_entry = Entry { id: Address { page: 2, slot: 1 }, description: "dime" }
+
+test "a description in parts is read and listed whole, and deleting it frees them" {
+  id = create_with_parts()
+  expect read("shop", id) == "1804 dollar"
+  expect list("shop") == Listing { entries: [Entry { id, description: "1804 dollar" }, dime_entry] }
+
+  delete("shop", id)
+  expect layout("shop")[3] == Page.empty() and layout("shop")[4] == Page.empty()
+  expect list("shop") == Listing { entries: [dime_entry] }
+}
+
+test "a description that has lost a part is left out of a listing, and isn't deleted" {
+  id = create_with_parts()
+  overwrite_slots(each(u32(3), 4), [])
+  expect read("shop", id) fails records.Error.broken_parts(_)
+  expect delete("shop", id) fails records.Error.broken_parts(_)
+  expect list("shop") == Listing { entries: [dime_entry], unreadable: [:long_entry(id)] }
 }
 
 // ## Damage

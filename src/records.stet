@@ -2,7 +2,7 @@
 // pages that a function looks at, and afterward saves the ones that changed.
 
 import crc
-import ./page { Address, Content, Description, Index, Page, Slot }
+import ./page { Address, Content, Description, Index, Page, PartAddresses, Slot }
 
 // Some or all of a catalog's slotted pages, by number.
 pub type Pages = Map<u32, Page>
@@ -138,6 +138,22 @@ pub fn location_of(pages: Pages, id: Address) -> Address {
   if slot_at(pages, id) is :forward(target) { target } else { id }
 }
 
+// The entry's index, if its description is long.
+pub fn index_of(pages: Pages, id: Address) -> Index? {
+  claim result == if content_of(pages, id) is some(:long(index)) { index } else { none }
+
+  match slot_at(pages, location_of(pages, id)) {
+    :entry(:long(index)) if location_of(pages, id) == id => index
+    :moved(home, :long(index)) if home == id and location_of(pages, id) != id => index
+    else => none
+  }
+}
+
+// Where a long description's parts are. Their pages have to be loaded too.
+pub fn parts_of(pages: Pages, id: Address) -> PartAddresses {
+  if index_of(pages, id) is some(index) { index.parts } else { [] }
+}
+
 pub fn read(pages: Pages, id: Address) -> Description {
   claim fails == (description_of(pages, id) is none)
   claim if succeeds { description_of(pages, id) == result }
@@ -258,7 +274,7 @@ pub fn update(edit pages: Pages, id: Address, content: Content, spare: u32?) {
 }
 
 pub fn delete(edit pages: Pages, id: Address) {
-  claim fails == (content_of(old pages, id) is none)
+  claim fails == (description_of(old pages, id) is none)
   claim if succeeds { slot_at(pages, id) is :deleted } else { identical(pages, old pages) }
   claim if succeeds {
     changes_only(old pages, pages, id) and has_same_pages(old pages, pages)
@@ -267,10 +283,18 @@ pub fn delete(edit pages: Pages, id: Address) {
   claim keeps_other_entries(old pages, pages, id)
   claim if is_linked(old pages) { is_linked(pages) }
 
-  _ = read_content(pages, id)
+  _ = read(pages, id)
+  free_parts(edit pages, id, kept: 0)
   location = location_of(pages, id)
   replace(edit pages, id, :deleted)
   if location != id { replace(edit pages, location, :vacant) }
+}
+
+// Frees all but the first `kept` of a sound entry's parts. Its record still lists them, so the
+// caller has to replace that.
+pub fn free_parts(edit pages: Pages, id: Address, kept: Size) {
+  parts = parts_of(pages, id)
+  for position in kept..parts.size { replace(edit pages, parts[position], :vacant) }
 }
 
 fn can_stay(pages: Pages, id: Address, content: Content) -> Bool {
