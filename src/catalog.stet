@@ -29,6 +29,18 @@ Unreadable is Shown {
   }
 }
 
+// A change that's being put together.
+data Draft {
+  loaded: Pages,  // as the file has them
+  pages: Pages,   // the same ones, as the change has left them so far
+  rebuilt: Rebuilt,
+  passed_over: Set<u32>,  // damaged pages that have been named already
+}
+
+fn Draft.new(take loaded: Pages) -> Draft {
+  Draft { pages: copy loaded, loaded, rebuilt: Rebuilt(), passed_over: Set() }
+}
+
 // ## The rules
 //
 // They're about the whole catalog, and not just the pages that a command loads.
@@ -147,16 +159,11 @@ pub fn add(folder: Path, description: Description) -> Address {
   claim if succeeds { last records.add returned result }
 
   file = pager.open_to_write(folder)
-  var pages = Pages(), rebuilt = Rebuilt()
-  number = load_page_with_room(file, edit rebuilt, edit pages, :entry(:short(description)))
-
-  loaded = copy pages
-  id = records.add(edit pages, number, :short(description))
-  prove every catalog: Pages {
-    if agrees_with_reads(file, catalog) { is_part_of(loaded, catalog) }
-  }
-
-  commit(file, rebuilt, loaded, pages, proof_only(id))
+  var draft = Draft(Pages())
+  content = Content.short(description)
+  number = load_page_with_room(file, edit draft, Slot.entry(content).record_size())
+  id = records.add(edit draft.pages, number, content)
+  commit(file, draft, proof_only(id))
   id
 }
 
@@ -210,9 +217,10 @@ pub fn update(folder: Path, id: Address, description: Description) {
   }
 
   file = pager.open_to_write(folder)
-  var pages = Pages()
-  load_entry(file, edit pages, id)
-  replace_description(file, pages, id, description)
+  var draft = draft_for(file, id)
+  _ = records.read(draft.pages, id)
+  write_description(file, edit draft, id, description)
+  commit(file, draft, proof_only(id))
 }
 
 // The catalog stays locked from the read to the commit, so no other command's note can be lost.
@@ -239,31 +247,12 @@ pub fn append(folder: Path, id: Address, note: Description) {
   }
 
   file = pager.open_to_write(folder)
-  var pages = Pages()
-  load_entry(file, edit pages, id)
-
-  var text: Text = records.read(pages, id)
+  var draft = draft_for(file, id)
+  var text: Text = records.read(draft.pages, id)
   if not text.is_empty() { text.push('\n') }
   text.add(note)
-  replace_description(file, pages, id, Description.of(text) else fail TooLong {})
-}
-
-// Commits a new description for an entry that has been loaded.
-fn replace_description(take file: Pager, take pages: Pages, id: Address, description: Description) {
-  proved require file.is_recovered(), are_slotted(pages)
-
-  var rebuilt = Rebuilt(), spare: u32? = none
-  if records.needs_spare_page(pages, id, :short(description)) {
-    spare = load_page_with_room(file, edit rebuilt, edit pages, :moved(id, :short(description)))
-  }
-
-  loaded = copy pages
-  records.update(edit pages, id, :short(description), spare)
-  prove every catalog: Pages {
-    if agrees_with_reads(file, catalog) { is_part_of(loaded, catalog) }
-  }
-
-  commit(file, rebuilt, loaded, pages, proof_only(id))
+  write_description(file, edit draft, id, Description.of(text) else fail TooLong {})
+  commit(file, draft, proof_only(id))
 }
 
 pub fn delete(folder: Path, id: Address) {
@@ -288,16 +277,9 @@ pub fn delete(folder: Path, id: Address) {
   }
 
   file = pager.open_to_write(folder)
-  var pages = Pages()
-  load_entry(file, edit pages, id)
-
-  loaded = copy pages
-  records.delete(edit pages, id)
-  prove every catalog: Pages {
-    if agrees_with_reads(file, catalog) { is_part_of(loaded, catalog) }
-  }
-
-  commit(file, Rebuilt(), loaded, pages, proof_only(id))
+  var draft = draft_for(file, id)
+  records.delete(edit draft.pages, id)
+  commit(file, draft, proof_only(id))
 }
 
 // Goes on past damage, so that one bad page doesn't hide the rest of the catalog.
@@ -423,6 +405,26 @@ pub fn layout(folder: Path) -> Pages {
   pages
 }
 
+// Begins a change to an entry.
+fn draft_for(file: Pager, id: Address) -> Draft {
+  var pages = Pages()
+  load_entry(file, edit pages, id)
+  Draft(pages)
+}
+
+// Gives a sound entry a new description.
+fn write_description(file: Pager, edit draft: Draft, id: Address, description: Description) {
+  records.free_parts(edit draft.pages, id, kept: 0)
+  content = Content.short(description)
+
+  var spare: u32? = none
+  if records.needs_spare_page(draft.pages, id, content) {
+    spare = load_page_with_room(file, edit draft, Slot.moved(id, content).record_size())
+  }
+
+  records.update(edit draft.pages, id, content, spare)
+}
+
 // Loads an entry's home, the page that it has moved to, and those of its parts.
 fn load_entry(file: Pager, edit pages: Pages, id: Address) {
   claim Pager.read.calls.size <= 2
@@ -473,53 +475,68 @@ fn load_page(file: Pager, edit pages: Pages, number: u32) {
   pages[number] = page_format.decode(file.read(number)) else fail pager.Error.damaged_page(number)
 }
 
-// Returns the page's number. It's a new page if no sound one has room. The list of failures has no
-// pager.Error, since no damage may stop the search.
-fn load_page_with_room(file: Pager, edit rebuilt: Rebuilt, edit pages: Pages, slot: Slot) -> u32
+// Returns the first sound page past `after` with room for a record of this size, which may be a new
+// one. The list of failures has no pager.Error, since no damage may stop the search.
+fn load_page_with_room(file: Pager, edit draft: Draft, record_size: Size, after: u32 = 0) -> u32
     fails io.Error | space_map.Full {
   claim if succeeds { io.File.read_exact never failed }
-  claim if succeeds { records.has_room(pages, result, slot) }
-  claim loads_no_damage(file, old pages, pages)
-  claim if are_slotted(old pages) { are_slotted(pages) }
+  claim if succeeds { records.has_room(draft.pages, result, record_size) }
+  claim loads_no_damage(file, old draft.loaded, draft.loaded)
+  claim if are_slotted(old draft.pages) { are_slotted(draft.pages) }
   claim every catalog: Pages {
-    if agrees_with_reads(file, catalog) and is_part_of(old pages, catalog) {
-      is_part_of(pages, catalog) and every id: Address {
-        if has_loaded(old pages, catalog, id) { has_loaded(pages, catalog, id) }
+    if agrees_with_reads(file, catalog) and is_part_of(old draft.loaded, catalog) {
+      is_part_of(draft.loaded, catalog) and every id: Address {
+        if has_loaded(old draft.loaded, catalog, id) { has_loaded(draft.loaded, catalog, id) }
       }
     }
   }
 
-  var number: u32 = 0
+  var number = after
   loop {
-    number = space_map.find_room(file, edit rebuilt, slot.record_size(), after: number)
-    if number >= file.page_count {
-      pages[number] = Page.empty()
-      return number
-    }
+    promised = space_map.find_room(file, edit draft.rebuilt, record_size, after: number)
 
-    load_page(file, edit pages, number) catch pager.Error(_) {
-      space_map.report_passed_over(number)
+    // The maps don't know of the room that this change has freed.
+    freed = first_with_room(draft.pages, record_size, after: number)
+    if freed is some(first) and first <= promised { return first }
+
+    number = promised
+    load_into_draft(file, edit draft, number) catch pager.Error(_) {
+      if draft.passed_over.add(number) { space_map.report_passed_over(number) }
       continue
     }
 
-    if records.has_room(pages, number, slot) { return number }
+    if records.has_room(draft.pages, number, record_size) { return number }
 
-    // The map promised room that isn't there.
-    _ = space_map.rebuild(file, edit rebuilt, space_map.map_of(number))
+    // Unless this change has taken the room, the map promised some that isn't there.
+    if not records.has_room(draft.loaded, number, record_size) {
+      _ = space_map.rebuild(file, edit draft.rebuilt, space_map.map_of(number))
+    }
   }
+}
+
+fn first_with_room(pages: Pages, record_size: Size, after: u32) -> u32? {
+  pages.keys()
+    .filter(number => number > after and records.has_room(pages, number, record_size))
+    .min()
+}
+
+// A slotted page past the end of the file starts out empty.
+fn load_into_draft(file: Pager, edit draft: Draft, number: u32) {
+  if draft.loaded.has(number) { return }
+
+  load_page(file, edit draft.loaded, number)
+  draft.pages[number] = draft.loaded.get_or_insert(number, Page.empty())
 }
 
 // Saves each page that's no longer as it was loaded, and each map that was rebuilt. Every change
 // goes through here, and has to prove that it touched only the slots of the entry `id`.
-fn commit(
-  take file: Pager,
-  take rebuilt: Rebuilt,
-  loaded: Pages,
-  pages: Pages,
-  id: ProofOnly<Address>,
-) {
-  proved require file.is_recovered(), are_slotted(pages), records.has_same_pages(loaded, pages)
-  proved require records.changes_only(loaded, pages, id)
+fn commit(take file: Pager, draft: Draft, id: ProofOnly<Address>) {
+  spec loaded = draft.loaded
+  spec pages = draft.pages
+  proved require file.is_recovered(),
+    are_slotted(draft.pages),
+    records.has_same_pages(draft.loaded, draft.pages)
+  proved require records.changes_only(draft.loaded, draft.pages, id)
 
   claim before Pager.commit(_, changes) { saves_what_changed(changes, loaded, pages) }
   claim before Pager.commit(same, changes) {
@@ -546,8 +563,8 @@ fn commit(
   claim if succeeds { Pager.commit returned _ }
   claim if succeeds { io.File.read_exact never failed }
 
-  var changes = copy rebuilt.maps
-  for number, changed in pages {
+  var rebuilt = copy draft.rebuilt, changes = copy rebuilt.maps
+  for number, changed in draft.pages {
     invariant every other: u32 {
       if space_map.is_slotted_page(other) {
         if _rest.has(other) {
@@ -558,7 +575,7 @@ fn commit(
       }
     }
 
-    if loaded.get(number) == changed { continue }
+    if draft.loaded.get(number) == changed { continue }
     changes[number] = page_format.encode(changed)
     space_map.set_room(file, edit rebuilt, edit changes, number, space_map.room_in(changed))
   }

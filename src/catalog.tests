@@ -232,10 +232,20 @@ test "a description in parts is read and listed whole, and deleting it frees the
   expect list("shop") == Listing { entries: [dime_entry] }
 }
 
-test "a description that has lost a part is left out of a listing, and isn't deleted" {
+test "a record that has to move can take the room of its own old parts" {
+  id = create_with_parts()
+  update("shop", id, "x".repeat(8175))
+  expect slots_on_disk()[id] == :forward(Address { page: 3, slot: 0 })
+  expect layout("shop").size == 3 and layout("shop")[4] == Page.empty()
+  expect_map_is_current(slots_on_disk())
+}
+
+test "a description that has lost a part is left out of a listing, and isn't changed" {
   id = create_with_parts()
   overwrite_slots(each(u32(3), 4), [])
   expect read("shop", id) fails records.Error.broken_parts(_)
+  expect update("shop", id, "cent") fails records.Error.broken_parts(_)
+  expect append("shop", id, "worn") fails records.Error.broken_parts(_)
   expect delete("shop", id) fails records.Error.broken_parts(_)
   expect list("shop") == Listing { entries: [dime_entry], unreadable: [:long_entry(id)] }
 }

@@ -218,7 +218,7 @@ fn is_home(slot: Slot) -> Bool { slot is :entry(_) | :forward(_) }
 
 // Adds an entry to a page that has room for it, and returns its identifier.
 pub fn add(edit pages: Pages, number: u32, content: Content) -> Address {
-  proved require has_room(pages, number, :entry(content))
+  proved require has_room(pages, number, Slot.entry(content).record_size())
 
   claim slot_at(old pages, result) is :vacant
   claim content_of(pages, result) == content
@@ -238,7 +238,7 @@ pub fn needs_spare_page(pages: Pages, id: Address, content: Content) -> Bool {
 // room, and otherwise to the spare page.
 pub fn update(edit pages: Pages, id: Address, content: Content, spare: u32?) {
   proved require if needs_spare_page(pages, id, content) {
-    spare is some(number) and has_room(pages, number, :moved(id, content))
+    spare is some(number) and has_room(pages, number, Slot.moved(id, content).record_size())
   }
 
   claim fails == (content_of(old pages, id) is none)
@@ -306,8 +306,8 @@ fn record_for(id: Address, location: Address, content: Content) -> Slot {
   if location == id { :entry(content) } else { :moved(id, content) }
 }
 
-pub fn has_room(pages: Pages, number: u32, slot: Slot) -> Bool {
-  pages.get(number) is some(found) and slot.record_size() <= found.room()
+pub fn has_room(pages: Pages, number: u32, record_size: Size) -> Bool {
+  pages.get(number) is some(found) and record_size <= found.room()
 }
 
 fn can_replace(pages: Pages, address: Address, slot: Slot) -> Bool {
@@ -315,7 +315,7 @@ fn can_replace(pages: Pages, address: Address, slot: Slot) -> Bool {
 }
 
 fn insert(edit pages: Pages, number: u32, take slot: Slot) -> Address {
-  proved require has_room(pages, number, slot)
+  proved require has_room(pages, number, slot.record_size())
 
   claim slot_at(old pages, result) is :vacant and slot_at(pages, result) == old slot
   claim has_same_pages(old pages, pages)

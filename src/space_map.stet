@@ -38,10 +38,10 @@ pub fn map_of(number: u32) -> u32 {
 // Every record has at least 6 bytes, so 0 also does for a page with no room for a slot.
 pub fn room_in(page: Page) -> u16 { u16(max(page.room(), 0)) }
 
-// Returns the first slotted page past `after` with room for a record of this size, or else the next
-// new one.
+// Returns the first slotted page past `after` with room for a record of this size, or else the
+// first one past both that and the end of the file.
 pub fn find_room(file: Pager, edit rebuilt: Rebuilt, record_size: Size, after: u32 = 0) -> u32 {
-  claim if succeeds { is_slotted_page(result) }
+  claim if succeeds { is_slotted_page(result) and result > after }
 
   // The header can count it.
   claim if succeeds { result < u32.max_value() }
@@ -56,8 +56,9 @@ pub fn find_room(file: Pager, edit rebuilt: Rebuilt, record_size: Size, after: u
   }
 
   // The header has to be able to count the new page, and a new map before it.
-  if file.page_count > u32.max_value() - 2 { fail Full {} }
-  if is_slotted_page(file.page_count) { file.page_count } else { file.page_count + 1 }
+  last = max(file.page_count - 1, after)
+  if last > u32.max_value() - 3 { fail Full {} }
+  if is_slotted_page(last + 1) { last + 1 } else { last + 2 }
 }
 
 // Adds to `changes` the map that says how much room this page now has.

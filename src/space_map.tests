@@ -41,6 +41,12 @@ test "the first page with room is chosen, and otherwise a new one" {
   expect page_for(10) == 2 and page_for(11) == 4
 }
 
+test "new pages follow one another, and leave a place for each map" {
+  pager.create("shop")
+  expect [u32(2), 3, 4094, 4095].map(after => page_for(6, after)) == [3, 4, 4095, 4097]
+  expect page_for(6, after: u32.max_value() - 2) fails Full {}
+}
+
 test "a second map begins when the first has no entries left" {
   set_time_limit(120s)
   pager.create("shop")
