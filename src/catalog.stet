@@ -1,12 +1,20 @@
 // The storage engine's operations. Each one opens the catalog in a folder, loads the few pages that
 // it needs, and commits whatever it changed in one step.
 
+import crc
 import io
-import ./page { Address, Content, Description, Page, Slot, TooLong }
+import ./page {
+  Address, Content, Description, Index, Page, PartAddresses, ShortDescription, Slot, TooLong,
+  part_header_size,
+}
 import ./page_format
 import ./pager { Bodies, Pager }
 import ./records { Pages, content_of, description_of, is_part_of, location_of, slot_at }
 import ./space_map { Rebuilt }
+
+// The text in a part that takes half a page. Smaller gaps only get the end of a description, so
+// that its parts are few.
+const half_page_of_text = page.capacity / 2 - page.directory_entry_size - part_header_size
 
 pub data Entry { id: Address, description: Description }
 
@@ -160,9 +168,14 @@ pub fn add(folder: Path, description: Description) -> Address {
 
   file = pager.open_to_write(folder)
   var draft = Draft(Pages())
-  content = Content.short(description)
+
+  // A long description's parts name their entry, so it's added empty to get its identifier.
+  short = ShortDescription.of(description)
+  content = Content.short(short else "")
   number = load_page_with_room(file, edit draft, Slot.entry(content).record_size())
   id = records.add(edit draft.pages, number, content)
+  if short is none { write_description(file, edit draft, id, description) }
+
   commit(file, draft, proof_only(id))
   id
 }
@@ -202,7 +215,8 @@ pub fn update(folder: Path, id: Address, description: Description) {
       every after: Pages {
         if may_hold(before) and leads_to(changes, before, after) {
           location_of(after, id) == location_of(before, id)
-            or records.outgrows_its_page(before, id, :short(description))
+            or (content_of(after, id) is some(content)
+              and records.outgrows_its_page(before, id, content))
         }
       }
     }
@@ -415,7 +429,16 @@ fn draft_for(file: Pager, id: Address) -> Draft {
 // Gives a sound entry a new description.
 fn write_description(file: Pager, edit draft: Draft, id: Address, description: Description) {
   records.free_parts(edit draft.pages, id, kept: 0)
-  content = Content.short(description)
+  content: Content = if ShortDescription.of(description) is some(short) {
+    :short(short)
+  } else {
+    var parts = List<Address>()
+    add_parts(file, edit draft, id, edit parts, description.bytes)
+    :long(Index {
+      checksum: crc.crc32c(0, description),
+      parts: PartAddresses.of(parts) else panic("a description has only a few hundred parts"),
+    })
+  }
 
   var spare: u32? = none
   if records.needs_spare_page(draft.pages, id, content) {
@@ -423,6 +446,19 @@ fn write_description(file: Pager, edit draft: Draft, id: Address, description: D
   }
 
   records.update(edit draft.pages, id, content, spare)
+}
+
+// Stores this text after the entry's other `parts`, in the first pages with room.
+fn add_parts(file: Pager, edit draft: Draft, id: Address, edit parts: List<Address>, text: [u8]) {
+  var stored = 0, number: u32 = 0
+  while stored < text.size {
+    least = min(text.size - stored, half_page_of_text)
+    number = load_page_with_room(file, edit draft, part_header_size + least, after: number)
+
+    // A part mustn't crowd out its own index.
+    if number == location_of(draft.pages, id).page { continue }
+    stored += records.add_part(edit draft.pages, number, id, edit parts, text[stored..])
+  }
 }
 
 // Loads an entry's home, the page that it has moved to, and those of its parts.

@@ -43,9 +43,22 @@ fn compacted_size(slots: Map<Address, Slot>, place: Address, new_size: Int) -> I
   total
 }
 
-// Pointers and moved records pair up, so there are no chains and no strays.
+fn listed_parts(slots: Map<Address, Slot>, id: Address) -> List<Address> {
+  if slots[place_of(slots, id)] is :entry(:long(index)) | :moved(_, :long(index)) {
+    index.parts
+  } else {
+    []
+  }
+}
+
+// Pointers and moved records pair up, and each part is in its entry's index, so there are no chains
+// and no strays.
 fn expect_linked(slots: Map<Address, Slot>) {
   for address, slot in slots {
+    if slot is :part(part) {
+      expect listed_parts(slots, part.home).get(part.position) == address
+    }
+
     if slot is :forward(target) { expect slots[target] is :moved(home, _) and home == address }
     if slot is :moved(home, _) { expect slots[home] == :forward(address) }
   }
@@ -198,6 +211,82 @@ test "a page that's filled to its last byte gets no more entries" {
   pager.create("shop")
   ids = ["x".repeat(8170), "sixsix", ""].map(text => "{add("shop", text)}")
   expect ids == ["2:0", "2:1", "3:0"] and layout("shop")[2].free_space() == 0
+}
+
+// ## Long descriptions
+
+// Many are close to the most that one page holds, and cuts fall in the middle of characters.
+fn description_of_any_size(edit rng: random.Rng, step: Int) -> Description {
+  (least, spread) = [(1, 300), (1, 9000), (8170, 12), (8176, 30_000)][rng.below(4)]
+  size = least + rng.below(spread)
+  "{step} €{rng.below(1000)} ".repeat(size / 6 + 1).first_bytes(size)
+}
+
+test "long and short descriptions agree with a plain map, and no room is lost" (seed: u32) {
+  set_time_limit(120s)
+  pager.create("shop")
+  var rng = random.new(seed), model = Map<Address, Description>(), ids = Set<Address>()
+  for step in 0..40 {
+    page_count = pager.open_to_read("shop").page_count
+    text = description_of_any_size(edit rng, step)
+    action = rng.below(10)
+    if model.is_empty() or action < 2 {
+      id = add("shop", text)
+      expect ids.add(id)
+      model[id] = text
+    } else {
+      id = model.keys()[rng.below(model.size)]
+      if action == 2 {
+        delete("shop", id)
+        _ = model.swap_remove(id)
+      } else if action < 6 {
+        update("shop", id, text)
+        model[id] = text
+      } else {
+        append("shop", id, text)
+        model[id] = "{model[id]}\n{text}"
+      }
+    }
+
+    slots = slots_on_disk()
+    expect_linked(slots)
+    expect_map_is_current(slots)
+    expect list("shop") == Listing { entries: entries_of(model) }
+    for id, description in model {
+      expect listed_parts(slots, id).is_empty() == (description.size <= 8175)
+    }
+
+    // The file grows only when none of its pages is empty.
+    if pager.open_to_read("shop").page_count > page_count {
+      expect layout("shop").all((_, found) => found != Page.empty())
+    }
+  }
+}
+
+test "a long description's room is used again, even after short entries have been through it" {
+  pager.create("shop")
+  coin = add("shop", "x".repeat(100_000))
+  size = Fs.files["shop/pages"].size
+  update("shop", coin, "y".repeat(100_000))
+  if each(true, false) { delete("shop", coin) } else { update("shop", coin, "cent") }
+
+  // Each of these leaves a retired identifier on its page.
+  for id in List.filled_by(13, _ => add("shop", "s".repeat(8000))) { delete("shop", id) }
+  _ = add("shop", "z".repeat(100_000))
+  expect Fs.files["shop/pages"].size == size
+}
+
+test "a long description is read from the header, its home, its index and its parts" {
+  pager.create("shop")
+  coin = add("shop", "cent")
+  for _ in 0..5 { _ = add("shop", "x".repeat(8170)) }
+  update("shop", coin, "c".repeat(20_000))
+  slots = slots_on_disk()
+  expect place_of(slots, coin) != coin and listed_parts(slots, coin).size == 3
+
+  reads_before = Disk.read_at.calls.size
+  expect read("shop", coin) == "c".repeat(20_000)
+  expect Disk.read_at.calls[reads_before..].map(call => call.args.at / 8192) == [0, 2, 9, 7, 8]
 }
 
 // Entry 2:0 is "1804 dollar", in parts on pages 4 and 3. Entry 2:1 is short.
@@ -399,17 +488,30 @@ test "a page is passed over however it's damaged, and its identifiers aren't use
   expect list("shop").unreadable == [:page(3)]
 }
 
-// Every page is full but 4098, which is the second one after the second map.
-fn create_with_two_maps() {
+fn create_with_full_pages(last: Int) {
   pager.create("shop")
   full = page_format.encode(Page.of_slots([:entry(:short("x".repeat(8175)))]) else panic("it fits"))
   var bodies = Bodies()
-  for number in 1..=4097 {
+  for number in 1..=last {
     bodies[u32(number)] = if number is 1 | 4096 { List.filled(8188, u8(0)) } else { full }
   }
 
   pager.open_to_write("shop").commit(bodies)
+}
+
+// Every page is full but 4098, which is the second one after the second map.
+fn create_with_two_maps() {
+  create_with_full_pages(last: 4097)
   expect add("shop", "1909-S VDB cent") == Address { page: 4098, slot: 0 }
+}
+
+test "a long description's new pages leave a place for the second map" {
+  set_time_limit(120s)
+  create_with_full_pages(last: 4093)
+  id = add("shop", "x".repeat(40_000))
+  expect read("shop", id) == "x".repeat(40_000)
+  expect listed_parts(slots_on_disk(), id).map(part => part.page) == [4095, 4097, 4098, 4099, 4100]
+  expect add("shop", "y".repeat(8175)).page == 4101
 }
 
 test "a change leaves sound each map that it read, even one that had no room" {

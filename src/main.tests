@@ -86,7 +86,12 @@ test "a dash stands for standard input" with scenarios {
 test "any input has the same outcome with a dash as with no argument" (text: Text) with scenarios {
   command = each("add", "update 2:0", "update 2:1", "append 2:0")
   dash = each("-", "-- -")
-  input = each(copy text.bytes, concat([text, [0xff]]), concat([text, "x".repeat(8175)]))
+  input = each(
+    copy text.bytes,
+    concat([text, [0xff]]),
+    concat([text, "x".repeat(8175)]),
+    concat([text, "x".repeat(1_000_000)]),
+  )
   with_catalog(() => {
     expect shop("add cent") == "2:0\n"
     pages = read_file_bytes("shop/pages") else panic("the catalog exists")
@@ -106,17 +111,68 @@ test "a listing escapes what would control the terminal, and read doesn't" with 
   })
 }
 
-test "the longest description can move, and a longer one is refused" with scenarios {
+test "the longest description for one page can move, and a longer one is in parts" with scenarios {
   with_catalog(() => {
     longest = "x".repeat(8175)
     expect shop("add cent") + shop("add dime") == "2:0\n2:1\n"
     expect shop("update 2:0", input: "{longest}\n") == ""
+    expect shop("list") == "2:0\t{longest}\n2:1\tdime\n"
+    expect shop("layout").contains("  3:0 moved from 2:0, 8,175 bytes\n")
 
-    too_long = failure(1, "a description can have at most 8175 bytes")
+    expect shop("update 2:0 {longest}y") == ""
+    expect shop("list") == "2:0\t{longest}y\n2:1\tdime\n"
+    expect shop("layout") == """
+      page 2: 0 bytes free
+        2:0 forwards to 3:0
+        2:1 entry, 4 bytes
+        2:2 part 1 of 2:0, 8,151 bytes
+      page 3: 8,159 bytes free
+        3:0 moved from 2:0, in 2 parts
+      page 4: 8,148 bytes free
+        4:0 part 2 of 2:0, 25 bytes
+
+      """
+    for command in ["read 4:0", "update 4:0 cent", "append 4:0 worn", "delete 4:0"] {
+      expect run_command("shop {command}") == failure(1, "there's no entry 4:0")
+    }
+
+    expect shop("update 2:0 {longest}") == ""
+    expect shop("layout").contains("  3:0 moved from 2:0, 8,175 bytes\npage 4: 8,186 bytes free\n")
+  })
+}
+
+test "a description can have 1,000,000 bytes, and a longer one is refused" with scenarios {
+  with_catalog(() => {
+    longest = "€".repeat(333_333) + "x"
+    expect shop("add", input: "{longest}\n") == "2:0\n"
+    expect shop("add", input: longest[6..]) == "2:1\n"
+    expect shop("append 2:1 proof") == ""
+    pages = read_file_bytes("shop/pages")
+
+    too_long = failure(1, "a description can have at most 1000000 bytes")
     expect run_command("shop update 2:0 {longest}y") == too_long
     expect run_command("shop update 2:0", input: "{longest}y") == too_long
     expect run_command("shop add", input: "{longest}yy") == too_long
-    expect shop("list") == "2:0\t{longest}\n2:1\tdime\n"
+    expect run_command("shop append 2:1 y") == too_long
+    expect read_file_bytes("shop/pages") == pages
+    expect shop("list") == "2:0\t{longest}\n2:1\t{longest[6..]}\\nproof\n"
+  })
+}
+
+test "the ticket's example: a history outgrows its page" with scenarios {
+  with_catalog(() => {
+    var sales = ""
+    for lot in 1..=140 {
+      sales.add("{1849 + lot}: sold as lot {lot} for £{25 * lot}, or €{30 * lot}; ")
+      sales.add("toned, with a rim nick\n")
+    }
+
+    expect shop("add '1804 dollar'") + shop("add ''") == "2:0\n2:1\n"
+    expect shop("append 2:1 '1916-D dime'") + shop("append 2:0 -", input: sales) == ""
+    expect run_command("shop append 2:0", input: "\n") == failure(1, "the note is empty")
+    expect shop("append 2:0 'PR-62, ex Hale'") == ""
+    history = "1804 dollar\n{sales}PR-62, ex Hale"
+    expect shop("list") == "2:0\t{history.replace("\n", `\n`)}\n2:1\t1916-D dime\n"
   })
 }
 
@@ -144,8 +200,8 @@ test "a note that's empty or can't be added is refused, and changes nothing" wit
     expect run_command("shop append 2:1 worn") == failure(1, "there's no entry 2:1")
     expect run_command("shop append 2:0", input: [0xff])
       == failure(1, "the description isn't UTF-8")
-    expect run_command("shop append 2:0", input: "x".repeat(8171))
-      == failure(1, "a description can have at most 8175 bytes")
+    expect run_command("shop append 2:0", input: "x".repeat(999_996))
+      == failure(1, "a description can have at most 1000000 bytes")
     expect run_command("shop append").exit_code == 2
     expect read_file_bytes("shop/pages") == pages
   })

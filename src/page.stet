@@ -16,7 +16,7 @@ pub const capacity = page_size - checksum_size - slot_count_size
 // The most that a record can hold and still move, since it fits in an otherwise empty page along
 // with the address of its home.
 pub const max_content_size = capacity - directory_entry_size - address_size
-pub const max_description_size = max_content_size
+pub const max_description_size = 1_000_000
 
 pub type Description = Text where it.size <= max_description_size
 pub type ShortDescription = Text where it.size <= max_content_size

@@ -2,7 +2,9 @@
 // pages that a function looks at, and afterward saves the ones that changed.
 
 import crc
-import ./page { Address, Content, Description, Index, Page, PartAddresses, Slot }
+import ./page {
+  Address, Content, Description, Index, Page, Part, PartAddresses, Slot, part_header_size,
+}
 
 // Some or all of a catalog's slotted pages, by number.
 pub type Pages = Map<u32, Page>
@@ -288,6 +290,29 @@ pub fn delete(edit pages: Pages, id: Address) {
   location = location_of(pages, id)
   replace(edit pages, id, :deleted)
   if location != id { replace(edit pages, location, :vacant) }
+}
+
+// Puts as much of this text as fits into a page, as the entry's next part, and returns how many
+// bytes that was. The entry's record doesn't list it yet.
+pub fn add_part(
+  edit pages: Pages,
+  number: u32,
+  id: Address,
+  edit parts: List<Address>,
+  text: [u8],
+) -> Size {
+  proved require has_room(pages, number, part_header_size + 1)
+
+  found = pages.get(number) else panic("a page with room is loaded")
+  size = min(text.size, found.room() - part_header_size)
+  position = u16.of(parts.size) else panic("a description has only a few hundred parts")
+  parts.push(insert(edit pages, number, :part(Part {
+    home: id,
+    position,
+    bytes: copy text[..size],
+  })))
+
+  size
 }
 
 // Frees all but the first `kept` of a sound entry's parts. Its record still lists them, so the
