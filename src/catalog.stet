@@ -49,6 +49,9 @@ fn Draft.new(take loaded: Pages) -> Draft {
   Draft { pages: copy loaded, loaded, rebuilt: Rebuilt(), passed_over: Set() }
 }
 
+// The start of a long description that stays in the parts that it's in.
+data Kept { parts: Size = 0, bytes: Size = 0 }
+
 // ## The rules
 //
 // They're about the whole catalog, and not just the pages that a command loads.
@@ -262,10 +265,11 @@ pub fn append(folder: Path, id: Address, note: Description) {
 
   file = pager.open_to_write(folder)
   var draft = draft_for(file, id)
-  var text: Text = records.read(draft.pages, id)
-  if not text.is_empty() { text.push('\n') }
-  text.add(note)
-  write_description(file, edit draft, id, Description.of(text) else fail TooLong {})
+  history = records.read(draft.pages, id)
+  separator = if history.is_empty() { "" } else { "\n" }
+  longer = Description.of(history + separator + note) else fail TooLong {}
+  kept = kept_by_append(draft.pages, id, history.size, longer.size)
+  write_description(file, edit draft, id, longer, kept)
   commit(file, draft, proof_only(id))
 }
 
@@ -427,13 +431,20 @@ fn draft_for(file: Pager, id: Address) -> Draft {
 }
 
 // Gives a sound entry a new description.
-fn write_description(file: Pager, edit draft: Draft, id: Address, description: Description) {
-  records.free_parts(edit draft.pages, id, kept: 0)
+fn write_description(
+  file: Pager,
+  edit draft: Draft,
+  id: Address,
+  description: Description,
+  kept: Kept = Kept {},
+) {
   content: Content = if ShortDescription.of(description) is some(short) {
+    records.free_parts(edit draft.pages, id, kept: 0)
     :short(short)
   } else {
-    var parts = List<Address>()
-    add_parts(file, edit draft, id, edit parts, description.bytes)
+    var parts = copy records.parts_of(draft.pages, id)[..kept.parts]
+    records.free_parts(edit draft.pages, id, kept.parts)
+    add_parts(file, edit draft, id, edit parts, description.bytes[kept.bytes..])
     :long(Index {
       checksum: crc.crc32c(0, description),
       parts: PartAddresses.of(parts) else panic("a description has only a few hundred parts"),
@@ -446,6 +457,21 @@ fn write_description(file: Pager, edit draft: Draft, id: Address, description: D
   }
 
   records.update(edit draft.pages, id, content, spare)
+}
+
+// A note joins the last part if half a page holds both, and otherwise begins a new one. So a short
+// note never does both, which bounds the pages that it writes, and any two neighbors have more than
+// half a page between them, which bounds the index.
+fn kept_by_append(pages: Pages, id: Address, old_size: Size, new_size: Size) -> Kept {
+  parts = records.parts_of(pages, id)
+  last = parts.last() else return Kept {}
+  :part(part) = slot_at(pages, last) else panic("a sound entry has its parts")
+  last_start = old_size - part.bytes.size
+  if new_size - last_start <= half_page_of_text {
+    Kept { parts: parts.size - 1, bytes: last_start }
+  } else {
+    Kept { parts: parts.size, bytes: old_size }
+  }
 }
 
 // Stores this text after the entry's other `parts`, in the first pages with room.

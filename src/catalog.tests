@@ -289,6 +289,70 @@ test "a long description is read from the header, its home, its index and its pa
   expect Disk.read_at.calls[reads_before..].map(call => call.args.at / 8192) == [0, 2, 9, 7, 8]
 }
 
+// Returns the number of bytes that it wrote, to the journal too.
+fn append_and_count(id: Address, note: Description) -> Int {
+  earlier = Disk.write_at.calls.size
+  append("shop", id, note)
+  Disk.write_at.calls[earlier..].sum(call => call.args.data.size)
+}
+
+test "a short note writes at most five pages twice, and a history of them is packed tightly" {
+  set_time_limit(120s)
+  pager.create("shop")
+  coin = add("shop", "")
+  notes = List.filled_by(400, number => "{number}".pad_end(100, '.'))
+  for note in notes { expect 6 * 8192 <= append_and_count(coin, note) < 11 * 8192 }
+
+  expect read("shop", coin) == notes.join("\n")
+
+  // The header, the map, the index, and the five pages that 40,399 bytes need, or one more.
+  expect Fs.files["shop/pages"].size <= 9 * 8192
+}
+
+// Each of those four may have a map of its own, and with the header that's 9 pages, or 147,456
+// bytes when they're written twice.
+test "a short note changes at most four pages of entries, however crowded they are" (seed: u32) {
+  set_time_limit(120s)
+  pager.create("shop")
+  var rng = random.new(seed), history = "h".repeat([7900, 8170, 12_000, 20_000][rng.below(4)])
+  for _ in 0..rng.below(4) { _ = add("shop", "x".repeat(rng.below(8176))) }
+  coin = add("shop", history)
+  for step in 0..50 {
+    // This leaves the index, or the last part, with no room to grow.
+    if rng.below(4) == 0 {
+      place = place_of(slots_on_disk(), coin)
+      crowded = if rng.below(2) == 0 {
+        place
+      } else {
+        listed_parts(slots_on_disk(), coin).last() else place
+      }
+
+      _ = add("shop", "x".repeat(layout("shop")[crowded.page].room().clamp(0, 8175)))
+    }
+
+    before = layout("shop")
+    note = "{step}".pad_end(100, '.')
+    append("shop", coin, note)
+    history.add("\n{note}")
+    expect layout("shop").count((number, found) => before.get(number) != found) <= 4
+  }
+
+  expect read("shop", coin) == history
+}
+
+test "notes don't leave a trail of small parts, even if each finds the last part's page full" {
+  set_time_limit(120s)
+  pager.create("shop")
+  coin = add("shop", "h".repeat(8176))
+  for _ in 0..30 {
+    last = listed_parts(slots_on_disk(), coin).last() else panic("it's long")
+    _ = add("shop", "x".repeat(layout("shop")[last.page].room().clamp(0, 8175)))
+    append("shop", coin, "n")
+  }
+
+  expect listed_parts(slots_on_disk(), coin).size == 2
+}
+
 // Entry 2:0 is "1804 dollar", in parts on pages 4 and 3. Entry 2:1 is short.
 fn create_with_parts() -> Address {
   pager.create("shop")

@@ -175,7 +175,7 @@ fn join_parts(pages: Pages, id: Address, index: Index) -> Description? {
   }
 
   if crc.crc32c(0, text) != index.checksum { return none }
-  Description.of(try text.utf8())
+  Description.of(try text.into_text())
 }
 
 fn read_content(pages: Pages, id: Address) -> Content {
