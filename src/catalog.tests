@@ -429,7 +429,7 @@ fn first_sound_page_with_room(slots: Map<Address, Slot>, flips: Flips, record_si
 }
 
 fn is_on_damaged_page(slots: Map<Address, Slot>, flips: Flips, id: Address) -> Bool {
-  flips.has(id.page) or flips.has(place_of(slots, id).page)
+  ([id, place_of(slots, id)] + listed_parts(slots, id)).any(address => flips.has(address.page))
 }
 
 fn entries_of(model: Map<Address, Description>) -> List<Entry> {
@@ -502,12 +502,63 @@ test "damage stops only the work on its own entries, and is never written over" 
   }
 }
 
-test "damage to any one page hides no entry that's wholly on other pages" (seed: u32) {
+test "long descriptions keep clear of damaged pages, and those on one stay as they are" (
+  seed: u32,
+) {
+  set_time_limit(120s)
+  pager.create("shop")
+  var rng = random.new(seed), model = Map<Address, Description>(), flips = Flips()
+  for step in 0..25 {
+    page_count = pager.open_to_read("shop").page_count
+    if page_count > 2 and rng.below(4) == 0 {
+      flips[u32(2 + rng.below(page_count - 2))] = rng.below(8 * 8192)
+    }
+
+    before = slots_on_disk()
+    flip(flips)
+    damaged_bytes = bytes_of(flips)
+    text = description_of_any_size(edit rng, step)
+    if model.is_empty() or rng.below(3) == 0 {
+      model[add("shop", text)] = text
+    } else {
+      id = model.keys()[rng.below(model.size)]
+      if is_on_damaged_page(before, flips, id) {
+        expect update("shop", id, text) fails pager.Error.damaged_page(_)
+        expect append("shop", id, text) fails pager.Error.damaged_page(_)
+      } else if rng.below(2) == 0 {
+        update("shop", id, text)
+        model[id] = text
+      } else {
+        append("shop", id, text)
+        model[id] = "{model[id]}\n{text}"
+      }
+    }
+
+    expect bytes_of(flips) == damaged_bytes
+    listed = list("shop").entries
+    flip(flips)
+    after = slots_on_disk()
+    expect_linked(after)
+    expect list("shop") == Listing { entries: entries_of(model) }
+    expect listed
+      == entries_of(model).filter(entry => not is_on_damaged_page(after, flips, entry.id))
+  }
+}
+
+test "damage to any one page hides no entry that's wholly on other pages" (
+  seed: u32,
+  has_long_ones: Bool,
+) {
   set_time_limit(120s)
   pager.create("shop")
   var rng = random.new(seed), ids = List<Address>()
   for step in 0..20 {
-    description = random_description(edit rng, step)
+    description = if has_long_ones {
+      description_of_any_size(edit rng, step)
+    } else {
+      random_description(edit rng, step)
+    }
+
     if ids.is_empty() or rng.below(2) == 0 {
       ids.push(add("shop", description))
     } else {

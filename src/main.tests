@@ -685,3 +685,118 @@ test "notes that are appended at the same time are all kept, once each" with sce
     expect lines[0] == "cent" and lines[1..].sorted() == ["note0", "note1", "note2"]
   })
 }
+
+// ## Long descriptions
+
+// Entry 2:0 has its index on page 2, and parts on pages 3, 4 and 5. Entries 2:1 and 5:1 are short.
+fn with_long_entry(scene: fn()) {
+  with_catalog(() => {
+    expect shop("add", input: "h".repeat(17_000)) == "2:0\n"
+    expect shop("add", input: "a".repeat(8000)) + shop("add", input: "b".repeat(200))
+      == "2:1\n5:1\n"
+    scene()
+  })
+}
+
+test "damage to any page of a long description stops all work on it" with scenarios {
+  number = each(2..=5)
+  with_long_entry(() => {
+    damage_page(number)
+    pages = read_file_bytes("shop/pages")
+    for command in ["read 2:0", "update 2:0 cent", "append 2:0 worn", "delete 2:0"] {
+      expect run_command("shop {command}") == failure(3, "page {number} is damaged")
+      expect read_file_bytes("shop/pages") == pages
+    }
+
+    (a, b) = ("2:1\t{"a".repeat(8000)}\n", "5:1\t{"b".repeat(200)}\n")
+    listing = run_command("shop list")
+    expect listing.exit_code == 3 and listing.stderr.contains("page {number} is damaged")
+    expect listing.stdout == match number {
+      2 => b
+      5 => a
+      else => a + b
+    }
+
+    expect listing.stderr.contains("entry 2:0 is left out, as part of its description is damaged")
+      == (number != 2)
+  })
+}
+
+test "a part that's out of date isn't passed off as the whole history" with scenarios {
+  with_long_entry(() => {
+    stale = page_bytes(5)
+    _ = shop("append 2:0 worn")
+    var pages = read_file_bytes("shop/pages") else panic("the catalog exists")
+    pages[5 * 8192..].copy_from(stale)
+    write_file("shop/pages", pages)
+    expect run_command("shop read 2:0")
+      == failure(3, "part of the description of entry 2:0 is damaged")
+  })
+}
+
+test "with a damaged header, a long description is listed whole or not at all" with scenarios {
+  with_long_entry(() => {
+    listing = shop("list")
+    damage_page(0)
+    expect_every_command_to_give(failure(3, "page 0 is damaged"), listed: listing)
+
+    pages = read_file_bytes("shop/pages") else panic("the catalog exists")
+    write_file("shop/pages", pages[..5 * 8192])
+    outcome = run_command("shop list")
+    expect outcome.exit_code == 3 and outcome.stdout == "2:1\t{"a".repeat(8000)}\n"
+    expect outcome.stderr.contains("entry 2:0 is left out")
+  })
+}
+
+test "new parts pass over a damaged page, and name it once" with scenarios {
+  has_damaged_map = each(false, true)
+  with_long_entry(() => {
+    _ = shop("delete 2:0") + shop("update 2:1", input: "a".repeat(8175))
+    damage_page(3)
+    if has_damaged_map { damage_page(1) }
+    damaged_bytes = page_bytes(3)
+
+    warnings = if has_damaged_map { map_rebuilt + passed_over(3) } else { passed_over(3) }
+    expect run_command("shop add", input: "n".repeat(20_000))
+      == CommandResult { stdout: "4:0\n", stderr: warnings }
+    expect shop("read 4:0") == "n".repeat(20_000) + "\n" and page_bytes(3) == damaged_bytes
+  })
+}
+
+// Each way that a command can make, change or free parts.
+table LongChange  | command: Str | size: Size {
+  add             | "add"        | 9000
+  grow_into_parts | "append 2:1" | 500
+  grow_last_part  | "append 2:0" | 100
+  add_part        | "append 2:0" | 9000
+  replace         | "update 2:0" | 26_000
+  shrink          | "update 2:0" | 3000
+  delete          | "delete 2:0" | 0
+}
+
+// The layout shows that no room is lost either.
+test "after a kill, a power cut or a disk error, a change to parts is whole or absent"
+    with scenarios {
+  set_time_limit(300s)
+  change = each(LongChange.all)
+  with_long_entry(() => {
+    check_all_or_nothing("shop {change.command}", input: "n".repeat(change.size), reads: [
+      "shop list", "shop layout",
+    ])
+  })
+}
+
+test "a command beside a long append acts as if one ran after the other" with scenarios {
+  set_time_limit(120s)
+  other = each("shop append 2:0", "shop append 2:1", "shop delete 2:0", "shop read 2:0")
+  (first, second) = each(("shop append 2:0", other), (other, "shop append 2:0"))
+  with_long_entry(() => {
+    check_concurrent(
+      first,
+      second,
+      reads: ["shop list"],
+      first_input: "1".repeat(9000),
+      second_input: "2".repeat(9000),
+    )
+  })
+}
