@@ -1,9 +1,10 @@
 #!/usr/bin/env python3
-"""Interrupts the built program as it moves a record, and checks what the next command finds."""
+"""Interrupts the built program as it changes an entry, and checks what the next command finds."""
 import os
 import random
 import resource
 import subprocess
+import tempfile
 import time
 
 PAGE_SIZE = 8192
@@ -88,6 +89,43 @@ def kill_at_random(entries, before_each=lambda: None):
     print(f"{journals_left} of 300 kills left a journal")
 
 
+def kill_long_changes(entries):
+    rng = random.Random(2)
+    coin = add(entries, "1804 dollar")
+
+    def start(command, text):
+        with tempfile.TemporaryFile("w+") as given:
+            given.write(text)
+            given.seek(0)
+            return subprocess.Popen(SHOP + [command, coin], stdin=given)
+
+    started = time.monotonic()
+    entries[coin] = "x" * 1_000_000
+    assert start("update", entries[coin]).wait() == 0
+    command_time = time.monotonic() - started
+    size = os.path.getsize("shop/pages")
+
+    for turn in range(100):
+        text = (f"{turn} " * 500_000)[: rng.choice([100, 9000, 300_000, 900_000])]
+        appends = len(entries[coin]) + len(text) < 900_000 and rng.random() < 0.5
+        description = f"{entries[coin]}\\n{text}" if appends else text
+        process = start("append" if appends else "update", text)
+        time.sleep(rng.uniform(0, 1.5 * command_time))
+        process.kill()
+        exit_code = process.wait()
+        assert exit_code in (0, -9)
+
+        found = listing()
+        if exit_code == 0 or found[coin] == description:
+            entries[coin] = description
+        assert found == entries, f"turn {turn} left neither the old catalog nor the new"
+
+    # No kill has lost any room.
+    shop("delete", coin)
+    del entries[coin]
+    assert " part " not in shop("layout") and os.path.getsize("shop/pages") == size
+
+
 shop("init")
 catalog = {}
 
@@ -99,4 +137,5 @@ tear_a_page(catalog)
 kill_at_random(catalog)
 kill_at_random(catalog, before_each=damage_map)
 add(catalog, "new coin")
+kill_long_changes(catalog)
 assert listing() == catalog
