@@ -81,6 +81,8 @@ pub type Slot =
   | part(Part)                              // some of a long description
   | deleted                                 // keeps an identifier from being used again
 
+pub const vacant_slot = Slot.vacant
+
 // The bytes that a slot's record takes up. Even the shortest entry reserves enough for a forwarding
 // pointer, or it couldn't leave a full page.
 pub fn Slot.record_size(self) -> Size {
@@ -111,7 +113,7 @@ pub fn Page.of_slots(take slots: List<Slot>) -> Page? {
 }
 
 // The slots past the end of the directory are vacant.
-pub fn Page.slot(self, index: u16) -> Slot { @slots.get(index) else :vacant }
+pub fn Page.slot(self, index: u16) -> read Slot { @slots.get(index) else vacant_slot }
 
 pub fn Page.free_space(self) -> Int { capacity - space_used(@slots) }
 

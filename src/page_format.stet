@@ -17,11 +17,11 @@ must not panic
 
 import ./page {
   Address, Content, Index, Page, Part, PartAddresses, PartBytes, ShortDescription, Slot,
-  address_size, checksum_size, directory_entry_size, part_header_size, slot_count_size, space_used,
+  address_size, directory_entry_size, part_header_size, slot_count_size, space_used,
 }
 
 // A page without its checksum.
-pub const body_size = page.page_size - checksum_size
+pub const body_size = page.page_size - page.checksum_size
 
 pub fn encode(page: Page) -> List<u8> {
   claim result.size == body_size
@@ -182,7 +182,7 @@ fn decode_short(bytes: [u8]) -> Content? { :short(try ShortDescription.of(try by
 
 fn decode_long(bytes: [u8]) -> Content? {
   checksum = try bytes.le32(0)
-  var parts = List<Address>(), rest = bytes[checksum_size..]
+  var parts = List<Address>(), rest = bytes[page.checksum_size..]
   while not rest.is_empty() {
     parts.push(try decode_address(rest))
     rest = rest[address_size..]

@@ -131,8 +131,8 @@ pub spec fn outgrows_its_page(pages: Pages, id: Address, content: Content) -> Bo
 
 // ## Reading
 
-pub fn slot_at(pages: Pages, address: Address) -> Slot {
-  if pages.get(address.page) is some(found) { found.slot(address.slot) } else { :vacant }
+pub fn slot_at(pages: Pages, address: Address) -> read Slot {
+  if pages.get(address.page) is some(found) { found.slot(address.slot) } else { page.vacant_slot }
 }
 
 // Where an entry's record is. Its page has to be loaded, as well as the entry's home.
@@ -144,9 +144,9 @@ pub fn location_of(pages: Pages, id: Address) -> Address {
 pub fn index_of(pages: Pages, id: Address) -> Index? {
   claim result == if content_of(pages, id) is some(:long(index)) { index } else { none }
 
-  match slot_at(pages, location_of(pages, id)) {
-    :entry(:long(index)) if location_of(pages, id) == id => index
-    :moved(home, :long(index)) if home == id and location_of(pages, id) != id => index
+  match slot_at(pages, id) {
+    :entry(:long(index)) => index
+    :forward(target) if slot_at(pages, target) is :moved(home, :long(index)) and home == id => index
     else => none
   }
 }
