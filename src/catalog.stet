@@ -9,7 +9,10 @@ import ./page {
 }
 import ./page_format
 import ./pager { Bodies, Pager }
-import ./records { Pages, content_of, description_of, is_part_of, location_of, slot_at }
+import ./records {
+  Pages, adds_pages, content_of, description_of, has_same_pages, is_midway, is_part_of,
+  keeps_record, location_of, parts_of, slot_at, text_of,
+}
 import ./space_map { Rebuilt }
 
 // The text in a part that takes half a page. Smaller gaps only get the end of a description, so
@@ -100,6 +103,11 @@ spec fn harms_nothing_else(before: Pages, after: Pages, id: Address) -> Bool {
     and (not records.is_linked(before) or records.is_linked(after))
 }
 
+spec fn moves_only_if_it_must(before: Pages, after: Pages, id: Address) -> Bool {
+  location_of(after, id) == location_of(before, id)
+    or (content_of(after, id) is some(content) and records.outgrows_its_page(before, id, content))
+}
+
 // Each slotted page that these changes write is new, or was read and found to be sound.
 spec fn spares_damaged_pages(file: Pager, changes: Bodies) -> Bool {
   every number: u32 {
@@ -173,11 +181,11 @@ pub fn add(folder: Path, description: Description) -> Address {
   var draft = Draft(Pages())
 
   // A long description's parts name their entry, so it's added empty to get its identifier.
-  short = ShortDescription.of(description)
-  content = Content.short(short else "")
-  number = load_page_with_room(file, edit draft, Slot.entry(content).record_size())
-  id = records.add(edit draft.pages, number, content)
-  if short is none { write_description(file, edit draft, id, description) }
+  first = ShortDescription.of(description) else ""
+  number = load_page_with_room(file, edit draft, Slot.entry(:short(first)).record_size())
+  prove draft.pages == draft.loaded
+  id = records.add(edit draft.pages, number, first)
+  if first.size < description.size { write_description(file, edit draft, id, description) }
 
   commit(file, draft, proof_only(id))
   id
@@ -192,8 +200,10 @@ pub fn read(folder: Path, id: Address) -> Description {
     if fails records.Error and may_hold(catalog) { description_of(catalog, id) is none }
   }
 
-  // The header, the entry's home, and the page that it has moved to.
-  claim Pager.read.calls.size <= 3
+  // The header, the entry's home, the page that it has moved to, and those of any parts.
+  claim every catalog: Pages {
+    if may_hold(catalog) { Pager.read.calls.size <= 3 + parts_of(catalog, id).size }
+  }
 
   var pages = Pages()
   load_entry(pager.open_to_read(folder), edit pages, id)
@@ -217,9 +227,7 @@ pub fn update(folder: Path, id: Address, description: Description) {
     every before: Pages {
       every after: Pages {
         if may_hold(before) and leads_to(changes, before, after) {
-          location_of(after, id) == location_of(before, id)
-            or (content_of(after, id) is some(content)
-              and records.outgrows_its_page(before, id, content))
+          moves_only_if_it_must(before, after, id)
         }
       }
     }
@@ -236,6 +244,7 @@ pub fn update(folder: Path, id: Address, description: Description) {
   file = pager.open_to_write(folder)
   var draft = draft_for(file, id)
   _ = records.read(draft.pages, id)
+  proof records.starts_unchanged(draft.pages, id)
   write_description(file, edit draft, id, description)
   commit(file, draft, proof_only(id))
 }
@@ -249,6 +258,7 @@ pub fn append(folder: Path, id: Address, note: Description) {
           description_of(before, id) is some(history)
             and description_of(after, id) is some(longer)
             and longer.bytes == with_note(history.bytes, note.bytes)
+            and moves_only_if_it_must(before, after, id)
             and harms_nothing_else(before, after, id)
         }
       }
@@ -266,6 +276,7 @@ pub fn append(folder: Path, id: Address, note: Description) {
   file = pager.open_to_write(folder)
   var draft = draft_for(file, id)
   history = records.read(draft.pages, id)
+  proof records.starts_unchanged(draft.pages, id)
   separator = if history.is_empty() { "" } else { "\n" }
   longer = Description.of(history + separator + note) else fail TooLong {}
   kept = kept_by_append(draft.pages, id, history.size, longer.size)
@@ -407,7 +418,9 @@ fn list_page(file: Pager, number: u32) -> Listing {
 fn read_if_sound(file: Pager, edit pages: Pages, id: Address) -> Description? {
   claim every catalog: Pages {
     if succeeds and is_readable_part(file, catalog) and is_part_of(old pages, catalog) {
-      is_part_of(pages, catalog) and result == description_of(catalog, id)
+      is_part_of(pages, catalog)
+        and result == description_of(catalog, id)
+        and content_of(pages, id) == content_of(catalog, id)
     }
   }
 
@@ -425,6 +438,15 @@ pub fn layout(folder: Path) -> Pages {
 
 // Begins a change to an entry.
 fn draft_for(file: Pager, id: Address) -> Draft {
+  claim if succeeds {
+    identical(result.pages, result.loaded) and loads_soundly(file, Pages(), result.loaded)
+  }
+
+  claim if succeeds { io.File.read_exact never failed }
+  claim every catalog: Pages {
+    if succeeds and agrees_with_reads(file, catalog) { has_loaded(result.loaded, catalog, id) }
+  }
+
   var pages = Pages()
   load_entry(file, edit pages, id)
   Draft(pages)
@@ -438,11 +460,32 @@ fn write_description(
   description: Description,
   kept: Kept = Kept {},
 ) {
+  proved require kept.parts <= parts_of(draft.pages, id).size, kept.bytes <= description.size
+  proved require description_of(draft.pages, id) is not none,
+    is_start_of(draft.pages, id, kept, description)
+  proved require records.changes_only(draft.loaded, draft.pages, id),
+    has_same_pages(draft.loaded, draft.pages)
+
+  claim never fails records.Error
+  claim if succeeds { io.File.read_exact never failed }
+  claim if succeeds {
+    loads_soundly(file, old draft.loaded, draft.loaded)
+      and adds_pages(old draft.loaded, draft.loaded, draft.loaded)
+  }
+
+  claim if succeeds {
+    records.changes_only(draft.loaded, draft.pages, id)
+      and has_same_pages(draft.loaded, draft.pages)
+  }
+
+  claim if succeeds { description_of(draft.pages, id) == description }
+  claim if succeeds { moves_only_if_it_must(old draft.pages, draft.pages, id) }
+
   content: Content = if ShortDescription.of(description) is some(short) {
     records.free_parts(edit draft.pages, id, kept: 0)
     :short(short)
   } else {
-    var parts = copy records.parts_of(draft.pages, id)[..kept.parts]
+    var parts = copy parts_of(draft.pages, id)[..kept.parts]
     records.free_parts(edit draft.pages, id, kept.parts)
     add_parts(file, edit draft, id, edit parts, description.bytes[kept.bytes..])
     :long(Index {
@@ -451,19 +494,32 @@ fn write_description(
     })
   }
 
+  spec parts = if content is :long(index) { index.parts } else { [] }
+  prove is_midway(draft.loaded, draft.pages, id, parts)
+    and keeps_record(old draft.pages, draft.pages, id)
+  spec stored = draft
   var spare: u32? = none
   if records.needs_spare_page(draft.pages, id, content) {
     spare = load_page_with_room(file, edit draft, Slot.moved(id, content).record_size())
   }
 
+  proof records.survives_loading(stored.loaded, stored.pages, draft.loaded, draft.pages, id, parts)
+  spec ready = draft.pages
   records.update(edit draft.pages, id, content, spare)
+  proof records.survives_new_record(draft.loaded, ready, draft.pages, id, parts)
+  prove parts_of(draft.pages, id) == parts
+  prove description_of(draft.pages, id) == description
 }
 
 // A note joins the last part if half a page holds both, and otherwise begins a new one. So a short
 // note never does both, which bounds the pages that it writes, and any two neighbors have more than
 // half a page between them, which bounds the index.
 fn kept_by_append(pages: Pages, id: Address, old_size: Size, new_size: Size) -> Kept {
-  parts = records.parts_of(pages, id)
+  proved require description_of(pages, id) is some(history) and history.size == old_size
+
+  claim description_of(pages, id) is some(history) and is_start_of(pages, id, result, history)
+
+  parts = parts_of(pages, id)
   last = parts.last() else return Kept {}
   :part(part) = slot_at(pages, last) else panic("a sound entry has its parts")
   last_start = old_size - part.bytes.size
@@ -476,10 +532,42 @@ fn kept_by_append(pages: Pages, id: Address, old_size: Size, new_size: Size) -> 
 
 // Stores this text after the entry's other `parts`, in the first pages with room.
 fn add_parts(file: Pager, edit draft: Draft, id: Address, edit parts: List<Address>, text: [u8]) {
+  proved require is_midway(draft.loaded, draft.pages, id, parts),
+    has_same_pages(draft.loaded, draft.pages)
+  proved require content_of(draft.pages, id) is not none
+
+  claim if succeeds { io.File.read_exact never failed }
+  claim if succeeds {
+    loads_soundly(file, old draft.loaded, draft.loaded)
+      and adds_pages(old draft.loaded, draft.loaded, draft.loaded)
+  }
+
+  claim if succeeds {
+    is_midway(draft.loaded, draft.pages, id, parts) and has_same_pages(draft.loaded, draft.pages)
+  }
+
+  claim if succeeds { keeps_record(old draft.pages, draft.pages, id) }
+  claim if succeeds {
+    text_of(draft.pages, parts) == text_of(old draft.pages, old parts) + text
+  }
+
   var stored = 0, number: u32 = 0
   while stored < text.size {
+    invariant io.File.read_exact never failed
+    invariant loads_soundly(file, old draft.loaded, draft.loaded)
+      and adds_pages(old draft.loaded, draft.loaded, draft.loaded)
+    invariant is_midway(draft.loaded, draft.pages, id, parts)
+      and has_same_pages(draft.loaded, draft.pages)
+    invariant keeps_record(old draft.pages, draft.pages, id)
+    invariant 0 <= stored <= text.size
+      and text_of(draft.pages, parts) == text_of(old draft.pages, old parts) + text[..stored]
+
+    spec earlier = draft
     least = min(text.size - stored, half_page_of_text)
     number = load_page_with_room(file, edit draft, part_header_size + least, after: number)
+    proof records.survives_loading(
+      earlier.loaded, earlier.pages, draft.loaded, draft.pages, id, parts,
+    )
 
     // A part mustn't crowd out its own index.
     if number == location_of(draft.pages, id).page { continue }
@@ -489,23 +577,52 @@ fn add_parts(file: Pager, edit draft: Draft, id: Address, edit parts: List<Addre
 
 // Loads an entry's home, the page that it has moved to, and those of its parts.
 fn load_entry(file: Pager, edit pages: Pages, id: Address) {
-  claim Pager.read.calls.size <= 2
-  claim loads_no_damage(file, old pages, pages)
   claim every catalog: Pages {
     if agrees_with_reads(file, catalog) and is_part_of(old pages, catalog) {
-      is_part_of(pages, catalog) and (fails or has_loaded(pages, catalog, id))
+      Pager.read.calls.size <= 2 + parts_of(catalog, id).size
+    }
+  }
+
+  claim loads_soundly(file, old pages, pages)
+  claim if succeeds or fails pager.Error(_) { io.File.read_exact never failed }
+  claim every catalog: Pages {
+    if succeeds and agrees_with_reads(file, catalog) and is_part_of(old pages, catalog) {
+      has_loaded(pages, catalog, id)
     }
   }
 
   claim every catalog: Pages {
     if fails and is_readable_part(file, catalog) and is_part_of(old pages, catalog) {
-      description_of(catalog, id) is none
+      description_of(catalog, id) is none and content_of(pages, id) == content_of(catalog, id)
     }
   }
 
   load_page(file, edit pages, id.page)
   load_page(file, edit pages, location_of(pages, id).page)
-  for part in records.parts_of(pages, id) { load_page(file, edit pages, part.page) }
+  parts = parts_of(pages, id)
+  for done, part in parts {
+    invariant Pager.read.calls.size <= 2 + done and io.File.read_exact never failed
+    invariant loads_soundly(file, old pages, pages)
+    invariant every catalog: Pages {
+      if agrees_with_reads(file, catalog) and is_part_of(old pages, catalog) {
+        has_loaded_record(pages, catalog, id)
+          and parts_of(catalog, id) == parts
+          and every earlier in parts[..done] {
+            slot_at(pages, earlier) == slot_at(catalog, earlier)
+          }
+      }
+    }
+
+    load_page(file, edit pages, part.page)
+  }
+
+  prove every catalog: Pages {
+    if agrees_with_reads(file, catalog) and is_part_of(old pages, catalog) {
+      description_of(pages, id) == description_of(catalog, id)
+    }
+  } by {
+    records.same_description(pages, catalog, id)
+  }
 }
 
 // If the file has no slotted page with this number, nothing is loaded, so no entry is found there.
@@ -513,7 +630,9 @@ fn load_page(file: Pager, edit pages: Pages, number: u32) {
   claim loads_no_damage(file, old pages, pages)
   claim if are_slotted(old pages) { are_slotted(pages) }
   claim every other: u32 {
-    if (old pages).has(other) { pages.get(other) == (old pages).get(other) }
+    if fails or other != number or (old pages).has(other) {
+      pages.get(other) == (old pages).get(other)
+    }
   }
 
   claim every catalog: Pages {
@@ -541,20 +660,19 @@ fn load_page(file: Pager, edit pages: Pages, number: u32) {
 // one. The list of failures has no pager.Error, since no damage may stop the search.
 fn load_page_with_room(file: Pager, edit draft: Draft, record_size: Size, after: u32 = 0) -> u32
     fails io.Error | space_map.Full {
+  proved require has_same_pages(draft.loaded, draft.pages)
+
   claim if succeeds { io.File.read_exact never failed }
   claim if succeeds { records.has_room(draft.pages, result, record_size) }
-  claim loads_no_damage(file, old draft.loaded, draft.loaded)
-  claim if are_slotted(old draft.pages) { are_slotted(draft.pages) }
-  claim every catalog: Pages {
-    if agrees_with_reads(file, catalog) and is_part_of(old draft.loaded, catalog) {
-      is_part_of(draft.loaded, catalog) and every id: Address {
-        if has_loaded(old draft.loaded, catalog, id) { has_loaded(draft.loaded, catalog, id) }
-      }
-    }
+  claim if succeeds {
+    loads_soundly(file, old draft.loaded, draft.loaded) and only_loads(old draft, draft)
   }
 
   var number = after
   loop {
+    invariant io.File.read_exact never failed
+    invariant loads_soundly(file, old draft.loaded, draft.loaded) and only_loads(old draft, draft)
+
     promised = space_map.find_room(file, edit draft.rebuilt, record_size, after: number)
 
     // The maps don't know of the room that this change has freed.
@@ -577,6 +695,8 @@ fn load_page_with_room(file: Pager, edit draft: Draft, record_size: Size, after:
 }
 
 fn first_with_room(pages: Pages, record_size: Size, after: u32) -> u32? {
+  claim if result is some(number) { records.has_room(pages, number, record_size) }
+
   pages.keys()
     .filter(number => number > after and records.has_room(pages, number, record_size))
     .min()
@@ -584,6 +704,11 @@ fn first_with_room(pages: Pages, record_size: Size, after: u32) -> u32? {
 
 // A slotted page past the end of the file starts out empty.
 fn load_into_draft(file: Pager, edit draft: Draft, number: u32) {
+  proved require space_map.is_slotted_page(number), has_same_pages(draft.loaded, draft.pages)
+
+  claim loads_soundly(file, old draft.loaded, draft.loaded)
+  claim only_loads(old draft, draft)
+
   if draft.loaded.has(number) { return }
 
   load_page(file, edit draft.loaded, number)
@@ -596,8 +721,8 @@ fn commit(take file: Pager, draft: Draft, id: ProofOnly<Address>) {
   spec loaded = draft.loaded
   spec pages = draft.pages
   proved require file.is_recovered(),
-    are_slotted(draft.pages),
-    records.has_same_pages(draft.loaded, draft.pages)
+    are_slotted(draft.loaded),
+    has_same_pages(draft.loaded, draft.pages)
   proved require records.changes_only(draft.loaded, draft.pages, id)
 
   claim before Pager.commit(_, changes) { saves_what_changed(changes, loaded, pages) }
@@ -666,8 +791,12 @@ spec fn are_slotted(pages: Pages) -> Bool {
   }
 }
 
-// The entry's home and its record are among these pages, if the catalog has them.
+// The entry's home, its record and its parts are among these pages, if the catalog has them.
 spec fn has_loaded(pages: Pages, catalog: Pages, id: Address) -> Bool {
+  has_loaded_record(pages, catalog, id) and description_of(pages, id) == description_of(catalog, id)
+}
+
+spec fn has_loaded_record(pages: Pages, catalog: Pages, id: Address) -> Bool {
   slot_at(pages, id) == slot_at(catalog, id)
     and slot_at(pages, location_of(catalog, id)) == slot_at(catalog, location_of(catalog, id))
 }
@@ -676,6 +805,31 @@ spec fn loads_no_damage(file: Pager, before: Pages, after: Pages) -> Bool {
   every number: u32 {
     if after.has(number) and not before.has(number) { is_new_or_sound(file, number) }
   }
+}
+
+// The pages that are new to `after` are as the file has them.
+spec fn loads_soundly(file: Pager, before: Pages, after: Pages) -> Bool {
+  loads_no_damage(file, before, after)
+    and (not are_slotted(before) or are_slotted(after))
+    and every catalog: Pages {
+      if agrees_with_reads(file, catalog) and is_part_of(before, catalog) {
+        is_part_of(after, catalog)
+      }
+    }
+}
+
+// The draft may have more pages, but has changed none.
+spec fn only_loads(before: Draft, after: Draft) -> Bool {
+  adds_pages(before.loaded, after.loaded, after.loaded)
+    and adds_pages(before.pages, after.pages, after.loaded)
+    and has_same_pages(after.loaded, after.pages)
+}
+
+// The entry's first parts hold the start of this description.
+spec fn is_start_of(pages: Pages, id: Address, kept: Kept, description: Description) -> Bool {
+  kept.parts <= parts_of(pages, id).size
+    and kept.bytes <= description.size
+    and text_of(pages, parts_of(pages, id)[..kept.parts]) == description.bytes[..kept.bytes]
 }
 
 spec fn is_readable_part(file: Pager, catalog: Pages) -> Bool {

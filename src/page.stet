@@ -148,6 +148,7 @@ pub fn Page.replace(edit self, index: u16, take slot: Slot) {
 
   claim @slot(index) == old slot
   claim every other: u16 { other == index or @slot(other) == (old self).slot(other) }
+  claim if old slot is :vacant { space_used(@slots) <= space_used(old @slots) }
 
   @slots[index] = slot
 

@@ -128,7 +128,12 @@ fn encode_content(content: Content) -> List<u8> {
     :long(index) => {
       var bytes = List<u8>()
       bytes.put_le32(index.checksum)
-      for address in index.parts { bytes.append(encode_address(address)) }
+      for done, address in index.parts {
+        invariant bytes + addresses_bytes(index.parts[done..]) == content_bytes(content)
+
+        bytes.append(encode_address(address))
+      }
+
       bytes
     }
   }
@@ -181,9 +186,21 @@ fn decode_address(record: [u8]) -> Address? {
 fn decode_short(bytes: [u8]) -> Content? { :short(try ShortDescription.of(try bytes.utf8())) }
 
 fn decode_long(bytes: [u8]) -> Content? {
+  claim every index: Index {
+    if bytes == content_bytes(:long(index)) { result == :long(index) }
+  }
+
   checksum = try bytes.le32(0)
   var parts = List<Address>(), rest = bytes[page.checksum_size..]
   while not rest.is_empty() {
+    invariant every index: Index {
+      if bytes == content_bytes(:long(index)) {
+        parts.size <= index.parts.size
+          and parts == index.parts[..parts.size]
+          and rest == addresses_bytes(index.parts[parts.size..])
+      }
+    }
+
     parts.push(try decode_address(rest))
     rest = rest[address_size..]
   }
@@ -192,6 +209,10 @@ fn decode_long(bytes: [u8]) -> Content? {
 }
 
 fn decode_part(record: [u8]) -> Part? {
+  claim every part: Part {
+    if record == record_bytes(:part(part)) { result == part }
+  }
+
   Part {
     home: try decode_address(record),
     position: try record.le16(address_size),

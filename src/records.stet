@@ -3,7 +3,8 @@
 
 import crc
 import ./page {
-  Address, Content, Description, Index, Page, Part, PartAddresses, Slot, part_header_size,
+  Address, Content, Description, Index, Page, Part, PartAddresses, ShortDescription, Slot,
+  part_header_size,
 }
 
 // Some or all of a catalog's slotted pages, by number.
@@ -68,13 +69,14 @@ pub spec fn content_of(pages: Pages, id: Address) -> Content? {
   }
 }
 
-// Every pointer leads straight to its record, so there are no chains, and no moved record is left
-// behind without a pointer.
+// Every pointer leads straight to its record, so there are no chains, and every record has its
+// whole description. No moved record is left behind without a pointer, nor a part without an index.
 pub spec fn is_linked(pages: Pages) -> Bool {
   every address: Address {
     match slot_at(pages, address) {
-      :forward(target) => slot_at(pages, target) is :moved(home, _) and home == address
+      :entry(_) | :forward(_) => description_of(pages, address) is not none
       :moved(home, _) => slot_at(pages, home) == :forward(address)
+      :part(part) => parts_of(pages, part.home).has(address)
       else => true
     }
   }
@@ -91,15 +93,47 @@ pub spec fn keeps_other_entries(before: Pages, after: Pages, id: Address) -> Boo
   }
 }
 
-// Only the entry's own slots differ: its home, the slot that its record left and the one that it
-// took. Unlike `is_linked`, this asks nothing of pointers to or from pages that aren't loaded, so
-// it's what carries the rules above from a few pages to the whole catalog.
+// Only the entry's own slots differ: those that it had, which are vacant if it has left them, and
+// those that it has now, which were vacant if they're new to it. Unlike `is_linked`, this asks
+// nothing of pointers to or from pages that aren't loaded, so it's what carries the rules above
+// from a few pages to the whole catalog.
 pub spec fn changes_only(before: Pages, after: Pages, id: Address) -> Bool {
+  opaque
+
+  is_midway(before, after, id, parts_of(after, id))
+    and (description_of(after, id) is not none or slot_at(after, id) is :deleted)
+}
+
+// The same, while the entry has these parts, though its record may not list them yet.
+pub spec fn is_midway(before: Pages, after: Pages, id: Address, parts: [Address]) -> Bool {
+  opaque
+
+  (description_of(before, id) is not none or slot_at(before, id) is :vacant)
+    and (content_of(after, id) is not none or slot_at(after, id) is :deleted)
+    and has_parts(after, id, parts)
+    and every address: Address {
+      had = is_used(before, id, parts_of(before, id), address)
+      if is_used(after, id, parts, address) {
+        had or slot_at(before, address) is :vacant
+      } else if had {
+        slot_at(after, address) is :vacant
+      } else {
+        slot_at(after, address) == slot_at(before, address)
+      }
+    }
+}
+
+pub spec fn is_used(pages: Pages, id: Address, parts: [Address], address: Address) -> Bool {
+  address == id or address == location_of(pages, id) or parts.has(address)
+}
+
+// Only the entry's home differs, and the slot that its record left and the one that it took.
+pub spec fn changes_only_record(before: Pages, after: Pages, id: Address) -> Bool {
   opaque
 
   from = location_of(before, id)
   to = location_of(after, id)
-  (content_of(before, id) is not none or slot_at(before, id) is :vacant)
+  content_of(before, id) is not none
     and (content_of(after, id) is not none or slot_at(after, id) is :deleted)
     and (from == id or from == to or slot_at(after, from) is :vacant)
     and (to == id or to == from or slot_at(before, to) is :vacant)
@@ -109,6 +143,18 @@ pub spec fn changes_only(before: Pages, after: Pages, id: Address) -> Bool {
         or address == to
         or slot_at(after, address) == slot_at(before, address)
     }
+}
+
+// The entry's record is the same and in the same place, and its page is no fuller.
+pub spec fn keeps_record(before: Pages, after: Pages, id: Address) -> Bool {
+  location = location_of(before, id)
+  slot_at(after, id) == slot_at(before, id)
+    and slot_at(after, location) == slot_at(before, location)
+    and space_in(after, location.page) <= space_in(before, location.page)
+}
+
+pub spec fn space_in(pages: Pages, number: u32) -> Int {
+  if pages.get(number) is some(found) { page.space_used(found.slots) } else { 0 }
 }
 
 pub spec fn has_same_pages(before: Pages, after: Pages) -> Bool {
@@ -159,6 +205,7 @@ pub fn parts_of(pages: Pages, id: Address) -> PartAddresses {
 pub fn read(pages: Pages, id: Address) -> Description {
   claim fails == (description_of(pages, id) is none)
   claim if succeeds { description_of(pages, id) == result }
+  claim if is_linked(pages) and is_home(slot_at(pages, id)) { succeeds }
 
   match take read_content(pages, id) {
     :short(description) => description
@@ -167,8 +214,13 @@ pub fn read(pages: Pages, id: Address) -> Description {
 }
 
 fn join_parts(pages: Pages, id: Address, index: Index) -> Description? {
+  claim if content_of(pages, id) == :long(index) { result == description_of(pages, id) }
+
   var text = List<u8>()
   for position, address in index.parts {
+    invariant has_parts(pages, id, index.parts[..position])
+    invariant text == text_of(pages, index.parts[..position])
+
     :part(part) = slot_at(pages, address) else return none
     if part.home != id or part.position != position { return none }
     text.extend(part.bytes)
@@ -181,7 +233,6 @@ fn join_parts(pages: Pages, id: Address, index: Index) -> Description? {
 fn read_content(pages: Pages, id: Address) -> Content {
   claim fails == (content_of(pages, id) is none)
   claim if succeeds { content_of(pages, id) == result }
-  claim if is_linked(pages) and is_home(slot_at(pages, id)) { succeeds }
 
   match slot_at(pages, id) {
     :entry(content) => content
@@ -219,16 +270,18 @@ fn is_home(slot: Slot) -> Bool { slot is :entry(_) | :forward(_) }
 // ## Changing
 
 // Adds an entry to a page that has room for it, and returns its identifier.
-pub fn add(edit pages: Pages, number: u32, content: Content) -> Address {
-  proved require has_room(pages, number, Slot.entry(content).record_size())
+pub fn add(edit pages: Pages, number: u32, description: ShortDescription) -> Address {
+  proved require has_room(pages, number, Slot.entry(:short(description)).record_size())
 
   claim slot_at(old pages, result) is :vacant
-  claim content_of(pages, result) == content
+  claim description_of(pages, result) == description
   claim changes_only(old pages, pages, result) and has_same_pages(old pages, pages)
   claim keeps_other_entries(old pages, pages, result)
   claim if is_linked(old pages) { is_linked(pages) }
 
-  insert(edit pages, number, :entry(content))
+  id = insert(edit pages, number, :entry(:short(description)))
+  proof keeps_the_rules(old pages, pages, id)
+  id
 }
 
 // Whether this update fits neither where the record is now nor at its home.
@@ -245,13 +298,10 @@ pub fn update(edit pages: Pages, id: Address, content: Content, spare: u32?) {
 
   claim fails == (content_of(old pages, id) is none)
   claim if succeeds { content_of(pages, id) == content } else { identical(pages, old pages) }
-
   claim if succeeds {
-    changes_only(old pages, pages, id) and has_same_pages(old pages, pages)
+    changes_only_record(old pages, pages, id) and has_same_pages(old pages, pages)
   }
 
-  claim keeps_other_entries(old pages, pages, id)
-  claim if is_linked(old pages) { is_linked(pages) }
   claim if location_of(pages, id) != location_of(old pages, id) {
     outgrows_its_page(old pages, id, content)
   }
@@ -288,8 +338,13 @@ pub fn delete(edit pages: Pages, id: Address) {
   _ = read(pages, id)
   free_parts(edit pages, id, kept: 0)
   location = location_of(pages, id)
+  spec freed = pages
   replace(edit pages, id, :deleted)
   if location != id { replace(edit pages, location, :vacant) }
+
+  proof starts_unchanged(old pages, id)
+  proof survives_new_record(old pages, freed, pages, id, parts_of(old pages, id)[..0])
+  proof keeps_the_rules(old pages, pages, id)
 }
 
 // Puts as much of this text as fits into a page, as the entry's next part, and returns how many
@@ -303,6 +358,22 @@ pub fn add_part(
 ) -> Size {
   proved require has_room(pages, number, part_header_size + 1)
 
+  claim result <= text.size
+  claim has_same_pages(old pages, pages)
+  claim if content_of(old pages, id) is not none and number != location_of(old pages, id).page {
+    keeps_record(old pages, pages, id)
+  }
+
+  claim every loaded: Pages {
+    if is_midway(loaded, old pages, id, old parts) and content_of(old pages, id) is not none {
+      is_midway(loaded, pages, id, parts)
+    }
+  }
+
+  claim if has_parts(old pages, id, old parts) {
+    text_of(pages, parts) == text_of(old pages, old parts) + text[..result]
+  }
+
   found = pages.get(number) else panic("a page with room is loaded")
   size = min(text.size, found.room() - part_header_size)
   position = u16.of(parts.size) else panic("a description has only a few hundred parts")
@@ -312,14 +383,45 @@ pub fn add_part(
     bytes: copy text[..size],
   })))
 
+  prove if has_parts(old pages, id, old parts) {
+    text_of(pages, old parts) == text_of(old pages, old parts)
+  } by {
+    same_text(old pages, pages, old parts)
+  }
+
   size
 }
 
 // Frees all but the first `kept` of a sound entry's parts. Its record still lists them, so the
 // caller has to replace that.
 pub fn free_parts(edit pages: Pages, id: Address, kept: Size) {
+  proved require description_of(pages, id) is not none, kept <= parts_of(pages, id).size
+
+  claim has_same_pages(old pages, pages) and keeps_record(old pages, pages, id)
+  claim every loaded: Pages {
+    if changes_only(loaded, old pages, id) {
+      is_midway(loaded, pages, id, parts_of(old pages, id)[..kept])
+    }
+  }
+
+  claim text_of(pages, parts_of(old pages, id)[..kept])
+    == text_of(old pages, parts_of(old pages, id)[..kept])
+
   parts = parts_of(pages, id)
-  for position in kept..parts.size { replace(edit pages, parts[position], :vacant) }
+  for position in kept..parts.size {
+    invariant has_same_pages(old pages, pages) and keeps_record(old pages, pages, id)
+    invariant has_freed(old pages, pages, id, kept, position)
+
+    replace(edit pages, parts[position], :vacant)
+  }
+
+  prove has_freed(old pages, pages, id, kept, parts.size)
+  proof same_text(old pages, pages, parts[..kept])
+  prove every loaded: Pages {
+    if changes_only(loaded, old pages, id) { is_midway(loaded, pages, id, parts[..kept]) }
+  } by {
+    survives_freeing(loaded, old pages, pages, id, kept)
+  }
 }
 
 fn can_stay(pages: Pages, id: Address, content: Content) -> Bool {
@@ -348,6 +450,10 @@ fn insert(edit pages: Pages, number: u32, take slot: Slot) -> Address {
     other == result or slot_at(pages, other) == slot_at(old pages, other)
   }
 
+  claim every other: u32 {
+    other == number or pages.get(other) == (old pages).get(other)
+  }
+
   edit found = pages.get(number) else panic("a page with room is loaded")
   Address { page: number, slot: found.insert(slot) }
 }
@@ -359,6 +465,10 @@ fn replace(edit pages: Pages, address: Address, take slot: Slot) {
   claim has_same_pages(old pages, pages)
   claim every other: Address {
     other == address or slot_at(pages, other) == slot_at(old pages, other)
+  }
+
+  claim if old slot is :vacant {
+    every number: u32 { space_in(pages, number) <= space_in(old pages, number) }
   }
 
   edit found = pages.get(address.page) else panic("a page with room is loaded")
@@ -398,6 +508,8 @@ pub proof fn holds_of_catalog(
   claim slot_at(before, id) == slot_at(loaded, id) and slot_at(after, id) == slot_at(changed, id)
   claim content_of(before, id) == content_of(loaded, id)
   claim content_of(after, id) == content_of(changed, id)
+  claim description_of(before, id) == description_of(loaded, id)
+  claim description_of(after, id) == description_of(changed, id)
   claim every content: Content {
     if outgrows_its_page(loaded, id, content) { outgrows_its_page(before, id, content) }
   }
@@ -405,6 +517,8 @@ pub proof fn holds_of_catalog(
   claim keeps_other_entries(before, after, id)
   claim if is_linked(before) { is_linked(after) }
 
+  same_description(loaded, before, id)
+  same_description(changed, after, id)
   prove changes_only(before, after, id)
 
   keeps_the_rules(before, after, id)
@@ -415,4 +529,128 @@ proof fn keeps_the_rules(before: Pages, after: Pages, id: Address) {
 
   claim keeps_other_entries(before, after, id)
   claim if is_linked(before) { is_linked(after) }
+
+  prove every address: Address {
+    slot_at(after, address) == slot_at(before, address)
+      or (is_free_for(before, id, address) and is_free_for(after, id, address))
+  }
+
+  prove every other: Address {
+    if other != id { content_of(after, other) == content_of(before, other) }
+  }
+
+  prove every other: Address {
+    if other != id {
+      description_of(after, other) == description_of(before, other)
+    }
+  } by {
+    same_description(before, after, other)
+  }
+}
+
+// The slot is vacant, or is this entry's own.
+spec fn is_free_for(pages: Pages, id: Address, address: Address) -> Bool {
+  match slot_at(pages, address) {
+    :vacant => true
+    :moved(home, _) => home == id
+    :part(part) => part.home == id
+    else => address == id
+  }
+}
+
+spec fn is_own_part(pages: Pages, id: Address, address: Address) -> Bool {
+  slot_at(pages, address) is :part(part) and part.home == id
+}
+
+// A description depends only on the entry's record and its own parts.
+pub proof fn same_description(a: Pages, b: Pages, id: Address) {
+  require content_of(a, id) == content_of(b, id)
+  require every address in parts_of(a, id) {
+    slot_at(a, address) == slot_at(b, address)
+      or not (is_own_part(a, id, address) or is_own_part(b, id, address))
+  }
+
+  claim description_of(a, id) == description_of(b, id)
+
+  prove has_parts(a, id, parts_of(a, id)) == has_parts(b, id, parts_of(a, id))
+
+  if has_parts(a, id, parts_of(a, id)) { same_text(a, b, parts_of(a, id)) }
+}
+
+proof fn same_text(a: Pages, b: Pages, parts: [Address]) {
+  require every address in parts { slot_at(a, address) == slot_at(b, address) }
+
+  claim text_of(a, parts) == text_of(b, parts)
+
+  if parts.size > 0 { same_text(a, b, parts[..parts.size - 1]) }
+}
+
+// ## The steps of a change
+
+pub proof fn starts_unchanged(pages: Pages, id: Address) {
+  require description_of(pages, id) is not none
+
+  claim changes_only(pages, pages, id) and has_same_pages(pages, pages)
+}
+
+// The entry's parts in `from..to` are now vacant, and nothing else differs.
+spec fn has_freed(before: Pages, after: Pages, id: Address, from: Int, to: Int) -> Bool {
+  every address: Address {
+    slot_at(after, address)
+      == if slot_at(before, address) is :part(part)
+          and from <= part.position < to
+          and parts_of(before, id).get(part.position) == address {
+            :vacant
+          } else {
+            slot_at(before, address)
+          }
+  }
+}
+
+proof fn survives_freeing(loaded: Pages, before: Pages, after: Pages, id: Address, kept: Size) {
+  require changes_only(loaded, before, id), description_of(before, id) is not none
+  require kept <= parts_of(before, id).size,
+    has_freed(before, after, id, kept, parts_of(before, id).size)
+
+  claim is_midway(loaded, after, id, parts_of(before, id)[..kept])
+}
+
+pub proof fn survives_new_record(
+  loaded: Pages,
+  before: Pages,
+  after: Pages,
+  id: Address,
+  parts: [Address],
+) {
+  require is_midway(loaded, before, id, parts), changes_only_record(before, after, id)
+
+  claim is_midway(loaded, after, id, parts) and has_parts(after, id, parts)
+  claim text_of(after, parts) == text_of(before, parts)
+
+  same_text(before, after, parts)
+}
+
+// Any page that's new to `after` is as it is in `source`.
+pub spec fn adds_pages(before: Pages, after: Pages, source: Pages) -> Bool {
+  every number: u32 {
+    after.get(number) == if before.has(number) { before.get(number) } else { source.get(number) }
+  }
+}
+
+pub proof fn survives_loading(
+  loaded: Pages,
+  pages: Pages,
+  more_loaded: Pages,
+  more_pages: Pages,
+  id: Address,
+  parts: [Address],
+) {
+  require is_midway(loaded, pages, id, parts), has_same_pages(loaded, pages)
+  require adds_pages(loaded, more_loaded, more_loaded), adds_pages(pages, more_pages, more_loaded)
+
+  claim is_midway(more_loaded, more_pages, id, parts) and keeps_record(pages, more_pages, id)
+  claim text_of(more_pages, parts) == text_of(pages, parts)
+
+  same_description(loaded, more_loaded, id)
+  same_text(pages, more_pages, parts)
 }

@@ -4,8 +4,8 @@ fn empty_pages() -> Pages {
 
 test "entries are read back by their page and slot" {
   var pages = empty_pages()
-  cent = add(edit pages, 1, :short("1909-S VDB cent"))
-  dime = add(edit pages, 1, :short("1916-D dime"))
+  cent = add(edit pages, 1, "1909-S VDB cent")
+  dime = add(edit pages, 1, "1916-D dime")
   expect "{cent} {dime}" == "1:0 1:1"
   expect read(pages, cent) == "1909-S VDB cent" and read(pages, dime) == "1916-D dime"
   expect ids_on_page(pages, 1) == [cent, dime] and ids_on_page(pages, 2) == []
@@ -13,7 +13,7 @@ test "entries are read back by their page and slot" {
 
 test "an identifier that was never given out finds nothing" {
   var pages = empty_pages()
-  _ = add(edit pages, 1, :short("cent"))
+  _ = add(edit pages, 1, "cent")
   id = each(Address { page: 1, slot: 1 }, Address { page: 9, slot: 0 })
   expect read(pages, id) fails :no_such_entry(_)
   expect delete(edit pages, id) fails :no_such_entry(_)
@@ -21,9 +21,9 @@ test "an identifier that was never given out finds nothing" {
 
 test "a deleted entry's identifier isn't given to another coin" {
   var pages = empty_pages()
-  sold = add(edit pages, 1, :short("cent"))
+  sold = add(edit pages, 1, "cent")
   delete(edit pages, sold)
-  dime = add(edit pages, 1, :short("dime"))
+  dime = add(edit pages, 1, "dime")
   expect read(pages, sold) fails :no_such_entry(_)
   expect ids_on_page(pages, 1) == [dime]
 }
@@ -38,8 +38,8 @@ const neighbor = Address { page: 1, slot: 1 }
 // Page 1 has room for `coin` to grow to 176 bytes.
 fn crowded_pages() -> Pages {
   var pages = empty_pages()
-  expect add(edit pages, 1, :short("cent")) == coin
-  expect add(edit pages, 1, :short(text_of_size(8000))) == neighbor
+  expect add(edit pages, 1, "cent") == coin
+  expect add(edit pages, 1, text_of_size(8000)) == neighbor
   pages
 }
 
@@ -56,7 +56,7 @@ test "a record stays until its page is one byte short, and then leaves a pointer
 test "a record that moves again is still one pointer away" {
   var pages = crowded_pages()
   update(edit pages, coin, :short(text_of_size(200)), 2)
-  _ = add(edit pages, 2, :short(text_of_size(7000)))
+  _ = add(edit pages, 2, text_of_size(7000))
   update(edit pages, coin, :short(text_of_size(1170)), 3)
   expect slot_at(pages, coin) == :forward(at(2, 0))
 
@@ -69,7 +69,7 @@ test "a record that moves again is still one pointer away" {
 test "a moved record goes back home only when it has to move anyway" {
   var pages = crowded_pages()
   update(edit pages, coin, :short(text_of_size(200)), 2)
-  _ = add(edit pages, 2, :short(text_of_size(7000)))
+  _ = add(edit pages, 2, text_of_size(7000))
   delete(edit pages, neighbor)
   update(edit pages, coin, :short("cent"), none)
   expect slot_at(pages, coin) == :forward(at(2, 0))
