@@ -127,6 +127,12 @@ spec fn with_note(history: [u8], note: [u8]) -> [u8] {
   if history.size == 0 { note } else { history + ['\n'] + note }
 }
 
+spec fn is_page_of(catalog: Pages, id: Address, number: u32) -> Bool {
+  number == id.page
+    or number == location_of(catalog, id).page
+    or any part in parts_of(catalog, id) { part.page == number }
+}
+
 spec fn is_entry_of(catalog: Pages, entry: Entry) -> Bool {
   description_of(catalog, entry.id) == entry.description
 }
@@ -203,6 +209,12 @@ pub fn read(folder: Path, id: Address) -> Description {
   // The header, the entry's home, the page that it has moved to, and those of any parts.
   claim every catalog: Pages {
     if may_hold(catalog) { Pager.read.calls.size <= 3 + parts_of(catalog, id).size }
+  }
+
+  claim every catalog: Pages {
+    if may_hold(catalog) {
+      every Pager.read(_, number) returned _ { number == 0 or is_page_of(catalog, id, number) }
+    }
   }
 
   var pages = Pages()
@@ -580,6 +592,7 @@ fn load_entry(file: Pager, edit pages: Pages, id: Address) {
   claim every catalog: Pages {
     if agrees_with_reads(file, catalog) and is_part_of(old pages, catalog) {
       Pager.read.calls.size <= 2 + parts_of(catalog, id).size
+        and every Pager.read(_, number) returned _ { is_page_of(catalog, id, number) }
     }
   }
 
@@ -607,6 +620,7 @@ fn load_entry(file: Pager, edit pages: Pages, id: Address) {
       if agrees_with_reads(file, catalog) and is_part_of(old pages, catalog) {
         has_loaded_record(pages, catalog, id)
           and parts_of(catalog, id) == parts
+          and (every Pager.read(_, number) returned _ { is_page_of(catalog, id, number) })
           and every earlier in parts[..done] {
             slot_at(pages, earlier) == slot_at(catalog, earlier)
           }
