@@ -568,6 +568,8 @@ fn add_parts(file: Pager, edit draft: Draft, id: Address, edit parts: List<Addre
     invariant io.File.read_exact never failed
     invariant loads_soundly(file, old draft.loaded, draft.loaded)
       and adds_pages(old draft.loaded, draft.loaded, draft.loaded)
+
+    // Each new part takes a vacant slot, so no other entry is touched.
     invariant is_midway(draft.loaded, draft.pages, id, parts)
       and has_same_pages(draft.loaded, draft.pages)
     invariant keeps_record(old draft.pages, draft.pages, id)

@@ -572,8 +572,6 @@ pub proof fn same_description(a: Pages, b: Pages, id: Address) {
 
   claim description_of(a, id) == description_of(b, id)
 
-  prove has_parts(a, id, parts_of(a, id)) == has_parts(b, id, parts_of(a, id))
-
   if has_parts(a, id, parts_of(a, id)) { same_text(a, b, parts_of(a, id)) }
 }
 
