@@ -35,6 +35,9 @@ None.
 - One final newline is dropped from standard input, and `read` adds one. Empty standard input is
   refused, so a pipeline that fails before it prints can't erase a description. An empty argument is
   allowed, except as a note. Standard input that's just a newline is an empty note.
+- A long description gets the identifier that an empty one would. Its parts go to the first sound
+  pages with room, other than its index's page. A gap of under half a page only takes a last part.
+- An earlier version of the program calls a page damaged if it holds a part or an index.
 - Room that a long description gives up is used again, by long and short entries alike. Replacing a
   lone entry's 1,000,000 bytes a hundred times leaves the file under 2.2 MB, and a lone history of
   9,000 notes of 100 bytes leaves it under 1.1 MB.

@@ -393,6 +393,18 @@ test "a record that has to move can take the room of its own old parts" {
   expect_map_is_current(slots_on_disk())
 }
 
+test "a record doesn't move if freeing its own parts makes room for it" {
+  pager.create("shop")
+  id = add("shop", "")
+  text = "x".repeat(8000)
+  index = page.Index { checksum: crc.crc32c(0, text), parts: [Address { page: 2, slot: 1 }] }
+  part = page.Part { home: id, position: 0, bytes: copy text.bytes }
+  overwrite_slots(2, [:entry(:long(index)), :part(part)])
+
+  update("shop", id, "y".repeat(8175))
+  expect layout("shop")[2].slots == [:entry(:short("y".repeat(8175)))]
+}
+
 test "a description that has lost a part is left out of a listing, and isn't changed" {
   id = create_with_parts()
   overwrite_slots(each(u32(3), 4), [])
