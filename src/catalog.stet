@@ -680,9 +680,7 @@ fn load_page_with_room(file: Pager, edit draft: Draft, record_size: Size, after:
 
   claim if succeeds { io.File.read_exact never failed }
   claim if succeeds { records.has_room(draft.pages, result, record_size) }
-  claim if succeeds {
-    loads_soundly(file, old draft.loaded, draft.loaded) and only_loads(old draft, draft)
-  }
+  claim loads_soundly(file, old draft.loaded, draft.loaded) and only_loads(old draft, draft)
 
   var number = after
   loop {
