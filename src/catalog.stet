@@ -436,6 +436,9 @@ fn read_if_sound(file: Pager, edit pages: Pages, id: Address) -> Description? {
     }
   }
 
+  // Most entries are short and at home, and a listing is quicker if they look no further.
+  if slot_at(pages, id) is :entry(:short(description)) { return description }
+
   load_entry(file, edit pages, id) catch pager.Error(_) { return none }
   records.read(pages, id) catch records.Error(_) { return none }
 }
