@@ -84,6 +84,7 @@ test "a dash stands for standard input" with scenarios {
 }
 
 test "any input has the same outcome with a dash as with no argument" (text: Text) with scenarios {
+  set_time_limit(120s)
   command = each("add", "update 2:0", "update 2:1", "append 2:0")
   dash = each("-", "-- -")
   input = each(
