@@ -1,7 +1,11 @@
 # Notes
 
 ## Open questions
-None.
+- **May `shrink` keep a page that holds only deleted entries' identifiers?** The ticket calls it
+  unused. But its slots are the only record that those identifiers were given out, so once the file
+  grew again, a sold coin's envelope would find another coin. That breaks rule 1, so the page stays,
+  and so do all before it. To cut it too, the identifiers would need a new home outside the pages,
+  which is a change of format that earlier versions of the program would have to refuse.
 
 ## Rules that must always hold
 1. The identifier on an envelope finds that coin's latest description until the entry is deleted,
@@ -17,14 +21,17 @@ None.
 7. A damaged page is reported, and is never shown as if it were a description. Part of a history is
    never shown as if it were all of it.
 8. A journal is used only with the copy of the catalog that left it, but for the cases below.
-9. A damaged page of entries is never written over, and no identifier on it is ever given to another
-   coin.
+9. A damaged page of entries is never written over or cut off, and no identifier on it is ever given
+   to another coin.
 10. A command that's killed at any moment while it works around damage leaves every readable entry
     with its complete old description or its complete new one, and the next command can go on.
 11. Damage to one page never hides from `list` an entry whose slot, record and parts are all on other
     pages.
 12. An `append` that reports success adds its note exactly once, whole, after all the text that was
     there, however many commands run at once.
+13. Every entry reads and lists after a `shrink` just as it did before.
+14. A `shrink` that's killed at any moment loses no entry, and leaves nothing that's reported as
+    damage. Running it again finishes the job.
 
 ## Other rules that a user would notice
 - A new or moving record goes to the first sound page with room, so identifiers aren't in order of
@@ -63,4 +70,10 @@ None.
   link, can lose changes.
 - A journal has the permissions of `pages`. If the disk or the user's groups don't allow that, it
   gets fewer, with a warning, and the change goes ahead.
-- A deleted entry keeps 5 bytes of its page forever, and deleting never shrinks the file.
+- A deleted entry keeps 5 bytes of its page forever, and only `shrink` makes the file smaller.
+- `shrink` works back from the end, and stops at the first page of entries that's damaged or has
+  anything in a slot, even a part whose own entry can't be read. It names no damage before that
+  page, and neither reports nor rebuilds a map.
+- `shrink` counts the bytes that it cuts after undoing an interrupted command. They include any that
+  a killed `shrink` left at the end of the file, which `layout` already doesn't show. Undoing a later
+  interrupted command drops those too.
