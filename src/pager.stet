@@ -284,6 +284,37 @@ pub fn Pager.commit(take self, take changes: Bodies, rebuilt: Bodies = Bodies())
     panic("a change is to the header, or leaves a gap in the file")
   }
 
+  @write_with_journal(changes, page_count, rebuilt)
+}
+
+// Cuts the file down to its first pages, and returns how many bytes smaller it is.
+//
+// The pages aren't journaled, so they're cut off only once no header that counts them can come
+// back. A kill in between leaves them uncounted at the end of the file, for the next shrink to cut.
+pub fn Pager.shrink(take self, page_count: u32) -> Int {
+  proved require @is_recovered(), 1 <= page_count <= @page_count
+
+  if page_count < @page_count { @write_with_journal(Bodies(), page_count) }
+
+  excess = max(@file.size() - offset_of(page_count), 0)
+  if excess > 0 {
+    // An earlier shrink may have been killed before its journal's removal was durable.
+    io.sync(@folder)
+    @file.resize(offset_of(page_count))
+  }
+
+  // Or it may have been killed before its cut was.
+  @file.sync()
+  excess
+}
+
+// Writes these pages and a header with this count, all or none.
+fn Pager.write_with_journal(
+  self,
+  take changes: Bodies,
+  page_count: u32,
+  rebuilt: Bodies = Bodies(),
+) {
   stamp = Random.bytes(8).load_le64(0)
   changes[0] = header(page_count, stamp)
 

@@ -88,6 +88,54 @@ test "a power cut at any point of a commit leaves all the old pages or all the n
   expect io.read("shop/pages").size == (1 + found.size) * page_size
 }
 
+fn shrink_to(page_count: u32) -> Int { open_to_write("shop").shrink(page_count) }
+
+test "pages can be cut off the end, and added again" {
+  create_with_two_pages()
+  expect shrink_to(3) == 0 and read_fills() == "ab".bytes
+  expect shrink_to(2) == page_size and read_fills() == "a".bytes
+  expect io.read("shop/pages").size == 2 * page_size
+
+  commit_filled([(2, 'B')])
+  expect read_fills() == "aB".bytes
+  expect shrink_to(1) == 2 * page_size and io.read("shop/pages").size == page_size
+}
+
+test "a shrink never makes a file longer" {
+  create_with_two_pages()
+  Fs.files["shop/pages"].truncate(offset_of(2) + 100)
+  expect shrink_to(3) == 0 and io.read("shop/pages").size == offset_of(2) + 100
+}
+
+// The second shrink may find a header, or a cut, that the first hadn't yet made durable.
+test "a shrink that's killed, and then has its power cut as it's run again, damages no page" {
+  set_time_limit(120s)
+  create_with_two_pages()
+  changes_before_kill = each(0..=20)
+  Disk.snapshot_at = changes_before_kill
+  _ = shrink_to(2)
+  if changes_before_kill == 20 { expect not Disk.has_snapshot() }  // So no point was left out.
+  if not Disk.has_snapshot() { return }
+
+  with Fs, Disk, FileInfo, FileControl = Disk.at_snapshot() {
+    Disk.garbles_torn_writes = true
+    changes_before_cut = each(0..=24)
+    Disk.power_loss_after = changes_before_cut
+    var is_confirmed = true
+    _ = shrink_to(2) catch _ { is_confirmed = false }
+    if changes_before_cut == 24 { expect is_confirmed }
+    Disk.restart(each(0..10))
+
+    found = read_fills()
+    size = io.read("shop/pages").size
+    expect found == "a".bytes or found == "ab".bytes
+    if is_confirmed { expect found == "a".bytes and size == 2 * page_size }
+
+    expect shrink_to(2) == size - 2 * page_size
+    expect read_fills() == "a".bytes and io.read("shop/pages").size == 2 * page_size
+  }
+}
+
 // Leaves the files as a commit does that's killed halfway through writing page 2.
 fn create_with_torn_page() {
   create_with_two_pages()
