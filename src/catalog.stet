@@ -323,6 +323,31 @@ pub fn delete(folder: Path, id: Address) {
   commit(file, draft, proof_only(id))
 }
 
+// Cuts the unused pages off the end of the file, and returns how many bytes that was.
+pub fn shrink(folder: Path) -> Int {
+  file = pager.open_to_write(folder)
+  page_count = count_pages_to_keep(file)
+  file.shrink(page_count)
+}
+
+// The header stays, and so does every page up to the last slotted one that's in use or damaged. A
+// deleted entry's slot counts as use, since nothing else keeps its identifier from another coin.
+fn count_pages_to_keep(file: Pager) -> u32 {
+  for number in reverse 0..file.page_count {
+    if not space_map.is_slotted_page(number) { continue }
+
+    found = page_format.decode(file.read(number)) catch pager.Error(_) { none }
+    some(sound) = found else {
+      Log.line("coins: page {number} is damaged, so it isn't cut off")
+      return number + 1
+    }
+
+    if sound.slots.any(slot => slot is not :vacant) { return number + 1 }
+  }
+
+  1
+}
+
 // Goes on past damage, so that one bad page doesn't hide the rest of the catalog.
 pub fn list(folder: Path) -> Listing {
   // It has every entry under its own identifier, with its description, and nothing else.

@@ -27,6 +27,7 @@ type Command =
   | update(id: Address, description: Text?)  // replace an entry's description
   | append(id: Address, note: Text?)         // add a note to the end of a description
   | delete(id: Address)                      // delete an entry, and retire its identifier
+  | shrink                                   // cut the unused pages off the end of the file
   | list                                     // print every entry, one to a line
   | layout                                   // print what each page's slots hold
 
@@ -177,6 +178,7 @@ fn run(folder: Path, command: Command) {
     :update(id, description) => catalog.update(folder, id, description_from(description))
     :append(id, note) => catalog.append(folder, id, note_from(note))
     :delete(id) => catalog.delete(folder, id)
+    :shrink => print("{catalog.shrink(folder)}\n")
     :list => print_listing(catalog.list(folder))
     :layout => print(report.layout(catalog.layout(folder)))
   }

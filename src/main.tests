@@ -259,7 +259,8 @@ fn forge_byte(number: u32, at: Size, byte: u8) {
 fn expect_every_command_to_give(expected: CommandResult, listed: Str = "") {
   files = (read_file_bytes("shop/pages"), read_file_bytes("shop/journal"))
   for command in [
-    "add dime", "read 2:0", "update 2:0 dime", "append 2:0 worn", "delete 2:0", "list", "layout",
+    "add dime", "read 2:0", "update 2:0 dime", "append 2:0 worn", "delete 2:0", "shrink", "list",
+    "layout",
   ] {
     stdout = if command == "list" { listed } else { "" }
     expect run_command("shop {command}") == CommandResult { ..expected, stdout }
@@ -799,5 +800,120 @@ test "a command beside a long append acts as if one ran after the other" with sc
       first_input: "1".repeat(9000),
       second_input: "2".repeat(9000),
     )
+  })
+}
+
+// ## Shrinking
+
+fn file_size() -> Int {
+  (read_file_bytes("shop/pages") else panic("the catalog exists")).size
+}
+
+// It's cut to `size` bytes with a full stop, and has a final newline as well.
+fn sales_history(coin: Str, size: Size) -> Text {
+  var history = "{coin}"
+  for sale in 1..1000 {
+    history.add("\nSale {sale}: lot {7 * sale}, toned, with a rim nick")
+  }
+
+  "{history.first_bytes(size - 1)}.\n"
+}
+
+test "the ticket's example: a sold coin's pages are cut off, but only at the end" with scenarios {
+  with_catalog(() => {
+    expect shop("add", input: sales_history("1804 dollar", 20_000)) == "2:0\n"
+    expect shop("add", input: sales_history("1916-D dime", 8170)) == "6:0\n"
+    expect shop("update 2:0", input: sales_history("1804 dollar", 40_000)) == ""
+    expect shop("shrink") == "0\n" and file_size() == 9 * 8192
+    expect shop("delete 2:0") == ""
+    expect shop("shrink") == "16384\n" and file_size() == 7 * 8192
+    expect shop("layout") == """
+      page 2: 8,181 bytes free
+        2:0 deleted
+      page 3: 8,186 bytes free
+      page 4: 8,186 bytes free
+      page 5: 8,186 bytes free
+      page 6: 11 bytes free
+        6:0 entry, 8,170 bytes
+
+      """
+  })
+}
+
+test "a shrink with nothing to cut, or with an argument, changes nothing" with scenarios {
+  with_catalog(() => {
+    expect shop("shrink") == "0\n" and file_size() == 8192
+    expect shop("add ''") == "2:0\n"
+    pages = read_file_bytes("shop/pages")
+    expect shop("shrink") == "0\n"
+    outcome = run_command("shop shrink 2:0")
+    expect outcome.exit_code == 2 and outcome.stdout == ""
+    expect run_command("shpo shrink")
+      == failure(1, "there's no catalog in that folder (init makes one)")
+    expect read_file_bytes("shop/pages") == pages
+  })
+}
+
+test "a sold coin's identifier isn't given to another after a shrink" with scenarios {
+  with_catalog(() => {
+    expect shop("add", input: "a".repeat(8175)) == "2:0\n"
+    expect shop("add", input: "h".repeat(17_000)) == "3:0\n"
+    expect shop("delete 2:0") + shop("delete 3:0") == ""
+    expect shop("shrink") == "24576\n"
+    expect shop("add", input: "b".repeat(8175)) + shop("add dime") == "2:1\n3:1\n"
+    expect run_command("shop read 3:0") == failure(1, "there's no entry 3:0")
+  })
+}
+
+// Entry 2:0 is short. Pages 3, 4 and 5 held its parts, and are now unused.
+fn with_unused_pages(scene: fn()) {
+  with_catalog(() => {
+    expect shop("add", input: "h".repeat(17_000)) + shop("update 2:0 cent") == "2:0\n"
+    expect file_size() == 6 * 8192
+    scene()
+  })
+}
+
+test "a shrink stops at a damaged page of entries, and names it" with scenarios {
+  number = each(2..=5)
+  with_unused_pages(() => {
+    if each(true, false) { damage_page(number) } else { forge_byte(u32(number), 1, 0xff) }
+    damaged_bytes = page_bytes(number)
+    listing = run_command("shop list")
+    stderr = "coins: page {number} is damaged, so it isn't cut off\n"
+    expect run_command("shop shrink") == CommandResult { stdout: "{(5 - number) * 8192}\n", stderr }
+    expect run_command("shop shrink") == CommandResult { stdout: "0\n", stderr }
+    expect file_size() == (number + 1) * 8192 and page_bytes(number) == damaged_bytes
+    expect run_command("shop list") == listing
+  })
+}
+
+test "a shrink doesn't hide that the end of the file has been lost" with scenarios {
+  size = each(4 * 8192, 5 * 8192, 6 * 8192 - 1)
+  with_unused_pages(() => {
+    pages = read_file_bytes("shop/pages") else panic("the catalog exists")
+    write_file("shop/pages", pages[..size])
+    expect run_command("shop shrink")
+      == CommandResult { stdout: "0\n", stderr: "coins: page 5 is damaged, so it isn't cut off\n" }
+    expect read_file_bytes("shop/pages") == copy pages[..size]
+  })
+}
+
+test "a shrink keeps the parts of an entry whose index is damaged" with scenarios {
+  with_catalog(() => {
+    expect shop("add", input: "h".repeat(17_000)) == "2:0\n"
+    damage_page(2)
+    expect shop("shrink") == "0\n" and file_size() == 6 * 8192
+  })
+}
+
+test "a shrink has no need of the map, and the file then grows again" with scenarios {
+  has_damaged_map = each(false, true)
+  with_unused_pages(() => {
+    if has_damaged_map { damage_page(1) }
+    expect shop("shrink") == "24576\n"
+    expect run_command("shop add", input: "n".repeat(9000))
+      == CommandResult { stdout: "2:1\n", stderr: if has_damaged_map { map_rebuilt } else { "" } }
+    expect file_size() == 5 * 8192 and shop("list") == "2:0\tcent\n2:1\t{"n".repeat(9000)}\n"
   })
 }

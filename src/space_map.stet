@@ -3,7 +3,7 @@
 // After the header, the file is a series of groups. Each has a map page and then up to 4,094
 // slotted pages. The map has two bytes for each of those, with the size of the largest record that
 // it can take. It's committed along with them, so it's never out of date. A damaged one is worked
-// out again from its pages.
+// out again from its pages. What it has for a page past the end of the file means nothing.
 
 import io
 import ./page { Page }
