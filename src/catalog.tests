@@ -722,3 +722,60 @@ test "a change never goes on past a failed read of the disk, as it does past dam
 
   panic("not every read had its turn to fail")
 }
+
+// ## Shrinking
+
+// The twin gets the same changes, but is never shrunk.
+test "a shrink cuts just the empty pages at the end, and alters no later change" (seed: u32) {
+  set_time_limit(120s)
+  folders: List<Path> = ["shop", "twin"]
+  for folder in folders { pager.create(folder) }
+  var rng = random.new(seed), live = List<Address>(), ids = Set<Address>()
+  for step in 0..40 {
+    text = description_of_any_size(edit rng, step)
+    action = rng.below(10)
+    if live.is_empty() or action < 2 {
+      id = add("shop", text)
+      expect ids.add(id) and add("twin", text) == id
+      live.push(id)
+    } else if action < 4 {
+      id = live.swap_remove(rng.below(live.size))
+      for folder in folders { delete(folder, id) }
+    } else {
+      id = live[rng.below(live.size)]
+      for folder in folders { update(folder, id, text) }
+    }
+
+    expect_map_is_current(slots_on_disk())
+    if rng.below(2) == 0 { continue }
+
+    last = slots_on_disk().map((address, _) => address.page).max() else panic("there's been an add")
+    size = 8192 * (Int(last) + 1)
+    excess = Fs.files["shop/pages"].size - size
+    expect shrink("shop") == excess and Fs.files["shop/pages"].size == size
+
+    var expected = layout("twin")
+    expected.retain((number, found) => number <= last or found != Page.empty())
+    expect layout("shop") == expected and list("shop") == list("twin")
+  }
+}
+
+test "a map goes with the last of its pages, even if it's damaged, and comes back with them" {
+  set_time_limit(120s)
+  create_with_full_pages(last: 4093)
+  id = add("shop", "x".repeat(40_000))
+  update("shop", id, "x".repeat(16_000))
+  expect shrink("shop") == 3 * 8192 and pager.open_to_read("shop").page_count == 4098
+
+  if each(true, false) {
+    delete("shop", id)
+    flip(Map.of_pairs([(u32(4096), Size(800))]))
+  } else {
+    update("shop", id, "cent")
+  }
+
+  expect shrink("shop") == 3 * 8192 and Fs.files["shop/pages"].size == 4095 * 8192
+  again = add("shop", "y".repeat(16_000))
+  expect listed_parts(slots_on_disk(), again).map(part => part.page) == [4095, 4097]
+  expect read("shop", again) == "y".repeat(16_000) and Log.line never called
+}

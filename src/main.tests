@@ -917,3 +917,46 @@ test "a shrink has no need of the map, and the file then grows again" with scena
     expect file_size() == 5 * 8192 and shop("list") == "2:0\tcent\n2:1\t{"n".repeat(9000)}\n"
   })
 }
+
+test "after a kill, a power cut or a disk error, a shrink is whole or absent" with scenarios {
+  set_time_limit(300s)
+  with_unused_pages(() => {
+    if each(false, true) { interrupt("update 2:0 {"n".repeat(40_000)}") }
+    check_all_or_nothing("shop shrink", reads: ["shop list", "shop layout"])
+  })
+}
+
+test "a shrink that the disk fails prints nothing, and the next one finishes" with scenarios {
+  calls_that_pass = each(0..=70)
+  with_unused_pages(() => {
+    main_host().edit_disk(disk => { disk.failing_calls = [calls_that_pass] })
+    outcome = run_command("shop shrink")
+    has_failed = main_host().edit_disk(disk => replace(edit disk.failing_calls, []).is_empty())
+    if calls_that_pass == 70 { expect not has_failed }  // So no call was left out.
+
+    if outcome.exit_code == 0 {
+      expect outcome.stdout == "24576\n" and file_size() == 3 * 8192
+    } else {
+      expect has_failed and outcome.exit_code == 4 and outcome.stdout == ""
+    }
+
+    expect not outcome.stderr.contains("damaged") and shop("list") == "2:0\tcent\n"
+    excess = file_size() - 3 * 8192
+    expect shop("shrink") == "{excess}\n" and file_size() == 3 * 8192
+  })
+}
+
+test "a command beside a shrink acts as if one ran after the other" with scenarios {
+  set_time_limit(120s)
+  other = each("shop shrink", "shop add", "shop append 2:0", "shop list", "shop layout")
+  (first, second) = each(("shop shrink", other), (other, "shop shrink"))
+  with_unused_pages(() => {
+    check_concurrent(
+      first,
+      second,
+      reads: ["shop list", "shop layout"],
+      first_input: "1".repeat(9000),
+      second_input: "2".repeat(9000),
+    )
+  })
+}
