@@ -122,6 +122,44 @@ spec fn is_new_or_sound(file: Pager, number: u32) -> Bool {
     }
 }
 
+// `after` is the first `page_count` pages of the catalog `before`.
+spec fn is_cut_to(page_count: u32, before: Pages, after: Pages) -> Bool {
+  every number: u32 {
+    after.get(number) == if number < page_count { before.get(number) } else { none }
+  }
+}
+
+// Every identifier stands for what it did before, and one that was retired still is.
+spec fn loses_nothing(before: Pages, after: Pages) -> Bool {
+  (every id: Address {
+    description_of(after, id) == description_of(before, id)
+      and slot_at(after, id) == slot_at(before, id)
+  }) and (not records.is_linked(before) or records.is_linked(after))
+}
+
+// Each slotted page from this number on was read, and found to be sound and to hold nothing.
+spec fn is_unused_from(file: Pager, first: u32) -> Bool {
+  every number: u32 {
+    if first <= number < file.page_count and space_map.is_slotted_page(number) {
+      any Pager.read(_, asked) returned body {
+        asked == number
+          and page_format.decode(body) is some(found)
+          and every slot in found.slots { slot is :vacant }
+      }
+    }
+  }
+}
+
+// It's the header, or a slotted page that's damaged or has something in a slot.
+spec fn has_to_stay(catalog: Pages, number: u32) -> Bool {
+  number == 0
+    or if catalog.get(number) is some(found) {
+      any slot in found.slots { slot is not :vacant }
+    } else {
+      space_map.is_slotted_page(number)
+    }
+}
+
 // The old text, one newline and the note, or just the note if there was no text.
 spec fn with_note(history: [u8], note: [u8]) -> [u8] {
   if history.size == 0 { note } else { history + ['\n'] + note }
@@ -258,6 +296,7 @@ pub fn update(folder: Path, id: Address, description: Description) {
   _ = records.read(draft.pages, id)
   proof records.starts_unchanged(draft.pages, id)
   write_description(file, edit draft, id, description)
+  prove moves_only_if_it_must(draft.loaded, draft.pages, id)
   commit(file, draft, proof_only(id))
 }
 
@@ -325,15 +364,60 @@ pub fn delete(folder: Path, id: Address) {
 
 // Cuts the unused pages off the end of the file, and returns how many bytes that was.
 pub fn shrink(folder: Path) -> Int {
+  claim before Pager.shrink(_, page_count) {
+    every before: Pages {
+      every after: Pages {
+        if may_hold(before) and is_cut_to(page_count, before, after) {
+          loses_nothing(before, after)
+        }
+      }
+    }
+  }
+
+  // It cuts no page that's damaged or in use, and leaves no other at the end.
+  claim before Pager.shrink(file, page_count) { is_unused_from(file, page_count) }
+  claim before Pager.shrink(_, page_count) {
+    every catalog: Pages {
+      if may_hold(catalog) and lacks_unread_pages(catalog) { has_to_stay(catalog, page_count - 1) }
+    }
+  }
+
+  claim Pager.commit never called
+  claim Pager.shrink.calls.size <= 1 and pager.open.calls.size <= 1
+  claim if succeeds { last Pager.shrink returned result }
+  claim if succeeds { io.File.read_exact never failed }
+
   file = pager.open_to_write(folder)
   page_count = count_pages_to_keep(file)
+  prove every before: Pages {
+    every after: Pages {
+      if agrees_with_reads(file, before) and is_cut_to(page_count, before, after) {
+        loses_nothing(before, after)
+      }
+    }
+  } by {
+    same_slots_lose_nothing(before, after)
+  }
+
   file.shrink(page_count)
 }
 
 // The header stays, and so does every page up to the last slotted one that's in use or damaged. A
 // deleted entry's slot counts as use, since nothing else keeps its identifier from another coin.
 fn count_pages_to_keep(file: Pager) -> u32 {
+  claim if succeeds {
+    1 <= result <= file.page_count and is_unused_from(file, result)
+  }
+
+  claim every catalog: Pages {
+    if succeeds and is_readable_part(file, catalog) { has_to_stay(catalog, result - 1) }
+  }
+
+  claim if succeeds { io.File.read_exact never failed }
+
   for number in reverse 0..file.page_count {
+    invariant is_unused_from(file, number) and io.File.read_exact never failed
+
     if not space_map.is_slotted_page(number) { continue }
 
     found = page_format.decode(file.read(number)) catch pager.Error(_) { none }
@@ -757,8 +841,8 @@ fn load_into_draft(file: Pager, edit draft: Draft, number: u32) {
   draft.pages[number] = draft.loaded.get_or_insert(number, Page.empty())
 }
 
-// Saves each page that's no longer as it was loaded, and each map that was rebuilt. Every change
-// goes through here, and has to prove that it touched only the slots of the entry `id`.
+// Saves each page that's no longer as it was loaded, and each map that was rebuilt. Every change to
+// an entry goes through here, and has to prove that it touched only the slots of the entry `id`.
 fn commit(take file: Pager, draft: Draft, id: ProofOnly<Address>) {
   spec loaded = draft.loaded
   spec pages = draft.pages
@@ -949,4 +1033,14 @@ proof fn holds_once_saved(
   claim carries_over(loaded, pages, id, before, after)
 
   records.holds_of_catalog(loaded, pages, id, before, after)
+}
+
+proof fn same_slots_lose_nothing(before: Pages, after: Pages) {
+  require every address: Address { slot_at(after, address) == slot_at(before, address) }
+
+  claim loses_nothing(before, after)
+
+  prove every id: Address { description_of(after, id) == description_of(before, id) } by {
+    records.same_description(before, after, id)
+  }
 }

@@ -134,6 +134,7 @@ fn run(folder: Path, command: Command) {
   }
 
   claim before catalog.delete(_, id) { command == :delete(id) }
+  claim if command is not :shrink { pager.Pager.shrink never called }
   claim if command is :read(_) | :list | :layout { pager.open_to_write never called }
 
   // A description goes into the catalog and comes out of it just as it is.
@@ -155,6 +156,10 @@ fn run(folder: Path, command: Command) {
 
   claim if command is :add(_) and succeeds {
     any catalog.add(_, _) returned id { io.printed() == "{id}\n".bytes }
+  }
+
+  claim if command is :shrink and succeeds {
+    any catalog.shrink(_) returned size { io.printed() == "{size}\n".bytes }
   }
 
   claim if command is :update(id, _) and succeeds { catalog.update(_, id, _) returned _ }

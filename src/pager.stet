@@ -294,6 +294,52 @@ pub fn Pager.commit(take self, take changes: Bodies, rebuilt: Bodies = Bodies())
 pub fn Pager.shrink(take self, page_count: u32) -> Int {
   proved require @is_recovered(), 1 <= page_count <= @page_count
 
+  // It writes only a header with the new count, and only once the journal has the old one.
+  claim before io.File.write_at(_, at, sealed) {
+    at == 0
+      and sealed.size == page_size
+      and sealed.le32(magic.size) == page_count
+      and last save_journal(_, journal) returned _
+      and journal.stamp == sealed.le64(stamp_offset)
+      and any Pager.read(_, asked) returned body { asked == 0 and journal.originals.get(0) == body }
+  }
+
+  claim before io.remove(path, durable) {
+    path == journal_path(@folder)
+      and durable
+      and io.File.write_at returned _
+      and io.File.sync returned _
+  }
+
+  claim before io.File.write_at(_, _, _) { not io.File.sync called }
+
+  // The file is cut just after those pages, and only once that header has taken effect.
+  claim before io.File.resize(_, size) {
+    size == offset_of(page_count)
+      and last io.File.size returned found
+      and found > size
+      and (page_count == @page_count or io.remove returned _)
+      and io.sync returned _
+  }
+
+  claim if succeeds {
+    last io.File.size returned size
+      and result == max(size - offset_of(page_count), 0)
+      and (result == 0 or io.File.resize returned _)
+      and (page_count == @page_count or io.remove returned _)
+  }
+
+  claim if succeeds { io.File.read_exact never failed }
+  claim never uses files except [
+    files.read,
+    save_journal,
+    io.File.write_at,
+    io.File.resize,
+    io.File.sync,
+    io.sync,
+    io.remove,
+  ]
+
   if page_count < @page_count { @write_with_journal(Bodies(), page_count) }
 
   excess = max(@file.size() - offset_of(page_count), 0)
