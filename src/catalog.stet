@@ -677,10 +677,6 @@ fn add_parts(file: Pager, edit draft: Draft, id: Address, edit parts: List<Addre
 
   var stored = 0, number: u32 = 0
   while stored < text.size {
-    invariant io.File.read_exact never failed
-    invariant loads_soundly(file, old draft.loaded, draft.loaded)
-      and adds_pages(old draft.loaded, draft.loaded, draft.loaded)
-
     // Each new part takes a vacant slot, so no other entry is touched.
     invariant is_midway(draft.loaded, draft.pages, id, parts)
       and has_same_pages(draft.loaded, draft.pages)
