@@ -38,6 +38,8 @@ Build it with `stet build -o tmp/coins`, and put that on your PATH.
     page 5: 7,322 bytes free
       5:0 part 3 of 2:1, 851 bytes
     $ coins shop delete 2:1
+    $ coins shop shrink
+    24576
 
 `shop` is the catalog's folder. `add` and `update` take the description as an argument (after `--`
 if it starts with a dash). If that's left out, or is just `-`, they read it from standard input,
@@ -50,6 +52,13 @@ people add to one entry at once, every note is kept.
 
 A description of more than 8,175 bytes is kept in parts. `layout` shows each with its number, its
 entry's identifier and its size. A part's place, such as `4:0` above, isn't an identifier.
+
+`shrink` cuts the unused pages off the end of the file, and prints how many bytes that was, or `0`.
+The file grows again when it needs room. It helps after long descriptions have been deleted or
+shortened, say before a backup. Nothing is moved, so it gives back only what comes after the last
+page in use. **A page with a deleted entry's identifier counts as in use,** so that no other coin
+ever gets that identifier. Deleting short entries therefore seldom lets it cut anything. `layout`
+shows what's on the last page.
 
 | Exit code | Meaning |
 |-|-|
@@ -72,6 +81,7 @@ entry's identifier and its size. A part's place, such as `4:0` above, isn't an i
   `shop/pages`, and takes effect when it removes the journal. Readers use a leftover journal's
   pages, and the next writer puts them back (src/pager.stet). So don't delete a journal. Each
   change puts a random stamp in the header and in its journal, to show that they belong together.
+  `shrink` commits a header with fewer pages in that way, and only then cuts the file.
 - **Backups.** While no command is running, copy the catalog's whole folder. To restore it, put that
   copy in the folder's place. If you copy its files over the old ones instead, and that leaves a
   stray journal, every command exits with 3 and says to delete it. Only then is that safe.
@@ -84,7 +94,7 @@ A command that meets a damaged page names it on standard error, and goes on if i
 
 | Damaged page | What still works |
 |-|-|
-| A page of entries | All but `layout`, and `read`, `update`, `append` and `delete` of an entry whose slot, record or part is on it. `list` prints the other entries and exits with 3. New parts and new or moving records pass over the page, and it's never written over |
+| A page of entries | All but `layout`, and `read`, `update`, `append` and `delete` of an entry whose slot, record or part is on it. `list` prints the other entries and exits with 3. New parts and new or moving records pass over the page, and it's never written over. `shrink` cuts only the unused pages after it, and exits with 0 |
 | A map of free space | Everything. The next change that needs the map rebuilds it |
 | The header | Only `list`, which prints what it can from every whole page in the file, and exits with 3 |
 
@@ -108,6 +118,10 @@ its index is reported as damaged.
   sound. It never goes on past a failed read of the disk.
 - If every pointer leads straight to its record, every index has all of its parts, and no moved
   record or part is a stray, as in a new catalog, that's still so afterward.
+- The pages that a shrink keeps give every identifier the description that it had, and keep every
+  retired one retired. Each page of entries that it drops was read, and found sound and empty. The
+  last one that it keeps is the header, or a page of entries that's in use or damaged. It never goes
+  on past a failed read of the disk.
 - A read takes at most the header, the entry's own page, its record's, and one for each part.
 - A read returns the identifier's whole description. "No entry", "the forwarding pointer is damaged"
   and "part of the description is damaged" are only said of an identifier that finds no description.
@@ -127,6 +141,9 @@ committed. Nor do they say that a command succeeds on a sound catalog.
   overwrite, as it read that page or, for a damaged map, as it rebuilt it. It writes only its
   changes, and a header that counts the new pages and has the journal's stamp. It removes the
   journal only after all are written and synced.
+- A shrink writes no page but a header with the new count, and only once a journal has the old one.
+  It cuts the file just after the counted pages, only once that journal is durably gone, and never
+  makes it longer. It returns the number of bytes that it cut.
 - A journal reads back as it was saved, and isn't looked for until the catalog is locked. A reader
   uses its pages in place of the file's. A writer puts them all back and syncs before it removes it,
   and never commits over a journal that it found.
@@ -140,7 +157,8 @@ only tested.
 
 **Of the command line** (src/main.stet, src/report.stet):
 - `update`, `append` and `delete` act only on the identifier that they're given, and `add` and
-  `append` add at most once. `read`, `list` and `layout` never open the catalog to write.
+  `append` add at most once. `read`, `list` and `layout` never open the catalog to write. Only
+  `shrink` drops pages from the catalog, and it prints the number of bytes that it cut.
 - A description or a note reaches the catalog as it was given, and an empty note never does. If the
   argument is left out or is `-`, it's standard input, less one final newline. `read` prints a
   description with a newline, and `add` prints the new identifier.
@@ -153,6 +171,8 @@ only tested.
 
 - Recovery as a whole. Each kind of change gets a simulated kill, power cut and disk error at each
   file operation. The built program is also killed at random, and has a write cut off in mid-page.
+- That a killed `shrink` is finished by the next one, even across a power cut, and that later changes
+  go just as they would have. Random histories are compared with a twin that's never shrunk.
 - That a change goes on past damage, names it, and rebuilds a map rightly. Bits are flipped in
   random histories, and changes that work around damage get kills and power cuts too. Damage to each
   page of a random catalog, the header included, is tried against `list`.
