@@ -1,0 +1,49 @@
+# Reviews
+
+## 2027-01-06, of 54a7e26
+
+**No bug found.** Some gaps that README.md or NOTES.md names can hurt a user, and are listed below.
+
+### What was tried, on the built program
+- About 60,000 random changes and shrinks, checked against a plain map and a separate reader of the
+  file, with sizes around each limit, damaged maps, and some across the second map. About 10,000 were
+  killed or given a disk error at a system call. Each left the old catalog or the new. No identifier
+  came twice, no part was left stray, and none of 3,000 moves was needless.
+- Every Unicode character, as an argument and on standard input. Also invalid UTF-8, NULs, a
+  byte-order mark, 1,000,000 bytes and one more, text that looks like options, and odd identifiers.
+- A history in 485 parts, killed while it was replaced. 3,500 identifiers added and deleted.
+- Files cut short, symbolic links, one catalog inside another, and a catalog replaced during a wait.
+- Closed, full and non-blocking streams. 1,000 appends, 200 at a time. Waits of over a minute for the
+  lock, for input and for a sync.
+
+Power cuts and other users' permissions weren't tried.
+
+### For the owner to decide, worst first
+1. **`shrink` may give back little in the ticket's own case** (the open question in NOTES.md). Twenty
+   times, add twelve entries of about 100 bytes and then a history of 0.8 to 1 MB. Delete the twenty
+   histories, and shrink. In six such runs, **15.4 to 17.2 MB of 18 MB stayed, for 24 KB of text.**
+   With all the short entries added first, 41 KB to 1.9 MB stayed. The smallest case tried: add
+   1,000,000 bytes (`2:0`), add 8,000 (`126:0`) and delete both. `shrink` prints `0`, and the empty
+   catalog keeps 1,040,384 bytes. The ticket calls all those pages unused. Is a change of format
+   worth it, to keep deleted identifiers elsewhere?
+2. **A page that's out of date loses entries without warning.** Add 8,175 bytes, then `dime` (`3:0`),
+   and put back the header from before `dime`, as if the disk had dropped that write. `list` leaves
+   `dime` out and exits with 0. `shrink` then prints `8192` and cuts off its page, and the next `add`
+   gives `3:0` to another coin. An old page of entries also loses an entry and reuses its identifier.
+   Should `shrink` refuse to cut an uncounted page that holds entries?
+3. **A restore gives identifiers out again.** Back up, add `dime` (`2:1`), restore, and add `nickel`.
+   It gets `2:1`, so the dime's envelope finds the nickel. Only README.md warns of it.
+4. **One damaged part blocks its entry for good.** Damage a page in the middle of a 30,000-byte
+   history. `update` and `delete` of it exit with 3, so even a dealer who has the text can't put it
+   back under the envelope's identifier. The only cure is a restore, which leads to 3.
+5. **A pipeline that fails partway replaces a description.** `{ printf 'long hi'; exit 1; } | coins
+   shop update 2:0` succeeds, and the old text is gone. Only empty input is refused.
+6. **Replacing the catalog under a running command loses its change.** An `add` that had the lock
+   printed `2:2` and exited with 0, and the catalog that was now in the folder didn't have it. Also, a
+   backup made by hard links (`cp -al`) changes along with the catalog.
+7. **A stray journal is trusted if the header is damaged too.** Copy in a backup's `pages` beside a
+   killed command's journal, and damage its header. `list` exits with 0, and shows the other copy's
+   description.
+8. **Readers that keep overlapping keep a writer out.** This one isn't in the notes. With 16 endless
+   loops of `layout` on a 33 MB catalog, an `add` was still waiting after 30 s. With four, it took
+   up to a second.
