@@ -107,65 +107,79 @@ its index is reported as damaged.
 
 ## What's proved
 
-**Of the whole catalog,** though a command loads only a few of its pages (src/catalog.stet):
-- An add or an update makes the identifier find the new description, long or short, and a delete
-  retires it. An append makes it find the old text, a newline and the note, or just the note if
-  there was no text. An add never takes an identifier that's in use or retired. Each is one commit,
-  which has every slotted page that changed, and it succeeds only if that commit did.
-- No add, update, append or delete changes or moves another entry, even one on a damaged page.
-- An update, an append or a delete commits only if the entry's old description was there, whole.
-- A change commits a page of entries only if that page is new, or it read the page and found it
-  sound. It never goes on past a failed read of the disk.
-- If every pointer leads straight to its record, every index has all of its parts, and no moved
-  record or part is a stray, as in a new catalog, that's still so afterward.
-- The pages that a shrink keeps give every identifier the description that it had, and keep every
-  retired one retired. Each page of entries that it drops was read, and found sound and empty. The
-  last one that it keeps is the header, or a page of entries that's in use or damaged. It never goes
-  on past a failed read of the disk.
-- A read takes at most the header, the entry's own page, its record's, and one for each part.
-- A read returns the identifier's whole description. "No entry", "the forwarding pointer is damaged"
-  and "part of the description is damaged" are only said of an identifier that finds no description.
-- A record moves only if it would overflow its compacted page, by the code's own count of its bytes.
-  That the room of its own old parts there is counted as free is only tested.
-- A listing has every entry that can be read once, in order and under its own identifier, and
-  nothing else. It reports just the damaged slotted pages and the entries whose records or parts are
-  lost, and never takes a failed read of the disk for damage. Once it has opened the catalog, no
-  damage stops it. That a damaged header doesn't stop it from opening is only tested.
+The proofs are about one command at a time, and suppose that nothing else changes the file meanwhile.
+They stop short of three things, which are only tested:
+- **That a kill or a power cut leaves the old description or the new.** The steps of recovery are
+  proved, but not that they're enough.
+- That the next command reads what this one saved.
+- That a sound catalog is accepted. Below, a page is "damaged" if the program refuses it, and it isn't
+  proved that a sound page is never refused.
 
-These compare the pages that a command reads with those that it commits. They suppose that nothing
-else changes the file meanwhile, and stop short of saying that the next command reads what this one
-committed. Nor do they say that a command succeeds on a sound catalog.
+**Changing an entry** (src/catalog.stet):
+- After an `add` or an `update`, the identifier finds the new description, long or short. After an
+  `append`, it finds the old text, a newline and the note, or just the note if there was no text.
+- A `delete` marks its identifier as deleted. An `add` never takes one that's in use or deleted.
+- A change is saved in one step, and reports success only if that step succeeded.
+- No change alters or moves another entry, even one on a damaged page.
+- An `update`, an `append` or a `delete` goes ahead only if the old description was there, whole.
+- A change writes a page of entries only if that page is new, or it has read it and found it sound.
+- A record moves only if it wouldn't fit in its compacted page. Counting a page's bytes is only
+  tested, and so is counting the entry's own old parts there as free room.
+- No change leaves a chain of pointers, a pointer or an index that leads nowhere, or a moved record
+  or a part that belongs to no entry, unless the catalog had such a fault already.
 
-**Of the file** (src/pager.stet, src/page_format.stet):
-- Before a commit writes anything, it has durably saved a journal with every old page that it will
-  overwrite, as it read that page or, for a damaged map, as it rebuilt it. It writes only its
-  changes, and a header that counts the new pages and has the journal's stamp. It removes the
-  journal only after all are written and synced.
-- A shrink writes no page but a header with the new count, and only once a journal has the old one.
-  It cuts the file just after the counted pages, only once that journal is durably gone, and never
-  makes it longer. It returns the number of bytes that it cut.
+**Reading and listing** (src/catalog.stet):
+- A `read` returns the identifier's whole description. It never says that there's no such entry, or
+  that its pointer or a part is damaged, if the identifier does find a description.
+- It looks at no pages but the header, the entry's own, the one that it has moved to, and one for
+  each part.
+- `list` finds every entry that can be read, once, in order and under its own identifier, and nothing
+  else. It also finds just which pages of entries are damaged, and which entries have lost a record
+  or a part. Printing what it finds is partly proved, under "The command line".
+- Once `list` has opened the catalog, no damage stops it. That it can open one with a damaged header
+  is only tested.
+- Neither `list`, nor a change, nor `shrink` takes a failed read of the disk for damage and goes on.
+
+**Shrinking** (src/catalog.stet, src/pager.stet, src/main.stet):
+- After a `shrink`, every identifier finds what it did before, and a deleted one stays deleted.
+- Each page of entries that it drops was read, and found sound and empty. That covers the pages that
+  the header counts. **Anything after those is cut off unread.**
+- It leaves no unused page at the end: the last is the header, or a page of entries that's in use or
+  damaged.
+- Once any interrupted command is undone, it writes only a header with the new number of pages, and
+  only after a journal has the old one. It cuts the file only after that header has taken effect, and
+  never makes the file longer.
+- No other command drops any of the catalog's pages.
+
+**The steps of recovery** (src/pager.stet, src/page_format.stet):
+- Before a change overwrites any page, a journal is safely on disk with the old contents of all those
+  pages. For a damaged map, it has the rebuilt one.
+- A change writes only its own pages, and a header that counts any new ones and has the journal's
+  stamp. It removes the journal only once they're all safely on disk.
 - A journal reads back as it was saved, and isn't looked for until the catalog is locked. A reader
-  uses its pages in place of the file's. A writer puts them all back and syncs before it removes it,
-  and never commits over a journal that it found.
-- Any other page that's returned came from its own place in the file, with a matching checksum. An
-  open catalog has as many pages as its header counts. If the header is damaged, it has the file's
-  whole pages, and nothing is committed to it.
-- A page's bytes decode to the same page, and no bytes make the decoder panic.
+  uses its pages in place of the file's. A writer puts them all back, safely on disk, before it
+  removes the journal or changes anything else.
+- Any other page that's read comes from its own place in the file, and has a matching checksum.
+- The catalog has as many pages as its header counts. If the header is damaged, it has every whole
+  page in the file, and no change is saved.
+- A page of entries decodes to what was encoded, and no bytes make the decoder panic.
 
-Those are the steps that recovery rests on. There's no model of a crash, so that they're enough is
-only tested.
-
-**Of the command line** (src/main.stet, src/report.stet):
+**The command line** (src/main.stet, src/report.stet). These rules start from a command that has been
+parsed. That the words you type run the right command, with the right identifier and text, is only
+tested.
 - `update`, `append` and `delete` act only on the identifier that they're given, and `add` and
-  `append` add at most once. `read`, `list` and `layout` never open the catalog to write. Only
-  `shrink` drops pages from the catalog, and it prints the number of bytes that it cut.
+  `append` add at most once. `read`, `list` and `layout` never open the catalog to write.
 - A description or a note reaches the catalog as it was given, and an empty note never does. If the
-  argument is left out or is `-`, it's standard input, less one final newline. `read` prints a
-  description with a newline, and `add` prints the new identifier.
-- `list` prints one line for each entry, and succeeds only if nothing was left out and the header
-  is sound. A description in a listing has no ASCII control character.
-- The program's own code has no overflow or index out of range. It can panic only at a `panic`
-  that's written out.
+  argument is left out or is `-`, it's standard input, less one final newline.
+- `read` prints the description and a newline, `add` prints the new identifier, and `shrink` prints
+  the number of bytes that it cut.
+- `list` prints one line for each entry, which starts with its identifier and a tab, and has no other
+  ASCII control character. **That the rest of the line is the description is only tested,** and so is
+  naming the damage on standard error. It succeeds only if nothing was left out and the header is
+  sound.
+
+Throughout, the program's own code has no overflow or index out of range. It can panic only at a
+`panic` that's written out.
 
 ## What's only tested
 
@@ -187,8 +201,8 @@ only tested.
 - The map of free space, the choice of a page, and the count of a page's bytes. Those histories
   check them against sizes that are worked out from the format.
 - That checksums catch damage, and that the files' format stays the same.
-- Which exit code and message each failure gets, how identifiers are spelled, the rest of a
-  listing's escapes, and `init` and `layout`.
+- Parsing the command line, which exit code and message each failure gets, how identifiers are
+  spelled, the text and escapes of a listing's descriptions, and `init` and `layout`.
 
 The refusal of a catalog that has run out of page numbers, at 32 TiB, isn't tested.
 
