@@ -47,3 +47,46 @@ Power cuts and other users' permissions weren't tried.
 8. **Readers that keep overlapping keep a writer out.** This one isn't in the notes. With 16 endless
    loops of `layout` on a 33 MB catalog, an `add` was still waiting after 30 s. With four, it took
    up to a second.
+
+## 2027-01-06, a second review, of b8534f1
+
+**No bug found.** The code is the same as in the review above, whose gaps still stand.
+
+### What was tried, on the built program
+- **Power cuts.** The system calls of 13,000 random changes and shrinks, 3,100 of them killed, were
+  replayed on a model disk that loses or tears whatever isn't synced. Each of 65,000 cuts left an old
+  catalog or the new, with no damage and no successful change lost. No real disk lost power.
+- **Permissions.** Read-only, private, shared, sticky and unlistable folders or files, some with
+  another owner. One user ran them all, without the privilege to ignore file modes.
+- **Earlier versions.** 27,000 commands, some killed, shared between this version and four earlier
+  ones. None lost an entry or gave an identifier twice.
+- 21,000 commands, each set to get a signal or an error at a system call. Every exit code told the
+  truth. 52,000 more ran side by side, with shrinks, listings and kills among them.
+- Two million entries, 223,000 moved ones, 300 histories of 1 MB, 40,000 pages to cut, and 213 MB cut
+  short. No command took over 2 s. Thirty histories growing together took at most twice their text.
+- Odd names for the folder, links in place of `pages` and the journal, six `init`s at once, closed
+  standard error while damage is named, the given cases, and slow/history.py.
+
+### More for the owner to decide, worst first
+1. **One unreadable sector hides the whole catalog from `list`.** Make the read of any one page fail
+   with EIO, as a failing disk does. `list` prints nothing, exits with 4, and doesn't say which page
+   it was. An `add` that picks that page fails too. NOTES.md says that a failed read isn't damage.
+   Should `list` still print the entries that it can read?
+2. **A damaged journal shuts off every entry.** Kill an `update` after its first write to `pages`,
+   and change one byte of the journal. `list`, and `read` of an entry that wasn't being changed, exit
+   with 3 and say only "the journal is damaged". Deleting the journal brought back the other entry,
+   but not the one that was moving. Should `list` show what it can?
+3. **In a folder that the user may write but not list (mode 300), `shrink` can't cut, and one kill
+   stops all changes.** Changes succeed there, but the folder is never synced, and nothing warns that
+   a power cut is then unsafe. A `shrink` with something to cut exits with 4 each time, saying "the
+   disk or system doesn't support that". After a killed `update`, so does every change, until the
+   folder is made readable. In a sticky folder, another user's leftover journal also stops changes.
+4. **A shortened history can keep `shrink` from cutting anything.** Add 8,100 bytes, and `dime`
+   (`2:1`). Update `2:1` to 1,000,000 bytes, and back to `dime`. `shrink` prints `0`, and 1,032,192
+   bytes stay, since those four bytes stay on page 125 though page 2 has room. The ticket and
+   NOTES.md allow that, but README.md says that `shrink` helps after a description is shortened.
+5. **A full disk stops `delete` and `shrink`,** the commands that would make room. Each needs a
+   journal first, and exits with 4. Nothing is lost.
+6. **A failed command inside `echo` erases a description.** `echo "$(coins shop read 2:9)" | coins
+   shop update 2:0`, with no entry `2:9`, succeeds and leaves `2:0` empty, since the input is one
+   newline. An unset variable as the argument does the same.
