@@ -208,6 +208,26 @@ test "a note that's empty or can't be added is refused, and changes nothing" wit
   })
 }
 
+test "an update to an empty description is refused, however it's given" with scenarios {
+  with_catalog(() => {
+    expect shop("add '1909-S VDB cent'") + shop("add", input: "\n") == "2:0\n2:1\n"
+    pages = read_file_bytes("shop/pages")
+    for id in ["2:0", "2:1"] {
+      for (argument, input) in [("", "\n"), ("-", "\n"), ("''", "not this\n"), ("-- ''", "")] {
+        expect run_command("shop update {id} {argument}", input: input)
+          == failure(1, "the description is empty")
+      }
+    }
+
+    expect read_file_bytes("shop/pages") == pages
+
+    // A newline or a space is still text.
+    expect shop("update 2:1", input: "\n\n") == ""
+    expect shop("list") == "2:0\t1909-S VDB cent\n2:1\t\\n\n"
+    expect shop("update 2:1 ' '") + shop("read 2:1") == " \n"
+  })
+}
+
 test "a mistaken command changes nothing" with scenarios {
   with_catalog(() => {
     expect shop("add cent") == "2:0\n"
