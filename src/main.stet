@@ -63,6 +63,9 @@ const refused: u8 = 1
 const damaged: u8 = 3
 const io_failed: u8 = 4
 
+// No slip in a script can erase a description, by whatever route its text arrives.
+claim before catalog.update(_, _, description) { not description.is_empty() }
+
 fn description_from(argument: Text?) -> Description {
   claim if succeeds {
     if argument is some(word) and word != "-" {
