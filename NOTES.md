@@ -39,9 +39,9 @@
 - A deleted entry's identifier is never given out again, unless a backup from before it was added is
   restored.
 - "Its page" is the page that a record is in now, so a moved record that shrinks stays there.
-- One final newline is dropped from standard input, and `read` adds one. Empty standard input is
-  refused, so a pipeline that fails before it prints can't erase a description. An empty argument is
-  allowed, except as a note. Standard input that's just a newline is an empty note.
+- One final newline is dropped from standard input, and `read` adds one. Standard input with no
+  bytes is always refused. An empty argument, or standard input that's just a newline, is an empty
+  text, which `add` allows, and `update` and `append` refuse before they look at the catalog.
 - A long description gets the identifier that an empty one would. Its parts go to the first sound
   pages with room, other than its index's page. A gap of under half a page only takes a last part.
 - An earlier version of the program calls a page damaged if it holds a part or an index.

@@ -33,13 +33,14 @@ type Command =
 
 Options is cli.Cli { catalog as "CATALOG", command as "COMMAND" }
 
-type BadDescription = not_utf8 | no_input | empty_note
+type BadDescription = not_utf8 | no_input | empty | empty_note
 
 BadDescription is Shown {
   fn text(self) -> LogLine {
     match self {
       :not_utf8 => "the description isn't UTF-8"
       :no_input => "no description was given, and standard input is empty"
+      :empty => "the description is empty"
       :empty_note => "the note is empty"
     }
   }
@@ -84,6 +85,12 @@ fn description_from(argument: Text?) -> Description {
   Description.of(text) else fail TooLong {}
 }
 
+fn replacement_from(argument: Text?) -> Description {
+  description = description_from(argument)
+  if description.is_empty() { fail BadDescription.empty }
+  description
+}
+
 fn note_from(argument: Text?) -> Description {
   claim if succeeds { not result.is_empty() }
 
@@ -103,7 +110,7 @@ fn read_input() -> List<u8> {
     fail TooLong {}
   }
 
-  // Otherwise a failure earlier in a pipeline would erase a description.
+  // Otherwise a failure earlier in a pipeline would pass for a description.
   if input.is_empty() { fail BadDescription.no_input }
   if input.ends_with("\n") { input.pop() }
   input
@@ -183,7 +190,7 @@ fn run(folder: Path, command: Command) {
       io.write_stdout("{id}\n") catch cause { fail UnprintedId { id, cause } }
     }
     :read(id) => print("{catalog.read(folder, id)}\n")
-    :update(id, description) => catalog.update(folder, id, description_from(description))
+    :update(id, description) => catalog.update(folder, id, replacement_from(description))
     :append(id, note) => catalog.append(folder, id, note_from(note))
     :delete(id) => catalog.delete(folder, id)
     :shrink => print("{catalog.shrink(folder)}\n")

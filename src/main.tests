@@ -35,8 +35,8 @@ test "entries are added, read, updated, deleted and listed" with scenarios {
     expect shop("list") == "2:0\t1909-S VDB cent\\nVF-30\n2:1\t1916-D dime\n"
     expect shop("delete 2:1") == ""
     expect shop("add -- '-1 denarius'") == "2:2\n"
-    expect shop("update 2:0 ''") == ""
-    expect shop("list") == "2:0\t\n2:2\t-1 denarius\n"
+    expect shop("update 2:0 cent") == ""
+    expect shop("list") == "2:0\tcent\n2:2\t-1 denarius\n"
     expect run_command("shop read 2:1") == failure(1, "there's no entry 2:1")
   })
 }
@@ -56,7 +56,8 @@ test "standard input loses one final newline, and nothing else" with scenarios {
     expect shop("read 2:0") == "{description}\n"
 
     // So piping `read` into `update` changes nothing.
-    expect shop("update 2:0", input: shop("read 2:0")) == ""
+    expect run_command("shop update 2:0", input: shop("read 2:0"))
+      == if description == "" { failure(1, "the description is empty") } else { CommandResult {} }
     expect shop("read 2:0") == "{description}\n"
   })
 }

@@ -29,6 +29,7 @@ printf '2:0\t1909-S VDB cent\\nVF-30\n' | diff - out
 
 # If the read fails, a pipeline into `update` changes nothing.
 expect_exit 1 sh -c '{ "$PROGRAM" shop read 2:9 && echo ex Hale; } | "$PROGRAM" shop update 2:0'
+expect_exit 1 sh -c 'echo "$("$PROGRAM" shop read 2:9)" | "$PROGRAM" shop update 2:0'
 expect_exit 0 "$PROGRAM" shop read 2:0
 printf '1909-S VDB cent\nVF-30\n' | diff - out
 
