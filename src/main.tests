@@ -336,6 +336,12 @@ fn page_bytes(number: Size) -> List<u8> {
   copy pages[number * 8192..(number + 1) * 8192]
 }
 
+fn put_back_page(number: Size, bytes: [u8]) {
+  var pages = read_file_bytes("shop/pages") else panic("the catalog exists")
+  pages[number * 8192..(number + 1) * 8192].copy_from(bytes)
+  write_file("shop/pages", pages)
+}
+
 fn passed_over(number: Size) -> Text { "coins: page {number} is damaged, so it's passed over\n" }
 
 test "a new or moving record passes over a damaged page" with scenarios {
@@ -426,6 +432,30 @@ test "with a damaged header, a listing has what it can from every whole page" wi
       write_file("shop/pages", pages[..size])
       expect_every_command_to_give(stopped, listed)
     }
+  })
+}
+
+test "an old header that leaves out an entry's page is damaged" with scenarios {
+  with_catalog(() => {
+    full = "x".repeat(8175)
+    expect shop("add {full}") == "2:0\n"
+    header = page_bytes(0)
+    expect shop("add dime") == "3:0\n"
+    put_back_page(0, header)
+    pages = read_file_bytes("shop/pages")
+
+    stopped = failure(3, "page 0 is damaged")
+    expect run_command("shop list")
+      == CommandResult { ..stopped, stdout: "2:0\t{full}\n3:0\tdime\n" }
+    for command in [
+      "layout", "shrink", "add nickel", "update 2:0 cent", "append 2:0 worn", "delete 2:0",
+      "delete 3:0", "read 3:0",
+    ] {
+      expect run_command("shop {command}") == stopped
+      expect read_file_bytes("shop/pages") == pages and read_file_bytes("shop/journal") is none
+    }
+
+    expect shop("read 2:0") == "{full}\n"
   })
 }
 
@@ -749,9 +779,7 @@ test "a part that's out of date isn't passed off as the whole history" with scen
   with_long_entry(() => {
     stale = page_bytes(5)
     _ = shop("append 2:0 worn")
-    var pages = read_file_bytes("shop/pages") else panic("the catalog exists")
-    pages[5 * 8192..].copy_from(stale)
-    write_file("shop/pages", pages)
+    put_back_page(5, stale)
     expect run_command("shop read 2:0")
       == failure(3, "part of the description of entry 2:0 is damaged")
   })
