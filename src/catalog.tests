@@ -440,8 +440,12 @@ fn first_sound_page_with_room(slots: Map<Address, Slot>, flips: Flips, record_si
   2 + known.size
 }
 
+fn addresses_of(slots: Map<Address, Slot>, id: Address) -> List<Address> {
+  [id, place_of(slots, id)] + listed_parts(slots, id)
+}
+
 fn is_on_damaged_page(slots: Map<Address, Slot>, flips: Flips, id: Address) -> Bool {
-  ([id, place_of(slots, id)] + listed_parts(slots, id)).any(address => flips.has(address.page))
+  addresses_of(slots, id).any(address => flips.has(address.page))
 }
 
 fn entries_of(model: Map<Address, Description>) -> List<Entry> {
@@ -594,6 +598,67 @@ test "damage to any one page hides no entry that's wholly on other pages" (
     expect listed == entries.filter(entry => {
       listed.has(entry) or not is_on_damaged_page(slots, flips, entry.id)
     })
+  }
+}
+
+test "no header from earlier in a catalog's life loses an entry or an identifier" (seed: u32) {
+  set_time_limit(120s)
+  pager.create("shop")
+  var rng = random.new(seed), model = Map<Address, Description>(), headers = List<List<u8>>()
+  for step in 0..20 {
+    headers.push(copy Fs.files["shop/pages"][..8192])
+    text = description_of_any_size(edit rng, step)
+    action = rng.below(4)
+    if model.is_empty() or action == 0 {
+      model[add("shop", text)] = text
+    } else {
+      id = model.keys()[rng.below(model.size)]
+      if action == 1 {
+        delete("shop", id)
+        _ = model.swap_remove(id)
+      } else {
+        update("shop", id, text)
+        model[id] = text
+      }
+    }
+
+    sound = io.read("shop/pages")
+    expect_header_to_lose_nothing(headers[rng.below(headers.size)], model)
+    Fs.files["shop/pages"] = sound
+  }
+}
+
+// Puts an old header back into a catalog that has these entries.
+fn expect_header_to_lose_nothing(header: [u8], model: Map<Address, Description>) {
+  slots = slots_on_disk()
+  Fs.files["shop/pages"][..8192].copy_from(header)
+  page_count = header.load_le32("coin catalog, format 1\n".size)
+  has_damaged_header = slots.any((address, _) => address.page >= page_count)
+
+  expect list("shop") == Listing { entries: entries_of(model), has_damaged_header }
+  for id, description in model {
+    if addresses_of(slots, id).all(address => address.page < page_count) {
+      expect read("shop", id) == description
+    } else {
+      expect read("shop", id) fails pager.Error.damaged_page(0)
+    }
+  }
+
+  if has_damaged_header {
+    changes_tried = Disk.changes_tried
+    expect layout("shop") fails pager.Error.damaged_page(0)
+    expect shrink("shop") fails pager.Error.damaged_page(0)
+    expect add("shop", "nickel") fails pager.Error.damaged_page(0)
+    for id, _ in model {
+      expect update("shop", id, "cent") fails pager.Error.damaged_page(0)
+      expect append("shop", id, "worn") fails pager.Error.damaged_page(0)
+      expect delete("shop", id) fails pager.Error.damaged_page(0)
+    }
+
+    expect Disk.changes_tried == changes_tried
+  } else {
+    _ = shrink("shop")
+    expect slots_on_disk() == slots
   }
 }
 

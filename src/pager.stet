@@ -16,6 +16,7 @@ import crc
 import io
 import ./page { page_size }
 import ./page_format { body_size }
+import ./space_map
 
 const magic = "coin catalog, format 1\n"
 
@@ -102,6 +103,16 @@ pub fn open_to_write(folder: Path) -> Pager {
       and (found is none or any Pager.roll_back(_, journal) returned _ { found == journal })
   }
 
+  // A commit takes whatever is past the count for new pages, and a shrink cuts it off. So either
+  // that has gone with an interrupted commit, or all of it has been found to be spare.
+  claim if succeeds {
+    (Pager.roll_back returned _ and io.File.resize returned _) or any io.File.size returned size {
+      every number: u32 {
+        if result.page_count <= number < size / page_size { is_spare(number) }
+      }
+    }
+  }
+
   var pager = open(folder, is_writer: true)
   if pager.has_damaged_header { fail Error.damaged_page(0) }
   if pager.journal.take() is some(journal) { pager.roll_back(journal) }
@@ -111,6 +122,19 @@ pub fn open_to_write(folder: Path) -> Pager {
 
 // No interrupted commit is waiting to be undone, and the header says which pages are new.
 pub spec fn Pager.is_recovered(self) -> Bool { @journal is none and not @has_damaged_header }
+
+// It's a map, or it was read, and isn't a sound page with something in a slot.
+spec fn is_spare(number: u32) -> Bool {
+  not space_map.is_slotted_page(number) or any io.File.read_exact(_, at, _) returned found {
+    at == offset_of(number) and every body: Body {
+      if found is some(sealed)
+          and is_sealed(sealed, number, body)
+          and page_format.decode(body) is some(sound) {
+        every slot in sound.slots { slot is :vacant }
+      }
+    }
+  }
+}
 
 fn open(folder: Path, is_writer: Bool) -> Pager {
   // Otherwise it could take a running commit's journal for an interrupted one's.
