@@ -32,6 +32,8 @@
 13. Every entry reads and lists after a `shrink` just as it did before.
 14. A `shrink` that's killed at any moment loses no entry, and leaves nothing that's reported as
     damage. Running it again finishes the job.
+15. A sound page that holds an entry is never cut off or taken for a new page, except to undo an
+    interrupted command.
 
 ## Other rules that a user would notice
 - A new or moving record goes to the first sound page with room, so identifiers aren't in order of
@@ -51,6 +53,10 @@
 - Appending 100 bytes writes under 150 KB, besides what it takes to undo an interrupted command or
   to save a rebuilt map.
 - `list` escapes backslashes, newlines, tabs and other control characters. `read` escapes nothing.
+- The header is damaged if there's no journal, and a sound page past those that it counts has
+  anything in a slot, even a deleted identifier. `read` notices only if one of its entry's own pages
+  is such a page. A damaged page past the count isn't part of the catalog, so it's no sign of an old
+  header, and may be cut off or written over.
 - With a damaged header, `list` can't report pages that are missing from the end of the file.
 - A damaged page of entries is named by each change that passes over it. But a rebuilt map gives it
   no room, so changes after that don't meet it or name it.

@@ -82,6 +82,11 @@ spec fn lacks_unread_pages(catalog: Pages) -> Bool {
   every Pager.read(_, number) failed _ { not catalog.has(number) }
 }
 
+// It may also have pages that the header doesn't count.
+spec fn may_list(catalog: Pages) -> Bool {
+  every pager.open_to_list(_) returned file { is_readable_part(file, catalog) }
+}
+
 // Committing these changes turns the catalog `before` into `after`.
 spec fn leads_to(changes: Bodies, before: Pages, after: Pages) -> Bool {
   opaque
@@ -251,12 +256,17 @@ pub fn read(folder: Path, id: Address) -> Description {
 
   claim every catalog: Pages {
     if may_hold(catalog) {
-      every Pager.read(_, number) returned _ { number == 0 or is_page_of(catalog, id, number) }
+      (every Pager.read(_, number) returned _ { number == 0 or is_page_of(catalog, id, number) })
+        and every Pager.check_counted(_, number) returned _ { is_page_of(catalog, id, number) }
     }
   }
 
+  file = pager.open_to_read(folder)
   var pages = Pages()
-  load_entry(pager.open_to_read(folder), edit pages, id)
+  load_entry(file, edit pages, id)
+  file.check_counted(id.page)
+  file.check_counted(location_of(pages, id).page)
+  for part in parts_of(pages, id) { file.check_counted(part.page) }
   records.read(pages, id)
 }
 
@@ -402,8 +412,7 @@ pub fn shrink(folder: Path) -> Int {
   file.shrink(page_count)
 }
 
-// The header stays, and so does every page up to the last slotted one that's in use or damaged. A
-// deleted entry's slot counts as use, since nothing else keeps its identifier from another coin.
+// The header stays, and so does every page up to the last slotted one that's in use or damaged.
 fn count_pages_to_keep(file: Pager) -> u32 {
   claim if succeeds {
     1 <= result <= file.page_count and is_unused_from(file, result)
@@ -426,7 +435,7 @@ fn count_pages_to_keep(file: Pager) -> u32 {
       return number + 1
     }
 
-    if sound.slots.any(slot => slot is not :vacant) { return number + 1 }
+    if sound.is_in_use() { return number + 1 }
   }
 
   1
@@ -436,7 +445,7 @@ fn count_pages_to_keep(file: Pager) -> u32 {
 pub fn list(folder: Path) -> Listing {
   // It has every entry under its own identifier, with its description, and nothing else.
   claim every catalog: Pages {
-    if succeeds and may_hold(catalog) and lacks_unread_pages(catalog) {
+    if succeeds and may_list(catalog) {
       every entry: Entry { result.entries.has(entry) == is_entry_of(catalog, entry) }
     }
   }
@@ -445,8 +454,8 @@ pub fn list(folder: Path) -> Listing {
 
   // It names each damaged slotted page, and each entry whose record is lost, and nothing else.
   claim every catalog: Pages {
-    if succeeds and may_hold(catalog) and lacks_unread_pages(catalog) {
-      any pager.open(_, _) returned file {
+    if succeeds and may_list(catalog) {
+      any pager.open_to_list(_) returned file {
         every item: Unreadable {
           result.unreadable.has(item)
             == (page_of(item) < file.page_count and is_lost(catalog, item))
@@ -456,11 +465,11 @@ pub fn list(folder: Path) -> Listing {
   }
 
   claim if succeeds {
-    any pager.open(_, _) returned file { result.has_damaged_header == file.has_damaged_header }
+    any pager.open_to_list(_) returned file { result.has_damaged_header == file.has_damaged_header }
   }
 
   // Once the catalog is open, no damage stops it.
-  claim if fails pager.Error(_) { pager.open failed _ }
+  claim if fails pager.Error(_) { pager.open_to_list failed _ }
 
   // A read of the disk that fails isn't damage, so it's never passed over.
   claim if succeeds { io.File.read_exact never failed }
@@ -555,6 +564,7 @@ fn read_if_sound(file: Pager, edit pages: Pages, id: Address) -> Description? {
 // Returns every slotted page, to show where the records are.
 pub fn layout(folder: Path) -> Pages {
   file = pager.open_to_read(folder)
+  file.check_all_counted()
   var pages = Pages()
   for number in 0..file.page_count { load_page(file, edit pages, number) }
   pages

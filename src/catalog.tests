@@ -662,6 +662,14 @@ fn expect_header_to_lose_nothing(header: [u8], model: Map<Address, Description>)
   }
 }
 
+test "a map past the header's count isn't taken for a page in use, whatever its bytes are" {
+  pager.create("shop")
+  header = io.read("shop/pages")
+  overwrite_slots(1, [:entry(:short("cent"))])
+  Fs.files["shop/pages"][..8192].copy_from(header)
+  expect list("shop") == Listing {} and shrink("shop") == 8192
+}
+
 test "a page is passed over however it's damaged, and its identifiers aren't used again" {
   pager.create("shop")
   _ = add("shop", "x".repeat(8175))

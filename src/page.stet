@@ -115,6 +115,9 @@ pub fn Page.of_slots(take slots: List<Slot>) -> Page? {
 // The slots past the end of the directory are vacant.
 pub fn Page.slot(self, index: u16) -> read Slot { @slots.get(index) else vacant_slot }
 
+// A deleted entry's slot counts as use, since nothing else keeps its identifier from another coin.
+pub fn Page.is_in_use(self) -> Bool { @slots.any(slot => slot is not :vacant) }
+
 pub fn Page.free_space(self) -> Int { capacity - space_used(@slots) }
 
 // The size of the largest record that `insert` can take. It's negative if not even a slot fits.

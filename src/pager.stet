@@ -10,6 +10,9 @@
 //
 // A journal would spoil any other copy of the file, such as a backup that's copied in beside it.
 // So each commit gives the header a new stamp, which its journal has too.
+//
+// Without a journal, the only pages past the header's count are unused ones that a killed shrink
+// left. If one of them is in use, the header is out of date, and that counts as damage to it.
 
 import bytes { Bytes }
 import crc
@@ -83,16 +86,25 @@ pub fn create(folder: Path) {
   }
 }
 
+// It doesn't look past the header's count, so the caller has to check the pages that matter to it.
 pub fn open_to_read(folder: Path) -> Pager {
   claim if succeeds { not result.has_damaged_header }
 
-  pager = open_to_list(folder)
+  pager = open(folder, is_writer: false)
   if pager.has_damaged_header { fail Error.damaged_page(0) }
   pager
 }
 
 // Opens it to read even if its header is damaged.
-pub fn open_to_list(folder: Path) -> Pager { open(folder, is_writer: false) }
+pub fn open_to_list(folder: Path) -> Pager {
+  var pager = open(folder, is_writer: false)
+  pager.check_all_counted() catch Error.damaged_page(_) {
+    pager.has_damaged_header = true
+    pager.page_count = count_whole_pages(pager.file)
+  }
+
+  pager
+}
 
 pub fn open_to_write(folder: Path) -> Pager {
   claim before io.File.lock(_, _, is_shared) { not is_shared }
@@ -106,15 +118,12 @@ pub fn open_to_write(folder: Path) -> Pager {
   // A commit takes whatever is past the count for new pages, and a shrink cuts it off. So either
   // that has gone with an interrupted commit, or all of it has been found to be spare.
   claim if succeeds {
-    (Pager.roll_back returned _ and io.File.resize returned _) or any io.File.size returned size {
-      every number: u32 {
-        if result.page_count <= number < size / page_size { is_spare(number) }
-      }
-    }
+    (Pager.roll_back returned _ and io.File.resize returned _) or is_spare_from(result.page_count)
   }
 
   var pager = open(folder, is_writer: true)
   if pager.has_damaged_header { fail Error.damaged_page(0) }
+  pager.check_all_counted()
   if pager.journal.take() is some(journal) { pager.roll_back(journal) }
   io.remove(draft_path(folder), durable: false)
   pager
@@ -122,6 +131,15 @@ pub fn open_to_write(folder: Path) -> Pager {
 
 // No interrupted commit is waiting to be undone, and the header says which pages are new.
 pub spec fn Pager.is_recovered(self) -> Bool { @journal is none and not @has_damaged_header }
+
+// Each whole page from this one to the end of the file is spare.
+spec fn is_spare_from(first: u32) -> Bool {
+  any io.File.size returned size {
+    every number: u32 {
+      if first <= number < size / page_size { is_spare(number) }
+    }
+  }
+}
 
 // It's a map, or it was read, and isn't a sound page with something in a slot.
 spec fn is_spare(number: u32) -> Bool {
@@ -211,6 +229,34 @@ fn Pager.read_header(self) -> u32 {
   page_count = body.load_le32(magic.size)
   if page_count == 0 { fail Error.damaged_page(0) }
   page_count
+}
+
+// Fails if the header leaves out any page that's in use.
+pub fn Pager.check_all_counted(self) {
+  claim if succeeds and @journal is none { is_spare_from(@page_count) }
+  claim if succeeds or fails Error(_) { io.File.read_exact never failed }
+
+  for number in @page_count..count_whole_pages(@file) {
+    invariant @journal is not none or every done: u32 {
+      if @page_count <= done < number { is_spare(done) }
+    }
+
+    @check_counted(number)
+  }
+}
+
+// Fails if the header leaves out this page, though it's sound and in use. While there's a journal,
+// such a page is the interrupted commit's.
+pub fn Pager.check_counted(self, number: u32) {
+  claim if succeeds and number >= @page_count and @journal is none { is_spare(number) }
+
+  if number < @page_count or @journal is not none or not space_map.is_slotted_page(number) {
+    return
+  }
+
+  sealed = @file.read_exact(offset_of(number), page_size) else return
+  body = unseal(number, sealed) else return
+  if page_format.decode(body) is some(found) and found.is_in_use() { fail Error.damaged_page(0) }
 }
 
 // A file whose size no catalog could have has nothing to go by but its damaged header.
