@@ -1,5 +1,6 @@
 // These tests run the real main on a simulated machine.
 import crc
+import io
 import tasks
 import server/scenarios {
   CommandResult, check_all_or_nothing, check_concurrent, main_host, read_file_bytes, run_command,
@@ -554,25 +555,59 @@ test "a broken pointer is damage, and not a missing entry" with scenarios {
   })
 }
 
+// Runs a command once for each of its calls to the disk, and makes that call fail.
+fn outcomes_of_failed_calls(command: Str) -> List<CommandResult> {
+  sound = run_command(command)
+  var outcomes = List<CommandResult>()
+  for calls_that_pass in 0..40 {
+    main_host().edit_disk(disk => { disk.failing_calls = [calls_that_pass] })
+    outcome = run_command(command)
+    if main_host().edit_disk(disk => not replace(edit disk.failing_calls, []).is_empty()) {
+      expect outcome == sound  // It made fewer calls, so each has had its turn.
+      return outcomes
+    }
+
+    outcomes.push(outcome)
+  }
+
+  panic("the command made more calls than were tried")
+}
+
 test "a failed read of the disk is reported as that, and not as damage" with scenarios {
   command = each("shop list", "shop read 2:1", "shop layout")
   with_crowded_catalog(() => {
-    sound = run_command(command)
-    var failures = 0
-    for calls_that_pass in 0..40 {
-      main_host().edit_disk(disk => { disk.failing_calls = [calls_that_pass] })
-      outcome = run_command(command)
-      if main_host().edit_disk(disk => not disk.failing_calls.is_empty()) {
-        expect outcome == sound and failures >= 3  // It made fewer calls, so each has had its turn.
-        return
-      }
+    outcomes = outcomes_of_failed_calls(command)
+    expect outcomes.size >= 3
+    for outcome in outcomes {
+      expect outcome.exit_code == 4 and not outcome.stderr.contains("damaged")
+      expect outcome.stdout == ""
+    }
+  })
+}
 
-      expect outcome.exit_code == 4 and outcome.stdout == ""
-      expect not outcome.stderr.contains("damaged")
-      failures += 1
+fn unread(number: Size) -> Text {
+  "page {number} couldn't be read: {io.Error { path: "shop/pages", reason: :other }}\n"
+}
+
+test "a listing goes on past a page that can't be read, and exits with 4" with scenarios {
+  with_catalog(() => {
+    text = "x".repeat(8000)
+    expect shop("add {text}") + shop("add {text}") + shop("add {text}") == "2:0\n3:0\n4:0\n"
+    (a, b, c) = ("2:0\t{text}\n", "3:0\t{text}\n", "4:0\t{text}\n")
+    outcomes = outcomes_of_failed_calls("shop list")
+    for (number, stdout) in [(0, a + b + c), (2, b + c), (3, a + c), (4, a + b)] {
+      expect outcomes.has(CommandResult { exit_code: 4, stdout, stderr: "coins: {unread(number)}" })
     }
 
-    panic("the command made more calls than were tried")
+    damage_page(0)
+    damage_page(4)
+    expect outcomes_of_failed_calls("shop list").has(CommandResult {
+      exit_code: 4,
+      stdout: a,
+      stderr: "coins: {unread(3)}"
+        + "coins: page 4 is damaged, so any entries on it are left out\n"
+        + "coins: page 0 is damaged\n",
+    })
   })
 }
 
