@@ -468,8 +468,8 @@ pub fn list(folder: Path) -> Listing {
     any pager.open_to_list(_) returned file { result.has_damaged_header == file.has_damaged_header }
   }
 
-  // Once the catalog is open, no damage stops it.
-  claim if fails pager.Error(_) { pager.open_to_list failed _ }
+  // Once the catalog is open, nothing stops it.
+  claim if fails { pager.open_to_list failed _ }
 
   // A read of the disk that fails isn't damage, so it's never passed over.
   claim if succeeds { io.File.read_exact never failed }

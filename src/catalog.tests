@@ -1,6 +1,6 @@
 import crc
 import random
-import system { FakeDisk }
+import system { FakeDisk, OpenFile }
 
 with Fs, Disk, FileInfo, FileControl = FakeDisk.new()
 
@@ -561,13 +561,10 @@ test "long descriptions keep clear of damaged pages, and those on one stay as th
   }
 }
 
-test "damage to any one page hides no entry that's wholly on other pages" (
-  seed: u32,
-  has_long_ones: Bool,
-) {
-  set_time_limit(120s)
+// Returns the catalog's entries.
+fn create_at_random(edit rng: random.Rng, has_long_ones: Bool) -> List<Entry> {
   pager.create("shop")
-  var rng = random.new(seed), ids = List<Address>()
+  var ids = List<Address>()
   for step in 0..20 {
     description = if has_long_ones {
       description_of_any_size(edit rng, step)
@@ -586,9 +583,19 @@ test "damage to any one page hides no entry that's wholly on other pages" (
   Disk.failing_changes = [rng.below(24)]
   update("shop", ids[0], "n".repeat(8175)) catch io.Error(_) | pager.Error.unconfirmed(_) {}
 
-  slots = slots_on_disk()
   entries = list("shop").entries
   expect entries.size == ids.size
+  entries
+}
+
+test "damage to any one page hides no entry that's wholly on other pages" (
+  seed: u32,
+  has_long_ones: Bool,
+) {
+  set_time_limit(120s)
+  var rng = random.new(seed)
+  entries = create_at_random(edit rng, has_long_ones)
+  slots = slots_on_disk()
   for number in 0..Fs.files["shop/pages"].size / 8192 {
     flips = Map.of_pairs([(u32(number), Size(rng.below(8 * 8192)))])
     flip(flips)
@@ -597,6 +604,39 @@ test "damage to any one page hides no entry that's wholly on other pages" (
 
     expect listed == entries.filter(entry => {
       listed.has(entry) or not is_on_damaged_page(slots, flips, entry.id)
+    })
+  }
+}
+
+// A disk on which every read of these pages fails.
+data BadSectors { pages: List<u32> }
+
+BadSectors is Disk {
+  fn read_at(self, file: OpenFile, at: Int, edit into: [u8]) -> Disk.read_at {
+    if @pages.any(number => number == at / 8192) { return :failed(:other) }
+    Disk.read_at(file, at, edit into)
+  }
+
+  forward open, open_like, open_to_change, open_above, save_target, draft, draft_in_turn, draft_like
+  forward create_to_replace, publish, copy_range, read_at_yielding, write_at, sync, sync_yielding
+  forward resize, reserve, truncate_and_reopen, size, stat_file, lock, is_locked, sync_parent
+  forward unlink, keep_open, free_space, close, real_path
+}
+
+test "pages that can't be read hide no entry that's wholly on other pages" (
+  seed: u32,
+  has_long_ones: Bool,
+) {
+  set_time_limit(120s)
+  var rng = random.new(seed)
+  entries = create_at_random(edit rng, has_long_ones)
+  slots = slots_on_disk()
+  page_count = Fs.files["shop/pages"].size / 8192
+  for number in 0..page_count {
+    pages: List<u32> = [u32(number), u32(rng.below(page_count))]
+    listing = with Disk = BadSectors { pages } { list("shop") }
+    expect listing.entries == entries.filter(entry => {
+      listing.entries.has(entry) or not addresses_of(slots, entry.id).any(at => pages.has(at.page))
     })
   }
 }
