@@ -25,8 +25,7 @@
    to another coin.
 10. A command that's killed at any moment while it works around damage leaves every readable entry
     with its complete old description or its complete new one, and the next command can go on.
-11. Damage to one page never hides from `list` an entry whose slot, record and parts are all on other
-    pages.
+11. No page that's damaged or can't be read hides from `list` an entry that can be read whole.
 12. An `append` that reports success adds its note exactly once, whole, after all the text that was
     there, however many commands run at once.
 13. Every entry reads and lists after a `shrink` just as it did before.
@@ -63,10 +62,11 @@
 - A rebuilt map is saved with the change that needed it, so a refused change leaves it damaged. A
   map that promises room that isn't there is rebuilt too. `read`, `list` and `layout` don't look at
   the maps, so they don't report them.
-- A stray journal isn't noticed if the header is damaged too, if it's from before there were stamps,
-  or if neither copy has a stamp yet and both have the same number of pages.
-- A failed read of the disk isn't damage. It stops any command with 4, and `list` then prints
-  nothing.
+- A stray journal isn't noticed if the header is damaged or can't be read, if it's from before there
+  were stamps, or if neither copy has a stamp yet and both have the same number of pages.
+- A failed read of the disk isn't damage. `list` names a page that it can't read, even one past the
+  header's count, goes on, and exits with 4 whatever else it finds. Any other command stops with 4,
+  and so does `list` if it's the journal that can't be read.
 - Only a change that reported success has to survive a power cut. One that was killed or failed in
   its last step may show at once, and yet be undone by a power cut just after.
 - An `add` that's killed before it prints may still have added its entry. `list` shows whether it

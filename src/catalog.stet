@@ -8,7 +8,7 @@ import ./page {
   part_header_size,
 }
 import ./page_format
-import ./pager { Bodies, Pager }
+import ./pager { Bodies, FailedRead, Pager }
 import ./records {
   Pages, adds_pages, content_of, description_of, has_same_pages, is_midway, is_part_of,
   keeps_record, location_of, parts_of, slot_at, text_of,
@@ -26,6 +26,10 @@ pub data Listing {
   entries: List<Entry> = [],
   unreadable: List<Unreadable> = [],
   has_damaged_header: Bool = false,
+
+  // The items that were lost to a failed read, and not to damage. It also has any other page that
+  // couldn't be read, such as the header.
+  failed_reads: Map<Unreadable, FailedRead> = Map(),
 }
 
 pub type Unreadable = page(u32) | entry(Address) | long_entry(Address)
@@ -471,11 +475,12 @@ pub fn list(folder: Path) -> Listing {
   // Once the catalog is open, nothing stops it.
   claim if fails { pager.open_to_list failed _ }
 
-  // A read of the disk that fails isn't damage, so it's never passed over.
-  claim if succeeds { io.File.read_exact never failed }
+  // A read of the disk that fails isn't damage, and is never passed over in silence.
+  claim if succeeds and result.failed_reads.is_empty() { io.File.read_exact never failed }
 
   file = pager.open_to_list(folder)
   var listing = Listing { has_damaged_header: file.has_damaged_header }
+  for failed in file.failed_reads { listing.failed_reads[:page(failed.page)] = failed }
   for number in 0..file.page_count {
     // Each page's entries come after all those before it, so they stay in order.
     invariant is_in_order(listing.entries)
@@ -487,6 +492,7 @@ pub fn list(folder: Path) -> Listing {
     on_page = list_page(file, number)
     listing.entries.append(take on_page.entries)
     listing.unreadable.append(take on_page.unreadable)
+    for item, failed in on_page.failed_reads { listing.failed_reads[item] = failed }
   }
 
   listing
@@ -496,21 +502,17 @@ pub fn list(folder: Path) -> Listing {
 fn list_page(file: Pager, number: u32) -> Listing {
   require number < file.page_count
 
-  claim if succeeds { is_in_order(result.entries) }
-  claim if succeeds {
-    every entry in result.entries { entry.id.page == number }
-  }
-
-  claim if succeeds { io.File.read_exact never failed }
+  claim is_in_order(result.entries)
+  claim every entry in result.entries { entry.id.page == number }
+  claim if result.failed_reads.is_empty() { io.File.read_exact never failed }
   claim every catalog: Pages {
-    if succeeds and is_readable_part(file, catalog) {
-      lists_pages(result, catalog, number, number + 1)
-    }
+    if is_readable_part(file, catalog) { lists_pages(result, catalog, number, number + 1) }
   }
 
   var pages = Pages(), listing = Listing {}
-  load_page(file, edit pages, number) catch pager.Error(_) {
-    return Listing { unreadable: [:page(number)] }
+  load_page(file, edit pages, number) catch failure {
+    listing.leave_out(:page(number), if failure is FailedRead(failed) { failed } else { none })
+    return listing
   }
 
   ids = records.ids_on_page(pages, number)
@@ -523,7 +525,7 @@ fn list_page(file: Pager, number: u32) -> Listing {
   }
 
   for done, id in ids {
-    invariant io.File.read_exact never failed
+    invariant if listing.failed_reads.is_empty() { io.File.read_exact never failed }
     invariant is_in_order(listing.entries)
     invariant every entry in listing.entries { ids[..done].has(entry.id) }
     invariant every catalog: Pages {
@@ -533,23 +535,59 @@ fn list_page(file: Pager, number: u32) -> Listing {
     }
 
     prove every earlier in ids[..done] { earlier.page == id.page and earlier.slot < id.slot }
-    if read_if_sound(file, edit pages, id) is some(description) {
-      listing.entries.push(Entry { id, description })
-    } else if records.index_of(pages, id) is not none {
-      listing.unreadable.push(:long_entry(id))
-    } else {
-      listing.unreadable.push(:entry(id))
-    }
+    list_entry(file, edit pages, edit listing, id)
   }
 
   listing
 }
 
+// Adds an entry to the listing, or else notes why it's left out.
+fn list_entry(file: Pager, edit pages: Pages, edit listing: Listing, id: Address) {
+  claim listing.entries == old listing.entries
+    or (listing.entries.last() is some(entry)
+      and entry.id == id
+      and listing.entries == old listing.entries + [entry])
+  claim if listing.failed_reads.is_empty() {
+    (old listing).failed_reads.is_empty() and io.File.read_exact never failed
+  }
+
+  claim every catalog: Pages {
+    if is_readable_part(file, catalog)
+        and is_part_of(old pages, catalog)
+        and slot_at(catalog, id) is :entry(_) | :forward(_) {
+      is_part_of(pages, catalog) and lists_one_more(old listing, listing, catalog, id)
+    }
+  }
+
+  var cause: FailedRead? = none
+  found = read_if_sound(file, edit pages, id) catch failed {
+    cause = failed
+    none
+  }
+
+  if take found is some(description) {
+    listing.entries.push(Entry { id, description })
+  } else if records.index_of(pages, id) is not none {
+    listing.leave_out(:long_entry(id), cause)
+  } else {
+    listing.leave_out(:entry(id), cause)
+  }
+}
+
+fn Listing.leave_out(edit self, item: Unreadable, cause: FailedRead?) {
+  @unreadable.push(item)
+  if cause is some(failed) { @failed_reads[item] = failed }
+}
+
 fn read_if_sound(file: Pager, edit pages: Pages, id: Address) -> Description? {
   claim every catalog: Pages {
-    if succeeds and is_readable_part(file, catalog) and is_part_of(old pages, catalog) {
+    if is_readable_part(file, catalog) and is_part_of(old pages, catalog) {
       is_part_of(pages, catalog)
-        and result == description_of(catalog, id)
+        and (if succeeds {
+          result == description_of(catalog, id)
+        } else {
+          description_of(catalog, id) is none
+        })
         and content_of(pages, id) == content_of(catalog, id)
     }
   }
@@ -793,7 +831,7 @@ fn load_page(file: Pager, edit pages: Pages, number: u32) {
 // Returns the first sound page past `after` with room for a record of this size, which may be a new
 // one. The list of failures has no pager.Error, since no damage may stop the search.
 fn load_page_with_room(file: Pager, edit draft: Draft, record_size: Size, after: u32 = 0) -> u32
-    fails io.Error | space_map.Full {
+    fails FailedRead | space_map.Full {
   proved require has_same_pages(draft.loaded, draft.pages)
 
   claim if succeeds { io.File.read_exact never failed }
@@ -986,6 +1024,18 @@ spec fn lists_ids(listing: Listing, catalog: Pages, ids: [Address]) -> Bool {
     and every item: Unreadable {
       listing.unreadable.has(item)
         == (item is :entry(id) | :long_entry(id) and ids.has(id) and is_lost(catalog, item))
+    }
+}
+
+spec fn lists_one_more(before: Listing, after: Listing, catalog: Pages, id: Address) -> Bool {
+  (every entry: Entry {
+    after.entries.has(entry)
+      == (before.entries.has(entry) or (entry.id == id and is_entry_of(catalog, entry)))
+  })
+    and every item: Unreadable {
+      after.unreadable.has(item)
+        == (before.unreadable.has(item)
+          or (item is :entry(lost) | :long_entry(lost) and lost == id and is_lost(catalog, item)))
     }
 }
 

@@ -638,6 +638,11 @@ test "pages that can't be read hide no entry that's wholly on other pages" (
     expect listing.entries == entries.filter(entry => {
       listing.entries.has(entry) or not addresses_of(slots, entry.id).any(at => pages.has(at.page))
     })
+
+    // None of it is taken for damage, and no other page is blamed.
+    expect listing.unreadable.all(item => listing.failed_reads.has(item))
+    expect not listing.has_damaged_header and listing.failed_reads.has(:page(0)) == pages.has(0)
+    expect listing.failed_reads.all((_, failed) => pages.has(failed.page))
   }
 }
 
@@ -825,7 +830,10 @@ test "a change never goes on past a failed read of the disk, as it does past dam
     earlier_reads = Disk.read_at.calls.size
     Disk.failing_calls = [calls_that_pass]
     var is_stopped = false
-    update("shop", cent_id, "n".repeat(3000)) catch io.Error(_) { is_stopped = true }
+    update("shop", cent_id, "n".repeat(3000)) catch io.Error(_) | FailedRead(_) {
+      is_stopped = true
+    }
+
     if not Disk.read_at.calls[earlier_reads..].any(call => call.result is :failed(_)) { continue }
 
     expect is_stopped and io.read("shop/pages") == pages

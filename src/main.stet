@@ -53,11 +53,8 @@ UnprintedId is Shown {
   fn text(self) -> LogLine { "added entry {@id}, but couldn't print that: {@cause}" }
 }
 
-data IncompleteListing {}
-
-IncompleteListing is Shown {
-  fn text(self) -> LogLine { "the listing is incomplete" }
-}
+// The listing has been printed, and its faults have been named.
+data FaultyListing { exit_code: u8 } where exit_code > 0
 
 // Exit codes. A wrong command line exits with 2.
 const refused: u8 = 1
@@ -123,16 +120,36 @@ spec fn lines_of(entries: [catalog.Entry]) -> [u8] {
   entries.flat_map(entry => report.listing_line(entry).bytes)
 }
 
+spec fn is_faultless(listing: catalog.Listing) -> Bool {
+  listing.unreadable.is_empty()
+    and listing.failed_reads.is_empty()
+    and not listing.has_damaged_header
+}
+
 fn print_listing(listing: catalog.Listing) {
   claim if not fails io.Error(_) { io.printed() == lines_of(listing.entries) }
-  claim if succeeds {
-    listing.unreadable.is_empty() and not listing.has_damaged_header
-  }
+  claim if succeeds { is_faultless(listing) }
 
   io.with_stdout(add => for entry in listing.entries { add(report.listing_line(entry)) })
-  for unreadable in listing.unreadable { Log.line("coins: {unreadable}") }
-  if listing.has_damaged_header { fail pager.Error.damaged_page(0) }
-  if not listing.unreadable.is_empty() { fail IncompleteListing {} }
+  for item, failed in listing.failed_reads {
+    match item {
+      :page(_) => Log.line("coins: {failed}")
+      :entry(id) | :long_entry(id) => Log.line("coins: entry {id} is left out, as {failed}")
+    }
+  }
+
+  damage = listing.unreadable.filter(item => not listing.failed_reads.has(item))
+  for item in damage { Log.line("coins: {item}") }
+  if listing.has_damaged_header {
+    Log.line("coins: {pager.Error.damaged_page(0)}")
+  } else if not damage.is_empty() {
+    Log.line("coins: the listing is incomplete")
+  }
+
+  if not listing.failed_reads.is_empty() { fail FaultyListing { exit_code: io_failed } }
+  if listing.has_damaged_header or not listing.unreadable.is_empty() {
+    fail FaultyListing { exit_code: damaged }
+  }
 }
 
 fn run(folder: Path, command: Command) {
@@ -177,9 +194,7 @@ fn run(folder: Path, command: Command) {
   claim if command is :delete(id) and succeeds { catalog.delete(_, id) returned _ }
   claim if command is :list and succeeds {
     any catalog.list(_) returned listing {
-      listing.unreadable.is_empty()
-        and not listing.has_damaged_header
-        and io.printed() == lines_of(listing.entries)
+      is_faultless(listing) and io.printed() == lines_of(listing.entries)
     }
   }
 
@@ -207,9 +222,10 @@ fn main() -> u8 {
     exit_code = match failure {
       BadDescription(_) | TooLong(_) | space_map.Full(_) => refused
       records.Error(:no_such_entry(_)) | pager.Error(:no_catalog | :exists) => refused
-      records.Error(:broken_pointer(_) | :broken_parts(_)) | IncompleteListing(_) => damaged
+      records.Error(:broken_pointer(_) | :broken_parts(_)) => damaged
       pager.Error(:unknown_format | :damaged_page(_) | :damaged_journal | :stray_journal) => damaged
-      io.Error(_) | pager.Error(:unconfirmed(_)) | UnprintedId(_) => io_failed
+      io.Error(_) | pager.FailedRead(_) | pager.Error(:unconfirmed(_)) | UnprintedId(_) => io_failed
+      FaultyListing(listing) => return listing.exit_code
     }
 
     return io.report(exit_code, "coins: {failure}")

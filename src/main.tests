@@ -580,7 +580,9 @@ test "a failed read of the disk is reported as that, and not as damage" with sce
     expect outcomes.size >= 3
     for outcome in outcomes {
       expect outcome.exit_code == 4 and not outcome.stderr.contains("damaged")
-      expect outcome.stdout == ""
+      if command != "shop list" or not outcome.stderr.contains("couldn't be read") {
+        expect outcome.stdout == ""
+      }
     }
   })
 }
@@ -607,6 +609,16 @@ test "a listing goes on past a page that can't be read, and exits with 4" with s
       stderr: "coins: {unread(3)}"
         + "coins: page 4 is damaged, so any entries on it are left out\n"
         + "coins: page 0 is damaged\n",
+    })
+  })
+}
+
+test "a listing names an entry whose moved record can't be read, and its page" with scenarios {
+  with_crowded_catalog(() => {
+    expect outcomes_of_failed_calls("shop list").has(CommandResult {
+      exit_code: 4,
+      stdout: shop("list").replace("2:1\t{"d".repeat(2000)}\n", ""),
+      stderr: "coins: entry 2:1 is left out, as {unread(3)}",
     })
   })
 }

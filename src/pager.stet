@@ -65,6 +65,13 @@ Error is Shown {
   }
 }
 
+// The disk reported an error. That isn't damage, since the page may well be sound.
+pub data FailedRead { page: u32, cause: io.Error }
+
+pub FailedRead is Shown {
+  fn text(self) -> LogLine { "page {@page} couldn't be read: {@cause}" }
+}
+
 // An open catalog. Until it's dropped, a writer keeps out all others, and a reader keeps out
 // writers.
 pub type Pager {
@@ -72,7 +79,10 @@ pub type Pager {
   file: io.File,
   journal: Journal?,  // of a commit that was interrupted
   pub readonly page_count: u32,
-  pub readonly has_damaged_header: Bool = false,  // so the count is of the file's whole pages
+
+  // What `open_to_list` went on past.
+  pub readonly has_damaged_header: Bool = false,
+  pub readonly failed_reads: List<FailedRead> = [],
 } where page_count > 0
 
 // Makes a catalog that has only its header.
@@ -87,22 +97,66 @@ pub fn create(folder: Path) {
 }
 
 // It doesn't look past the header's count, so the caller has to check the pages that matter to it.
-pub fn open_to_read(folder: Path) -> Pager {
-  claim if succeeds { not result.has_damaged_header }
+pub fn open_to_read(folder: Path) -> Pager { open(folder, is_writer: false) }
 
-  pager = open(folder, is_writer: false)
-  if pager.has_damaged_header { fail Error.damaged_page(0) }
-  pager
-}
-
-// Opens it to read even if its header is damaged.
-pub fn open_to_list(folder: Path) -> Pager {
-  var pager = open(folder, is_writer: false)
-  pager.check_all_counted() catch Error.damaged_page(_) {
-    pager.has_damaged_header = true
-    pager.page_count = count_whole_pages(pager.file)
+// Opens it to read even if its header is damaged, or a page can't be read. The list of failures has
+// no FailedRead, since none may stop it.
+pub fn open_to_list(folder: Path) -> Pager fails Error | io.Error {
+  claim before io.read(_, _) { io.File.lock returned _ }
+  claim before io.File.read_exact(_, _, _) { read_journal returned _ }
+  claim if succeeds {
+    last read_journal(_) returned found and result.journal == found
   }
 
+  claim if succeeds and result.journal is some(journal) {
+    last is_journal_of(_, journal) returned true or is_journal_of failed FailedRead(_)
+  }
+
+  // It goes by the file's size only if the header can't say, and leaves out no page that's in use.
+  claim if succeeds and result.has_damaged_header {
+    has_every_page(result)
+      and (Pager.read_header failed Error.damaged_page(_) or Pager.check_counted failed Error(_))
+  }
+
+  claim if succeeds and not result.has_damaged_header {
+    has_counted_pages(result) or (Pager.read_header failed FailedRead(_) and has_every_page(result))
+  }
+
+  claim if succeeds and result.journal is none and result.failed_reads.is_empty() {
+    is_spare_from(result.page_count)
+  }
+
+  claim if succeeds and result.failed_reads.is_empty() { io.File.read_exact never failed }
+
+  file = lock_pages(folder, is_writer: false)
+  whole_pages = count_whole_pages(file)
+  var pager = Pager { folder, file, journal: read_journal(folder), page_count: whole_pages }
+  pager.check_journal() catch FailedRead(failed) { pager.failed_reads.push(failed) }
+  pager.page_count = pager.read_header() catch failure {
+    match failure {
+      FailedRead(failed) => pager.failed_reads.push(failed)
+      Error(:damaged_page(_)) => pager.has_damaged_header = true
+      Error(other) => fail other
+    }
+
+    whole_pages
+  }
+
+  for number in pager.page_count..whole_pages {
+    invariant if pager.failed_reads.is_empty() { io.File.read_exact never failed }
+    invariant every done: u32 {
+      if pager.is_recovered() and pager.page_count <= done < number { is_spare(done) }
+    }
+
+    pager.check_counted(number) catch failure {
+      match failure {
+        FailedRead(failed) => pager.failed_reads.push(failed)
+        Error(_) => pager.has_damaged_header = true
+      }
+    }
+  }
+
+  if pager.has_damaged_header { pager.page_count = whole_pages }
   pager
 }
 
@@ -122,7 +176,6 @@ pub fn open_to_write(folder: Path) -> Pager {
   }
 
   var pager = open(folder, is_writer: true)
-  if pager.has_damaged_header { fail Error.damaged_page(0) }
   pager.check_all_counted()
   if pager.journal.take() is some(journal) { pager.roll_back(journal) }
   io.remove(draft_path(folder), durable: false)
@@ -130,7 +183,17 @@ pub fn open_to_write(folder: Path) -> Pager {
 }
 
 // No interrupted commit is waiting to be undone, and the header says which pages are new.
-pub spec fn Pager.is_recovered(self) -> Bool { @journal is none and not @has_damaged_header }
+pub spec fn Pager.is_recovered(self) -> Bool {
+  @journal is none and not @has_damaged_header and @failed_reads.is_empty()
+}
+
+spec fn has_counted_pages(pager: Pager) -> Bool {
+  last Pager.read(_, 0) returned body and body.le32(magic.size) == pager.page_count
+}
+
+spec fn has_every_page(pager: Pager) -> Bool {
+  last io.File.size returned size and pager.page_count == max(size / page_size, 1)
+}
 
 // Each whole page from this one to the end of the file is spare.
 spec fn is_spare_from(first: u32) -> Bool {
@@ -167,27 +230,12 @@ fn open(folder: Path, is_writer: Bool) -> Pager {
   }
 
   // It has as many pages as its header counts, so none is left out or taken for a new one.
-  claim if succeeds and not result.has_damaged_header {
-    last Pager.read(_, 0) returned body and body.le32(magic.size) == result.page_count
-  }
-
-  // Only if the header can't say does it go by the file's size.
-  claim if succeeds and result.has_damaged_header {
-    Pager.read_header failed Error.damaged_page(_)
-      and last io.File.size returned size
-      and result.page_count == size / page_size
-  }
+  claim if succeeds { has_counted_pages(result) }
 
   file = lock_pages(folder, is_writer)
-  journal = read_journal(folder)
-  if journal is some(found) and not is_journal_of(file, found) { fail Error.stray_journal }
-
-  var pager = Pager { folder, file, journal, page_count: 1 }
-  pager.page_count = pager.read_header() catch Error.damaged_page(_) {
-    pager.has_damaged_header = true
-    count_whole_pages(pager.file)
-  }
-
+  var pager = Pager { folder, file, journal: read_journal(folder), page_count: 1 }
+  pager.check_journal()
+  pager.page_count = pager.read_header()
   pager
 }
 
@@ -213,11 +261,15 @@ fn open_pages(folder: Path, is_writer: Bool) -> io.File {
   if is_writer { io.open_to_write(path, create: false) } else { io.open(path) }
 }
 
+fn Pager.check_journal(self) {
+  if @journal is some(journal) and not is_journal_of(@file, journal) { fail Error.stray_journal }
+}
+
 // Whether the file's header is one that this journal's commit can have left: the old one, the new
 // one or a torn one.
 fn is_journal_of(file: io.File, journal: Journal) -> Bool {
   stamp = journal.stamp else return true
-  sealed = file.read_exact(0, page_size) else fail Error.damaged_page(0)
+  sealed = read_sealed(file, 0) else fail Error.damaged_page(0)
   body = unseal(0, sealed) else return true
   body == journal.originals.get(0) or body.load_le64(stamp_offset) == stamp
 }
@@ -254,16 +306,14 @@ pub fn Pager.check_counted(self, number: u32) {
     return
   }
 
-  sealed = @file.read_exact(offset_of(number), page_size) else return
+  sealed = read_sealed(@file, number) else return
   body = unseal(number, sealed) else return
   if page_format.decode(body) is some(found) and found.is_in_use() { fail Error.damaged_page(0) }
 }
 
-// A file whose size no catalog could have has nothing to go by but its damaged header.
+// The header counts even if it's cut short. No header can be right for a file with too many pages.
 fn count_whole_pages(file: io.File) -> u32 {
-  count = file.size() / page_size
-  if not 1 <= count <= u32.max_value() { fail Error.damaged_page(0) }
-  u32(count)
+  u32.of(max(file.size() / page_size, 1)) else fail Error.damaged_page(0)
 }
 
 pub fn Pager.read(self, number: u32) -> Body {
@@ -283,8 +333,15 @@ pub fn Pager.read(self, number: u32) -> Body {
 
   if @journal is some(journal) and journal.originals.get(number) is some(body) { return body }
 
-  sealed = @file.read_exact(offset_of(number), page_size) else fail Error.damaged_page(number)
+  sealed = read_sealed(@file, number) else fail Error.damaged_page(number)
   unseal(number, sealed) else fail Error.damaged_page(number)
+}
+
+// Returns none if the file ends before the page does.
+fn read_sealed(file: io.File, number: u32) -> List<u8>? {
+  file.read_exact(offset_of(number), page_size) catch cause {
+    fail FailedRead { page: number, cause }
+  }
 }
 
 // Writes all of these pages or none. Any that are new have to follow the last page, with no gap.
