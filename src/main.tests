@@ -822,6 +822,47 @@ test "damage to any page of a long description stops all work on it" with scenar
   })
 }
 
+fn was_damaged(id: Str) -> Text {
+  "coins: the old description of entry {id} is damaged, so some of its room may stay lost\n"
+}
+
+test "an entry with a damaged part can be replaced or deleted" with scenarios {
+  (command, listed) = each(("update 2:0 '1804 dollar'", "2:0\t1804 dollar\n"), ("delete 2:0", ""))
+  with_catalog(() => {
+    expect shop("add", input: "h".repeat(30_000)) == "2:0\n"
+    damage_page(4)
+    damaged_bytes = page_bytes(4)
+    expect run_command("shop {command}")
+      == CommandResult { stderr: passed_over(4) + was_damaged("2:0") }
+    expect run_command("shop list").stdout == listed and page_bytes(4) == damaged_bytes
+
+    // With the damage undone, the layout shows that the parts on both sides of it were freed.
+    damage_page(4)
+    expect shop("layout").ends_with("""
+      page 3: 8,186 bytes free
+      page 4: 0 bytes free
+        4:0 part 2 of 2:0, 8,173 bytes
+      page 5: 8,186 bytes free
+      page 6: 8,186 bytes free
+
+      """)
+  })
+}
+
+test "a lost record's replacement goes home, or else to the first sound page with room"
+    with scenarios {
+  (size, slot) =
+    each((100, "entry, 100 bytes"), (2000, "forwards to 4:1"), (8000, "forwards to 5:0"))
+  with_crowded_catalog(() => {
+    damage_page(3)
+    expect run_command("shop update 2:1", input: "n".repeat(size))
+      == CommandResult { stderr: passed_over(3) + was_damaged("2:1") }
+    expect shop("read 2:1") == "n".repeat(size) + "\n"
+    damage_page(3)
+    expect shop("layout").contains("  2:1 {slot}\n")
+  })
+}
+
 test "a part that's out of date isn't passed off as the whole history" with scenarios {
   with_long_entry(() => {
     stale = page_bytes(5)
