@@ -302,7 +302,13 @@ pub fn update(folder: Path, id: Address, description: Description) {
   claim if succeeds { Pager.commit returned _ }
   claim if succeeds { io.File.read_exact never failed }
   claim every catalog: Pages {
-    if fails records.Error and may_hold(catalog) { description_of(catalog, id) is none }
+    if fails records.Error and may_hold(catalog) {
+      slot_at(catalog, id) is not :entry(_) | :forward(_)
+    }
+  }
+
+  claim if fails pager.Error.damaged_page(number) {
+    number == 0 or number == id.page or Pager.commit called
   }
 
   file = pager.open_to_write(folder)
@@ -367,7 +373,13 @@ pub fn delete(folder: Path, id: Address) {
   claim if succeeds { Pager.commit returned _ }
   claim if succeeds { io.File.read_exact never failed }
   claim every catalog: Pages {
-    if fails records.Error and may_hold(catalog) { description_of(catalog, id) is none }
+    if fails records.Error and may_hold(catalog) {
+      slot_at(catalog, id) is not :entry(_) | :forward(_)
+    }
+  }
+
+  claim if fails pager.Error.damaged_page(number) {
+    number == 0 or number == id.page or Pager.commit called
   }
 
   file = pager.open_to_write(folder)

@@ -561,6 +561,86 @@ test "long descriptions keep clear of damaged pages, and those on one stay as th
   }
 }
 
+fn belongs_to(id: Address, address: Address, slot: Slot) -> Bool {
+  match slot {
+    :moved(home, _) => home == id
+    :part(part) => part.home == id
+    else => address == id
+  }
+}
+
+// Pages that are out of date leave pointers and indexes that lead to other entries' slots, or to
+// vacant ones that the change itself may take.
+test "however an entry is damaged, it can be replaced or deleted, and no other is touched" (
+  seed: u32,
+) {
+  set_time_limit(120s)
+  pager.create("shop")
+  var rng = random.new(seed), ids = List<Address>(), versions = List<List<u8>>()
+  for step in 0..24 {
+    text = description_of_any_size(edit rng, step)
+    if step < 6 { ids.push(add("shop", text)) } else { update("shop", ids[rng.below(6)], text) }
+    if step >= 5 { versions.push(io.read("shop/pages")) }
+  }
+
+  var flips = Flips()
+  for number in 2..Fs.files["shop/pages"].size / 8192 {
+    if rng.below(6) == 0 { flips[u32(number)] = rng.below(8 * 8192) }
+    at = 8192 * number
+    if rng.below(3) == 0
+        and versions[rng.below(versions.size)].slice(at, at + 8192) is some(stale) {
+      Fs.files["shop/pages"][at..at + 8192].copy_from(stale)
+    }
+  }
+
+  pages = io.read("shop/pages")
+  for id in ids {
+    if flips.has(id.page) { continue }
+    Fs.files["shop/pages"] = pages
+    text: Description? = if rng.below(3) == 0 {
+      none
+    } else {
+      description_of_any_size(edit rng, 99)
+    }
+
+    expect_to_replace(id, text, flips)
+  }
+}
+
+// Updates an entry while these pages are damaged, or deletes it if there's no text.
+fn expect_to_replace(id: Address, text: Description?, flips: Flips) {
+  before = slots_on_disk()
+  flip(flips)
+  damaged_bytes = bytes_of(flips)
+  var model = Map.of(list("shop").entries, entry => (entry.id, entry.description))
+  if text is some(description) {
+    update("shop", id, description)
+    model[id] = description
+  } else {
+    delete("shop", id)
+    _ = model.swap_remove(id)
+    expect read("shop", id) fails records.Error.no_such_entry(_)
+  }
+
+  expect list("shop").entries == entries_of(model) and bytes_of(flips) == damaged_bytes
+  flip(flips)
+  after = slots_on_disk()
+  for address, slot in before {
+    if slot is not :vacant and not belongs_to(id, address, slot) { expect after[address] == slot }
+  }
+
+  // It leaves nothing behind that it could have found.
+  place = place_of(before, id)
+  has_record =
+    before.get(place) is some(record) and record is not :part(_) and belongs_to(id, place, record)
+  if not has_record or flips.has(place.page) { return }
+  for address in addresses_of(before, id) {
+    if after.get(address) is some(slot) and belongs_to(id, address, slot) {
+      expect flips.has(address.page) or addresses_of(after, id).has(address)
+    }
+  }
+}
+
 // Returns the catalog's entries.
 fn create_at_random(edit rng: random.Rng, has_long_ones: Bool) -> List<Entry> {
   pager.create("shop")
