@@ -10,11 +10,12 @@
 ## Rules that must always hold
 1. The identifier on an envelope finds that coin's latest description until the entry is deleted,
    and never finds another coin's, but for those given out since a backup that's been restored.
-2. Changing one entry never changes or loses another, however long either is.
+2. Changing one entry never changes or loses another, however long or damaged either is.
 3. However often an entry has moved, reading it follows at most one forwarding pointer. Besides the
    header and the entry's own page, it looks only at pages that hold its text or say where that is.
 4. A listing shows each entry once, under its original identifier.
-5. A record moves only when compacting its page wouldn't make room.
+5. A record moves only when compacting its page wouldn't make room. One that replaces a lost
+   record is placed as if it had to move.
 6. If a command is killed at any moment, even halfway through writing a page, the catalog has the
    complete old description or the complete new one, however many pages either takes, and loses no
    room for good. Once it reports success, it has the new one.
@@ -57,6 +58,9 @@
   is such a page. A damaged page past the count isn't part of the catalog, so it's no sign of an old
   header, and may be cut off or written over.
 - With a damaged header, `list` can't report pages that are missing from the end of the file.
+- `update` and `delete` need only the identifier's own page to be sound. They name each damaged page
+  of the entry, say that its old description was damaged, and free each of its own parts that its
+  index leads to. If the index is lost, the parts stay for good, and `layout` still shows them.
 - A damaged page of entries is named by each change that passes over it. But a rebuilt map gives it
   no room, so changes after that don't meet it or name it.
 - A rebuilt map is saved with the change that needed it, so a refused change leaves it damaged. A

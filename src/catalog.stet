@@ -10,8 +10,8 @@ import ./page {
 import ./page_format
 import ./pager { Bodies, FailedRead, Pager }
 import ./records {
-  Pages, adds_pages, content_of, description_of, has_same_pages, is_midway, is_part_of,
-  keeps_record, location_of, parts_of, slot_at, text_of,
+  Pages, adds_pages, content_of, description_of, has_parts, has_same_pages, is_midway, is_part_of,
+  keeps_record, location_of, parts_of, slot_at, text_of, touches_only,
 }
 import ./space_map { Rebuilt }
 
@@ -110,6 +110,14 @@ spec fn harms_nothing_else(before: Pages, after: Pages, id: Address) -> Bool {
 
   records.keeps_other_entries(before, after, id)
     and (not records.is_linked(before) or records.is_linked(after))
+}
+
+// There was such an entry, and no other has changed. Only one that couldn't be read leaves anything
+// behind.
+spec fn replaces_only(before: Pages, after: Pages, id: Address) -> Bool {
+  slot_at(before, id) is :entry(_) | :forward(_)
+    and records.keeps_other_entries(before, after, id)
+    and (harms_nothing_else(before, after, id) or records.read failed _)
 }
 
 spec fn moves_only_if_it_must(before: Pages, after: Pages, id: Address) -> Bool {
@@ -240,6 +248,9 @@ pub fn add(folder: Path, description: Description) -> Address {
   id = records.add(edit draft.pages, number, first)
   if first.size < description.size { write_description(file, edit draft, id, description) }
 
+  prove loads_soundly(file, Pages(), draft.loaded)
+  prove records.changes_only(draft.loaded, draft.pages, id)
+  prove slot_at(draft.loaded, id) is :vacant and description_of(draft.pages, id) == description
   commit(file, draft, proof_only(id))
   id
 }
@@ -279,9 +290,7 @@ pub fn update(folder: Path, id: Address, description: Description) {
     every before: Pages {
       every after: Pages {
         if may_hold(before) and leads_to(changes, before, after) {
-          description_of(before, id) is not none
-            and description_of(after, id) == description
-            and harms_nothing_else(before, after, id)
+          description_of(after, id) == description and replaces_only(before, after, id)
         }
       }
     }
@@ -292,6 +301,7 @@ pub fn update(folder: Path, id: Address, description: Description) {
       every after: Pages {
         if may_hold(before) and leads_to(changes, before, after) {
           moves_only_if_it_must(before, after, id)
+            or records.read failed records.Error.broken_pointer(_)
         }
       }
     }
@@ -307,16 +317,24 @@ pub fn update(folder: Path, id: Address, description: Description) {
     }
   }
 
+  claim every catalog: Pages {
+    if may_hold(catalog) and lacks_unread_pages(catalog) {
+      description_of(catalog, id) is none or records.read never failed
+    }
+  }
+
+  // Only damage to the header or the identifier's own page keeps it from its commit.
   claim if fails pager.Error.damaged_page(number) {
     number == 0 or number == id.page or Pager.commit called
   }
 
   file = pager.open_to_write(folder)
-  var draft = draft_for(file, id)
-  _ = records.read(draft.pages, id)
+  var draft = draft_past_damage(file, id)
   proof records.starts_unchanged(draft.pages, id)
+  records.drop_broken_pointer(edit draft.pages, id)
   write_description(file, edit draft, id, description)
   prove moves_only_if_it_must(draft.loaded, draft.pages, id)
+    or records.read failed records.Error.broken_pointer(_)
   commit(file, draft, proof_only(id))
 }
 
@@ -360,9 +378,7 @@ pub fn delete(folder: Path, id: Address) {
     every before: Pages {
       every after: Pages {
         if may_hold(before) and leads_to(changes, before, after) {
-          description_of(before, id) is not none
-            and slot_at(after, id) is :deleted
-            and harms_nothing_else(before, after, id)
+          slot_at(after, id) is :deleted and replaces_only(before, after, id)
         }
       }
     }
@@ -378,12 +394,19 @@ pub fn delete(folder: Path, id: Address) {
     }
   }
 
+  claim every catalog: Pages {
+    if may_hold(catalog) and lacks_unread_pages(catalog) {
+      description_of(catalog, id) is none or records.read never failed
+    }
+  }
+
+  // Only damage to the header or the identifier's own page keeps it from its commit.
   claim if fails pager.Error.damaged_page(number) {
     number == 0 or number == id.page or Pager.commit called
   }
 
   file = pager.open_to_write(folder)
-  var draft = draft_for(file, id)
+  var draft = draft_past_damage(file, id)
   records.delete(edit draft.pages, id)
   commit(file, draft, proof_only(id))
 }
@@ -620,7 +643,7 @@ pub fn layout(folder: Path) -> Pages {
   pages
 }
 
-// Begins a change to an entry.
+// Begins a change that needs the entry's old text.
 fn draft_for(file: Pager, id: Address) -> Draft {
   claim if succeeds {
     identical(result.pages, result.loaded) and loads_soundly(file, Pages(), result.loaded)
@@ -636,7 +659,82 @@ fn draft_for(file: Pager, id: Address) -> Draft {
   Draft(pages)
 }
 
-// Gives a sound entry a new description.
+// Begins a change that has no use for the entry's old text, and so needs only its home to be sound.
+fn draft_past_damage(file: Pager, id: Address) -> Draft {
+  claim if succeeds {
+    identical(result.pages, result.loaded) and loads_soundly(file, Pages(), result.loaded)
+  }
+
+  claim if succeeds { io.File.read_exact never failed }
+  claim if succeeds {
+    records.is_home(slot_at(result.loaded, id))
+      and (description_of(result.loaded, id) is not none or records.read failed _)
+      and (content_of(result.loaded, id) is not none
+        or records.read failed records.Error.broken_pointer(_))
+  }
+
+  claim if fails pager.Error.damaged_page(number) { number == id.page }
+  claim every catalog: Pages {
+    if fails records.Error and agrees_with_reads(file, catalog) {
+      not records.is_home(slot_at(catalog, id))
+    }
+  }
+
+  claim every catalog: Pages {
+    if is_readable_part(file, catalog) {
+      description_of(catalog, id) is none or records.read never failed
+    }
+  }
+
+  var pages = Pages(), passed_over = Set<u32>()
+  load_page(file, edit pages, id.page)
+  load_or_pass_over(file, edit pages, edit passed_over, [location_of(pages, id)])
+  load_or_pass_over(file, edit pages, edit passed_over, parts_of(pages, id))
+  prove every catalog: Pages {
+    if agrees_with_reads(file, catalog) { slot_at(pages, id) == slot_at(catalog, id) }
+  }
+
+  prove every catalog: Pages {
+    if is_readable_part(file, catalog) { description_of(pages, id) == description_of(catalog, id) }
+  } by {
+    records.same_description(pages, catalog, id)
+  }
+
+  _ = records.read(pages, id) catch records.Error(:broken_pointer(_) | :broken_parts(_)) {
+    Log.line(
+      "coins: the old description of entry {id} is damaged, so some of its room may stay lost"
+    )
+  }
+
+  Draft { ..Draft(pages), passed_over }
+}
+
+// Loads the pages of these slots, and names any that are damaged.
+fn load_or_pass_over(
+  file: Pager,
+  edit pages: Pages,
+  edit passed_over: Set<u32>,
+  addresses: [Address],
+) {
+  claim if succeeds {
+    loads_soundly(file, old pages, pages) and adds_pages(old pages, pages, pages)
+  }
+
+  claim if succeeds { io.File.read_exact never failed }
+  claim if succeeds { has_sound_pages(file, old pages, pages, addresses) }
+
+  for done, address in addresses {
+    invariant loads_soundly(file, old pages, pages) and adds_pages(old pages, pages, pages)
+    invariant io.File.read_exact never failed
+    invariant has_sound_pages(file, old pages, pages, addresses[..done])
+
+    load_page(file, edit pages, address.page) catch pager.Error(_) {
+      if passed_over.add(address.page) { space_map.report_passed_over(address.page) }
+    }
+  }
+}
+
+// Gives an entry a new description. Its record has to be sound, and its parts too if any is kept.
 fn write_description(
   file: Pager,
   edit draft: Draft,
@@ -645,9 +743,9 @@ fn write_description(
   kept: Kept = Kept {},
 ) {
   proved require kept.parts <= parts_of(draft.pages, id).size, kept.bytes <= description.size
-  proved require description_of(draft.pages, id) is not none,
+  proved require content_of(draft.pages, id) is not none,
     is_start_of(draft.pages, id, kept, description)
-  proved require records.changes_only(draft.loaded, draft.pages, id),
+  proved require touches_only(draft.loaded, draft.pages, id),
     has_same_pages(draft.loaded, draft.pages)
 
   claim never fails records.Error
@@ -658,9 +756,11 @@ fn write_description(
   }
 
   claim if succeeds {
-    records.changes_only(draft.loaded, draft.pages, id)
-      and has_same_pages(draft.loaded, draft.pages)
+    touches_only(draft.loaded, draft.pages, id) and has_same_pages(draft.loaded, draft.pages)
   }
+
+  spec was_whole = records.changes_only(old draft.loaded, old draft.pages, id)
+  claim if succeeds and was_whole { records.changes_only(draft.loaded, draft.pages, id) }
 
   claim if succeeds { description_of(draft.pages, id) == description }
   claim if succeeds { moves_only_if_it_must(old draft.pages, draft.pages, id) }
@@ -679,7 +779,9 @@ fn write_description(
   }
 
   spec parts = if content is :long(index) { index.parts } else { [] }
-  prove is_midway(draft.loaded, draft.pages, id, parts)
+  prove if was_whole { is_midway(draft.loaded, draft.pages, id, parts) }
+  prove touches_only(draft.loaded, draft.pages, id)
+    and has_parts(draft.pages, id, parts)
     and keeps_record(old draft.pages, draft.pages, id)
   spec stored = draft
   var spare: u32? = none
@@ -716,9 +818,9 @@ fn kept_by_append(pages: Pages, id: Address, old_size: Size, new_size: Size) -> 
 
 // Stores this text after the entry's other `parts`, in the first pages with room.
 fn add_parts(file: Pager, edit draft: Draft, id: Address, edit parts: List<Address>, text: [u8]) {
-  proved require is_midway(draft.loaded, draft.pages, id, parts),
+  proved require touches_only(draft.loaded, draft.pages, id),
     has_same_pages(draft.loaded, draft.pages)
-  proved require content_of(draft.pages, id) is not none
+  proved require content_of(draft.pages, id) is not none, has_parts(draft.pages, id, parts)
 
   claim if succeeds { io.File.read_exact never failed }
   claim if succeeds {
@@ -727,10 +829,15 @@ fn add_parts(file: Pager, edit draft: Draft, id: Address, edit parts: List<Addre
   }
 
   claim if succeeds {
-    is_midway(draft.loaded, draft.pages, id, parts) and has_same_pages(draft.loaded, draft.pages)
+    touches_only(draft.loaded, draft.pages, id) and has_same_pages(draft.loaded, draft.pages)
   }
 
-  claim if succeeds { keeps_record(old draft.pages, draft.pages, id) }
+  spec was_whole = is_midway(old draft.loaded, old draft.pages, id, old parts)
+  claim if succeeds and was_whole { is_midway(draft.loaded, draft.pages, id, parts) }
+  claim if succeeds {
+    keeps_record(old draft.pages, draft.pages, id) and has_parts(draft.pages, id, parts)
+  }
+
   claim if succeeds {
     text_of(draft.pages, parts) == text_of(old draft.pages, old parts) + text
   }
@@ -738,9 +845,10 @@ fn add_parts(file: Pager, edit draft: Draft, id: Address, edit parts: List<Addre
   var stored = 0, number: u32 = 0
   while stored < text.size {
     // Each new part takes a vacant slot, so no other entry is touched.
-    invariant is_midway(draft.loaded, draft.pages, id, parts)
+    invariant touches_only(draft.loaded, draft.pages, id)
       and has_same_pages(draft.loaded, draft.pages)
-    invariant keeps_record(old draft.pages, draft.pages, id)
+    invariant if was_whole { is_midway(draft.loaded, draft.pages, id, parts) }
+    invariant keeps_record(old draft.pages, draft.pages, id) and has_parts(draft.pages, id, parts)
     invariant 0 <= stored <= text.size
       and text_of(draft.pages, parts) == text_of(old draft.pages, old parts) + text[..stored]
 
@@ -905,7 +1013,8 @@ fn commit(take file: Pager, draft: Draft, id: ProofOnly<Address>) {
   proved require file.is_recovered(),
     are_slotted(draft.loaded),
     has_same_pages(draft.loaded, draft.pages)
-  proved require records.changes_only(draft.loaded, draft.pages, id)
+  proved require touches_only(draft.loaded, draft.pages, id),
+    records.is_whole_or_deleted(draft.pages, id)
 
   claim before Pager.commit(_, changes) { saves_what_changed(changes, loaded, pages) }
   claim before Pager.commit(same, changes) {
@@ -983,6 +1092,15 @@ spec fn has_loaded_record(pages: Pages, catalog: Pages, id: Address) -> Bool {
     and slot_at(pages, location_of(catalog, id)) == slot_at(catalog, location_of(catalog, id))
 }
 
+// Each of these slots is in `after`, unless its page is damaged or isn't in the catalog.
+spec fn has_sound_pages(file: Pager, before: Pages, after: Pages, addresses: [Address]) -> Bool {
+  every catalog: Pages {
+    if is_readable_part(file, catalog) and is_part_of(before, catalog) {
+      every address in addresses { after.has(address.page) or not catalog.has(address.page) }
+    }
+  }
+}
+
 spec fn loads_no_damage(file: Pager, before: Pages, after: Pages) -> Bool {
   every number: u32 {
     if after.has(number) and not before.has(number) { is_new_or_sound(file, number) }
@@ -1011,6 +1129,7 @@ spec fn only_loads(before: Draft, after: Draft) -> Bool {
 spec fn is_start_of(pages: Pages, id: Address, kept: Kept, description: Description) -> Bool {
   kept.parts <= parts_of(pages, id).size
     and kept.bytes <= description.size
+    and (kept.parts == 0 or description_of(pages, id) is not none)
     and text_of(pages, parts_of(pages, id)[..kept.parts]) == description.bytes[..kept.bytes]
 }
 
@@ -1076,9 +1195,11 @@ spec fn carries_over(
   before: Pages,
   after: Pages,
 ) -> Bool {
-  has_loaded(loaded, before, id)
+  slot_at(loaded, id) == slot_at(before, id)
     and has_loaded(pages, after, id)
-    and harms_nothing_else(before, after, id)
+    and records.keeps_other_entries(before, after, id)
+    and (not records.changes_only(loaded, pages, id)
+      or (has_loaded(loaded, before, id) and harms_nothing_else(before, after, id)))
     and every content: Content {
       if records.outgrows_its_page(loaded, id, content) {
         records.outgrows_its_page(before, id, content)
@@ -1095,7 +1216,8 @@ proof fn holds_once_saved(
   after: Pages,
 ) {
   require saves_what_changed(changes, loaded, pages), leads_to(changes, before, after)
-  require records.changes_only(loaded, pages, id), records.has_same_pages(loaded, pages)
+  require touches_only(loaded, pages, id), has_same_pages(loaded, pages)
+  require records.is_whole_or_deleted(pages, id)
   require are_slotted(pages), is_part_of(loaded, before)
 
   claim carries_over(loaded, pages, id, before, after)

@@ -186,9 +186,14 @@ test "a pointer that doesn't lead to its record is reported" {
   overwrite(2, page_format.encode(broken))
 
   expect read("shop", cent) fails records.Error.broken_pointer(_)
-  expect update("shop", cent, "x".repeat(8175)) fails records.Error.broken_pointer(_)
+  expect append("shop", cent, "worn") fails records.Error.broken_pointer(_)
   expect list("shop")
     == Listing { entries: [Entry { id: dime, description: "dime" }], unreadable: [:entry(cent)] }
+
+  // The new record may take the very slot that the pointer led to.
+  update("shop", cent, "x".repeat(8175))
+  expect read("shop", cent) == "x".repeat(8175) and read("shop", dime) == "dime"
+  expect_linked(slots_on_disk())
 }
 
 test "a map that promises room that isn't there is reported, and is rebuilt" {
@@ -405,14 +410,15 @@ test "a record doesn't move if freeing its own parts makes room for it" {
   expect layout("shop")[2].slots == [:entry(:short("y".repeat(8175)))]
 }
 
-test "a description that has lost a part is left out of a listing, and isn't changed" {
+test "a description that has lost a part can only be replaced or deleted" {
   id = create_with_parts()
   overwrite_slots(each(u32(3), 4), [])
   expect read("shop", id) fails records.Error.broken_parts(_)
-  expect update("shop", id, "cent") fails records.Error.broken_parts(_)
   expect append("shop", id, "worn") fails records.Error.broken_parts(_)
-  expect delete("shop", id) fails records.Error.broken_parts(_)
   expect list("shop") == Listing { entries: [dime_entry], unreadable: [:long_entry(id)] }
+
+  expect_to_replace(id, if each(true, false) { "cent" } else { none }, Flips())
+  expect_linked(slots_on_disk())
 }
 
 // ## Damage
@@ -453,6 +459,24 @@ fn entries_of(model: Map<Address, Description>) -> List<Entry> {
   entries.sorted_by(entry => (entry.id.page, entry.id.slot))
 }
 
+// Tries each command on an entry that's on one of these damaged pages, and then puts the file back.
+fn try_damaged_entry(id: Address, text: Description, flips: Flips) {
+  expect read("shop", id) fails pager.Error.damaged_page(_)
+  expect append("shop", id, text) fails pager.Error.damaged_page(_)
+  if flips.has(id.page) {
+    expect update("shop", id, text) fails pager.Error.damaged_page(_)
+    expect delete("shop", id) fails pager.Error.damaged_page(_)
+    return
+  }
+
+  pages = io.read("shop/pages")
+  for replacement in [some(text), none] {
+    flip(flips)
+    expect_to_replace(id, replacement, flips)
+    io.save("shop/pages", pages)
+  }
+}
+
 test "damage stops only the work on its own entries, and is never written over" (seed: u32) {
   set_time_limit(120s)
   pager.create("shop")
@@ -485,9 +509,7 @@ test "damage stops only the work on its own entries, and is never written over" 
     } else {
       id = model.keys()[rng.below(model.size)]
       if is_on_damaged_page(before, flips, id) {
-        expect read("shop", id) fails pager.Error.damaged_page(_)
-        expect update("shop", id, description) fails pager.Error.damaged_page(_)
-        expect delete("shop", id) fails pager.Error.damaged_page(_)
+        try_damaged_entry(id, description, flips)
       } else if action == 4 {
         delete("shop", id)
         _ = model.swap_remove(id)
@@ -518,9 +540,7 @@ test "damage stops only the work on its own entries, and is never written over" 
   }
 }
 
-test "long descriptions keep clear of damaged pages, and those on one stay as they are" (
-  seed: u32,
-) {
+test "long descriptions keep clear of damaged pages" (seed: u32) {
   set_time_limit(120s)
   pager.create("shop")
   var rng = random.new(seed), model = Map<Address, Description>(), flips = Flips()
@@ -539,8 +559,7 @@ test "long descriptions keep clear of damaged pages, and those on one stay as th
     } else {
       id = model.keys()[rng.below(model.size)]
       if is_on_damaged_page(before, flips, id) {
-        expect update("shop", id, text) fails pager.Error.damaged_page(_)
-        expect append("shop", id, text) fails pager.Error.damaged_page(_)
+        try_damaged_entry(id, text, flips)
       } else if rng.below(2) == 0 {
         update("shop", id, text)
         model[id] = text
@@ -607,7 +626,7 @@ test "however an entry is damaged, it can be replaced or deleted, and no other i
   }
 }
 
-// Updates an entry while these pages are damaged, or deletes it if there's no text.
+// Damages these pages just while it updates an entry, or deletes it if there's no text.
 fn expect_to_replace(id: Address, text: Description?, flips: Flips) {
   before = slots_on_disk()
   flip(flips)

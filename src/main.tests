@@ -548,10 +548,14 @@ test "a listing names every damaged page" with scenarios {
 test "a broken pointer is damage, and not a missing entry" with scenarios {
   with_crowded_catalog(() => {
     forge_byte(3, 2, 0)  // The slot that 2:1 forwards to is now vacant.
-    for command in ["read 2:1", "update 2:1 dime", "append 2:1 worn", "delete 2:1"] {
+    for command in ["read 2:1", "append 2:1 worn"] {
       expect run_command("shop {command}")
         == failure(3, "the forwarding pointer of entry 2:1 is damaged")
     }
+
+    expect run_command(each("shop update 2:1 dime", "shop delete 2:1"))
+      == CommandResult { stderr: was_damaged("2:1") }
+    _ = shop("list")
   })
 }
 
@@ -798,12 +802,14 @@ fn with_long_entry(scene: fn()) {
   })
 }
 
-test "damage to any page of a long description stops all work on it" with scenarios {
+test "damage to any page of a long description stops the work that needs it" with scenarios {
   number = each(2..=5)
   with_long_entry(() => {
     damage_page(number)
     pages = read_file_bytes("shop/pages")
-    for command in ["read 2:0", "update 2:0 cent", "append 2:0 worn", "delete 2:0"] {
+    var commands: List<Text> = ["read 2:0", "append 2:0 worn"]
+    if number == 2 { commands.extend(["update 2:0 cent", "delete 2:0"]) }
+    for command in commands {
       expect run_command("shop {command}") == failure(3, "page {number} is damaged")
       expect read_file_bytes("shop/pages") == pages
     }
@@ -922,6 +928,24 @@ test "after a kill, a power cut or a disk error, a change to parts is whole or a
     check_all_or_nothing("shop {change.command}", input: "n".repeat(change.size), reads: [
       "shop list", "shop layout",
     ])
+  })
+}
+
+test "replacing or deleting a damaged entry is whole or absent, and spares the damaged page"
+    with scenarios {
+  set_time_limit(300s)
+  (command, id) = (each("update", "delete"), each("2:0", "2:1"))
+  with_long_entry(() => {
+    // Page 4 has a part of 2:0, and page 6 the moved record of 2:1.
+    _ = shop("update 2:1", input: "a".repeat(8175))
+    for number in [4, 6] { damage_page(number) }
+    expect run_command("shop read 2:1") == failure(3, "page 6 is damaged")
+    damaged_bytes = (page_bytes(4), page_bytes(6))
+    check_all_or_nothing("shop {command} {id}", input: "n".repeat(9000), reads: [
+      "shop list",
+      "shop read {id}",
+    ])
+    expect (page_bytes(4), page_bytes(6)) == damaged_bytes
   })
 }
 

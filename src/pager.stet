@@ -164,6 +164,7 @@ pub fn open_to_write(folder: Path) -> Pager {
   claim before io.File.lock(_, _, is_shared) { not is_shared }
   claim if succeeds { result.is_recovered() }
   claim if succeeds { io.File.read_exact never failed }
+  claim if fails Error.damaged_page(number) { number == 0 }
   claim if succeeds {
     last read_journal(_) returned found
       and (found is none or any Pager.roll_back(_, journal) returned _ { found == journal })
@@ -231,6 +232,7 @@ fn open(folder: Path, is_writer: Bool) -> Pager {
 
   // It has as many pages as its header counts, so none is left out or taken for a new one.
   claim if succeeds { has_counted_pages(result) }
+  claim if fails Error.damaged_page(number) { number == 0 }
 
   file = lock_pages(folder, is_writer)
   var pager = Pager { folder, file, journal: read_journal(folder), page_count: 1 }
@@ -286,6 +288,7 @@ fn Pager.read_header(self) -> u32 {
 // Fails if the header leaves out any page that's in use.
 pub fn Pager.check_all_counted(self) {
   claim if succeeds and @journal is none { is_spare_from(@page_count) }
+  claim if fails Error.damaged_page(number) { number == 0 }
   claim if succeeds or fails Error(_) { io.File.read_exact never failed }
 
   for number in @page_count..count_whole_pages(@file) {

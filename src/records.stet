@@ -93,6 +93,17 @@ pub spec fn keeps_other_entries(before: Pages, after: Pages, id: Address) -> Boo
   }
 }
 
+// Each slot that differs was vacant or the entry's own, and still is. This much holds even if the
+// entry was damaged, and so couldn't free all that it had.
+pub spec fn touches_only(before: Pages, after: Pages, id: Address) -> Bool {
+  opaque
+
+  every address: Address {
+    slot_at(after, address) == slot_at(before, address)
+      or (is_free_for(before, id, address) and is_free_for(after, id, address))
+  }
+}
+
 // Only the entry's own slots differ: those that it had, which are vacant if it has left them, and
 // those that it has now, which were vacant if they're new to it. Unlike `is_linked`, this asks
 // nothing of pointers to or from pages that aren't loaded, so it's what carries the rules above
@@ -100,8 +111,11 @@ pub spec fn keeps_other_entries(before: Pages, after: Pages, id: Address) -> Boo
 pub spec fn changes_only(before: Pages, after: Pages, id: Address) -> Bool {
   opaque
 
-  is_midway(before, after, id, parts_of(after, id))
-    and (description_of(after, id) is not none or slot_at(after, id) is :deleted)
+  is_midway(before, after, id, parts_of(after, id)) and is_whole_or_deleted(after, id)
+}
+
+pub spec fn is_whole_or_deleted(pages: Pages, id: Address) -> Bool {
+  description_of(pages, id) is not none or slot_at(pages, id) is :deleted
 }
 
 // The same, while the entry has these parts, though its record may not list them yet.
@@ -206,6 +220,8 @@ pub fn read(pages: Pages, id: Address) -> Description {
   claim fails == (description_of(pages, id) is none)
   claim if succeeds { description_of(pages, id) == result }
   claim if is_linked(pages) and is_home(slot_at(pages, id)) { succeeds }
+  claim (fails Error.no_such_entry(_)) != is_home(slot_at(pages, id))
+  claim if fails Error.broken_parts(_) { content_of(pages, id) is not none }
 
   match take read_content(pages, id) {
     :short(description) => description
@@ -265,7 +281,7 @@ pub fn ids_on_page(pages: Pages, number: u32) -> List<Address> {
   ids
 }
 
-fn is_home(slot: Slot) -> Bool { slot is :entry(_) | :forward(_) }
+pub fn is_home(slot: Slot) -> Bool { slot is :entry(_) | :forward(_) }
 
 // ## Changing
 
@@ -276,6 +292,7 @@ pub fn add(edit pages: Pages, number: u32, description: ShortDescription) -> Add
   claim slot_at(old pages, result) is :vacant
   claim description_of(pages, result) == description
   claim changes_only(old pages, pages, result) and has_same_pages(old pages, pages)
+  claim touches_only(old pages, pages, result)
   claim keeps_other_entries(old pages, pages, result)
   claim if is_linked(old pages) { is_linked(pages) }
 
@@ -325,19 +342,34 @@ pub fn update(edit pages: Pages, id: Address, content: Content, spare: u32?) {
   if location != id { replace(edit pages, location, :vacant) }
 }
 
+// If an entry's moved record is lost, this gives it an empty one at home, for the caller to
+// replace. The slot that its pointer led to is left alone, since it may be another entry's by now.
+pub fn drop_broken_pointer(edit pages: Pages, id: Address) {
+  claim succeeds == is_home(slot_at(old pages, id))
+  claim if fails or content_of(old pages, id) is not none { identical(pages, old pages) }
+  claim if succeeds { content_of(pages, id) is not none }
+  claim touches_only(old pages, pages, id) and has_same_pages(old pages, pages)
+
+  _ = read_content(pages, id) catch Error.broken_pointer(_) {
+    replace(edit pages, id, :entry(:short("")))
+  }
+}
+
 pub fn delete(edit pages: Pages, id: Address) {
-  claim fails == (description_of(old pages, id) is none)
+  claim succeeds == is_home(slot_at(old pages, id))
   claim if succeeds { slot_at(pages, id) is :deleted } else { identical(pages, old pages) }
   claim if succeeds {
-    changes_only(old pages, pages, id) and has_same_pages(old pages, pages)
+    touches_only(old pages, pages, id) and has_same_pages(old pages, pages)
   }
 
+  claim if description_of(old pages, id) is not none { changes_only(old pages, pages, id) }
   claim keeps_other_entries(old pages, pages, id)
   claim if is_linked(old pages) { is_linked(pages) }
 
-  _ = read(pages, id)
+  drop_broken_pointer(edit pages, id)
   free_parts(edit pages, id, kept: 0)
   location = location_of(pages, id)
+  prove location == id or slot_at(pages, location) is :moved(_, _)
   spec freed = pages
   replace(edit pages, id, :deleted)
   if location != id { replace(edit pages, location, :vacant) }
@@ -370,8 +402,13 @@ pub fn add_part(
     }
   }
 
+  claim every loaded: Pages {
+    if touches_only(loaded, old pages, id) { touches_only(loaded, pages, id) }
+  }
+
   claim if has_parts(old pages, id, old parts) {
-    text_of(pages, parts) == text_of(old pages, old parts) + text[..result]
+    has_parts(pages, id, parts)
+      and text_of(pages, parts) == text_of(old pages, old parts) + text[..result]
   }
 
   found = pages.get(number) else panic("a page with room is loaded")
@@ -392,10 +429,16 @@ pub fn add_part(
   size
 }
 
-// Frees all but the first `kept` of a sound entry's parts. Its record still lists them, so the
-// caller has to replace that.
+// Frees all but the first `kept` of an entry's parts. Its record still lists them, so the caller
+// has to replace that.
 pub fn free_parts(edit pages: Pages, id: Address, kept: Size) {
-  proved require description_of(pages, id) is not none, kept <= parts_of(pages, id).size
+  proved require content_of(pages, id) is not none, kept <= parts_of(pages, id).size
+  proved require kept == 0 or description_of(pages, id) is not none
+
+  claim has_parts(pages, id, parts_of(old pages, id)[..kept])
+  claim every loaded: Pages {
+    if touches_only(loaded, old pages, id) { touches_only(loaded, pages, id) }
+  }
 
   claim has_same_pages(old pages, pages) and keeps_record(old pages, pages, id)
   claim every loaded: Pages {
@@ -412,7 +455,10 @@ pub fn free_parts(edit pages: Pages, id: Address, kept: Size) {
     invariant has_same_pages(old pages, pages) and keeps_record(old pages, pages, id)
     invariant has_freed(old pages, pages, id, kept, position)
 
-    replace(edit pages, parts[position], :vacant)
+    // If the entry is damaged, the slot may be out of reach, or another entry's by now.
+    if slot_at(pages, parts[position]) is :part(part) and part.home == id {
+      replace(edit pages, parts[position], :vacant)
+    }
   }
 
   prove has_freed(old pages, pages, id, kept, parts.size)
@@ -502,38 +548,38 @@ pub proof fn holds_of_catalog(
   before: Pages,
   after: Pages,
 ) {
-  require changes_only(loaded, changed, id), has_same_pages(loaded, changed)
+  require touches_only(loaded, changed, id), has_same_pages(loaded, changed)
+  require is_whole_or_deleted(changed, id)
   require is_part_of(loaded, before), is_written_back(changed, before, after)
 
   claim slot_at(before, id) == slot_at(loaded, id) and slot_at(after, id) == slot_at(changed, id)
-  claim content_of(before, id) == content_of(loaded, id)
   claim content_of(after, id) == content_of(changed, id)
-  claim description_of(before, id) == description_of(loaded, id)
   claim description_of(after, id) == description_of(changed, id)
   claim every content: Content {
     if outgrows_its_page(loaded, id, content) { outgrows_its_page(before, id, content) }
   }
 
   claim keeps_other_entries(before, after, id)
-  claim if is_linked(before) { is_linked(after) }
+  claim if changes_only(loaded, changed, id) {
+    content_of(before, id) == content_of(loaded, id)
+      and description_of(before, id) == description_of(loaded, id)
+      and (not is_linked(before) or is_linked(after))
+  }
 
-  same_description(loaded, before, id)
   same_description(changed, after, id)
-  prove changes_only(before, after, id)
+  if changes_only(loaded, changed, id) {
+    same_description(loaded, before, id)
+    prove changes_only(before, after, id)
+  }
 
   keeps_the_rules(before, after, id)
 }
 
 proof fn keeps_the_rules(before: Pages, after: Pages, id: Address) {
-  require changes_only(before, after, id)
+  require touches_only(before, after, id)
 
   claim keeps_other_entries(before, after, id)
-  claim if is_linked(before) { is_linked(after) }
-
-  prove every address: Address {
-    slot_at(after, address) == slot_at(before, address)
-      or (is_free_for(before, id, address) and is_free_for(after, id, address))
-  }
+  claim if changes_only(before, after, id) and is_linked(before) { is_linked(after) }
 
   prove every other: Address {
     if other != id { content_of(after, other) == content_of(before, other) }
@@ -586,18 +632,16 @@ proof fn same_text(a: Pages, b: Pages, parts: [Address]) {
 // ## The steps of a change
 
 pub proof fn starts_unchanged(pages: Pages, id: Address) {
-  require description_of(pages, id) is not none
-
-  claim changes_only(pages, pages, id) and has_same_pages(pages, pages)
+  claim touches_only(pages, pages, id) and has_same_pages(pages, pages)
+  claim if description_of(pages, id) is not none { changes_only(pages, pages, id) }
 }
 
-// The entry's parts in `from..to` are now vacant, and nothing else differs.
+// The entry's own parts that are listed in `from..to` are now vacant, and nothing else differs.
 spec fn has_freed(before: Pages, after: Pages, id: Address, from: Int, to: Int) -> Bool {
   every address: Address {
     slot_at(after, address)
-      == if slot_at(before, address) is :part(part)
-          and from <= part.position < to
-          and parts_of(before, id).get(part.position) == address {
+      == if is_own_part(before, id, address)
+          and any i in from..to { parts_of(before, id).get(i) == address } {
             :vacant
           } else {
             slot_at(before, address)
@@ -620,9 +664,11 @@ pub proof fn survives_new_record(
   id: Address,
   parts: [Address],
 ) {
-  require is_midway(loaded, before, id, parts), changes_only_record(before, after, id)
+  require touches_only(loaded, before, id), has_parts(before, id, parts)
+  require changes_only_record(before, after, id)
 
-  claim is_midway(loaded, after, id, parts) and has_parts(after, id, parts)
+  claim touches_only(loaded, after, id) and has_parts(after, id, parts)
+  claim if is_midway(loaded, before, id, parts) { is_midway(loaded, after, id, parts) }
   claim text_of(after, parts) == text_of(before, parts)
 
   same_text(before, after, parts)
@@ -643,12 +689,15 @@ pub proof fn survives_loading(
   id: Address,
   parts: [Address],
 ) {
-  require is_midway(loaded, pages, id, parts), has_same_pages(loaded, pages)
+  require touches_only(loaded, pages, id), has_same_pages(loaded, pages)
+  require content_of(pages, id) is not none, has_parts(pages, id, parts)
   require adds_pages(loaded, more_loaded, more_loaded), adds_pages(pages, more_pages, more_loaded)
 
-  claim is_midway(more_loaded, more_pages, id, parts) and keeps_record(pages, more_pages, id)
+  claim touches_only(more_loaded, more_pages, id) and has_parts(more_pages, id, parts)
+  claim if is_midway(loaded, pages, id, parts) { is_midway(more_loaded, more_pages, id, parts) }
+  claim keeps_record(pages, more_pages, id)
   claim text_of(more_pages, parts) == text_of(pages, parts)
 
-  same_description(loaded, more_loaded, id)
+  if is_midway(loaded, pages, id, parts) { same_description(loaded, more_loaded, id) }
   same_text(pages, more_pages, parts)
 }

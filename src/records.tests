@@ -95,12 +95,14 @@ test "deleting a moved entry frees its record too" {
   expect slot_at(pages, coin) == :deleted and pages.get(2) == Page.empty()
 }
 
-test "a pointer to another coin's record is reported" {
+test "a pointer to another coin's record is reported, and deleting it spares that record" {
   var pages = crowded_pages()
   update(edit pages, coin, :short(text_of_size(200)), 2)
   replace(edit pages, neighbor, :forward(at(2, 0)))
   expect read(pages, neighbor) fails :broken_pointer(_)
-  expect delete(edit pages, neighbor) fails :broken_pointer(_)
+
+  delete(edit pages, neighbor)
+  expect slot_at(pages, neighbor) == :deleted and read(pages, coin) == text_of_size(200)
 }
 
 // ## Long descriptions
