@@ -674,6 +674,31 @@ fn interrupt(command: Str) {
   panic("the command never left a journal")
 }
 
+test "a damaged journal doesn't hide the entries from a listing" with scenarios {
+  with_catalog(() => {
+    (a, b) = ("a".repeat(8100), "b".repeat(8000))
+    expect shop("add {a}") + shop("add dime") + shop("add {b}") == "2:0\n2:1\n3:0\n"
+    interrupt("update 2:1 {"n".repeat(500)}")
+    var journal = read_file_bytes("shop/journal") else panic("the update left one")
+    journal[100] ^= 1
+    write_file("shop/journal", journal)
+    stopped = failure(3, "the journal is damaged")
+    expect_every_command_to_give(stopped, listed: "2:0\t{a}\n2:1\tdime\n3:0\t{b}\n")
+
+    // The update may have torn a page, too.
+    damage_page(2)
+    expect run_command("shop list") == CommandResult {
+      exit_code: 3,
+      stdout: "3:0\t{b}\n",
+      stderr: "coins: page 2 is damaged, so any entries on it are left out\n"
+        + "coins: the listing is incomplete\n"
+        + stopped.stderr,
+    }
+
+    expect outcomes_of_failed_calls("shop list").all(outcome => outcome.exit_code == 4)
+  })
+}
+
 test "a leftover journal isn't rolled back into a backup that's copied in" with scenarios {
   with_crowded_catalog(() => {
     backup = read_file_bytes("shop/pages") else panic("the catalog exists")
