@@ -745,6 +745,59 @@ test "pages that can't be read hide no entry that's wholly on other pages" (
   }
 }
 
+// Every entry that's whole in the file's sound pages, whatever its header and journal say.
+fn entries_as_they_stand() -> List<Entry> {
+  var pages = Pages(), entries = List<Entry>()
+  for number in 2..Fs.files["shop/pages"].size / 8192 {
+    sealed = Fs.files["shop/pages"][8192 * number..][..8192]
+    if crc.crc32c(0, concat([u32(number).le_bytes(), sealed[..8188]])) == sealed.load_le32(8188) {
+      pages[u32(number)] = page_format.decode(sealed[..8188]) else panic("it was written whole")
+    }
+  }
+
+  for id in pages.keys().flat_map(number => records.ids_on_page(pages, number)) {
+    entries.push(Entry { id, description: records.read(pages, id) catch _ { continue } })
+  }
+
+  entries
+}
+
+test "wherever a change is killed, damage to its journal hides no entry that's whole" (seed: u32) {
+  set_time_limit(120s)
+  var rng = random.new(seed)
+  before = create_at_random(edit rng, has_long_ones: true)
+  changed = Entry {
+    id: before[rng.below(before.size)].id,
+    description: description_of_any_size(edit rng, 99),
+  }
+
+  _ = pager.open_to_write("shop")
+  pages = io.read("shop/pages")
+  for changes_before_kill in 0..100 {
+    with Fs, Disk, FileInfo, FileControl = FakeDisk.new() {
+      Fs.files["shop/pages"] = pages
+      Disk.snapshot_at = changes_before_kill
+      update("shop", changed.id, changed.description)
+      if not Disk.has_snapshot() { return }
+
+      with Fs, Disk, FileInfo, FileControl = Disk.at_snapshot() {
+        if io.exists("shop/journal") {
+          var journal = io.read("shop/journal")
+          journal[rng.below(journal.size)] ^= 1
+          io.save("shop/journal", journal)
+
+          listing = list("shop")
+          expect listing.entries == entries_as_they_stand() and not listing.has_damaged_header
+          expect listing.entries.all(entry => before.has(entry) or entry == changed)
+          expect before.all(entry => listing.entries.has(entry) or entry.id == changed.id)
+        }
+      }
+    }
+  }
+
+  panic("the update made more changes than were tried")
+}
+
 test "no header from earlier in a catalog's life loses an entry or an identifier" (seed: u32) {
   set_time_limit(120s)
   pager.create("shop")
