@@ -26,7 +26,8 @@
    to another coin.
 10. A command that's killed at any moment while it works around damage leaves every readable entry
     with its complete old description or its complete new one, and the next command can go on.
-11. No page that's damaged or can't be read hides from `list` an entry that can be read whole.
+11. No page that's damaged or can't be read, and no damaged journal, hides from `list` an entry that
+    can be read whole.
 12. An `append` that reports success adds its note exactly once, whole, after all the text that was
     there, however many commands run at once.
 13. Every entry reads and lists after a `shrink` just as it did before.
@@ -66,6 +67,8 @@
 - A rebuilt map is saved with the change that needed it, so a refused change leaves it damaged. A
   map that promises room that isn't there is rebuilt too. `read`, `list` and `layout` don't look at
   the maps, so they don't report them.
+- With a damaged journal, `list` takes every whole page as it stands, even past the header's count.
+  So the interrupted command's entry may be shown as it was, or as it was to be, or be left out.
 - A stray journal isn't noticed if the header is damaged or can't be read, if it's from before there
   were stamps, or if neither copy has a stamp yet and both have the same number of pages.
 - A failed read of the disk isn't damage. `list` names a page that it can't read, even one past the

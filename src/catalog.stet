@@ -26,6 +26,7 @@ pub data Listing {
   entries: List<Entry> = [],
   unreadable: List<Unreadable> = [],
   has_damaged_header: Bool = false,
+  has_damaged_journal: Bool = false,
 
   // The items that were lost to a failed read, and not to damage. It also has any other page that
   // couldn't be read, such as the header.
@@ -504,7 +505,10 @@ pub fn list(folder: Path) -> Listing {
   }
 
   claim if succeeds {
-    any pager.open_to_list(_) returned file { result.has_damaged_header == file.has_damaged_header }
+    any pager.open_to_list(_) returned file {
+      result.has_damaged_header == file.has_damaged_header
+        and result.has_damaged_journal == file.has_damaged_journal
+    }
   }
 
   // Once the catalog is open, nothing stops it.
@@ -514,7 +518,11 @@ pub fn list(folder: Path) -> Listing {
   claim if succeeds and result.failed_reads.is_empty() { io.File.read_exact never failed }
 
   file = pager.open_to_list(folder)
-  var listing = Listing { has_damaged_header: file.has_damaged_header }
+  var listing = Listing {
+    has_damaged_header: file.has_damaged_header,
+    has_damaged_journal: file.has_damaged_journal,
+  }
+
   for failed in file.failed_reads { listing.failed_reads[:page(failed.page)] = failed }
   for number in 0..file.page_count {
     // Each page's entries come after all those before it, so they stay in order.

@@ -124,6 +124,7 @@ spec fn is_faultless(listing: catalog.Listing) -> Bool {
   listing.unreadable.is_empty()
     and listing.failed_reads.is_empty()
     and not listing.has_damaged_header
+    and not listing.has_damaged_journal
 }
 
 fn print_listing(listing: catalog.Listing) {
@@ -146,8 +147,12 @@ fn print_listing(listing: catalog.Listing) {
     Log.line("coins: the listing is incomplete")
   }
 
+  if listing.has_damaged_journal { Log.line("coins: {pager.Error.damaged_journal}") }
+
   if not listing.failed_reads.is_empty() { fail FaultyListing { exit_code: io_failed } }
-  if listing.has_damaged_header or not listing.unreadable.is_empty() {
+  if listing.has_damaged_header
+      or listing.has_damaged_journal
+      or not listing.unreadable.is_empty() {
     fail FaultyListing { exit_code: damaged }
   }
 }

@@ -277,20 +277,21 @@ fn forge_byte(number: u32, at: Size, byte: u8) {
 }
 
 // Every command that opens the catalog has to fail like this, and leave its files alone. `list` has
-// to print `listed` first.
-fn expect_every_command_to_give(expected: CommandResult, listed: Str = "") {
+// to print `listed` first, and `named` on standard error.
+fn expect_every_command_to_give(expected: CommandResult, listed: Str = "", named: Str = "") {
   files = (read_file_bytes("shop/pages"), read_file_bytes("shop/journal"))
   for command in [
     "add dime", "read 2:0", "update 2:0 dime", "append 2:0 worn", "delete 2:0", "shrink", "list",
     "layout",
   ] {
     stdout = if command == "list" { listed } else { "" }
-    expect run_command("shop {command}") == CommandResult { ..expected, stdout }
+    stderr = if command == "list" { named + expected.stderr } else { expected.stderr }
+    expect run_command("shop {command}") == CommandResult { ..expected, stdout, stderr }
     expect (read_file_bytes("shop/pages"), read_file_bytes("shop/journal")) == files
   }
 }
 
-test "a damaged journal stops every command" with scenarios {
+test "a damaged journal stops every command but list" with scenarios {
   journal = each(
     "",                      // no checksum
     "not a journal",         // a wrong one
@@ -299,7 +300,7 @@ test "a damaged journal stops every command" with scenarios {
   with_catalog(() => {
     expect shop("add cent") == "2:0\n"
     write_file("shop/journal", journal)
-    expect_every_command_to_give(failure(3, "the journal is damaged"))
+    expect_every_command_to_give(failure(3, "the journal is damaged"), listed: "2:0\tcent\n")
   })
 }
 
@@ -460,10 +461,12 @@ test "an old header that leaves out an entry's page is damaged" with scenarios {
   })
 }
 
-test "a damaged journal stops a listing even if the header is damaged too" with scenarios {
+test "a listing goes on even if the journal and the header are both damaged" with scenarios {
   with_damaged_pages([0], () => {
+    listing = run_command("shop list")
     write_file("shop/journal", "not a journal")
-    expect_every_command_to_give(failure(3, "the journal is damaged"))
+    stopped = failure(3, "the journal is damaged")
+    expect_every_command_to_give(stopped, listed: listing.stdout, named: listing.stderr)
   })
 }
 

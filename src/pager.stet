@@ -82,6 +82,7 @@ pub type Pager {
 
   // What `open_to_list` went on past.
   pub readonly has_damaged_header: Bool = false,
+  pub readonly has_damaged_journal: Bool = false,
   pub readonly failed_reads: List<FailedRead> = [],
 } where page_count > 0
 
@@ -99,13 +100,24 @@ pub fn create(folder: Path) {
 // It doesn't look past the header's count, so the caller has to check the pages that matter to it.
 pub fn open_to_read(folder: Path) -> Pager { open(folder, is_writer: false) }
 
-// Opens it to read even if its header is damaged, or a page can't be read. The list of failures has
-// no FailedRead, since none may stop it.
+// Opens it to read even if its header or its journal is damaged, or a page can't be read. The list
+// of failures has no FailedRead, since none may stop it.
 pub fn open_to_list(folder: Path) -> Pager fails Error | io.Error {
   claim before io.read(_, _) { io.File.lock returned _ }
-  claim before io.File.read_exact(_, _, _) { read_journal returned _ }
-  claim if succeeds {
+  claim before io.File.read_exact(_, _, _) {
+    read_journal returned _ or read_journal failed Error.damaged_journal
+  }
+
+  claim never fails Error.damaged_journal
+  claim if succeeds and not result.has_damaged_journal {
     last read_journal(_) returned found and result.journal == found
+  }
+
+  claim if succeeds and result.has_damaged_journal {
+    read_journal failed Error.damaged_journal
+      and result.journal is none
+      and last io.File.size returned size
+      and result.page_count >= size / page_size
   }
 
   claim if succeeds and result.journal is some(journal) {
@@ -118,7 +130,7 @@ pub fn open_to_list(folder: Path) -> Pager fails Error | io.Error {
       and (Pager.read_header failed Error.damaged_page(_) or Pager.check_counted failed Error(_))
   }
 
-  claim if succeeds and not result.has_damaged_header {
+  claim if succeeds and not result.has_damaged_header and not result.has_damaged_journal {
     has_counted_pages(result) or (Pager.read_header failed FailedRead(_) and has_every_page(result))
   }
 
@@ -130,7 +142,12 @@ pub fn open_to_list(folder: Path) -> Pager fails Error | io.Error {
 
   file = lock_pages(folder, is_writer: false)
   whole_pages = count_whole_pages(file)
-  var pager = Pager { folder, file, journal: read_journal(folder), page_count: whole_pages }
+  var pager = Pager { folder, file, journal: none, page_count: whole_pages }
+  pager.journal = read_journal(folder) catch Error.damaged_journal {
+    pager.has_damaged_journal = true
+    none
+  }
+
   pager.check_journal() catch FailedRead(failed) { pager.failed_reads.push(failed) }
   pager.page_count = pager.read_header() catch failure {
     match failure {
@@ -140,6 +157,12 @@ pub fn open_to_list(folder: Path) -> Pager fails Error | io.Error {
     }
 
     whole_pages
+  }
+
+  // The interrupted commit may have moved a record to a page that the header doesn't count yet.
+  if pager.has_damaged_journal {
+    pager.page_count = max(pager.page_count, whole_pages)
+    return pager
   }
 
   for number in pager.page_count..whole_pages {
@@ -185,7 +208,10 @@ pub fn open_to_write(folder: Path) -> Pager {
 
 // No interrupted commit is waiting to be undone, and the header says which pages are new.
 pub spec fn Pager.is_recovered(self) -> Bool {
-  @journal is none and not @has_damaged_header and @failed_reads.is_empty()
+  @journal is none
+    and not @has_damaged_journal
+    and not @has_damaged_header
+    and @failed_reads.is_empty()
 }
 
 spec fn has_counted_pages(pager: Pager) -> Bool {
