@@ -247,10 +247,10 @@ pub fn add(folder: Path, description: Description) -> Address {
   number = load_page_with_room(file, edit draft, Slot.entry(:short(first)).record_size())
   prove draft.pages == draft.loaded
   id = records.add(edit draft.pages, number, first)
+  prove records.changes_only(draft.loaded, draft.pages, id)
   if first.size < description.size { write_description(file, edit draft, id, description) }
 
   prove loads_soundly(file, Pages(), draft.loaded)
-  prove records.changes_only(draft.loaded, draft.pages, id)
   prove slot_at(draft.loaded, id) is :vacant and description_of(draft.pages, id) == description
   commit(file, draft, proof_only(id))
   id
