@@ -1,11 +1,9 @@
 # Notes
 
 ## Open questions
-- **May `shrink` keep a page that holds only deleted entries' identifiers?** The ticket calls it
-  unused. But its slots are the only record that those identifiers were given out, so once the file
-  grew again, a sold coin's envelope would find another coin. That breaks rule 1, so the page stays,
-  and so do all before it. To cut it too, the identifiers would need a new home outside the pages,
-  which is a change of format that earlier versions of the program would have to refuse.
+- **Should `list` go on past a journal that the disk can't read?** It goes on past a damaged journal
+  and an unreadable page, but here it prints nothing and exits with 4. The journal may be sound, and
+  without it `list` could show a change that the next command undoes.
 
 ## Rules that must always hold
 1. The identifier on an envelope finds that coin's latest description until the entry is deleted,

@@ -44,7 +44,8 @@ Build it with `stet build -o tmp/coins`, and put that on your PATH.
 `shop` is the catalog's folder. `add` and `update` take the description as an argument (after `--`
 if it starts with a dash). If that's left out, or is just `-`, they read it from standard input,
 which is also the way to store a lone dash. It's UTF-8 text of up to 1,000,000 bytes, and a longer
-one is refused. Commands can run at the same time, and wait for each other.
+one is refused. `add` allows an empty description, but `update` refuses one, so that an unset variable
+can't erase a history. Commands can run at the same time, and wait for each other.
 
 `append` adds a newline and a note to the end of a description, or just the note if the description
 is empty. The note is given as a description is, but can't be empty. It's one change, so if several
@@ -54,7 +55,7 @@ A description of more than 8,175 bytes is kept in parts. `layout` shows each wit
 entry's identifier and its size. A part's place, such as `4:0` above, isn't an identifier.
 
 `shrink` cuts the unused pages off the end of the file, and prints how many bytes that was, or `0`.
-The file grows again when it needs room. It helps after long descriptions have been deleted or
+The file grows again when it needs room. It can help after long descriptions have been deleted or
 shortened, say before a backup. Nothing is moved, so it gives back only what comes after the last
 page in use. **A page with a deleted entry's identifier counts as in use,** so that no other coin
 ever gets that identifier. Deleting short entries therefore seldom lets it cut anything. `layout`
@@ -94,16 +95,43 @@ A command that meets a damaged page names it on standard error, and goes on if i
 
 | Damaged page | What still works |
 |-|-|
-| A page of entries | All but `layout`, and `read`, `update`, `append` and `delete` of an entry whose slot, record or part is on it. `list` prints the other entries and exits with 3. New parts and new or moving records pass over the page, and it's never written over. `shrink` cuts only the unused pages after it, and exits with 0 |
+| A page of entries | All but `layout`, any command on an identifier that's on it, and `read` and `append` of an entry whose record or part is on it. `list` prints the other entries and exits with 3. New parts and new or moving records pass over the page, and it's never written over. `shrink` cuts only the unused pages after it, and exits with 0 |
 | A map of free space | Everything. The next change that needs the map rebuilds it |
 | The header | Only `list`, which prints what it can from every whole page in the file, and exits with 3 |
+| An old header, which leaves out a sound page that's in use | `list`, in the same way, and `read` of an entry that's wholly on pages that the header counts |
+| The journal | Only `list`, which prints what's whole in the pages as they stand, and exits with 3 |
 
-There's no command for repairs. To get back a page of entries or the header, restore a backup. A
-damaged or stray journal stops every command.
+`update` and `delete` work on an entry whose moved record or parts are damaged, so if you have the
+text, you can put it back under the same identifier. They free its sound parts if its index can be
+read. Otherwise that room stays lost.
 
-A page that's sound but out of date, as when a disk drops a write or a needed journal is deleted,
-isn't detected, and its old descriptions are shown. But a long description whose parts don't match
-its index is reported as damaged.
+If the disk can't read a page, even the header, `list` names it, goes on as it does past a damaged
+one, and exits with 4. Any other command stops with 4.
+
+There's no command to repair a page. To get back a page of entries or the header, restore a backup.
+A stray journal stops every command, and so does one that can't be read.
+
+## Limits
+
+REVIEWS.md has examples of most of these.
+
+- **A page of entries that's sound but out of date,** as when a disk drops a write or a needed
+  journal is deleted, isn't detected. Its old descriptions are shown, and its newer entries are lost
+  and their identifiers given out again. But a long description whose parts don't match its index is
+  reported as damaged. An old header isn't detected if every page that it leaves out is damaged too.
+- **`shrink` may give back little.** A deleted identifier near the end of the file keeps every page
+  before it. So does a moved record there, which stays put even when it's shortened.
+- **A restore gives identifiers out again,** if they were first given after the backup was made.
+- **A pipeline that fails partway** still replaces a description with whatever text it printed.
+- **Replacing the catalog under a running command** can lose that command's change, and a backup made
+  by hard links (`cp -al`) changes along with the catalog.
+- **A stray journal is trusted if the header is damaged too,** so the other copy's descriptions may be
+  shown. `list` also trusts it if the header can't be read.
+- **Readers that keep overlapping** can keep a writer waiting for as long as they do.
+- **In a folder that you may write but not list,** changes aren't safe from a power cut, `shrink`
+  can't cut, and after a kill every change exits with 4 until the folder is made readable. In a
+  sticky folder, another user's leftover journal also stops changes.
+- **A full disk stops `delete` and `shrink`** with 4, since each needs a journal first.
 
 ## What's proved
 
@@ -120,13 +148,15 @@ They stop short of three things, which are only tested:
   `append`, it finds the old text, a newline and the note, or just the note if there was no text.
 - A `delete` marks its identifier as deleted. An `add` never takes one that's in use or deleted.
 - A change is saved in one step, and reports success only if that step succeeded.
-- No change alters or moves another entry, even one on a damaged page.
-- An `update`, an `append` or a `delete` goes ahead only if the old description was there, whole.
+- No change alters or moves another entry, even if either of them is damaged.
+- An `append` goes ahead only if the old description was there, whole. An `update` or a `delete` goes
+  ahead only if there's such an entry, and isn't refused for damage to its moved record or its parts.
 - A change writes a page of entries only if that page is new, or it has read it and found it sound.
-- A record moves only if it wouldn't fit in its compacted page. Counting a page's bytes is only
-  tested, and so is counting the entry's own old parts there as free room.
+- Unless it was lost, a record moves only if it wouldn't fit in its compacted page. Counting a page's
+  bytes is only tested, and so is counting the entry's own old parts there as free room.
 - No change leaves a chain of pointers, a pointer or an index that leads nowhere, or a moved record
-  or a part that belongs to no entry, unless the catalog had such a fault already.
+  or a part that belongs to no entry, unless the catalog had such a fault already, or the entry that
+  it replaces or deletes was damaged.
 
 **Reading and listing** (src/catalog.stet):
 - A `read` returns the identifier's whole description. It never says that there's no such entry, or
@@ -134,16 +164,18 @@ They stop short of three things, which are only tested:
 - It looks at no pages but the header, the entry's own, the one that it has moved to, and one for
   each part.
 - `list` finds every entry that can be read, once, in order and under its own identifier, and nothing
-  else. It also finds just which pages of entries are damaged, and which entries have lost a record
-  or a part. Printing what it finds is partly proved, under "The command line".
-- Once `list` has opened the catalog, no damage stops it. That it can open one with a damaged header
-  is only tested.
-- Neither `list`, nor a change, nor `shrink` takes a failed read of the disk for damage and goes on.
+  else. It also finds just which pages of entries are damaged or unreadable, and which entries have
+  lost a record or a part. That supposes that a page reads the same way each time, so a read that
+  fails just once is only tested. Printing what it finds is partly proved, under "The command line".
+- Once `list` has opened the catalog, nothing stops it. Neither a failed read of a page nor a damaged
+  journal keeps it from opening one. That a damaged header doesn't is only tested.
+- Neither a change nor `shrink` goes on past a failed read of the disk, and `list` doesn't succeed
+  after one.
 
 **Shrinking** (src/catalog.stet, src/pager.stet, src/main.stet):
 - After a `shrink`, every identifier finds what it did before, and a deleted one stays deleted.
 - Each page of entries that it drops was read, and found sound and empty. That covers the pages that
-  the header counts. **Anything after those is cut off unread.**
+  the header counts. For any after those, see "The steps of recovery".
 - It leaves no unused page at the end: the last is the header, or a page of entries that's in use or
   damaged.
 - Once any interrupted command is undone, it writes only a header with the new number of pages, and
@@ -161,7 +193,10 @@ They stop short of three things, which are only tested:
   removes the journal or changes anything else.
 - Any other page that's read comes from its own place in the file, and has a matching checksum.
 - The catalog has as many pages as its header counts. If the header is damaged, it has every whole
-  page in the file, and no change is saved.
+  page in the file, and no change is saved. `list` also looks at every whole page if the header can't
+  be read or the journal is damaged.
+- Before a change or a `shrink`, each page of entries past the header's count has been read, and none
+  is sound with something in a slot, unless they've all been cut off to undo an interrupted command.
 - A page of entries decodes to what was encoded, and no bytes make the decoder panic.
 
 **The command line** (src/main.stet, src/report.stet). These rules start from a command that has been
@@ -169,14 +204,14 @@ parsed. That the words you type run the right command, with the right identifier
 tested.
 - `update`, `append` and `delete` act only on the identifier that they're given, and `add` and
   `append` add at most once. `read`, `list` and `layout` never open the catalog to write.
-- A description or a note reaches the catalog as it was given, and an empty note never does. If the
-  argument is left out or is `-`, it's standard input, less one final newline.
+- A description or a note reaches the catalog as it was given, and is never empty for an `update` or
+  an `append`. If the argument is left out or is `-`, it's standard input, less one final newline.
 - `read` prints the description and a newline, `add` prints the new identifier, and `shrink` prints
   the number of bytes that it cut.
 - `list` prints one line for each entry, which starts with its identifier and a tab, and has no other
   ASCII control character. **That the rest of the line is the description is only tested,** and so is
-  naming the damage on standard error. It succeeds only if nothing was left out and the header is
-  sound.
+  naming the damage on standard error. It succeeds only if nothing was left out, no read failed, and
+  neither the header nor the journal is damaged.
 
 Throughout, the program's own code has no overflow or index out of range. It can panic only at a
 `panic` that's written out.
@@ -190,6 +225,12 @@ Throughout, the program's own code has no overflow or index out of range. It can
 - That a change goes on past damage, names it, and rebuilds a map rightly. Bits are flipped in
   random histories, and changes that work around damage get kills and power cuts too. Damage to each
   page of a random catalog, the header included, is tried against `list`.
+- That a damaged entry's sound parts are freed, and where a lost record's replacement goes. Entries
+  are replaced and deleted in random catalogs that have both damaged and out-of-date pages.
+- That `read` and `layout` report an old header, and that a killed command's leftovers aren't taken
+  for one. Earlier headers are put back throughout random histories.
+- That `list` names each unreadable page, and doesn't call it damaged. And that with a damaged
+  journal it shows only old descriptions or the new one, wherever a random update was killed.
 - That a journal is told from another copy's, and has the permissions of `pages`. Backups are copied
   in at random points of random histories.
 - That a command that has waited notices if the catalog was replaced meanwhile.
