@@ -648,13 +648,14 @@ fn expect_to_replace(id: Address, text: Description?, flips: Flips) {
     if slot is not :vacant and not belongs_to(id, address, slot) { expect after[address] == slot }
   }
 
-  // It leaves nothing behind that it could have found.
+  // It leaves behind neither its record nor any sound part that its index led to.
   place = place_of(before, id)
   has_record =
     before.get(place) is some(record) and record is not :part(_) and belongs_to(id, place, record)
   if not has_record or flips.has(place.page) { return }
   for address in addresses_of(before, id) {
     if after.get(address) is some(slot) and belongs_to(id, address, slot) {
+      if slot is :moved(_, _) and address != place { continue }  // A stray on an out-of-date page.
       expect flips.has(address.page) or addresses_of(after, id).has(address)
     }
   }
