@@ -98,7 +98,14 @@ pub fn create(folder: Path) {
 }
 
 // It doesn't look past the header's count, so the caller has to check the pages that matter to it.
-pub fn open_to_read(folder: Path) -> Pager { open(folder, is_writer: false) }
+pub fn open_to_read(folder: Path) -> Pager {
+  claim if succeeds { not result.has_damaged_header }
+  claim if succeeds {
+    not result.has_damaged_journal and io.File.read_exact never failed
+  }
+
+  open(folder, is_writer: false)
+}
 
 // Opens it to read even if its header or its journal is damaged, or a page can't be read. The list
 // of failures has no FailedRead, since none may stop it.
