@@ -787,7 +787,6 @@ fn write_description(
   }
 
   spec parts = if content is :long(index) { index.parts } else { [] }
-  prove if was_whole { is_midway(draft.loaded, draft.pages, id, parts) }
   prove touches_only(draft.loaded, draft.pages, id)
     and has_parts(draft.pages, id, parts)
     and keeps_record(old draft.pages, draft.pages, id)
@@ -801,7 +800,6 @@ fn write_description(
   spec ready = draft.pages
   records.update(edit draft.pages, id, content, spare)
   proof records.survives_new_record(draft.loaded, ready, draft.pages, id, parts)
-  prove parts_of(draft.pages, id) == parts
   prove description_of(draft.pages, id) == description
 }
 
@@ -855,8 +853,12 @@ fn add_parts(file: Pager, edit draft: Draft, id: Address, edit parts: List<Addre
     // Each new part takes a vacant slot, so no other entry is touched.
     invariant touches_only(draft.loaded, draft.pages, id)
       and has_same_pages(draft.loaded, draft.pages)
+
+    // If the entry was whole, nothing of it is left stray.
     invariant if was_whole { is_midway(draft.loaded, draft.pages, id, parts) }
     invariant keeps_record(old draft.pages, draft.pages, id) and has_parts(draft.pages, id, parts)
+
+    // The new parts hold the text that has been stored so far.
     invariant 0 <= stored <= text.size
       and text_of(draft.pages, parts) == text_of(old draft.pages, old parts) + text[..stored]
 

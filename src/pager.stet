@@ -173,6 +173,7 @@ pub fn open_to_list(folder: Path) -> Pager fails Error | io.Error {
   }
 
   for number in pager.page_count..whole_pages {
+    // Every failed read is noted.
     invariant if pager.failed_reads.is_empty() { io.File.read_exact never failed }
     invariant every done: u32 {
       if pager.is_recovered() and pager.page_count <= done < number { is_spare(done) }
