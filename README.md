@@ -109,11 +109,10 @@ If the disk can't read a page, even the header, `list` names it, goes on as it d
 one, and exits with 4. Any other command stops with 4.
 
 There's no command to repair a page. To get back a page of entries or the header, restore a backup.
-A stray journal stops every command, and so does one that can't be read.
+A stray journal stops every command. So does a journal that can't be read, since it may be sound:
+even `list` prints nothing, and exits with 4.
 
 ## Limits
-
-REVIEWS.md has examples of most of these.
 
 - **A page of entries that's sound but out of date,** as when a disk drops a write or a needed
   journal is deleted, isn't detected. Its old descriptions are shown, and its newer entries are lost
@@ -132,6 +131,8 @@ REVIEWS.md has examples of most of these.
   can't cut, and after a kill every change exits with 4 until the folder is made readable. In a
   sticky folder, another user's leftover journal also stops changes.
 - **A full disk stops `delete` and `shrink`** with 4, since each needs a journal first.
+- **A change that names very many damaged pages** into a pipe that nobody reads holds up other
+  commands, since it keeps the catalog locked while it waits to print.
 
 ## What's proved
 
