@@ -42,6 +42,28 @@ test "entries are added, read, updated, deleted and listed" with scenarios {
   })
 }
 
+test "a note moves an entry, which is still found only by its own identifier" with scenarios {
+  with_catalog(() => {
+    var history = "1804 dollar"
+    for sale in 1..1000 { history.add("; sale {sale}, lot {7 * sale}") }
+    note = "VF-30\tfull bands, in tray A\\7; sold for €1,250, ex Hale, lot 18"
+
+    expect shop("add", input: "{history.first_bytes(8099)}.\n") == "2:0\n"
+    expect shop("add '1916-D dime'") == "2:1\n"
+    expect shop("append 2:1 '{note}'") == ""
+    expect run_command("shop delete 3:0") == failure(1, "there's no entry 3:0")
+    expect shop("layout") == """
+      page 2: 70 bytes free
+        2:0 entry, 8,100 bytes
+        2:1 forwards to 3:0
+      page 3: 8,098 bytes free
+        3:0 moved from 2:1, 77 bytes
+
+      """
+    expect shop("read 2:1") == "1916-D dime\n{note}\n"
+  })
+}
+
 test "standard input loses one final newline, and nothing else" with scenarios {
   (input, description) = each(
     ("cent", "cent"),
@@ -301,6 +323,13 @@ test "a damaged journal stops every command but list" with scenarios {
     expect shop("add cent") == "2:0\n"
     write_file("shop/journal", journal)
     expect_every_command_to_give(failure(3, "the journal is damaged"), listed: "2:0\tcent\n")
+  })
+}
+
+test "a file that's too short to have a header is damaged" with scenarios {
+  with_catalog(() => {
+    write_file("shop/pages", "not a catalog\n")
+    expect_every_command_to_give(failure(3, "page 0 is damaged"))
   })
 }
 
@@ -620,6 +649,21 @@ test "a listing goes on past a page that can't be read, and exits with 4" with s
   })
 }
 
+// A listing reads the pages that an old header leaves out twice, the first time to find that out.
+test "a page whose first read fails is named once, though the next finds damage" with scenarios {
+  with_catalog(() => {
+    (header, text) = (page_bytes(0), "x".repeat(8000))
+    expect shop("add {text}") + shop("add {text}") == "2:0\n3:0\n"
+    put_back_page(0, header)
+    damage_page(3)
+    expect outcomes_of_failed_calls("shop list").has(CommandResult {
+      exit_code: 4,
+      stdout: "2:0\t{text}\n",
+      stderr: "coins: {unread(3)}coins: page 0 is damaged\n",
+    })
+  })
+}
+
 test "a listing names an entry whose moved record can't be read, and its page" with scenarios {
   with_crowded_catalog(() => {
     expect outcomes_of_failed_calls("shop list").has(CommandResult {
@@ -699,6 +743,14 @@ test "a damaged journal doesn't hide the entries from a listing" with scenarios 
     }
 
     expect outcomes_of_failed_calls("shop list").all(outcome => outcome.exit_code == 4)
+  })
+}
+
+test "not even a listing uses a journal beside a file that has lost its header" with scenarios {
+  with_crowded_catalog(() => {
+    interrupt("update 2:0 penny")
+    write_file("shop/pages", page_bytes(0)[..100])
+    expect_every_command_to_give(failure(3, "page 0 is damaged"))
   })
 }
 
