@@ -3,12 +3,13 @@
 
 import crc
 import io
+import ./faults { FailedRead, Fault, Faults, Item, has_failed_read }
 import ./page {
   Address, Content, Description, Index, Page, PartAddresses, ShortDescription, Slot, TooLong,
   part_header_size,
 }
 import ./page_format
-import ./pager { Bodies, FailedRead, Pager }
+import ./pager { Bodies, Pager }
 import ./records {
   Pages, adds_pages, content_of, description_of, has_parts, has_same_pages, is_midway, is_part_of,
   keeps_record, location_of, parts_of, slot_at, text_of, touches_only,
@@ -22,28 +23,7 @@ const half_page_of_text = page.capacity / 2 - page.directory_entry_size - part_h
 pub data Entry { id: Address, description: Description }
 
 // The entries are in the order of their identifiers.
-pub data Listing {
-  entries: List<Entry> = [],
-  unreadable: List<Unreadable> = [],
-  has_damaged_header: Bool = false,
-  has_damaged_journal: Bool = false,
-
-  // The items that were lost to a failed read, and not to damage. It also has any other page that
-  // couldn't be read, such as the header.
-  failed_reads: Map<Unreadable, FailedRead> = Map(),
-}
-
-pub type Unreadable = page(u32) | entry(Address) | long_entry(Address)
-
-Unreadable is Shown {
-  fn text(self) -> LogLine {
-    match self {
-      :page(number) => "page {number} is damaged, so any entries on it are left out"
-      :entry(id) => "entry {id} is left out, as the record that it forwards to is damaged"
-      :long_entry(id) => "entry {id} is left out, as part of its description is damaged"
-    }
-  }
-}
+pub data Listing { entries: List<Entry> = [], faults: Faults = Faults() }
 
 // A change that's being put together.
 data Draft {
@@ -202,18 +182,31 @@ spec fn is_in_order(entries: [Entry]) -> Bool {
   }
 }
 
-spec fn is_lost(catalog: Pages, item: Unreadable) -> Bool {
+spec fn is_lost(catalog: Pages, item: Item) -> Bool {
   match item {
+    :header | :journal => false
     :page(number) => space_map.is_slotted_page(number) and not catalog.has(number)
-    :entry(id) => slot_at(catalog, id) is :forward(_) and content_of(catalog, id) is none
-    :long_entry(id) => content_of(catalog, id) is not none and description_of(catalog, id) is none
+    :record(id) => slot_at(catalog, id) is :forward(_) and content_of(catalog, id) is none
+    :parts(id) => content_of(catalog, id) is not none and description_of(catalog, id) is none
   }
 }
 
-spec fn page_of(item: Unreadable) -> u32 {
+spec fn page_of(item: Item) -> u32 {
   match item {
+    :header | :journal => 0
     :page(number) => number
-    :entry(id) | :long_entry(id) => id.page
+    :record(id) | :parts(id) => id.page
+  }
+}
+
+// `after` has each item that's lost from the first `page_count` pages, and is otherwise `before`.
+spec fn adds_losses(before: Faults, after: Faults, catalog: Pages, page_count: Int) -> Bool {
+  every item: Item {
+    if page_of(item) < page_count and is_lost(catalog, item) {
+      after.has(item)
+    } else {
+      after.get(item) == before.get(item)
+    }
   }
 }
 
@@ -492,22 +485,13 @@ pub fn list(folder: Path) -> Listing {
 
   claim if succeeds { is_in_order(result.entries) }
 
-  // It names each damaged slotted page, and each entry whose record is lost, and nothing else.
+  // It names each slotted page and each entry that's lost, and otherwise only the faults that were
+  // met in opening the catalog.
   claim every catalog: Pages {
     if succeeds and may_list(catalog) {
       any pager.open_to_list(_) returned file {
-        every item: Unreadable {
-          result.unreadable.has(item)
-            == (page_of(item) < file.page_count and is_lost(catalog, item))
-        }
+        adds_losses(file.faults, result.faults, catalog, file.page_count)
       }
-    }
-  }
-
-  claim if succeeds {
-    any pager.open_to_list(_) returned file {
-      result.has_damaged_header == file.has_damaged_header
-        and result.has_damaged_journal == file.has_damaged_journal
     }
   }
 
@@ -515,27 +499,24 @@ pub fn list(folder: Path) -> Listing {
   claim if fails { pager.open_to_list failed _ }
 
   // A read of the disk that fails isn't damage, and is never passed over in silence.
-  claim if succeeds and result.failed_reads.is_empty() { io.File.read_exact never failed }
+  claim if succeeds and not has_failed_read(result.faults) { io.File.read_exact never failed }
 
   file = pager.open_to_list(folder)
-  var listing = Listing {
-    has_damaged_header: file.has_damaged_header,
-    has_damaged_journal: file.has_damaged_journal,
-  }
-
-  for failed in file.failed_reads { listing.failed_reads[:page(failed.page)] = failed }
+  var listing = Listing { faults: file.faults }
   for number in 0..file.page_count {
     // Each page's entries come after all those before it, so they stay in order.
     invariant is_in_order(listing.entries)
     invariant every entry in listing.entries { entry.id.page < number }
     invariant every catalog: Pages {
-      if is_readable_part(file, catalog) { lists_pages(listing, catalog, 0, number) }
+      if is_readable_part(file, catalog) {
+        lists_entries(listing.entries, catalog, 0, number)
+          and adds_losses(file.faults, listing.faults, catalog, number)
+      }
     }
 
     on_page = list_page(file, number)
     listing.entries.append(take on_page.entries)
-    listing.unreadable.append(take on_page.unreadable)
-    for item, failed in on_page.failed_reads { listing.failed_reads[item] = failed }
+    faults.note_all(edit listing.faults, on_page.faults)
   }
 
   listing
@@ -547,14 +528,19 @@ fn list_page(file: Pager, number: u32) -> Listing {
 
   claim is_in_order(result.entries)
   claim every entry in result.entries { entry.id.page == number }
-  claim if result.failed_reads.is_empty() { io.File.read_exact never failed }
+  claim if not has_failed_read(result.faults) { io.File.read_exact never failed }
   claim every catalog: Pages {
-    if is_readable_part(file, catalog) { lists_pages(result, catalog, number, number + 1) }
+    if is_readable_part(file, catalog) { lists_page(result, catalog, number) }
   }
 
   var pages = Pages(), listing = Listing {}
   load_page(file, edit pages, number) catch failure {
-    listing.leave_out(:page(number), if failure is FailedRead(failed) { failed } else { none })
+    listing.faults[:page(number)] = if failure is FailedRead(failed) {
+      :unreadable(failed)
+    } else {
+      :damaged
+    }
+
     return listing
   }
 
@@ -568,7 +554,7 @@ fn list_page(file: Pager, number: u32) -> Listing {
   }
 
   for done, id in ids {
-    invariant if listing.failed_reads.is_empty() { io.File.read_exact never failed }
+    invariant if not has_failed_read(listing.faults) { io.File.read_exact never failed }
     invariant is_in_order(listing.entries)
     invariant every entry in listing.entries { ids[..done].has(entry.id) }
     invariant every catalog: Pages {
@@ -590,8 +576,8 @@ fn list_entry(file: Pager, edit pages: Pages, edit listing: Listing, id: Address
     or (listing.entries.last() is some(entry)
       and entry.id == id
       and listing.entries == old listing.entries + [entry])
-  claim if listing.failed_reads.is_empty() {
-    (old listing).failed_reads.is_empty() and io.File.read_exact never failed
+  claim if not has_failed_read(listing.faults) {
+    not has_failed_read(old listing.faults) and io.File.read_exact never failed
   }
 
   claim every catalog: Pages {
@@ -602,24 +588,19 @@ fn list_entry(file: Pager, edit pages: Pages, edit listing: Listing, id: Address
     }
   }
 
-  var cause: FailedRead? = none
+  var fault = Fault.damaged
   found = read_if_sound(file, edit pages, id) catch failed {
-    cause = failed
+    fault = :unreadable(failed)
     none
   }
 
   if take found is some(description) {
     listing.entries.push(Entry { id, description })
   } else if records.index_of(pages, id) is not none {
-    listing.leave_out(:long_entry(id), cause)
+    faults.note(edit listing.faults, :parts(id), fault)
   } else {
-    listing.leave_out(:entry(id), cause)
+    faults.note(edit listing.faults, :record(id), fault)
   }
-}
-
-fn Listing.leave_out(edit self, item: Unreadable, cause: FailedRead?) {
-  @unreadable.push(item)
-  if cause is some(failed) { @failed_reads[item] = failed }
 }
 
 fn read_if_sound(file: Pager, edit pages: Pages, id: Address) -> Description? {
@@ -1147,14 +1128,18 @@ spec fn is_readable_part(file: Pager, catalog: Pages) -> Bool {
   agrees_with_reads(file, catalog) and lacks_unread_pages(catalog)
 }
 
-// The listing is that of the pages in `from..to`.
-spec fn lists_pages(listing: Listing, catalog: Pages, from: Int, to: Int) -> Bool {
-  (every entry: Entry {
-    listing.entries.has(entry) == (from <= entry.id.page < to and is_entry_of(catalog, entry))
-  })
-    and every item: Unreadable {
-      listing.unreadable.has(item) == (from <= page_of(item) < to and is_lost(catalog, item))
-    }
+// These are the entries whose homes are the pages in `from..to`.
+spec fn lists_entries(entries: [Entry], catalog: Pages, from: Int, to: Int) -> Bool {
+  every entry: Entry {
+    entries.has(entry) == (from <= entry.id.page < to and is_entry_of(catalog, entry))
+  }
+}
+
+// The listing is that of this page.
+spec fn lists_page(listing: Listing, catalog: Pages, number: u32) -> Bool {
+  lists_entries(listing.entries, catalog, number, number + 1) and every item: Item {
+    listing.faults.has(item) == (page_of(item) == number and is_lost(catalog, item))
+  }
 }
 
 // The listing is that of these identifiers.
@@ -1162,9 +1147,9 @@ spec fn lists_ids(listing: Listing, catalog: Pages, ids: [Address]) -> Bool {
   (every entry: Entry {
     listing.entries.has(entry) == (ids.has(entry.id) and is_entry_of(catalog, entry))
   })
-    and every item: Unreadable {
-      listing.unreadable.has(item)
-        == (item is :entry(id) | :long_entry(id) and ids.has(id) and is_lost(catalog, item))
+    and every item: Item {
+      listing.faults.has(item)
+        == (item is :record(id) | :parts(id) and ids.has(id) and is_lost(catalog, item))
     }
 }
 
@@ -1173,10 +1158,10 @@ spec fn lists_one_more(before: Listing, after: Listing, catalog: Pages, id: Addr
     after.entries.has(entry)
       == (before.entries.has(entry) or (entry.id == id and is_entry_of(catalog, entry)))
   })
-    and every item: Unreadable {
-      after.unreadable.has(item)
-        == (before.unreadable.has(item)
-          or (item is :entry(lost) | :long_entry(lost) and lost == id and is_lost(catalog, item)))
+    and every item: Item {
+      after.faults.has(item)
+        == (before.faults.has(item)
+          or (item is :record(lost) | :parts(lost) and lost == id and is_lost(catalog, item)))
     }
 }
 

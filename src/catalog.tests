@@ -173,6 +173,8 @@ test "the header, a map and a page past the end have no entries" {
   expect delete("shop", id) fails records.Error.no_such_entry(_)
 }
 
+fn damage_to(item: Item) -> Faults { Map.of_pairs([(item, Fault.damaged)]) }
+
 // Writes over a page, with a good checksum.
 fn overwrite(number: u32, body: pager.Body) {
   pager.open_to_write("shop").commit(Map.of_pairs([(number, body)]))
@@ -187,8 +189,10 @@ test "a pointer that doesn't lead to its record is reported" {
 
   expect read("shop", cent) fails records.Error.broken_pointer(_)
   expect append("shop", cent, "worn") fails records.Error.broken_pointer(_)
-  expect list("shop")
-    == Listing { entries: [Entry { id: dime, description: "dime" }], unreadable: [:entry(cent)] }
+  expect list("shop") == Listing {
+    entries: [Entry { id: dime, description: "dime" }],
+    faults: damage_to(:record(cent)),
+  }
 
   // The new record may take the very slot that the pointer led to.
   update("shop", cent, "x".repeat(8175))
@@ -415,7 +419,7 @@ test "a description that has lost a part can only be replaced or deleted" {
   overwrite_slots(each(u32(3), 4), [])
   expect read("shop", id) fails records.Error.broken_parts(_)
   expect append("shop", id, "worn") fails records.Error.broken_parts(_)
-  expect list("shop") == Listing { entries: [dime_entry], unreadable: [:long_entry(id)] }
+  expect list("shop") == Listing { entries: [dime_entry], faults: damage_to(:parts(id)) }
 
   expect_to_replace(id, if each(true, false) { "cent" } else { none }, Flips())
   expect_linked(slots_on_disk())
@@ -740,9 +744,8 @@ test "pages that can't be read hide no entry that's wholly on other pages" (
     })
 
     // None of it is taken for damage, and no other page is blamed.
-    expect listing.unreadable.all(item => listing.failed_reads.has(item))
-    expect not listing.has_damaged_header and listing.failed_reads.has(:page(0)) == pages.has(0)
-    expect listing.failed_reads.all((_, failed) => pages.has(failed.page))
+    expect listing.faults.all((_, fault) => fault is :unreadable(failed) and pages.has(failed.page))
+    expect not listing.faults.has(:header) and listing.faults.has(:page(0)) == pages.has(0)
   }
 }
 
@@ -788,7 +791,7 @@ test "wherever a change is killed, damage to its journal hides no entry that's w
           io.save("shop/journal", journal)
 
           listing = list("shop")
-          expect listing.entries == entries_as_they_stand() and not listing.has_damaged_header
+          expect listing.entries == entries_as_they_stand() and not listing.faults.has(:header)
           expect listing.entries.all(entry => before.has(entry) or entry == changed)
           expect before.all(entry => listing.entries.has(entry) or entry.id == changed.id)
         }
@@ -832,8 +835,9 @@ fn expect_header_to_lose_nothing(header: [u8], model: Map<Address, Description>)
   Fs.files["shop/pages"][..8192].copy_from(header)
   page_count = header.load_le32("coin catalog, format 1\n".size)
   has_damaged_header = slots.any((address, _) => address.page >= page_count)
+  faults = if has_damaged_header { damage_to(:header) } else { Faults() }
 
-  expect list("shop") == Listing { entries: entries_of(model), has_damaged_header }
+  expect list("shop") == Listing { entries: entries_of(model), faults }
   for id, description in model {
     if addresses_of(slots, id).all(address => address.page < page_count) {
       expect read("shop", id) == description
@@ -883,7 +887,7 @@ test "a page is passed over however it's damaged, and its identifiers aren't use
   damaged_bytes = copy Fs.files["shop/pages"][3 * 8192..]
   expect add("shop", "dime") == Address { page: 4, slot: 0 }
   expect Fs.files["shop/pages"][3 * 8192..].starts_with(damaged_bytes)
-  expect list("shop").unreadable == [:page(3)]
+  expect list("shop").faults == damage_to(:page(3))
 }
 
 fn create_with_full_pages(last: Int) {

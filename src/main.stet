@@ -10,6 +10,7 @@ import cli
 import io
 import system
 import ./catalog
+import ./faults { FailedRead, has_failed_read }
 import ./page { Address, Description, TooLong, max_description_size }
 import ./pager
 import ./records
@@ -120,41 +121,15 @@ spec fn lines_of(entries: [catalog.Entry]) -> [u8] {
   entries.flat_map(entry => report.listing_line(entry).bytes)
 }
 
-spec fn is_faultless(listing: catalog.Listing) -> Bool {
-  listing.unreadable.is_empty()
-    and listing.failed_reads.is_empty()
-    and not listing.has_damaged_header
-    and not listing.has_damaged_journal
-}
-
 fn print_listing(listing: catalog.Listing) {
   claim if not fails io.Error(_) { io.printed() == lines_of(listing.entries) }
-  claim if succeeds { is_faultless(listing) }
+  claim if succeeds { listing.faults.is_empty() }
 
   io.with_stdout(add => for entry in listing.entries { add(report.listing_line(entry)) })
-  for item, failed in listing.failed_reads {
-    match item {
-      :page(_) => Log.line("coins: {failed}")
-      :entry(id) | :long_entry(id) => Log.line("coins: entry {id} is left out, as {failed}")
-    }
-  }
+  for line in report.fault_lines(listing.faults) { Log.line("coins: {line}") }
 
-  damage = listing.unreadable.filter(item => not listing.failed_reads.has(item))
-  for item in damage { Log.line("coins: {item}") }
-  if listing.has_damaged_header {
-    Log.line("coins: {pager.Error.damaged_page(0)}")
-  } else if not damage.is_empty() {
-    Log.line("coins: the listing is incomplete")
-  }
-
-  if listing.has_damaged_journal { Log.line("coins: {pager.Error.damaged_journal}") }
-
-  if not listing.failed_reads.is_empty() { fail FaultyListing { exit_code: io_failed } }
-  if listing.has_damaged_header
-      or listing.has_damaged_journal
-      or not listing.unreadable.is_empty() {
-    fail FaultyListing { exit_code: damaged }
-  }
+  if has_failed_read(listing.faults) { fail FaultyListing { exit_code: io_failed } }
+  if not listing.faults.is_empty() { fail FaultyListing { exit_code: damaged } }
 }
 
 fn run(folder: Path, command: Command) {
@@ -199,7 +174,7 @@ fn run(folder: Path, command: Command) {
   claim if command is :delete(id) and succeeds { catalog.delete(_, id) returned _ }
   claim if command is :list and succeeds {
     any catalog.list(_) returned listing {
-      is_faultless(listing) and io.printed() == lines_of(listing.entries)
+      listing.faults.is_empty() and io.printed() == lines_of(listing.entries)
     }
   }
 
@@ -229,7 +204,7 @@ fn main() -> u8 {
       records.Error(:no_such_entry(_)) | pager.Error(:no_catalog | :exists) => refused
       records.Error(:broken_pointer(_) | :broken_parts(_)) => damaged
       pager.Error(:unknown_format | :damaged_page(_) | :damaged_journal | :stray_journal) => damaged
-      io.Error(_) | pager.FailedRead(_) | pager.Error(:unconfirmed(_)) | UnprintedId(_) => io_failed
+      io.Error(_) | FailedRead(_) | pager.Error(:unconfirmed(_)) | UnprintedId(_) => io_failed
       FaultyListing(listing) => return listing.exit_code
     }
 

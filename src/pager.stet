@@ -17,6 +17,7 @@
 import bytes { Bytes }
 import crc
 import io
+import ./faults { FailedRead, Faults, has_failed_read }
 import ./page { page_size }
 import ./page_format { body_size }
 import ./space_map
@@ -65,13 +66,6 @@ Error is Shown {
   }
 }
 
-// The disk reported an error. That isn't damage, since the page may well be sound.
-pub data FailedRead { page: u32, cause: io.Error }
-
-pub FailedRead is Shown {
-  fn text(self) -> LogLine { "page {@page} couldn't be read: {@cause}" }
-}
-
 // An open catalog. Until it's dropped, a writer keeps out all others, and a reader keeps out
 // writers.
 pub type Pager {
@@ -79,11 +73,7 @@ pub type Pager {
   file: io.File,
   journal: Journal?,  // of a commit that was interrupted
   pub readonly page_count: u32,
-
-  // What `open_to_list` went on past.
-  pub readonly has_damaged_header: Bool = false,
-  pub readonly has_damaged_journal: Bool = false,
-  pub readonly failed_reads: List<FailedRead> = [],
+  pub readonly faults: Faults = Faults(),  // what `open_to_list` went on past
 } where page_count > 0
 
 // Makes a catalog that has only its header.
@@ -99,10 +89,7 @@ pub fn create(folder: Path) {
 
 // It doesn't look past the header's count, so the caller has to check the pages that matter to it.
 pub fn open_to_read(folder: Path) -> Pager {
-  claim if succeeds { not result.has_damaged_header }
-  claim if succeeds {
-    not result.has_damaged_journal and io.File.read_exact never failed
-  }
+  claim if succeeds { result.faults.is_empty() and io.File.read_exact never failed }
 
   open(folder, is_writer: false)
 }
@@ -116,11 +103,11 @@ pub fn open_to_list(folder: Path) -> Pager fails Error | io.Error {
   }
 
   claim never fails Error.damaged_journal
-  claim if succeeds and not result.has_damaged_journal {
+  claim if succeeds and not result.faults.has(:journal) {
     last read_journal(_) returned found and result.journal == found
   }
 
-  claim if succeeds and result.has_damaged_journal {
+  claim if succeeds and result.faults.has(:journal) {
     read_journal failed Error.damaged_journal
       and result.journal is none
       and last io.File.size returned size
@@ -132,34 +119,38 @@ pub fn open_to_list(folder: Path) -> Pager fails Error | io.Error {
   }
 
   // It goes by the file's size only if the header can't say, and leaves out no page that's in use.
-  claim if succeeds and result.has_damaged_header {
+  claim if succeeds and result.faults.has(:header) {
     has_every_page(result)
       and (Pager.read_header failed Error.damaged_page(_) or Pager.check_counted failed Error(_))
   }
 
-  claim if succeeds and not result.has_damaged_header and not result.has_damaged_journal {
+  claim if succeeds and not result.faults.has(:header) and not result.faults.has(:journal) {
     has_counted_pages(result) or (Pager.read_header failed FailedRead(_) and has_every_page(result))
   }
 
-  claim if succeeds and result.journal is none and result.failed_reads.is_empty() {
+  claim if succeeds and result.journal is none and not has_failed_read(result.faults) {
     is_spare_from(result.page_count)
   }
 
-  claim if succeeds and result.failed_reads.is_empty() { io.File.read_exact never failed }
+  claim if succeeds and not has_failed_read(result.faults) { io.File.read_exact never failed }
+  claim if succeeds { blames_no_entry(result.faults) }
 
   file = lock_pages(folder, is_writer: false)
   whole_pages = count_whole_pages(file)
   var pager = Pager { folder, file, journal: none, page_count: whole_pages }
   pager.journal = read_journal(folder) catch Error.damaged_journal {
-    pager.has_damaged_journal = true
+    pager.faults[:journal] = :damaged
     none
   }
 
-  pager.check_journal() catch FailedRead(failed) { pager.failed_reads.push(failed) }
+  pager.check_journal() catch FailedRead(failed) {
+    pager.faults[:page(failed.page)] = :unreadable(failed)
+  }
+
   pager.page_count = pager.read_header() catch failure {
     match failure {
-      FailedRead(failed) => pager.failed_reads.push(failed)
-      Error(:damaged_page(_)) => pager.has_damaged_header = true
+      FailedRead(failed) => pager.faults[:page(failed.page)] = :unreadable(failed)
+      Error(:damaged_page(_)) => pager.faults[:header] = :damaged
       Error(other) => fail other
     }
 
@@ -167,27 +158,27 @@ pub fn open_to_list(folder: Path) -> Pager fails Error | io.Error {
   }
 
   // The interrupted commit may have moved a record to a page that the header doesn't count yet.
-  if pager.has_damaged_journal {
+  if pager.faults.has(:journal) {
     pager.page_count = max(pager.page_count, whole_pages)
     return pager
   }
 
   for number in pager.page_count..whole_pages {
     // Every failed read is noted.
-    invariant if pager.failed_reads.is_empty() { io.File.read_exact never failed }
+    invariant if not has_failed_read(pager.faults) { io.File.read_exact never failed }
     invariant every done: u32 {
       if pager.is_recovered() and pager.page_count <= done < number { is_spare(done) }
     }
 
     pager.check_counted(number) catch failure {
       match failure {
-        FailedRead(failed) => pager.failed_reads.push(failed)
-        Error(_) => pager.has_damaged_header = true
+        FailedRead(failed) => pager.faults[:page(failed.page)] = :unreadable(failed)
+        Error(_) => pager.faults[:header] = :damaged
       }
     }
   }
 
-  if pager.has_damaged_header { pager.page_count = whole_pages }
+  if pager.faults.has(:header) { pager.page_count = whole_pages }
   pager
 }
 
@@ -215,11 +206,13 @@ pub fn open_to_write(folder: Path) -> Pager {
 }
 
 // No interrupted commit is waiting to be undone, and the header says which pages are new.
-pub spec fn Pager.is_recovered(self) -> Bool {
-  @journal is none
-    and not @has_damaged_journal
-    and not @has_damaged_header
-    and @failed_reads.is_empty()
+pub spec fn Pager.is_recovered(self) -> Bool { @journal is none and @faults.is_empty() }
+
+// It names no entry, and calls no page of entries damaged.
+spec fn blames_no_entry(faults: Faults) -> Bool {
+  every item, fault in faults {
+    item is :header | :journal or (item is :page(_) and fault is :unreadable(_))
+  }
 }
 
 spec fn has_counted_pages(pager: Pager) -> Bool {

@@ -1,7 +1,9 @@
 // The text that commands print.
 
 import ./catalog { Entry }
+import ./faults { Fault, Faults, Item }
 import ./page { Content, Slot }
+import ./pager
 import ./records { Pages }
 
 pub fn listing_line(entry: Entry) -> Text {
@@ -15,6 +17,40 @@ pub fn listing_line(entry: Entry) -> Text {
 
 // It isn't one of ASCII's control characters, such as a newline, a tab or an escape.
 spec fn is_printable(byte: u8) -> Bool { byte >= 0x20 and byte != 0x7f }
+
+// Failed reads come first, then damaged pages and entries, and last the header and the journal.
+pub fn fault_lines(faults: Faults) -> List<LogLine> {
+  var lines = List<LogLine>(), damage = List<LogLine>()
+  for item, fault in faults {
+    if fault is :unreadable(_) {
+      lines.push(fault_line(item, fault))
+    } else if item is not :header | :journal {
+      damage.push(fault_line(item, fault))
+    }
+  }
+
+  if faults.get(:header) is some(fault) {
+    damage.push(fault_line(:header, fault))
+  } else if not damage.is_empty() {
+    damage.push("the listing is incomplete")
+  }
+
+  if faults.get(:journal) is some(fault) { damage.push(fault_line(:journal, fault)) }
+  lines + damage
+}
+
+fn fault_line(item: Item, fault: Fault) -> LogLine {
+  match (item, fault) {
+    (:record(id) | :parts(id), :unreadable(failed)) => "entry {id} is left out, as {failed}"
+    (_, :unreadable(failed)) => "{failed}"
+    (:header, :damaged) => "{pager.Error.damaged_page(0)}"
+    (:journal, :damaged) => "{pager.Error.damaged_journal}"
+    (:page(number), :damaged) => "page {number} is damaged, so any entries on it are left out"
+    (:record(id), :damaged) =>
+      "entry {id} is left out, as the record that it forwards to is damaged"
+    (:parts(id), :damaged) => "entry {id} is left out, as part of its description is damaged"
+  }
+}
 
 // A line for each page, and one below it for each of its slots.
 pub fn layout(pages: Pages) -> Text {
