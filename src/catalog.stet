@@ -9,6 +9,7 @@ import ./page {
   part_header_size,
 }
 import ./page_format
+import ./page_groups { is_slotted_page }
 import ./pager { Bodies, Pager }
 import ./records {
   Pages, adds_pages, content_of, description_of, has_parts, has_same_pages, is_midway, is_part_of,
@@ -52,12 +53,10 @@ spec fn may_hold(catalog: Pages) -> Bool {
 
 spec fn agrees_with_reads(file: Pager, catalog: Pages) -> Bool {
   (every number: u32 {
-    if catalog.has(number) {
-      number < file.page_count and space_map.is_slotted_page(number)
-    }
+    if catalog.has(number) { number < file.page_count and is_slotted_page(number) }
   })
     and every Pager.read(_, number) returned body {
-      not space_map.is_slotted_page(number) or page_format.decode(body) == catalog.get(number)
+      not is_slotted_page(number) or page_format.decode(body) == catalog.get(number)
     }
 }
 
@@ -78,7 +77,7 @@ spec fn leads_to(changes: Bodies, before: Pages, after: Pages) -> Bool {
 
   every number: u32 {
     after.get(number)
-      == if space_map.is_slotted_page(number) and changes.get(number) is some(body) {
+      == if is_slotted_page(number) and changes.get(number) is some(body) {
         page_format.decode(body)
       } else {
         before.get(number)
@@ -109,7 +108,7 @@ spec fn moves_only_if_it_must(before: Pages, after: Pages, id: Address) -> Bool 
 // Each slotted page that these changes write is new, or was read and found to be sound.
 spec fn spares_damaged_pages(file: Pager, changes: Bodies) -> Bool {
   every number: u32 {
-    if changes.has(number) and space_map.is_slotted_page(number) { is_new_or_sound(file, number) }
+    if changes.has(number) and is_slotted_page(number) { is_new_or_sound(file, number) }
   }
 }
 
@@ -138,7 +137,7 @@ spec fn loses_nothing(before: Pages, after: Pages) -> Bool {
 // Each slotted page from this number on was read, and found to be sound and to hold nothing.
 spec fn is_unused_from(file: Pager, first: u32) -> Bool {
   every number: u32 {
-    if first <= number < file.page_count and space_map.is_slotted_page(number) {
+    if first <= number < file.page_count and is_slotted_page(number) {
       any Pager.read(_, asked) returned body {
         asked == number
           and page_format.decode(body) is some(found)
@@ -154,7 +153,7 @@ spec fn has_to_stay(catalog: Pages, number: u32) -> Bool {
     or if catalog.get(number) is some(found) {
       any slot in found.slots { slot is not :vacant }
     } else {
-      space_map.is_slotted_page(number)
+      is_slotted_page(number)
     }
 }
 
@@ -185,7 +184,7 @@ spec fn is_in_order(entries: [Entry]) -> Bool {
 spec fn is_lost(catalog: Pages, item: Item) -> Bool {
   match item {
     :header | :journal => false
-    :page(number) => space_map.is_slotted_page(number) and not catalog.has(number)
+    :page(number) => is_slotted_page(number) and not catalog.has(number)
     :record(id) => slot_at(catalog, id) is :forward(_) and content_of(catalog, id) is none
     :parts(id) => content_of(catalog, id) is not none and description_of(catalog, id) is none
   }
@@ -460,10 +459,9 @@ fn count_pages_to_keep(file: Pager) -> u32 {
   for number in reverse 0..file.page_count {
     invariant is_unused_from(file, number) and io.File.read_exact never failed
 
-    if not space_map.is_slotted_page(number) { continue }
+    if not is_slotted_page(number) { continue }
 
-    found = page_format.decode(file.read(number)) catch pager.Error(_) { none }
-    some(sound) = found else {
+    some(sound) = file.read_slotted(number) else {
       Log.line("coins: page {number} is damaged, so it isn't cut off")
       return number + 1
     }
@@ -932,11 +930,9 @@ fn load_page(file: Pager, edit pages: Pages, number: u32) {
 
   claim if (old pages).has(number) { succeeds }
 
-  if pages.has(number) or number >= file.page_count or not space_map.is_slotted_page(number) {
-    return
-  }
+  if pages.has(number) or number >= file.page_count or not is_slotted_page(number) { return }
 
-  pages[number] = page_format.decode(file.read(number)) else fail pager.Error.damaged_page(number)
+  pages[number] = file.read_slotted(number) else fail pager.Error.damaged_page(number)
 }
 
 // Returns the first sound page past `after` with room for a record of this size, which may be a new
@@ -970,7 +966,7 @@ fn load_page_with_room(file: Pager, edit draft: Draft, record_size: Size, after:
 
     // Unless this change has taken the room, the map promised some that isn't there.
     if not records.has_room(draft.loaded, number, record_size) {
-      _ = space_map.rebuild(file, edit draft.rebuilt, space_map.map_of(number))
+      _ = space_map.rebuild(file, edit draft.rebuilt, page_groups.map_of(number))
     }
   }
 }
@@ -985,7 +981,7 @@ fn first_with_room(pages: Pages, record_size: Size, after: u32) -> u32? {
 
 // A slotted page past the end of the file starts out empty.
 fn load_into_draft(file: Pager, edit draft: Draft, number: u32) {
-  proved require space_map.is_slotted_page(number), has_same_pages(draft.loaded, draft.pages)
+  proved require is_slotted_page(number), has_same_pages(draft.loaded, draft.pages)
 
   claim loads_soundly(file, old draft.loaded, draft.loaded)
   claim only_loads(old draft, draft)
@@ -1010,12 +1006,12 @@ fn commit(take file: Pager, draft: Draft, id: ProofOnly<Address>) {
   claim before Pager.commit(_, changes) { saves_what_changed(changes, loaded, pages) }
   claim before Pager.commit(same, changes) {
     same.page_count == file.page_count and every number: u32 {
-      if changes.has(number) and space_map.is_slotted_page(number) { loaded.has(number) }
+      if changes.has(number) and is_slotted_page(number) { loaded.has(number) }
     }
   }
 
   claim before Pager.commit(_, _, maps) {
-    every number, _ in maps { not space_map.is_slotted_page(number) }
+    every number, _ in maps { not is_slotted_page(number) }
   }
 
   claim before Pager.commit(_, changes) {
@@ -1035,7 +1031,7 @@ fn commit(take file: Pager, draft: Draft, id: ProofOnly<Address>) {
   var rebuilt = copy draft.rebuilt, changes = copy rebuilt.maps
   for number, changed in draft.pages {
     invariant every other: u32 {
-      if space_map.is_slotted_page(other) {
+      if is_slotted_page(other) {
         if _rest.has(other) {
           not changes.has(other)
         } else {
@@ -1069,7 +1065,7 @@ spec fn are_slotted(pages: Pages) -> Bool {
   opaque
 
   every number: u32 {
-    if pages.has(number) { space_map.is_slotted_page(number) }
+    if pages.has(number) { is_slotted_page(number) }
   }
 }
 
@@ -1170,7 +1166,7 @@ spec fn saves_what_changed(changes: Bodies, loaded: Pages, pages: Pages) -> Bool
   opaque
 
   every number: u32 {
-    if space_map.is_slotted_page(number) { is_saved(changes, loaded, pages, number) }
+    if is_slotted_page(number) { is_saved(changes, loaded, pages, number) }
   }
 }
 

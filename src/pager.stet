@@ -1,7 +1,8 @@
 // A catalog's file of fixed-size pages, which is `pages` in the catalog's folder.
 //
 // Each page is a body followed by a CRC-32C of its number and that body. Page 0 is the header,
-// whose body has `magic`, the number of pages and a stamp. The other bodies belong to the caller.
+// whose body has `magic`, the number of pages and a stamp. Callers encode the other bodies and
+// interpret the maps, but slotted pages are decoded here, since one that doesn't decode is damaged.
 //
 // Pages are written in place, so a kill can tear one, or come between two that belong together.
 // A commit therefore first saves the pages that it will overwrite in the file `journal`, and takes
@@ -18,9 +19,9 @@ import bytes { Bytes }
 import crc
 import io
 import ./faults { FailedRead, Faults, has_failed_read }
-import ./page { page_size }
+import ./page { Page, page_size }
 import ./page_format { body_size }
-import ./space_map
+import ./page_groups { is_slotted_page }
 
 const magic = "coin catalog, format 1\n"
 
@@ -234,7 +235,7 @@ spec fn is_spare_from(first: u32) -> Bool {
 
 // It's a map, or it was read, and isn't a sound page with something in a slot.
 spec fn is_spare(number: u32) -> Bool {
-  not space_map.is_slotted_page(number) or any io.File.read_exact(_, at, _) returned found {
+  not is_slotted_page(number) or any io.File.read_exact(_, at, _) returned found {
     at == offset_of(number) and every body: Body {
       if found is some(sealed)
           and is_sealed(sealed, number, body)
@@ -332,13 +333,9 @@ pub fn Pager.check_all_counted(self) {
 pub fn Pager.check_counted(self, number: u32) {
   claim if succeeds and number >= @page_count and @journal is none { is_spare(number) }
 
-  if number < @page_count or @journal is not none or not space_map.is_slotted_page(number) {
-    return
-  }
+  if number < @page_count or @journal is not none or not is_slotted_page(number) { return }
 
-  sealed = read_sealed(@file, number) else return
-  body = unseal(number, sealed) else return
-  if page_format.decode(body) is some(found) and found.is_in_use() { fail Error.damaged_page(0) }
+  if @read_slotted(number) is some(found) and found.is_in_use() { fail Error.damaged_page(0) }
 }
 
 // The header counts even if it's cut short. No header can be right for a file with too many pages.
@@ -363,9 +360,22 @@ pub fn Pager.read(self, number: u32) -> Body {
 
   if @journal is some(journal) and journal.originals.get(number) is some(body) { return body }
 
-  sealed = read_sealed(@file, number) else fail Error.damaged_page(number)
-  unseal(number, sealed) else fail Error.damaged_page(number)
+  read_body(@file, number) else fail Error.damaged_page(number)
 }
+
+// Returns none if the page is damaged. One that's past the count is read as the file has it.
+pub fn Pager.read_slotted(self, number: u32) -> Page? {
+  body = if number < @page_count {
+    @read(number) catch Error(_) { return none }
+  } else {
+    try read_body(@file, number)
+  }
+
+  page_format.decode(body)
+}
+
+// Returns none if the page is cut short, or has the wrong checksum.
+fn read_body(file: io.File, number: u32) -> Body? { unseal(number, try read_sealed(file, number)) }
 
 // Returns none if the file ends before the page does.
 fn read_sealed(file: io.File, number: u32) -> List<u8>? {

@@ -1,17 +1,14 @@
 // Finds a page with room for a record without reading every page.
 //
-// After the header, the file is a series of groups. Each has a map page and then up to 4,094
-// slotted pages. The map has two bytes for each of those, with the size of the largest record that
+// A map has two bytes for each slotted page of its group, with the size of the largest record that
 // it can take. It's committed along with them, so it's never out of date. A damaged one is worked
 // out again from its pages. What it has for a page past the end of the file means nothing.
 
 import io
 import ./page { Page }
 import ./page_format { body_size }
+import ./page_groups { group_size, is_slotted_page, map_of, pages_per_map }
 import ./pager { Bodies, Body, Pager }
-
-const pages_per_map = body_size / 2
-const group_size = 1 + pages_per_map
 
 pub data Full {}
 
@@ -25,15 +22,6 @@ pub type Rebuilt { pub readonly maps: Bodies }
   claim every number, _ in @maps { not is_slotted_page(number) }
 
 pub fn Rebuilt.new() -> Rebuilt { Rebuilt { maps: Bodies() } }
-
-pub fn is_slotted_page(number: u32) -> Bool { number > 0 and (number - 1) % group_size != 0 }
-
-// The number of the map page that covers a slotted page.
-pub fn map_of(number: u32) -> u32 {
-  require is_slotted_page(number)
-
-  number - (number - 1) % group_size
-}
 
 // Every record has at least 6 bytes, so 0 also does for a page with no room for a slot.
 pub fn room_in(page: Page) -> u16 { u16(max(page.room(), 0)) }
@@ -102,8 +90,7 @@ pub fn rebuild(file: Pager, edit rebuilt: Rebuilt, map: u32) -> Body {
   var body = List.filled(body_size, u8(0))
   for index in 0..min(pages_per_map, Int(file.page_count) - map - 1) {
     number = u32(map + 1 + index)
-    found = page_format.decode(file.read(number)) catch pager.Error(_) { none }
-    if found is some(page) {
+    if file.read_slotted(number) is some(page) {
       body.store_le16(2 * index, room_in(page))
     } else {
       report_passed_over(number)

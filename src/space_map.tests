@@ -19,15 +19,6 @@ fn page_for(record_size: Size, after: u32 = 0) -> u32 {
   find_room(pager.open_to_read("shop"), edit rebuilt, record_size, after)
 }
 
-test is_slotted_page {
-  0    => false
-  1    => false
-  2    => true
-  4095 => true
-  4096 => false
-  4097 => true
-}
-
 test "the first page with room is chosen, and otherwise a new one" {
   pager.create("shop")
   expect page_for(6) == 2
