@@ -623,7 +623,7 @@ fn read_if_sound(file: Pager, edit pages: Pages, id: Address) -> Description? {
 
 // Returns every slotted page, to show where the records are.
 pub fn layout(folder: Path) -> Pages {
-  file = pager.open_to_read(folder)
+  var file = pager.open_to_read(folder)
   file.check_all_counted()
   var pages = Pages()
   for number in 0..file.page_count { load_page(file, edit pages, number) }

@@ -14,11 +14,14 @@
 //
 // Without a journal, the only pages past the header's count are unused ones that a killed shrink
 // left. If one of them is in use, the header is out of date, and that counts as damage to it.
+//
+// Every command opens the catalog by the same steps. A fault in one of them stops any command but a
+// listing, which notes it and goes on (see `Pager.meet_fault`).
 
 import bytes { Bytes }
 import crc
 import io
-import ./faults { FailedRead, Faults, has_failed_read }
+import ./faults { FailedRead, Fault, Faults, Item, has_failed_read }
 import ./page { Page, page_size }
 import ./page_format { body_size }
 import ./page_groups { is_slotted_page }
@@ -67,15 +70,21 @@ Error is Shown {
   }
 }
 
+type Purpose = read | list | write
+
 // An open catalog. Until it's dropped, a writer keeps out all others, and a reader keeps out
 // writers.
 pub type Pager {
   folder: Path,
   file: io.File,
+  purpose: Purpose,
   journal: Journal?,  // of a commit that was interrupted
   pub readonly page_count: u32,
-  pub readonly faults: Faults = Faults(),  // what `open_to_list` went on past
+  pub readonly faults: Faults = Faults(),  // what a listing went on past as it opened it
 } where page_count > 0
+  claim @purpose is :list or @faults.is_empty()
+
+// ## Opening
 
 // Makes a catalog that has only its header.
 pub fn create(folder: Path) {
@@ -92,31 +101,16 @@ pub fn create(folder: Path) {
 pub fn open_to_read(folder: Path) -> Pager {
   claim if succeeds { result.faults.is_empty() and io.File.read_exact never failed }
 
-  open(folder, is_writer: false)
+  open(folder, :read)
 }
 
-// Opens it to read even if its header or its journal is damaged, or a page can't be read. The list
-// of failures has no FailedRead, since none may stop it.
-pub fn open_to_list(folder: Path) -> Pager fails Error | io.Error {
-  claim before io.read(_, _) { io.File.lock returned _ }
-  claim before io.File.read_exact(_, _, _) {
-    read_journal returned _ or read_journal failed Error.damaged_journal
-  }
-
+// Opens it to read even if its header or its journal is damaged, or a page can't be read.
+pub fn open_to_list(folder: Path) -> Pager {
+  claim never fails FailedRead
   claim never fails Error.damaged_journal
-  claim if succeeds and not result.faults.has(:journal) {
-    last read_journal(_) returned found and result.journal == found
-  }
-
+  claim if succeeds { has_its_journal(result) and blames_no_entry(result.faults) }
   claim if succeeds and result.faults.has(:journal) {
-    read_journal failed Error.damaged_journal
-      and result.journal is none
-      and last io.File.size returned size
-      and result.page_count >= size / page_size
-  }
-
-  claim if succeeds and result.journal is some(journal) {
-    last is_journal_of(_, journal) returned true or is_journal_of failed FailedRead(_)
+    last io.File.size returned size and result.page_count >= size / page_size
   }
 
   // It goes by the file's size only if the header can't say, and leaves out no page that's in use.
@@ -134,52 +128,9 @@ pub fn open_to_list(folder: Path) -> Pager fails Error | io.Error {
   }
 
   claim if succeeds and not has_failed_read(result.faults) { io.File.read_exact never failed }
-  claim if succeeds { blames_no_entry(result.faults) }
 
-  file = lock_pages(folder, is_writer: false)
-  whole_pages = count_whole_pages(file)
-  var pager = Pager { folder, file, journal: none, page_count: whole_pages }
-  pager.journal = read_journal(folder) catch Error.damaged_journal {
-    pager.faults[:journal] = :damaged
-    none
-  }
-
-  pager.check_journal() catch FailedRead(failed) {
-    pager.faults[:page(failed.page)] = :unreadable(failed)
-  }
-
-  pager.page_count = pager.read_header() catch failure {
-    match failure {
-      FailedRead(failed) => pager.faults[:page(failed.page)] = :unreadable(failed)
-      Error(:damaged_page(_)) => pager.faults[:header] = :damaged
-      Error(other) => fail other
-    }
-
-    whole_pages
-  }
-
-  // The interrupted commit may have moved a record to a page that the header doesn't count yet.
-  if pager.faults.has(:journal) {
-    pager.page_count = max(pager.page_count, whole_pages)
-    return pager
-  }
-
-  for number in pager.page_count..whole_pages {
-    // Every failed read is noted.
-    invariant if not has_failed_read(pager.faults) { io.File.read_exact never failed }
-    invariant every done: u32 {
-      if pager.is_recovered() and pager.page_count <= done < number { is_spare(done) }
-    }
-
-    pager.check_counted(number) catch failure {
-      match failure {
-        FailedRead(failed) => pager.faults[:page(failed.page)] = :unreadable(failed)
-        Error(_) => pager.faults[:header] = :damaged
-      }
-    }
-  }
-
-  if pager.faults.has(:header) { pager.page_count = whole_pages }
+  var pager = open(folder, :list)
+  pager.check_all_counted()
   pager
 }
 
@@ -199,74 +150,50 @@ pub fn open_to_write(folder: Path) -> Pager {
     (Pager.roll_back returned _ and io.File.resize returned _) or is_spare_from(result.page_count)
   }
 
-  var pager = open(folder, is_writer: true)
+  var pager = open(folder, :write)
   pager.check_all_counted()
   if pager.journal.take() is some(journal) { pager.roll_back(journal) }
   io.remove(draft_path(folder), durable: false)
   pager
 }
 
-// No interrupted commit is waiting to be undone, and the header says which pages are new.
-pub spec fn Pager.is_recovered(self) -> Bool { @journal is none and @faults.is_empty() }
-
-// It names no entry, and calls no page of entries damaged.
-spec fn blames_no_entry(faults: Faults) -> Bool {
-  every item, fault in faults {
-    item is :header | :journal or (item is :page(_) and fault is :unreadable(_))
-  }
-}
-
-spec fn has_counted_pages(pager: Pager) -> Bool {
-  last Pager.read(_, 0) returned body and body.le32(magic.size) == pager.page_count
-}
-
-spec fn has_every_page(pager: Pager) -> Bool {
-  last io.File.size returned size and pager.page_count == max(size / page_size, 1)
-}
-
-// Each whole page from this one to the end of the file is spare.
-spec fn is_spare_from(first: u32) -> Bool {
-  any io.File.size returned size {
-    every number: u32 {
-      if first <= number < size / page_size { is_spare(number) }
-    }
-  }
-}
-
-// It's a map, or it was read, and isn't a sound page with something in a slot.
-spec fn is_spare(number: u32) -> Bool {
-  not is_slotted_page(number) or any io.File.read_exact(_, at, _) returned found {
-    at == offset_of(number) and every body: Body {
-      if found is some(sealed)
-          and is_sealed(sealed, number, body)
-          and page_format.decode(body) is some(sound) {
-        every slot in sound.slots { slot is :vacant }
-      }
-    }
-  }
-}
-
-fn open(folder: Path, is_writer: Bool) -> Pager {
+fn open(folder: Path, purpose: Purpose) -> Pager {
   // Otherwise it could take a running commit's journal for an interrupted one's.
   claim before io.read(_, _) { io.File.lock returned _ }
-  claim before io.File.read_exact(_, _, _) { read_journal returned _ }
-  claim if succeeds {
-    last read_journal(_) returned found and result.journal == found
+  claim before io.File.read_exact(_, _, _) {
+    read_journal returned _ or (purpose is :list and read_journal failed Error.damaged_journal)
   }
 
-  claim if succeeds and result.journal is some(journal) {
-    last is_journal_of(_, journal) returned true
+  claim if succeeds { result.purpose == purpose and has_its_journal(result) }
+  claim if succeeds { blames_no_entry(result.faults) }
+  claim if succeeds and not has_failed_read(result.faults) { io.File.read_exact never failed }
+
+  // Only a listing goes past a fault. For any other command, it has as many pages as its header
+  // counts, so none is left out or taken for a new one.
+  claim if succeeds and purpose is not :list {
+    result.faults.is_empty() and has_counted_pages(result)
   }
 
-  // It has as many pages as its header counts, so none is left out or taken for a new one.
-  claim if succeeds { has_counted_pages(result) }
   claim if fails Error.damaged_page(number) { number == 0 }
 
-  file = lock_pages(folder, is_writer)
-  var pager = Pager { folder, file, journal: read_journal(folder), page_count: 1 }
-  pager.check_journal()
-  pager.page_count = pager.read_header()
+  file = lock_pages(folder, is_writer: purpose is :write)
+
+  // This count stays only if a listing gets none from the header.
+  page_count = if purpose is :list { count_whole_pages(file) } else { 1 }
+  var pager = Pager { folder, file, purpose, journal: none, page_count }
+  pager.load_journal()
+  pager.load_header()
   pager
+}
+
+// A listing notes a fault that it meets in opening the catalog. Any other command fails with it.
+fn Pager.meet_fault(edit self, item: Item, fault: Fault) {
+  match fault {
+    _ if @purpose is :list => faults.note(edit @faults, item, fault)
+    :unreadable(failed) => fail failed
+    :damaged if item is :journal => fail Error.damaged_journal
+    :damaged => fail Error.damaged_page(0)
+  }
 }
 
 // Starts again if the file was replaced while it waited, as by a backup.
@@ -291,6 +218,15 @@ fn open_pages(folder: Path, is_writer: Bool) -> io.File {
   if is_writer { io.open_to_write(path, create: false) } else { io.open(path) }
 }
 
+fn Pager.load_journal(edit self) {
+  @journal = read_journal(@folder) catch Error.damaged_journal {
+    @meet_fault(:journal, :damaged)
+    none
+  }
+
+  @check_journal() catch FailedRead(failed) { @meet_fault(:page(0), :unreadable(failed)) }
+}
+
 fn Pager.check_journal(self) {
   if @journal is some(journal) and not is_journal_of(@file, journal) { fail Error.stray_journal }
 }
@@ -304,6 +240,18 @@ fn is_journal_of(file: io.File, journal: Journal) -> Bool {
   body == journal.originals.get(0) or body.load_le64(stamp_offset) == stamp
 }
 
+fn Pager.load_header(edit self) {
+  @page_count = @read_header() catch failure {
+    match failure {
+      FailedRead(failed) => @meet_fault(:page(0), :unreadable(failed))
+      Error(:damaged_page(_)) => @meet_fault(:header, :damaged)
+      Error(other) => fail other
+    }
+
+    return
+  }
+}
+
 // Returns the number of pages.
 fn Pager.read_header(self) -> u32 {
   body = @read(0)
@@ -313,19 +261,51 @@ fn Pager.read_header(self) -> u32 {
   page_count
 }
 
-// Fails if the header leaves out any page that's in use.
-pub fn Pager.check_all_counted(self) {
-  claim if succeeds and @journal is none { is_spare_from(@page_count) }
-  claim if fails Error.damaged_page(number) { number == 0 }
-  claim if succeeds or fails Error(_) { io.File.read_exact never failed }
+// Fails if the header leaves out any page that's in use. A listing takes in those pages instead.
+pub fn Pager.check_all_counted(edit self) {
+  claim if succeeds and @journal is none and not has_failed_read(@faults) {
+    is_spare_from(@page_count)
+  }
 
-  for number in @page_count..count_whole_pages(@file) {
-    invariant @journal is not none or every done: u32 {
-      if @page_count <= done < number { is_spare(done) }
+  // The count changes only if a listing can't trust it.
+  claim if succeeds {
+    if @faults.has(:header) {
+      has_every_page(self) and ((old @faults).has(:header) or Pager.check_counted failed Error(_))
+    } else {
+      not (old @faults).has(:header) and (@faults.has(:journal) or @page_count == old @page_count)
+    }
+  }
+
+  claim Pager.read never called and keeps_earlier_faults(old @faults, @faults)
+  claim if fails Error.damaged_page(number) { number == 0 }
+  claim if (succeeds and not has_failed_read(@faults)) or fails Error(_) {
+    io.File.read_exact never failed
+  }
+
+  whole_pages = count_whole_pages(@file)
+
+  // The interrupted commit may have moved a record to a page that the header doesn't count yet.
+  if @faults.has(:journal) { @page_count = max(@page_count, whole_pages) }
+
+  for number in @page_count..whole_pages {
+    // Every failed read is noted.
+    invariant has_failed_read(@faults) or io.File.read_exact never failed
+    invariant keeps_earlier_faults(old @faults, @faults)
+    invariant if @journal is none and not has_failed_read(@faults) and not @faults.has(:header) {
+      every done: u32 {
+        if @page_count <= done < number { is_spare(done) }
+      }
     }
 
-    @check_counted(number)
+    @check_counted(number) catch failure {
+      match failure {
+        FailedRead(failed) => @meet_fault(:page(number), :unreadable(failed))
+        Error(_) => @meet_fault(:header, :damaged)
+      }
+    }
   }
+
+  if @faults.has(:header) { @page_count = whole_pages }
 }
 
 // Fails if the header leaves out this page, though it's sound and in use. While there's a journal,
@@ -342,6 +322,71 @@ pub fn Pager.check_counted(self, number: u32) {
 fn count_whole_pages(file: io.File) -> u32 {
   u32.of(max(file.size() / page_size, 1)) else fail Error.damaged_page(0)
 }
+
+// No interrupted commit is waiting to be undone, and the header says which pages are new.
+pub spec fn Pager.is_recovered(self) -> Bool { @journal is none and @faults.is_empty() }
+
+// It has the journal that's in the folder, unless that's damaged. And that journal is this copy's,
+// unless a listing couldn't read the header to tell.
+spec fn has_its_journal(pager: Pager) -> Bool {
+  if pager.faults.has(:journal) {
+    read_journal failed Error.damaged_journal and pager.journal is none
+  } else {
+    (last read_journal(_) returned found and pager.journal == found)
+      and if pager.journal is some(journal) {
+        last is_journal_of(_, journal) returned true
+          or (pager.purpose is :list and is_journal_of failed FailedRead(_))
+      } else {
+        true
+      }
+  }
+}
+
+// It names no entry, and calls no page of entries damaged.
+spec fn blames_no_entry(faults: Faults) -> Bool {
+  every item, fault in faults {
+    item is :header | :journal or (item is :page(_) and fault is :unreadable(_))
+  }
+}
+
+// `after` forgets no failed read, says the same of the journal, and blames no entry anew.
+spec fn keeps_earlier_faults(before: Faults, after: Faults) -> Bool {
+  (not has_failed_read(before) or has_failed_read(after))
+    and after.has(:journal) == before.has(:journal)
+    and (not blames_no_entry(before) or blames_no_entry(after))
+}
+
+spec fn has_counted_pages(pager: Pager) -> Bool {
+  last Pager.read(_, 0) returned body and body.le32(magic.size) == pager.page_count
+}
+
+spec fn has_every_page(pager: Pager) -> Bool {
+  any io.File.size returned size { pager.page_count == max(size / page_size, 1) }
+}
+
+// Each whole page from this one to the end of the file is spare.
+spec fn is_spare_from(first: u32) -> Bool {
+  any io.File.size returned size {
+    every number: u32 {
+      if first <= number < size / page_size { is_spare(number) }
+    }
+  }
+}
+
+// It's a map, or it was read, and isn't a sound page with something in a slot.
+spec fn is_spare(number: u32) -> Bool {
+  not is_slotted_page(number) or any io.File.read_exact(_, at, _) returned found {
+    at == offset_of(number) and every body: Body {
+      if found is some(sealed)
+          and is_sealed(sealed, number, body)
+          and page_format.decode(body) is some(sound) {
+        every slot in sound.slots { slot is :vacant }
+      }
+    }
+  }
+}
+
+// ## Reading
 
 pub fn Pager.read(self, number: u32) -> Body {
   require number < @page_count
@@ -383,6 +428,8 @@ fn read_sealed(file: io.File, number: u32) -> List<u8>? {
     fail FailedRead { page: number, cause }
   }
 }
+
+// ## Writing
 
 // Writes all of these pages or none. Any that are new have to follow the last page, with no gap.
 //
@@ -572,6 +619,8 @@ fn Pager.roll_back(self, journal: Journal) {
   @file.sync()
   io.remove(journal_path(@folder))
 }
+
+// ## The files
 
 // The journal gets its name only once it's complete, so it's never torn. It has the permissions of
 // the file of pages, since it holds descriptions, and all who use the catalog may need to read it.

@@ -268,10 +268,11 @@ fn while_replacing(replacement: Replacement, command: fn()) {
 
 test "a command that has waited uses the catalog that's there when its turn comes" {
   replacement = each(Replacement.all)
-  is_writer = each(false, true)
+  purpose = each(Purpose.all)
+  is_writer = purpose is :write
   while_replacing(replacement, () => {
     if replacement is :folder_moved_away {
-      expect open("shop", is_writer) fails Error.no_catalog
+      expect open("shop", purpose) fails Error.no_catalog
     } else {
       if is_writer { commit_filled([(1, 'X')]) }
       expect read_fills() == (if is_writer { "Xy" } else { "xy" }).bytes
