@@ -12,8 +12,9 @@ import ./page_format
 import ./page_groups { is_slotted_page }
 import ./pager { Bodies, Pager }
 import ./records {
-  Pages, adds_pages, content_of, description_of, has_parts, has_same_pages, is_midway, is_part_of,
-  keeps_record, location_of, parts_of, slot_at, text_of, touches_only,
+  Pages, adds_pages, are_loaded_from, content_of, description_of, has_parts, has_same_pages,
+  keeps_other_entries, keeps_record, leaves_no_strays, leaves_no_strays_so_far, location_of,
+  parts_of, slot_at, stays_in_own_slots, text_of,
 }
 import ./space_map { Rebuilt }
 
@@ -68,7 +69,7 @@ spec fn lacks_unread_pages(catalog: Pages) -> Bool {
 
 // It may also have pages that the header doesn't count.
 spec fn may_list(catalog: Pages) -> Bool {
-  every pager.open_to_list(_) returned file { is_readable_part(file, catalog) }
+  every pager.open_to_list(_) returned file { has_just_readable_pages(file, catalog) }
 }
 
 // Committing these changes turns the catalog `before` into `after`.
@@ -85,19 +86,11 @@ spec fn leads_to(changes: Bodies, before: Pages, after: Pages) -> Bool {
   }
 }
 
-spec fn harms_nothing_else(before: Pages, after: Pages, id: Address) -> Bool {
+// If every pointer, index and part was in order, it still is.
+spec fn stays_linked(before: Pages, after: Pages) -> Bool {
   opaque
 
-  records.keeps_other_entries(before, after, id)
-    and (not records.is_linked(before) or records.is_linked(after))
-}
-
-// There was such an entry, and no other has changed. Only one that couldn't be read leaves anything
-// behind.
-spec fn replaces_only(before: Pages, after: Pages, id: Address) -> Bool {
-  slot_at(before, id) is :entry(_) | :forward(_)
-    and records.keeps_other_entries(before, after, id)
-    and (harms_nothing_else(before, after, id) or records.read failed _)
+  not records.is_linked(before) or records.is_linked(after)
 }
 
 spec fn moves_only_if_it_must(before: Pages, after: Pages, id: Address) -> Bool {
@@ -131,7 +124,7 @@ spec fn loses_nothing(before: Pages, after: Pages) -> Bool {
   (every id: Address {
     description_of(after, id) == description_of(before, id)
       and slot_at(after, id) == slot_at(before, id)
-  }) and (not records.is_linked(before) or records.is_linked(after))
+  }) and stays_linked(before, after)
 }
 
 // Each slotted page from this number on was read, and found to be sound and to hold nothing.
@@ -219,7 +212,8 @@ pub fn add(folder: Path, description: Description) -> Address {
           last records.add returned id
             and slot_at(before, id) is :vacant
             and description_of(after, id) == description
-            and harms_nothing_else(before, after, id)
+            and keeps_other_entries(before, after, id)
+            and stays_linked(before, after)
         }
       }
     }
@@ -239,7 +233,7 @@ pub fn add(folder: Path, description: Description) -> Address {
   number = load_page_with_room(file, edit draft, Slot.entry(:short(first)).record_size())
   prove draft.pages == draft.loaded
   id = records.add(edit draft.pages, number, first)
-  prove records.changes_only(draft.loaded, draft.pages, id)
+  prove leaves_no_strays(draft.loaded, draft.pages, id)
   if first.size < description.size { write_description(file, edit draft, id, description) }
 
   prove loads_soundly(file, Pages(), draft.loaded)
@@ -283,7 +277,10 @@ pub fn update(folder: Path, id: Address, description: Description) {
     every before: Pages {
       every after: Pages {
         if may_hold(before) and leads_to(changes, before, after) {
-          description_of(after, id) == description and replaces_only(before, after, id)
+          description_of(after, id) == description
+            and slot_at(before, id) is :entry(_) | :forward(_)
+            and keeps_other_entries(before, after, id)
+            and (stays_linked(before, after) or records.read failed _)
         }
       }
     }
@@ -341,7 +338,8 @@ pub fn append(folder: Path, id: Address, note: Description) {
             and description_of(after, id) is some(longer)
             and longer.bytes == with_note(history.bytes, note.bytes)
             and moves_only_if_it_must(before, after, id)
-            and harms_nothing_else(before, after, id)
+            and keeps_other_entries(before, after, id)
+            and stays_linked(before, after)
         }
       }
     }
@@ -371,7 +369,10 @@ pub fn delete(folder: Path, id: Address) {
     every before: Pages {
       every after: Pages {
         if may_hold(before) and leads_to(changes, before, after) {
-          slot_at(after, id) is :deleted and replaces_only(before, after, id)
+          slot_at(after, id) is :deleted
+            and slot_at(before, id) is :entry(_) | :forward(_)
+            and keeps_other_entries(before, after, id)
+            and (stays_linked(before, after) or records.read failed _)
         }
       }
     }
@@ -451,7 +452,7 @@ fn count_pages_to_keep(file: Pager) -> u32 {
   }
 
   claim every catalog: Pages {
-    if succeeds and is_readable_part(file, catalog) { has_to_stay(catalog, result - 1) }
+    if succeeds and has_just_readable_pages(file, catalog) { has_to_stay(catalog, result - 1) }
   }
 
   claim if succeeds { io.File.read_exact never failed }
@@ -506,7 +507,7 @@ pub fn list(folder: Path) -> Listing {
     invariant is_in_order(listing.entries)
     invariant every entry in listing.entries { entry.id.page < number }
     invariant every catalog: Pages {
-      if is_readable_part(file, catalog) {
+      if has_just_readable_pages(file, catalog) {
         lists_entries(listing.entries, catalog, 0, number)
           and adds_losses(file.faults, listing.faults, catalog, number)
       }
@@ -528,7 +529,7 @@ fn list_page(file: Pager, number: u32) -> Listing {
   claim every entry in result.entries { entry.id.page == number }
   claim if not has_failed_read(result.faults) { io.File.read_exact never failed }
   claim every catalog: Pages {
-    if is_readable_part(file, catalog) { lists_page(result, catalog, number) }
+    if has_just_readable_pages(file, catalog) { lists_page(result, catalog, number) }
   }
 
   var pages = Pages(), listing = Listing {}
@@ -544,7 +545,7 @@ fn list_page(file: Pager, number: u32) -> Listing {
 
   ids = records.ids_on_page(pages, number)
   prove every catalog: Pages {
-    if is_readable_part(file, catalog) {
+    if has_just_readable_pages(file, catalog) {
       not is_lost(catalog, :page(number)) and every id: Address {
         ids.has(id) == (id.page == number and slot_at(catalog, id) is :entry(_) | :forward(_))
       }
@@ -556,8 +557,8 @@ fn list_page(file: Pager, number: u32) -> Listing {
     invariant is_in_order(listing.entries)
     invariant every entry in listing.entries { ids[..done].has(entry.id) }
     invariant every catalog: Pages {
-      if is_readable_part(file, catalog) {
-        is_part_of(pages, catalog) and lists_ids(listing, catalog, ids[..done])
+      if has_just_readable_pages(file, catalog) {
+        are_loaded_from(pages, catalog) and lists_ids(listing, catalog, ids[..done])
       }
     }
 
@@ -579,10 +580,10 @@ fn list_entry(file: Pager, edit pages: Pages, edit listing: Listing, id: Address
   }
 
   claim every catalog: Pages {
-    if is_readable_part(file, catalog)
-        and is_part_of(old pages, catalog)
+    if has_just_readable_pages(file, catalog)
+        and are_loaded_from(old pages, catalog)
         and slot_at(catalog, id) is :entry(_) | :forward(_) {
-      is_part_of(pages, catalog) and lists_one_more(old listing, listing, catalog, id)
+      are_loaded_from(pages, catalog) and lists_one_more(old listing, listing, catalog, id)
     }
   }
 
@@ -603,8 +604,8 @@ fn list_entry(file: Pager, edit pages: Pages, edit listing: Listing, id: Address
 
 fn read_if_sound(file: Pager, edit pages: Pages, id: Address) -> Description? {
   claim every catalog: Pages {
-    if is_readable_part(file, catalog) and is_part_of(old pages, catalog) {
-      is_part_of(pages, catalog)
+    if has_just_readable_pages(file, catalog) and are_loaded_from(old pages, catalog) {
+      are_loaded_from(pages, catalog)
         and (if succeeds {
           result == description_of(catalog, id)
         } else {
@@ -668,7 +669,7 @@ fn draft_past_damage(file: Pager, id: Address) -> Draft {
   }
 
   claim every catalog: Pages {
-    if is_readable_part(file, catalog) {
+    if has_just_readable_pages(file, catalog) {
       description_of(catalog, id) is none or records.read never failed
     }
   }
@@ -682,7 +683,9 @@ fn draft_past_damage(file: Pager, id: Address) -> Draft {
   }
 
   prove every catalog: Pages {
-    if is_readable_part(file, catalog) { description_of(pages, id) == description_of(catalog, id) }
+    if has_just_readable_pages(file, catalog) {
+      description_of(pages, id) == description_of(catalog, id)
+    }
   } by {
     records.same_description(pages, catalog, id)
   }
@@ -732,7 +735,7 @@ fn write_description(
   proved require kept.parts <= parts_of(draft.pages, id).size, kept.bytes <= description.size
   proved require content_of(draft.pages, id) is not none,
     is_start_of(draft.pages, id, kept, description)
-  proved require touches_only(draft.loaded, draft.pages, id),
+  proved require stays_in_own_slots(draft.loaded, draft.pages, id),
     has_same_pages(draft.loaded, draft.pages)
 
   claim never fails records.Error
@@ -743,11 +746,11 @@ fn write_description(
   }
 
   claim if succeeds {
-    touches_only(draft.loaded, draft.pages, id) and has_same_pages(draft.loaded, draft.pages)
+    stays_in_own_slots(draft.loaded, draft.pages, id) and has_same_pages(draft.loaded, draft.pages)
   }
 
-  spec was_whole = records.changes_only(old draft.loaded, old draft.pages, id)
-  claim if succeeds and was_whole { records.changes_only(draft.loaded, draft.pages, id) }
+  spec was_whole = leaves_no_strays(old draft.loaded, old draft.pages, id)
+  claim if succeeds and was_whole { leaves_no_strays(draft.loaded, draft.pages, id) }
 
   claim if succeeds { description_of(draft.pages, id) == description }
   claim if succeeds { moves_only_if_it_must(old draft.pages, draft.pages, id) }
@@ -766,7 +769,7 @@ fn write_description(
   }
 
   spec parts = if content is :long(index) { index.parts } else { [] }
-  prove touches_only(draft.loaded, draft.pages, id)
+  prove stays_in_own_slots(draft.loaded, draft.pages, id)
     and has_parts(draft.pages, id, parts)
     and keeps_record(old draft.pages, draft.pages, id)
   spec stored = draft
@@ -803,7 +806,7 @@ fn kept_by_append(pages: Pages, id: Address, old_size: Size, new_size: Size) -> 
 
 // Stores this text after the entry's other `parts`, in the first pages with room.
 fn add_parts(file: Pager, edit draft: Draft, id: Address, edit parts: List<Address>, text: [u8]) {
-  proved require touches_only(draft.loaded, draft.pages, id),
+  proved require stays_in_own_slots(draft.loaded, draft.pages, id),
     has_same_pages(draft.loaded, draft.pages)
   proved require content_of(draft.pages, id) is not none, has_parts(draft.pages, id, parts)
 
@@ -814,11 +817,14 @@ fn add_parts(file: Pager, edit draft: Draft, id: Address, edit parts: List<Addre
   }
 
   claim if succeeds {
-    touches_only(draft.loaded, draft.pages, id) and has_same_pages(draft.loaded, draft.pages)
+    stays_in_own_slots(draft.loaded, draft.pages, id) and has_same_pages(draft.loaded, draft.pages)
   }
 
-  spec was_whole = is_midway(old draft.loaded, old draft.pages, id, old parts)
-  claim if succeeds and was_whole { is_midway(draft.loaded, draft.pages, id, parts) }
+  spec was_whole = leaves_no_strays_so_far(old draft.loaded, old draft.pages, id, old parts)
+  claim if succeeds and was_whole {
+    leaves_no_strays_so_far(draft.loaded, draft.pages, id, parts)
+  }
+
   claim if succeeds {
     keeps_record(old draft.pages, draft.pages, id) and has_parts(draft.pages, id, parts)
   }
@@ -830,11 +836,14 @@ fn add_parts(file: Pager, edit draft: Draft, id: Address, edit parts: List<Addre
   var stored = 0, number: u32 = 0
   while stored < text.size {
     // Each new part takes a vacant slot, so no other entry is touched.
-    invariant touches_only(draft.loaded, draft.pages, id)
+    invariant stays_in_own_slots(draft.loaded, draft.pages, id)
       and has_same_pages(draft.loaded, draft.pages)
 
     // If the entry was whole, nothing of it is left stray.
-    invariant if was_whole { is_midway(draft.loaded, draft.pages, id, parts) }
+    invariant if was_whole {
+      leaves_no_strays_so_far(draft.loaded, draft.pages, id, parts)
+    }
+
     invariant keeps_record(old draft.pages, draft.pages, id) and has_parts(draft.pages, id, parts)
 
     // The new parts hold the text that has been stored so far.
@@ -857,7 +866,7 @@ fn add_parts(file: Pager, edit draft: Draft, id: Address, edit parts: List<Addre
 // Loads an entry's home, the page that it has moved to, and those of its parts.
 fn load_entry(file: Pager, edit pages: Pages, id: Address) {
   claim every catalog: Pages {
-    if agrees_with_reads(file, catalog) and is_part_of(old pages, catalog) {
+    if agrees_with_reads(file, catalog) and are_loaded_from(old pages, catalog) {
       Pager.read.calls.size <= 2 + parts_of(catalog, id).size
         and every Pager.read(_, number) returned _ { is_page_of(catalog, id, number) }
     }
@@ -866,13 +875,13 @@ fn load_entry(file: Pager, edit pages: Pages, id: Address) {
   claim loads_soundly(file, old pages, pages)
   claim if succeeds or fails pager.Error(_) { io.File.read_exact never failed }
   claim every catalog: Pages {
-    if succeeds and agrees_with_reads(file, catalog) and is_part_of(old pages, catalog) {
+    if succeeds and agrees_with_reads(file, catalog) and are_loaded_from(old pages, catalog) {
       has_loaded(pages, catalog, id)
     }
   }
 
   claim every catalog: Pages {
-    if fails and is_readable_part(file, catalog) and is_part_of(old pages, catalog) {
+    if fails and has_just_readable_pages(file, catalog) and are_loaded_from(old pages, catalog) {
       description_of(catalog, id) is none and content_of(pages, id) == content_of(catalog, id)
     }
   }
@@ -884,7 +893,7 @@ fn load_entry(file: Pager, edit pages: Pages, id: Address) {
     invariant Pager.read.calls.size <= 2 + done and io.File.read_exact never failed
     invariant loads_soundly(file, old pages, pages)
     invariant every catalog: Pages {
-      if agrees_with_reads(file, catalog) and is_part_of(old pages, catalog) {
+      if agrees_with_reads(file, catalog) and are_loaded_from(old pages, catalog) {
         has_loaded_record(pages, catalog, id)
           and parts_of(catalog, id) == parts
           and (every Pager.read(_, number) returned _ { is_page_of(catalog, id, number) })
@@ -898,7 +907,7 @@ fn load_entry(file: Pager, edit pages: Pages, id: Address) {
   }
 
   prove every catalog: Pages {
-    if agrees_with_reads(file, catalog) and is_part_of(old pages, catalog) {
+    if agrees_with_reads(file, catalog) and are_loaded_from(old pages, catalog) {
       description_of(pages, id) == description_of(catalog, id)
     }
   } by {
@@ -917,13 +926,13 @@ fn load_page(file: Pager, edit pages: Pages, number: u32) {
   }
 
   claim every catalog: Pages {
-    if agrees_with_reads(file, catalog) and is_part_of(old pages, catalog) {
-      is_part_of(pages, catalog) and (fails or pages.has(number) or not catalog.has(number))
+    if agrees_with_reads(file, catalog) and are_loaded_from(old pages, catalog) {
+      are_loaded_from(pages, catalog) and (fails or pages.has(number) or not catalog.has(number))
     }
   }
 
   claim every catalog: Pages {
-    if is_readable_part(file, catalog) and not (old pages).has(number) {
+    if has_just_readable_pages(file, catalog) and not (old pages).has(number) {
       fails == (number < file.page_count and is_lost(catalog, :page(number)))
     }
   }
@@ -1000,7 +1009,7 @@ fn commit(take file: Pager, draft: Draft, id: ProofOnly<Address>) {
   proved require file.is_recovered(),
     are_slotted(draft.loaded),
     has_same_pages(draft.loaded, draft.pages)
-  proved require touches_only(draft.loaded, draft.pages, id),
+  proved require stays_in_own_slots(draft.loaded, draft.pages, id),
     records.is_whole_or_deleted(draft.pages, id)
 
   claim before Pager.commit(_, changes) { saves_what_changed(changes, loaded, pages) }
@@ -1017,7 +1026,7 @@ fn commit(take file: Pager, draft: Draft, id: ProofOnly<Address>) {
   claim before Pager.commit(_, changes) {
     every before: Pages {
       every after: Pages {
-        if is_part_of(loaded, before) and leads_to(changes, before, after) {
+        if are_loaded_from(loaded, before) and leads_to(changes, before, after) {
           carries_over(loaded, pages, id, before, after)
         }
       }
@@ -1048,7 +1057,7 @@ fn commit(take file: Pager, draft: Draft, id: ProofOnly<Address>) {
   prove saves_what_changed(changes, loaded, pages)
   prove every before: Pages {
     every after: Pages {
-      if is_part_of(loaded, before) and leads_to(changes, before, after) {
+      if are_loaded_from(loaded, before) and leads_to(changes, before, after) {
         carries_over(loaded, pages, id, before, after)
       }
     }
@@ -1082,7 +1091,7 @@ spec fn has_loaded_record(pages: Pages, catalog: Pages, id: Address) -> Bool {
 // Each of these slots is in `after`, unless its page is damaged or isn't in the catalog.
 spec fn has_sound_pages(file: Pager, before: Pages, after: Pages, addresses: [Address]) -> Bool {
   every catalog: Pages {
-    if is_readable_part(file, catalog) and is_part_of(before, catalog) {
+    if has_just_readable_pages(file, catalog) and are_loaded_from(before, catalog) {
       every address in addresses { after.has(address.page) or not catalog.has(address.page) }
     }
   }
@@ -1099,8 +1108,8 @@ spec fn loads_soundly(file: Pager, before: Pages, after: Pages) -> Bool {
   loads_no_damage(file, before, after)
     and (not are_slotted(before) or are_slotted(after))
     and every catalog: Pages {
-      if agrees_with_reads(file, catalog) and is_part_of(before, catalog) {
-        is_part_of(after, catalog)
+      if agrees_with_reads(file, catalog) and are_loaded_from(before, catalog) {
+        are_loaded_from(after, catalog)
       }
     }
 }
@@ -1120,7 +1129,7 @@ spec fn is_start_of(pages: Pages, id: Address, kept: Kept, description: Descript
     and text_of(pages, parts_of(pages, id)[..kept.parts]) == description.bytes[..kept.bytes]
 }
 
-spec fn is_readable_part(file: Pager, catalog: Pages) -> Bool {
+spec fn has_just_readable_pages(file: Pager, catalog: Pages) -> Bool {
   agrees_with_reads(file, catalog) and lacks_unread_pages(catalog)
 }
 
@@ -1188,9 +1197,9 @@ spec fn carries_over(
 ) -> Bool {
   slot_at(loaded, id) == slot_at(before, id)
     and has_loaded(pages, after, id)
-    and records.keeps_other_entries(before, after, id)
-    and (not records.changes_only(loaded, pages, id)
-      or (has_loaded(loaded, before, id) and harms_nothing_else(before, after, id)))
+    and keeps_other_entries(before, after, id)
+    and (not leaves_no_strays(loaded, pages, id)
+      or (has_loaded(loaded, before, id) and stays_linked(before, after)))
     and every content: Content {
       if records.outgrows_its_page(loaded, id, content) {
         records.outgrows_its_page(before, id, content)
@@ -1207,9 +1216,9 @@ proof fn holds_once_saved(
   after: Pages,
 ) {
   require saves_what_changed(changes, loaded, pages), leads_to(changes, before, after)
-  require touches_only(loaded, pages, id), has_same_pages(loaded, pages)
+  require stays_in_own_slots(loaded, pages, id), has_same_pages(loaded, pages)
   require records.is_whole_or_deleted(pages, id)
-  require are_slotted(pages), is_part_of(loaded, before)
+  require are_slotted(pages), are_loaded_from(loaded, before)
 
   claim carries_over(loaded, pages, id, before, after)
 

@@ -153,7 +153,7 @@ pub fn open_to_write(folder: Path) -> Pager {
   var pager = open(folder, :write)
   pager.check_all_counted()
   if pager.journal.take() is some(journal) { pager.roll_back(journal) }
-  io.remove(draft_path(folder), durable: false)
+  io.remove(staged_journal_path(folder), durable: false)
   pager
 }
 
@@ -637,8 +637,13 @@ fn save_journal(folder: Path, journal: Journal) {
   claim if succeeds { io.rename returned _ }
 
   // The rename makes it durable.
-  io.stage(pages_path(folder), encode_journal(journal), at: draft_path(folder), durable: false)
-  io.rename(draft_path(folder), journal_path(folder))
+  io.stage(
+    pages_path(folder),
+    encode_journal(journal),
+    at: staged_journal_path(folder),
+    durable: false,
+  )
+  io.rename(staged_journal_path(folder), journal_path(folder))
 }
 
 fn read_journal(folder: Path) -> Journal? {
@@ -703,7 +708,7 @@ fn pages_path(folder: Path) -> Path { "{folder}/pages" }
 fn journal_path(folder: Path) -> Path { "{folder}/journal" }
 
 // Where a journal is written. A kill may leave part of one here, which the next writer removes.
-fn draft_path(folder: Path) -> Path { "{folder}/.journal.draft" }
+fn staged_journal_path(folder: Path) -> Path { "{folder}/.journal.draft" }
 
 fn offset_of(number: u32) -> Int { Int(number) * page_size }
 

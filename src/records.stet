@@ -93,33 +93,41 @@ pub spec fn keeps_other_entries(before: Pages, after: Pages, id: Address) -> Boo
   }
 }
 
-// Each slot that differs was vacant or the entry's own, and still is. This much holds even if the
-// entry was damaged, and so couldn't free all that it had.
-pub spec fn touches_only(before: Pages, after: Pages, id: Address) -> Bool {
-  opaque
-
-  every address: Address {
-    slot_at(after, address) == slot_at(before, address)
-      or (is_free_for(before, id, address) and is_free_for(after, id, address))
-  }
-}
-
-// Only the entry's own slots differ: those that it had, which are vacant if it has left them, and
-// those that it has now, which were vacant if they're new to it. Unlike `is_linked`, this asks
-// nothing of pointers to or from pages that aren't loaded, so it's what carries the rules above
-// from a few pages to the whole catalog.
-pub spec fn changes_only(before: Pages, after: Pages, id: Address) -> Bool {
-  opaque
-
-  is_midway(before, after, id, parts_of(after, id)) and is_whole_or_deleted(after, id)
-}
-
 pub spec fn is_whole_or_deleted(pages: Pages, id: Address) -> Bool {
   description_of(pages, id) is not none or slot_at(pages, id) is :deleted
 }
 
-// The same, while the entry has these parts, though its record may not list them yet.
-pub spec fn is_midway(before: Pages, after: Pages, id: Address, parts: [Address]) -> Bool {
+// ## What a change does to the slots
+
+// Each slot that differs was vacant or the entry's own, and still is. This much holds even if the
+// entry was damaged, and so couldn't free all that it had.
+pub spec fn stays_in_own_slots(before: Pages, after: Pages, id: Address) -> Bool {
+  opaque
+
+  every address: Address {
+    slot_at(after, address) == slot_at(before, address)
+      or (is_vacant_or_own(before, id, address) and is_vacant_or_own(after, id, address))
+  }
+}
+
+// The entry has freed each slot that it no longer uses, has taken only vacant ones, and has changed
+// no others. That takes an entry that was whole, or is new. Unlike `is_linked`, this asks nothing
+// of pointers to or from pages that aren't loaded, so it's what carries that rule from a few pages
+// to the whole catalog.
+pub spec fn leaves_no_strays(before: Pages, after: Pages, id: Address) -> Bool {
+  opaque
+
+  leaves_no_strays_so_far(before, after, id, parts_of(after, id)) and is_whole_or_deleted(after, id)
+}
+
+// What `leaves_no_strays` says partway through a change, when the entry has these parts, though its
+// record may not list them yet.
+pub spec fn leaves_no_strays_so_far(
+  before: Pages,
+  after: Pages,
+  id: Address,
+  parts: [Address],
+) -> Bool {
   opaque
 
   (description_of(before, id) is not none or slot_at(before, id) is :vacant)
@@ -142,7 +150,7 @@ pub spec fn is_used(pages: Pages, id: Address, parts: [Address], address: Addres
 }
 
 // Only the entry's home differs, and the slot that its record left and the one that it took.
-pub spec fn changes_only_record(before: Pages, after: Pages, id: Address) -> Bool {
+pub spec fn rewrites_record_alone(before: Pages, after: Pages, id: Address) -> Bool {
   opaque
 
   from = location_of(before, id)
@@ -291,8 +299,8 @@ pub fn add(edit pages: Pages, number: u32, description: ShortDescription) -> Add
 
   claim slot_at(old pages, result) is :vacant
   claim description_of(pages, result) == description
-  claim changes_only(old pages, pages, result) and has_same_pages(old pages, pages)
-  claim touches_only(old pages, pages, result)
+  claim leaves_no_strays(old pages, pages, result) and has_same_pages(old pages, pages)
+  claim stays_in_own_slots(old pages, pages, result)
   claim keeps_other_entries(old pages, pages, result)
   claim if is_linked(old pages) { is_linked(pages) }
 
@@ -316,7 +324,7 @@ pub fn update(edit pages: Pages, id: Address, content: Content, spare: u32?) {
   claim fails == (content_of(old pages, id) is none)
   claim if succeeds { content_of(pages, id) == content } else { identical(pages, old pages) }
   claim if succeeds {
-    changes_only_record(old pages, pages, id) and has_same_pages(old pages, pages)
+    rewrites_record_alone(old pages, pages, id) and has_same_pages(old pages, pages)
   }
 
   claim if location_of(pages, id) != location_of(old pages, id) {
@@ -348,7 +356,7 @@ pub fn drop_broken_pointer(edit pages: Pages, id: Address) {
   claim succeeds == is_home(slot_at(old pages, id))
   claim if fails or content_of(old pages, id) is not none { identical(pages, old pages) }
   claim if succeeds { content_of(pages, id) is not none }
-  claim touches_only(old pages, pages, id) and has_same_pages(old pages, pages)
+  claim stays_in_own_slots(old pages, pages, id) and has_same_pages(old pages, pages)
 
   _ = read_content(pages, id) catch Error.broken_pointer(_) {
     replace(edit pages, id, :entry(:short("")))
@@ -359,10 +367,10 @@ pub fn delete(edit pages: Pages, id: Address) {
   claim succeeds == is_home(slot_at(old pages, id))
   claim if succeeds { slot_at(pages, id) is :deleted } else { identical(pages, old pages) }
   claim if succeeds {
-    touches_only(old pages, pages, id) and has_same_pages(old pages, pages)
+    stays_in_own_slots(old pages, pages, id) and has_same_pages(old pages, pages)
   }
 
-  claim if description_of(old pages, id) is not none { changes_only(old pages, pages, id) }
+  claim if description_of(old pages, id) is not none { leaves_no_strays(old pages, pages, id) }
   claim keeps_other_entries(old pages, pages, id)
   claim if is_linked(old pages) { is_linked(pages) }
 
@@ -397,13 +405,14 @@ pub fn add_part(
   }
 
   claim every loaded: Pages {
-    if is_midway(loaded, old pages, id, old parts) and content_of(old pages, id) is not none {
-      is_midway(loaded, pages, id, parts)
+    if leaves_no_strays_so_far(loaded, old pages, id, old parts)
+        and content_of(old pages, id) is not none {
+      leaves_no_strays_so_far(loaded, pages, id, parts)
     }
   }
 
   claim every loaded: Pages {
-    if touches_only(loaded, old pages, id) { touches_only(loaded, pages, id) }
+    if stays_in_own_slots(loaded, old pages, id) { stays_in_own_slots(loaded, pages, id) }
   }
 
   claim if has_parts(old pages, id, old parts) {
@@ -437,13 +446,13 @@ pub fn free_parts(edit pages: Pages, id: Address, kept: Size) {
 
   claim has_parts(pages, id, parts_of(old pages, id)[..kept])
   claim every loaded: Pages {
-    if touches_only(loaded, old pages, id) { touches_only(loaded, pages, id) }
+    if stays_in_own_slots(loaded, old pages, id) { stays_in_own_slots(loaded, pages, id) }
   }
 
   claim has_same_pages(old pages, pages) and keeps_record(old pages, pages, id)
   claim every loaded: Pages {
-    if changes_only(loaded, old pages, id) {
-      is_midway(loaded, pages, id, parts_of(old pages, id)[..kept])
+    if leaves_no_strays(loaded, old pages, id) {
+      leaves_no_strays_so_far(loaded, pages, id, parts_of(old pages, id)[..kept])
     }
   }
 
@@ -464,7 +473,9 @@ pub fn free_parts(edit pages: Pages, id: Address, kept: Size) {
   prove has_freed(old pages, pages, id, kept, parts.size)
   proof same_text(old pages, pages, parts[..kept])
   prove every loaded: Pages {
-    if changes_only(loaded, old pages, id) { is_midway(loaded, pages, id, parts[..kept]) }
+    if leaves_no_strays(loaded, old pages, id) {
+      leaves_no_strays_so_far(loaded, pages, id, parts[..kept])
+    }
   } by {
     survives_freeing(loaded, old pages, pages, id, kept)
   }
@@ -524,7 +535,7 @@ fn replace(edit pages: Pages, address: Address, take slot: Slot) {
 // ## From the loaded pages to the whole catalog
 
 // Each of these pages is as the catalog has it. One that the catalog doesn't have yet is empty.
-pub spec fn is_part_of(pages: Pages, catalog: Pages) -> Bool {
+pub spec fn are_loaded_from(pages: Pages, catalog: Pages) -> Bool {
   opaque
 
   every number: u32 {
@@ -548,9 +559,9 @@ pub proof fn holds_of_catalog(
   before: Pages,
   after: Pages,
 ) {
-  require touches_only(loaded, changed, id), has_same_pages(loaded, changed)
+  require stays_in_own_slots(loaded, changed, id), has_same_pages(loaded, changed)
   require is_whole_or_deleted(changed, id)
-  require is_part_of(loaded, before), is_written_back(changed, before, after)
+  require are_loaded_from(loaded, before), is_written_back(changed, before, after)
 
   claim slot_at(before, id) == slot_at(loaded, id) and slot_at(after, id) == slot_at(changed, id)
   claim content_of(after, id) == content_of(changed, id)
@@ -560,26 +571,26 @@ pub proof fn holds_of_catalog(
   }
 
   claim keeps_other_entries(before, after, id)
-  claim if changes_only(loaded, changed, id) {
+  claim if leaves_no_strays(loaded, changed, id) {
     content_of(before, id) == content_of(loaded, id)
       and description_of(before, id) == description_of(loaded, id)
       and (not is_linked(before) or is_linked(after))
   }
 
   same_description(changed, after, id)
-  if changes_only(loaded, changed, id) {
+  if leaves_no_strays(loaded, changed, id) {
     same_description(loaded, before, id)
-    prove changes_only(before, after, id)
+    prove leaves_no_strays(before, after, id)
   }
 
   keeps_the_rules(before, after, id)
 }
 
 proof fn keeps_the_rules(before: Pages, after: Pages, id: Address) {
-  require touches_only(before, after, id)
+  require stays_in_own_slots(before, after, id)
 
   claim keeps_other_entries(before, after, id)
-  claim if changes_only(before, after, id) and is_linked(before) { is_linked(after) }
+  claim if leaves_no_strays(before, after, id) and is_linked(before) { is_linked(after) }
 
   prove every other: Address {
     if other != id { content_of(after, other) == content_of(before, other) }
@@ -595,7 +606,7 @@ proof fn keeps_the_rules(before: Pages, after: Pages, id: Address) {
 }
 
 // The slot is vacant, or is this entry's own.
-spec fn is_free_for(pages: Pages, id: Address, address: Address) -> Bool {
+spec fn is_vacant_or_own(pages: Pages, id: Address, address: Address) -> Bool {
   match slot_at(pages, address) {
     :vacant => true
     :moved(home, _) => home == id
@@ -632,8 +643,8 @@ proof fn same_text(a: Pages, b: Pages, parts: [Address]) {
 // ## The steps of a change
 
 pub proof fn starts_unchanged(pages: Pages, id: Address) {
-  claim touches_only(pages, pages, id) and has_same_pages(pages, pages)
-  claim if description_of(pages, id) is not none { changes_only(pages, pages, id) }
+  claim stays_in_own_slots(pages, pages, id) and has_same_pages(pages, pages)
+  claim if description_of(pages, id) is not none { leaves_no_strays(pages, pages, id) }
 }
 
 // The entry's own parts that are listed in `from..to` are now vacant, and nothing else differs.
@@ -650,11 +661,11 @@ spec fn has_freed(before: Pages, after: Pages, id: Address, from: Int, to: Int) 
 }
 
 proof fn survives_freeing(loaded: Pages, before: Pages, after: Pages, id: Address, kept: Size) {
-  require changes_only(loaded, before, id), description_of(before, id) is not none
+  require leaves_no_strays(loaded, before, id), description_of(before, id) is not none
   require kept <= parts_of(before, id).size,
     has_freed(before, after, id, kept, parts_of(before, id).size)
 
-  claim is_midway(loaded, after, id, parts_of(before, id)[..kept])
+  claim leaves_no_strays_so_far(loaded, after, id, parts_of(before, id)[..kept])
 }
 
 pub proof fn survives_new_record(
@@ -664,11 +675,14 @@ pub proof fn survives_new_record(
   id: Address,
   parts: [Address],
 ) {
-  require touches_only(loaded, before, id), has_parts(before, id, parts)
-  require changes_only_record(before, after, id)
+  require stays_in_own_slots(loaded, before, id), has_parts(before, id, parts)
+  require rewrites_record_alone(before, after, id)
 
-  claim touches_only(loaded, after, id) and has_parts(after, id, parts)
-  claim if is_midway(loaded, before, id, parts) { is_midway(loaded, after, id, parts) }
+  claim stays_in_own_slots(loaded, after, id) and has_parts(after, id, parts)
+  claim if leaves_no_strays_so_far(loaded, before, id, parts) {
+    leaves_no_strays_so_far(loaded, after, id, parts)
+  }
+
   claim text_of(after, parts) == text_of(before, parts)
 
   same_text(before, after, parts)
@@ -689,15 +703,18 @@ pub proof fn survives_loading(
   id: Address,
   parts: [Address],
 ) {
-  require touches_only(loaded, pages, id), has_same_pages(loaded, pages)
+  require stays_in_own_slots(loaded, pages, id), has_same_pages(loaded, pages)
   require content_of(pages, id) is not none, has_parts(pages, id, parts)
   require adds_pages(loaded, more_loaded, more_loaded), adds_pages(pages, more_pages, more_loaded)
 
-  claim touches_only(more_loaded, more_pages, id) and has_parts(more_pages, id, parts)
-  claim if is_midway(loaded, pages, id, parts) { is_midway(more_loaded, more_pages, id, parts) }
+  claim stays_in_own_slots(more_loaded, more_pages, id) and has_parts(more_pages, id, parts)
+  claim if leaves_no_strays_so_far(loaded, pages, id, parts) {
+    leaves_no_strays_so_far(more_loaded, more_pages, id, parts)
+  }
+
   claim keeps_record(pages, more_pages, id)
   claim text_of(more_pages, parts) == text_of(pages, parts)
 
-  if is_midway(loaded, pages, id, parts) { same_description(loaded, more_loaded, id) }
+  if leaves_no_strays_so_far(loaded, pages, id, parts) { same_description(loaded, more_loaded, id) }
   same_text(pages, more_pages, parts)
 }
