@@ -72,6 +72,18 @@ spec fn may_list(catalog: Pages) -> Bool {
   every pager.open_to_list(_) returned file { has_just_readable_pages(file, catalog) }
 }
 
+// The command locks the catalog once, and saves all that it changes in one step.
+spec fn is_one_change() -> Bool { Pager.commit.calls.size <= 1 and pager.open.calls.size <= 1 }
+
+// Its change has taken effect, and it hasn't gone on past a failed read of the disk.
+spec fn has_committed() -> Bool { Pager.commit returned _ and io.File.read_exact never failed }
+
+// The command found that the entry's old description couldn't be read.
+spec fn found_entry_damaged() -> Bool { records.damage_to returned some(_) }
+
+// And that was because the record that it forwards to is lost.
+spec fn found_record_lost() -> Bool { records.damage_to returned some(:lost_record) }
+
 // Committing these changes turns the catalog `before` into `after`.
 spec fn leads_to(changes: Bodies, before: Pages, after: Pages) -> Bool {
   opaque
@@ -220,9 +232,8 @@ pub fn add(folder: Path, description: Description) -> Address {
   }
 
   claim before Pager.commit(file, changes) { spares_damaged_pages(file, changes) }
-  claim Pager.commit.calls.size <= 1 and pager.open.calls.size <= 1
-  claim if succeeds { Pager.commit returned _ }
-  claim if succeeds { io.File.read_exact never failed }
+  claim is_one_change()
+  claim if succeeds { has_committed() }
   claim if succeeds { last records.add returned result }
 
   file = pager.open_to_write(folder)
@@ -273,14 +284,33 @@ pub fn read(folder: Path, id: Address) -> Description {
 }
 
 pub fn update(folder: Path, id: Address, description: Description) {
+  claim is_one_change() and succeeds == has_replaced(id, description)
+
+  replace_entry(folder, id, description)
+}
+
+pub fn delete(folder: Path, id: Address) {
+  claim is_one_change() and succeeds == has_replaced(id, none)
+
+  replace_entry(folder, id, none)
+}
+
+spec fn has_replaced(id: Address, replacement: Description?) -> Bool {
+  any replace_entry(_, named, given) returned _ { named == id and given == replacement }
+}
+
+// Gives an entry a new description, or deletes it if there's none. Neither needs the old text, so
+// only the entry's home has to be sound.
+fn replace_entry(folder: Path, id: Address, replacement: Description?) {
   claim before Pager.commit(_, changes) {
     every before: Pages {
       every after: Pages {
         if may_hold(before) and leads_to(changes, before, after) {
-          description_of(after, id) == description
-            and slot_at(before, id) is :entry(_) | :forward(_)
+          slot_at(before, id) is :entry(_) | :forward(_)
+            and description_of(after, id) == replacement
+            and (replacement is not none or slot_at(after, id) is :deleted)
             and keeps_other_entries(before, after, id)
-            and (stays_linked(before, after) or records.read failed _)
+            and (stays_linked(before, after) or found_entry_damaged())
         }
       }
     }
@@ -289,27 +319,26 @@ pub fn update(folder: Path, id: Address, description: Description) {
   claim before Pager.commit(_, changes) {
     every before: Pages {
       every after: Pages {
-        if may_hold(before) and leads_to(changes, before, after) {
-          moves_only_if_it_must(before, after, id)
-            or records.read failed records.Error.broken_pointer(_)
+        if replacement is not none and may_hold(before) and leads_to(changes, before, after) {
+          moves_only_if_it_must(before, after, id) or found_record_lost()
         }
       }
+    }
+  }
+
+  // Neither of those exceptions applies to an entry that can be read.
+  claim every catalog: Pages {
+    if may_hold(catalog) and lacks_unread_pages(catalog) {
+      description_of(catalog, id) is none or not found_entry_damaged()
     }
   }
 
   claim before Pager.commit(file, changes) { spares_damaged_pages(file, changes) }
-  claim Pager.commit.calls.size <= 1 and pager.open.calls.size <= 1
-  claim if succeeds { Pager.commit returned _ }
-  claim if succeeds { io.File.read_exact never failed }
+  claim is_one_change()
+  claim if succeeds { has_committed() }
   claim every catalog: Pages {
     if fails records.Error and may_hold(catalog) {
       slot_at(catalog, id) is not :entry(_) | :forward(_)
-    }
-  }
-
-  claim every catalog: Pages {
-    if may_hold(catalog) and lacks_unread_pages(catalog) {
-      description_of(catalog, id) is none or records.read never failed
     }
   }
 
@@ -320,11 +349,15 @@ pub fn update(folder: Path, id: Address, description: Description) {
 
   file = pager.open_to_write(folder)
   var draft = draft_past_damage(file, id)
-  proof records.starts_unchanged(draft.pages, id)
-  records.drop_broken_pointer(edit draft.pages, id)
-  write_description(file, edit draft, id, description)
-  prove moves_only_if_it_must(draft.loaded, draft.pages, id)
-    or records.read failed records.Error.broken_pointer(_)
+  if replacement is some(description) {
+    proof records.starts_unchanged(draft.pages, id)
+    records.drop_broken_pointer(edit draft.pages, id)
+    write_description(file, edit draft, id, description)
+    prove moves_only_if_it_must(draft.loaded, draft.pages, id) or found_record_lost()
+  } else {
+    records.delete(edit draft.pages, id)
+  }
+
   commit(file, draft, proof_only(id))
 }
 
@@ -346,9 +379,8 @@ pub fn append(folder: Path, id: Address, note: Description) {
   }
 
   claim before Pager.commit(file, changes) { spares_damaged_pages(file, changes) }
-  claim Pager.commit.calls.size <= 1 and pager.open.calls.size <= 1
-  claim if succeeds { Pager.commit returned _ }
-  claim if succeeds { io.File.read_exact never failed }
+  claim is_one_change()
+  claim if succeeds { has_committed() }
   claim every catalog: Pages {
     if fails records.Error and may_hold(catalog) { description_of(catalog, id) is none }
   }
@@ -361,47 +393,6 @@ pub fn append(folder: Path, id: Address, note: Description) {
   longer = Description.of(history + separator + note) else fail TooLong {}
   kept = kept_by_append(draft.pages, id, history.size, longer.size)
   write_description(file, edit draft, id, longer, kept)
-  commit(file, draft, proof_only(id))
-}
-
-pub fn delete(folder: Path, id: Address) {
-  claim before Pager.commit(_, changes) {
-    every before: Pages {
-      every after: Pages {
-        if may_hold(before) and leads_to(changes, before, after) {
-          slot_at(after, id) is :deleted
-            and slot_at(before, id) is :entry(_) | :forward(_)
-            and keeps_other_entries(before, after, id)
-            and (stays_linked(before, after) or records.read failed _)
-        }
-      }
-    }
-  }
-
-  claim before Pager.commit(file, changes) { spares_damaged_pages(file, changes) }
-  claim Pager.commit.calls.size <= 1 and pager.open.calls.size <= 1
-  claim if succeeds { Pager.commit returned _ }
-  claim if succeeds { io.File.read_exact never failed }
-  claim every catalog: Pages {
-    if fails records.Error and may_hold(catalog) {
-      slot_at(catalog, id) is not :entry(_) | :forward(_)
-    }
-  }
-
-  claim every catalog: Pages {
-    if may_hold(catalog) and lacks_unread_pages(catalog) {
-      description_of(catalog, id) is none or records.read never failed
-    }
-  }
-
-  // Only damage to the header or the identifier's own page keeps it from its commit.
-  claim if fails pager.Error.damaged_page(number) {
-    number == 0 or number == id.page or Pager.commit called
-  }
-
-  file = pager.open_to_write(folder)
-  var draft = draft_past_damage(file, id)
-  records.delete(edit draft.pages, id)
   commit(file, draft, proof_only(id))
 }
 
@@ -656,9 +647,8 @@ fn draft_past_damage(file: Pager, id: Address) -> Draft {
   claim if succeeds { io.File.read_exact never failed }
   claim if succeeds {
     records.is_home(slot_at(result.loaded, id))
-      and (description_of(result.loaded, id) is not none or records.read failed _)
-      and (content_of(result.loaded, id) is not none
-        or records.read failed records.Error.broken_pointer(_))
+      and (description_of(result.loaded, id) is not none or found_entry_damaged())
+      and (content_of(result.loaded, id) is not none or found_record_lost())
   }
 
   claim if fails pager.Error.damaged_page(number) { number == id.page }
@@ -670,7 +660,7 @@ fn draft_past_damage(file: Pager, id: Address) -> Draft {
 
   claim every catalog: Pages {
     if has_just_readable_pages(file, catalog) {
-      description_of(catalog, id) is none or records.read never failed
+      description_of(catalog, id) is none or not found_entry_damaged()
     }
   }
 
@@ -690,7 +680,7 @@ fn draft_past_damage(file: Pager, id: Address) -> Draft {
     records.same_description(pages, catalog, id)
   }
 
-  _ = records.read(pages, id) catch records.Error(:broken_pointer(_) | :broken_parts(_)) {
+  if records.damage_to(pages, id) is not none {
     Log.line(
       "coins: the old description of entry {id} is damaged, so some of its room may stay lost"
     )

@@ -173,7 +173,7 @@ test "the header, a map and a page past the end have no entries" {
   expect delete("shop", id) fails records.Error.no_such_entry(_)
 }
 
-fn damage_to(item: Item) -> Faults { Map.of_pairs([(item, Fault.damaged)]) }
+fn only_damaged(item: Item) -> Faults { Map.of_pairs([(item, Fault.damaged)]) }
 
 // Writes over a page, with a good checksum.
 fn overwrite(number: u32, body: pager.Body) {
@@ -191,7 +191,7 @@ test "a pointer that doesn't lead to its record is reported" {
   expect append("shop", cent, "worn") fails records.Error.broken_pointer(_)
   expect list("shop") == Listing {
     entries: [Entry { id: dime, description: "dime" }],
-    faults: damage_to(:record(cent)),
+    faults: only_damaged(:record(cent)),
   }
 
   // The new record may take the very slot that the pointer led to.
@@ -419,7 +419,7 @@ test "a description that has lost a part can only be replaced or deleted" {
   overwrite_slots(each(u32(3), 4), [])
   expect read("shop", id) fails records.Error.broken_parts(_)
   expect append("shop", id, "worn") fails records.Error.broken_parts(_)
-  expect list("shop") == Listing { entries: [dime_entry], faults: damage_to(:parts(id)) }
+  expect list("shop") == Listing { entries: [dime_entry], faults: only_damaged(:parts(id)) }
 
   expect_to_replace(id, if each(true, false) { "cent" } else { none }, Flips())
   expect_linked(slots_on_disk())
@@ -835,7 +835,7 @@ fn expect_header_to_lose_nothing(header: [u8], model: Map<Address, Description>)
   Fs.files["shop/pages"][..8192].copy_from(header)
   page_count = header.load_le32("coin catalog, format 1\n".size)
   has_damaged_header = slots.any((address, _) => address.page >= page_count)
-  faults = if has_damaged_header { damage_to(:header) } else { Faults() }
+  faults = if has_damaged_header { only_damaged(:header) } else { Faults() }
 
   expect list("shop") == Listing { entries: entries_of(model), faults }
   for id, description in model {
@@ -887,7 +887,7 @@ test "a page is passed over however it's damaged, and its identifiers aren't use
   damaged_bytes = copy Fs.files["shop/pages"][3 * 8192..]
   expect add("shop", "dime") == Address { page: 4, slot: 0 }
   expect Fs.files["shop/pages"][3 * 8192..].starts_with(damaged_bytes)
-  expect list("shop").faults == damage_to(:page(3))
+  expect list("shop").faults == only_damaged(:page(3))
 }
 
 fn create_with_full_pages(last: Int) {

@@ -22,6 +22,9 @@ Error is Shown {
   }
 }
 
+// What keeps an entry from being read.
+pub type Damage = lost_record | lost_part
+
 // ## The rules
 
 // The description that an identifier stands for, if any. A long one needs all of its parts.
@@ -235,6 +238,16 @@ pub fn read(pages: Pages, id: Address) -> Description {
     :short(description) => description
     :long(index) => join_parts(pages, id, index) else fail Error.broken_parts(id)
   }
+}
+
+// Returns none if the entry can be read.
+pub fn damage_to(pages: Pages, id: Address) -> Damage? {
+  claim succeeds == is_home(slot_at(pages, id))
+  claim if succeeds { (result is none) == (description_of(pages, id) is not none) }
+  claim if succeeds { (result == :lost_record) == (content_of(pages, id) is none) }
+
+  content = read_content(pages, id) catch Error.broken_pointer(_) { return :lost_record }
+  if content is :long(index) and join_parts(pages, id, index) is none { :lost_part } else { none }
 }
 
 fn join_parts(pages: Pages, id: Address, index: Index) -> Description? {
