@@ -276,7 +276,7 @@ pub fn read(folder: Path, id: Address) -> Description {
 
   file = pager.open_to_read(folder)
   var pages = Pages()
-  load_entry(file, edit pages, id)
+  _ = load_entry(file, edit pages, id, on_damage: :stop)
   file.check_counted(id.page)
   file.check_counted(location_of(pages, id).page)
   for part in parts_of(pages, id) { file.check_counted(part.page) }
@@ -348,7 +348,13 @@ fn replace_entry(folder: Path, id: Address, replacement: Description?) {
   }
 
   file = pager.open_to_write(folder)
-  var draft = draft_past_damage(file, id)
+  var draft = draft_for(file, id, on_damage: :pass_over)
+  if records.damage_to(draft.pages, id) is not none {
+    Log.line(
+      "coins: the old description of entry {id} is damaged, so some of its room may stay lost"
+    )
+  }
+
   if replacement is some(description) {
     proof records.starts_unchanged(draft.pages, id)
     records.drop_broken_pointer(edit draft.pages, id)
@@ -386,7 +392,7 @@ pub fn append(folder: Path, id: Address, note: Description) {
   }
 
   file = pager.open_to_write(folder)
-  var draft = draft_for(file, id)
+  var draft = draft_for(file, id, on_damage: :stop)
   history = records.read(draft.pages, id)
   proof records.starts_unchanged(draft.pages, id)
   separator = if history.is_empty() { "" } else { "\n" }
@@ -609,7 +615,7 @@ fn read_if_sound(file: Pager, edit pages: Pages, id: Address) -> Description? {
   // Most entries are short and at home, and a listing is quicker if they look no further.
   if slot_at(pages, id) is :entry(:short(description)) { return description }
 
-  load_entry(file, edit pages, id) catch pager.Error(_) { return none }
+  _ = load_entry(file, edit pages, id, on_damage: :stop) catch pager.Error(_) { return none }
   records.read(pages, id) catch records.Error(_) { return none }
 }
 
@@ -622,96 +628,29 @@ pub fn layout(folder: Path) -> Pages {
   pages
 }
 
-// Begins a change that needs the entry's old text.
-fn draft_for(file: Pager, id: Address) -> Draft {
+// Begins a change to an entry that's already there.
+fn draft_for(file: Pager, id: Address, on_damage: OnDamage) -> Draft {
   claim if succeeds {
     identical(result.pages, result.loaded) and loads_soundly(file, Pages(), result.loaded)
   }
 
   claim if succeeds { io.File.read_exact never failed }
+  claim if fails pager.Error.damaged_page(number) { on_damage is :stop or number == id.page }
   claim every catalog: Pages {
-    if succeeds and agrees_with_reads(file, catalog) { has_loaded(result.loaded, catalog, id) }
+    if succeeds and agrees_with_reads(file, catalog) {
+      slot_at(result.loaded, id) == slot_at(catalog, id)
+    }
+  }
+
+  claim every catalog: Pages {
+    if succeeds and misses_nothing(file, catalog, on_damage) {
+      has_loaded(result.loaded, catalog, id)
+    }
   }
 
   var pages = Pages()
-  load_entry(file, edit pages, id)
-  Draft(pages)
-}
-
-// Begins a change that has no use for the entry's old text, and so needs only its home to be sound.
-fn draft_past_damage(file: Pager, id: Address) -> Draft {
-  claim if succeeds {
-    identical(result.pages, result.loaded) and loads_soundly(file, Pages(), result.loaded)
-  }
-
-  claim if succeeds { io.File.read_exact never failed }
-  claim if succeeds {
-    records.is_home(slot_at(result.loaded, id))
-      and (description_of(result.loaded, id) is not none or found_entry_damaged())
-      and (content_of(result.loaded, id) is not none or found_record_lost())
-  }
-
-  claim if fails pager.Error.damaged_page(number) { number == id.page }
-  claim every catalog: Pages {
-    if fails records.Error and agrees_with_reads(file, catalog) {
-      not records.is_home(slot_at(catalog, id))
-    }
-  }
-
-  claim every catalog: Pages {
-    if has_just_readable_pages(file, catalog) {
-      description_of(catalog, id) is none or not found_entry_damaged()
-    }
-  }
-
-  var pages = Pages(), passed_over = Set<u32>()
-  load_page(file, edit pages, id.page)
-  load_or_pass_over(file, edit pages, edit passed_over, [location_of(pages, id)])
-  load_or_pass_over(file, edit pages, edit passed_over, parts_of(pages, id))
-  prove every catalog: Pages {
-    if agrees_with_reads(file, catalog) { slot_at(pages, id) == slot_at(catalog, id) }
-  }
-
-  prove every catalog: Pages {
-    if has_just_readable_pages(file, catalog) {
-      description_of(pages, id) == description_of(catalog, id)
-    }
-  } by {
-    records.same_description(pages, catalog, id)
-  }
-
-  if records.damage_to(pages, id) is not none {
-    Log.line(
-      "coins: the old description of entry {id} is damaged, so some of its room may stay lost"
-    )
-  }
-
+  passed_over = load_entry(file, edit pages, id, on_damage)
   Draft { ..Draft(pages), passed_over }
-}
-
-// Loads the pages of these slots, and names any that are damaged.
-fn load_or_pass_over(
-  file: Pager,
-  edit pages: Pages,
-  edit passed_over: Set<u32>,
-  addresses: [Address],
-) {
-  claim if succeeds {
-    loads_soundly(file, old pages, pages) and adds_pages(old pages, pages, pages)
-  }
-
-  claim if succeeds { io.File.read_exact never failed }
-  claim if succeeds { has_sound_pages(file, old pages, pages, addresses) }
-
-  for done, address in addresses {
-    invariant loads_soundly(file, old pages, pages) and adds_pages(old pages, pages, pages)
-    invariant io.File.read_exact never failed
-    invariant has_sound_pages(file, old pages, pages, addresses[..done])
-
-    load_page(file, edit pages, address.page) catch pager.Error(_) {
-      if passed_over.add(address.page) { space_map.report_passed_over(address.page) }
-    }
-  }
 }
 
 // Gives an entry a new description. Its record has to be sound, and its parts too if any is kept.
@@ -853,10 +792,14 @@ fn add_parts(file: Pager, edit draft: Draft, id: Address, edit parts: List<Addre
   }
 }
 
-// Loads an entry's home, the page that it has moved to, and those of its parts.
-fn load_entry(file: Pager, edit pages: Pages, id: Address) {
+// What to do about a damaged page that should have an entry's moved record, or one of its parts.
+type OnDamage = stop | pass_over
+
+// Loads an entry's home, which has to be sound, the page that it has moved to, and those of its
+// parts. Returns the damaged pages that it has named and passed over.
+fn load_entry(file: Pager, edit pages: Pages, id: Address, on_damage: OnDamage) -> Set<u32> {
   claim every catalog: Pages {
-    if agrees_with_reads(file, catalog) and are_loaded_from(old pages, catalog) {
+    if misses_nothing(file, catalog, on_damage) and are_loaded_from(old pages, catalog) {
       Pager.read.calls.size <= 2 + parts_of(catalog, id).size
         and every Pager.read(_, number) returned _ { is_page_of(catalog, id, number) }
     }
@@ -864,8 +807,12 @@ fn load_entry(file: Pager, edit pages: Pages, id: Address) {
 
   claim loads_soundly(file, old pages, pages)
   claim if succeeds or fails pager.Error(_) { io.File.read_exact never failed }
+  claim if fails pager.Error.damaged_page(number) { on_damage is :stop or number == id.page }
+  claim if succeeds { pages.has(id.page) or not has_slotted_page(file, id.page) }
   claim every catalog: Pages {
-    if succeeds and agrees_with_reads(file, catalog) and are_loaded_from(old pages, catalog) {
+    if succeeds
+        and misses_nothing(file, catalog, on_damage)
+        and are_loaded_from(old pages, catalog) {
       has_loaded(pages, catalog, id)
     }
   }
@@ -876,14 +823,16 @@ fn load_entry(file: Pager, edit pages: Pages, id: Address) {
     }
   }
 
+  var passed_over = Set<u32>()
   load_page(file, edit pages, id.page)
-  load_page(file, edit pages, location_of(pages, id).page)
+  follow(file, edit pages, location_of(pages, id), on_damage, edit passed_over)
   parts = parts_of(pages, id)
   for done, part in parts {
     invariant Pager.read.calls.size <= 2 + done and io.File.read_exact never failed
     invariant loads_soundly(file, old pages, pages)
+    invariant pages.has(id.page) or not has_slotted_page(file, id.page)
     invariant every catalog: Pages {
-      if agrees_with_reads(file, catalog) and are_loaded_from(old pages, catalog) {
+      if misses_nothing(file, catalog, on_damage) and are_loaded_from(old pages, catalog) {
         has_loaded_record(pages, catalog, id)
           and parts_of(catalog, id) == parts
           and (every Pager.read(_, number) returned _ { is_page_of(catalog, id, number) })
@@ -893,16 +842,56 @@ fn load_entry(file: Pager, edit pages: Pages, id: Address) {
       }
     }
 
-    load_page(file, edit pages, part.page)
+    follow(file, edit pages, part, on_damage, edit passed_over)
   }
 
   prove every catalog: Pages {
-    if agrees_with_reads(file, catalog) and are_loaded_from(old pages, catalog) {
+    if misses_nothing(file, catalog, on_damage) and are_loaded_from(old pages, catalog) {
       description_of(pages, id) == description_of(catalog, id)
     }
   } by {
     records.same_description(pages, catalog, id)
   }
+
+  passed_over
+}
+
+// Loads the page that a pointer or an index leads to.
+fn follow(
+  file: Pager,
+  edit pages: Pages,
+  to: Address,
+  on_damage: OnDamage,
+  edit passed_over: Set<u32>,
+) {
+  claim loads_soundly(file, old pages, pages) and adds_pages(old pages, pages, pages)
+  claim Pager.read.calls.size <= 1 and every Pager.read(_, number) returned _ { number == to.page }
+  claim if succeeds or fails pager.Error(_) { io.File.read_exact never failed }
+  claim if fails pager.Error(_) { on_damage is :stop }
+  claim if fails { identical(pages, old pages) }
+  claim every catalog: Pages {
+    if succeeds
+        and misses_nothing(file, catalog, on_damage)
+        and are_loaded_from(old pages, catalog) {
+      slot_at(pages, to) == slot_at(catalog, to)
+    }
+  }
+
+  claim every catalog: Pages {
+    if fails and has_just_readable_pages(file, catalog) {
+      not catalog.has(to.page) and not pages.has(to.page)
+    }
+  }
+
+  load_page(file, edit pages, to.page) catch pager.Error(damage) {
+    if on_damage is :stop { fail damage }
+    pass_over(edit passed_over, to.page)
+  }
+}
+
+// Names a damaged page, unless that has been done already.
+fn pass_over(edit passed_over: Set<u32>, number: u32) {
+  if passed_over.add(number) { space_map.report_passed_over(number) }
 }
 
 // If the file has no slotted page with this number, nothing is loaded, so no entry is found there.
@@ -957,7 +946,7 @@ fn load_page_with_room(file: Pager, edit draft: Draft, record_size: Size, after:
 
     number = promised
     load_into_draft(file, edit draft, number) catch pager.Error(_) {
-      if draft.passed_over.add(number) { space_map.report_passed_over(number) }
+      pass_over(edit draft.passed_over, number)
       continue
     }
 
@@ -1078,13 +1067,13 @@ spec fn has_loaded_record(pages: Pages, catalog: Pages, id: Address) -> Bool {
     and slot_at(pages, location_of(catalog, id)) == slot_at(catalog, location_of(catalog, id))
 }
 
-// Each of these slots is in `after`, unless its page is damaged or isn't in the catalog.
-spec fn has_sound_pages(file: Pager, before: Pages, after: Pages, addresses: [Address]) -> Bool {
-  every catalog: Pages {
-    if has_just_readable_pages(file, catalog) and are_loaded_from(before, catalog) {
-      every address in addresses { after.has(address.page) or not catalog.has(address.page) }
-    }
-  }
+// The catalog agrees with what was read, and has none of the pages that may have been passed over.
+spec fn misses_nothing(file: Pager, catalog: Pages, on_damage: OnDamage) -> Bool {
+  agrees_with_reads(file, catalog) and (on_damage is :stop or lacks_unread_pages(catalog))
+}
+
+spec fn has_slotted_page(file: Pager, number: u32) -> Bool {
+  number < file.page_count and is_slotted_page(number)
 }
 
 spec fn loads_no_damage(file: Pager, before: Pages, after: Pages) -> Bool {
