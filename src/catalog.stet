@@ -1,7 +1,7 @@
 // The storage engine's operations. Each one opens the catalog in a folder, loads the few pages that
 // it needs, and commits whatever it changed in one step.
 
-part catalog/listing, catalog/shrinking
+part catalog/draft, catalog/listing, catalog/loading, catalog/shrinking
 
 import crc
 import io
@@ -23,18 +23,6 @@ import ./space_map { Rebuilt }
 // The text in a part that takes half a page. Smaller gaps only get the end of a description, so
 // that its parts are few.
 const half_page_of_text = page.capacity / 2 - page.directory_entry_size - part_header_size
-
-// A change that's being put together.
-data Draft {
-  loaded: Pages,  // as the file has them
-  pages: Pages,   // the same ones, as the change has left them so far
-  rebuilt: Rebuilt,
-  passed_over: Set<u32>,  // damaged pages that have been named already
-}
-
-fn Draft.new(take loaded: Pages) -> Draft {
-  Draft { pages: copy loaded, loaded, rebuilt: Rebuilt(), passed_over: Set() }
-}
 
 // The start of a long description that stays in the parts that it's in.
 data Kept { parts: Size = 0, bytes: Size = 0 }
@@ -324,31 +312,6 @@ pub fn layout(folder: Path) -> Pages {
   pages
 }
 
-// Begins a change to an entry that's already there.
-fn draft_for(file: Pager, id: Address, on_damage: OnDamage) -> Draft {
-  claim if succeeds {
-    identical(result.pages, result.loaded) and loads_soundly(file, Pages(), result.loaded)
-  }
-
-  claim if succeeds { io.File.read_exact never failed }
-  claim if fails pager.Error.damaged_page(number) { on_damage is :stop or number == id.page }
-  claim every catalog: Pages {
-    if succeeds and agrees_with_reads(file, catalog) {
-      slot_at(result.loaded, id) == slot_at(catalog, id)
-    }
-  }
-
-  claim every catalog: Pages {
-    if succeeds and misses_nothing(file, catalog, on_damage) {
-      has_loaded(result.loaded, catalog, id)
-    }
-  }
-
-  var pages = Pages()
-  passed_over = load_entry(file, edit pages, id, on_damage)
-  Draft { ..Draft(pages), passed_over }
-}
-
 // Gives an entry a new description. Its record has to be sound, and its parts too if any is kept.
 fn write_description(
   file: Pager,
@@ -488,137 +451,6 @@ fn add_parts(file: Pager, edit draft: Draft, id: Address, edit parts: List<Addre
   }
 }
 
-// What to do about a damaged page that should have an entry's moved record, or one of its parts.
-type OnDamage = stop | pass_over
-
-// Loads an entry's home, which has to be sound, the page that it has moved to, and those of its
-// parts. Returns the damaged pages that it has named and passed over.
-fn load_entry(file: Pager, edit pages: Pages, id: Address, on_damage: OnDamage) -> Set<u32> {
-  claim every catalog: Pages {
-    if misses_nothing(file, catalog, on_damage) and are_loaded_from(old pages, catalog) {
-      Pager.read.calls.size <= 2 + parts_of(catalog, id).size
-        and every Pager.read(_, number) returned _ { is_page_of(catalog, id, number) }
-    }
-  }
-
-  claim loads_soundly(file, old pages, pages)
-  claim if succeeds or fails pager.Error(_) { io.File.read_exact never failed }
-  claim if fails pager.Error.damaged_page(number) { on_damage is :stop or number == id.page }
-  claim if succeeds { pages.has(id.page) or not has_slotted_page(file, id.page) }
-  claim every catalog: Pages {
-    if succeeds
-        and misses_nothing(file, catalog, on_damage)
-        and are_loaded_from(old pages, catalog) {
-      has_loaded(pages, catalog, id)
-    }
-  }
-
-  claim every catalog: Pages {
-    if fails and has_just_readable_pages(file, catalog) and are_loaded_from(old pages, catalog) {
-      description_of(catalog, id) is none and content_of(pages, id) == content_of(catalog, id)
-    }
-  }
-
-  var passed_over = Set<u32>()
-  load_page(file, edit pages, id.page)
-  follow(file, edit pages, location_of(pages, id), on_damage, edit passed_over)
-  parts = parts_of(pages, id)
-  for done, part in parts {
-    invariant Pager.read.calls.size <= 2 + done and io.File.read_exact never failed
-    invariant loads_soundly(file, old pages, pages)
-    invariant pages.has(id.page) or not has_slotted_page(file, id.page)
-    invariant every catalog: Pages {
-      if misses_nothing(file, catalog, on_damage) and are_loaded_from(old pages, catalog) {
-        has_loaded_record(pages, catalog, id)
-          and parts_of(catalog, id) == parts
-          and (every Pager.read(_, number) returned _ { is_page_of(catalog, id, number) })
-          and every earlier in parts[..done] {
-            slot_at(pages, earlier) == slot_at(catalog, earlier)
-          }
-      }
-    }
-
-    follow(file, edit pages, part, on_damage, edit passed_over)
-  }
-
-  prove every catalog: Pages {
-    if misses_nothing(file, catalog, on_damage) and are_loaded_from(old pages, catalog) {
-      description_of(pages, id) == description_of(catalog, id)
-    }
-  } by {
-    records.same_description(pages, catalog, id)
-  }
-
-  passed_over
-}
-
-// Loads the page that a pointer or an index leads to.
-fn follow(
-  file: Pager,
-  edit pages: Pages,
-  to: Address,
-  on_damage: OnDamage,
-  edit passed_over: Set<u32>,
-) {
-  claim loads_soundly(file, old pages, pages) and adds_pages(old pages, pages, pages)
-  claim Pager.read.calls.size <= 1 and every Pager.read(_, number) returned _ { number == to.page }
-  claim if succeeds or fails pager.Error(_) { io.File.read_exact never failed }
-  claim if fails pager.Error(_) { on_damage is :stop }
-  claim if fails { identical(pages, old pages) }
-  claim every catalog: Pages {
-    if succeeds
-        and misses_nothing(file, catalog, on_damage)
-        and are_loaded_from(old pages, catalog) {
-      slot_at(pages, to) == slot_at(catalog, to)
-    }
-  }
-
-  claim every catalog: Pages {
-    if fails and has_just_readable_pages(file, catalog) {
-      not catalog.has(to.page) and not pages.has(to.page)
-    }
-  }
-
-  load_page(file, edit pages, to.page) catch pager.Error(damage) {
-    if on_damage is :stop { fail damage }
-    pass_over(edit passed_over, to.page)
-  }
-}
-
-// Names a damaged page, unless that has been done already.
-fn pass_over(edit passed_over: Set<u32>, number: u32) {
-  if passed_over.add(number) { space_map.report_passed_over(number) }
-}
-
-// If the file has no slotted page with this number, nothing is loaded, so no entry is found there.
-fn load_page(file: Pager, edit pages: Pages, number: u32) {
-  claim loads_no_damage(file, old pages, pages)
-  claim if are_slotted(old pages) { are_slotted(pages) }
-  claim every other: u32 {
-    if fails or other != number or (old pages).has(other) {
-      pages.get(other) == (old pages).get(other)
-    }
-  }
-
-  claim every catalog: Pages {
-    if agrees_with_reads(file, catalog) and are_loaded_from(old pages, catalog) {
-      are_loaded_from(pages, catalog) and (fails or pages.has(number) or not catalog.has(number))
-    }
-  }
-
-  claim every catalog: Pages {
-    if has_just_readable_pages(file, catalog) and not (old pages).has(number) {
-      fails == (number < file.page_count and is_lost(catalog, :page(number)))
-    }
-  }
-
-  claim if (old pages).has(number) { succeeds }
-
-  if pages.has(number) or number >= file.page_count or not is_slotted_page(number) { return }
-
-  pages[number] = file.read_slotted(number) else fail pager.Error.damaged_page(number)
-}
-
 // Returns the first sound page past `after` with room for a record of this size, which may be a new
 // one. The list of failures has no pager.Error, since no damage may stop the search.
 fn load_page_with_room(file: Pager, edit draft: Draft, record_size: Size, after: u32 = 0) -> u32
@@ -663,138 +495,7 @@ fn first_with_room(pages: Pages, record_size: Size, after: u32) -> u32? {
     .min()
 }
 
-// A slotted page past the end of the file starts out empty.
-fn load_into_draft(file: Pager, edit draft: Draft, number: u32) {
-  proved require is_slotted_page(number), has_same_pages(draft.loaded, draft.pages)
-
-  claim loads_soundly(file, old draft.loaded, draft.loaded)
-  claim only_loads(old draft, draft)
-
-  if draft.loaded.has(number) { return }
-
-  load_page(file, edit draft.loaded, number)
-  draft.pages[number] = draft.loaded.get_or_insert(number, Page.empty())
-}
-
-// Saves each page that's no longer as it was loaded, and each map that was rebuilt. Every change to
-// an entry goes through here, and has to prove that it touched only the slots of the entry `id`.
-fn commit(take file: Pager, draft: Draft, id: ProofOnly<Address>) {
-  spec loaded = draft.loaded
-  spec pages = draft.pages
-  proved require file.is_recovered(),
-    are_slotted(draft.loaded),
-    has_same_pages(draft.loaded, draft.pages)
-  proved require stays_in_own_slots(draft.loaded, draft.pages, id),
-    records.is_whole_or_deleted(draft.pages, id)
-
-  claim before Pager.commit(_, changes) { saves_what_changed(changes, loaded, pages) }
-  claim before Pager.commit(same, changes) {
-    same.page_count == file.page_count and every number: u32 {
-      if changes.has(number) and is_slotted_page(number) { loaded.has(number) }
-    }
-  }
-
-  claim before Pager.commit(_, _, maps) {
-    every number, _ in maps { not is_slotted_page(number) }
-  }
-
-  claim before Pager.commit(_, changes) {
-    every before: Pages {
-      every after: Pages {
-        if are_loaded_from(loaded, before) and leads_to(changes, before, after) {
-          carries_over(loaded, pages, id, before, after)
-        }
-      }
-    }
-  }
-
-  claim Pager.commit.calls.size <= 1
-  claim if succeeds { Pager.commit returned _ }
-  claim if succeeds { io.File.read_exact never failed }
-
-  var rebuilt = copy draft.rebuilt, changes = copy rebuilt.maps
-  for number, changed in draft.pages {
-    invariant every other: u32 {
-      if is_slotted_page(other) {
-        if _rest.has(other) {
-          not changes.has(other)
-        } else {
-          is_saved(changes, loaded, pages, other)
-        }
-      }
-    }
-
-    if draft.loaded.get(number) == changed { continue }
-    changes[number] = page_format.encode(changed)
-    space_map.set_room(file, edit rebuilt, edit changes, number, space_map.room_in(changed))
-  }
-
-  prove saves_what_changed(changes, loaded, pages)
-  prove every before: Pages {
-    every after: Pages {
-      if are_loaded_from(loaded, before) and leads_to(changes, before, after) {
-        carries_over(loaded, pages, id, before, after)
-      }
-    }
-  } by {
-    holds_once_saved(changes, loaded, pages, id, before, after)
-  }
-
-  file.commit(changes, rebuilt.maps)
-}
-
 // ## Proofs
-
-spec fn are_slotted(pages: Pages) -> Bool {
-  opaque
-
-  every number: u32 {
-    if pages.has(number) { is_slotted_page(number) }
-  }
-}
-
-// The entry's home, its record and its parts are among these pages, if the catalog has them.
-spec fn has_loaded(pages: Pages, catalog: Pages, id: Address) -> Bool {
-  has_loaded_record(pages, catalog, id) and description_of(pages, id) == description_of(catalog, id)
-}
-
-spec fn has_loaded_record(pages: Pages, catalog: Pages, id: Address) -> Bool {
-  slot_at(pages, id) == slot_at(catalog, id)
-    and slot_at(pages, location_of(catalog, id)) == slot_at(catalog, location_of(catalog, id))
-}
-
-// The catalog agrees with what was read, and has none of the pages that may have been passed over.
-spec fn misses_nothing(file: Pager, catalog: Pages, on_damage: OnDamage) -> Bool {
-  agrees_with_reads(file, catalog) and (on_damage is :stop or lacks_unread_pages(catalog))
-}
-
-spec fn has_slotted_page(file: Pager, number: u32) -> Bool {
-  number < file.page_count and is_slotted_page(number)
-}
-
-spec fn loads_no_damage(file: Pager, before: Pages, after: Pages) -> Bool {
-  every number: u32 {
-    if after.has(number) and not before.has(number) { is_new_or_sound(file, number) }
-  }
-}
-
-// The pages that are new to `after` are as the file has them.
-spec fn loads_soundly(file: Pager, before: Pages, after: Pages) -> Bool {
-  loads_no_damage(file, before, after)
-    and (not are_slotted(before) or are_slotted(after))
-    and every catalog: Pages {
-      if agrees_with_reads(file, catalog) and are_loaded_from(before, catalog) {
-        are_loaded_from(after, catalog)
-      }
-    }
-}
-
-// The draft may have more pages, but has changed none.
-spec fn only_loads(before: Draft, after: Draft) -> Bool {
-  adds_pages(before.loaded, after.loaded, after.loaded)
-    and adds_pages(before.pages, after.pages, after.loaded)
-    and has_same_pages(after.loaded, after.pages)
-}
 
 // The entry's first parts hold the start of this description.
 spec fn is_start_of(pages: Pages, id: Address, kept: Kept, description: Description) -> Bool {
@@ -806,59 +507,4 @@ spec fn is_start_of(pages: Pages, id: Address, kept: Kept, description: Descript
 
 spec fn has_just_readable_pages(file: Pager, catalog: Pages) -> Bool {
   agrees_with_reads(file, catalog) and lacks_unread_pages(catalog)
-}
-
-// Of the slotted pages, `changes` has just those that aren't as they were loaded.
-spec fn saves_what_changed(changes: Bodies, loaded: Pages, pages: Pages) -> Bool {
-  opaque
-
-  every number: u32 {
-    if is_slotted_page(number) { is_saved(changes, loaded, pages, number) }
-  }
-}
-
-spec fn is_saved(changes: Bodies, loaded: Pages, pages: Pages, number: u32) -> Bool {
-  if pages.get(number) is some(changed) and loaded.get(number) != changed {
-    changes.get(number) is some(body) and page_format.decode(body) == changed
-  } else {
-    not changes.has(number)
-  }
-}
-
-// What happened to the entry `id` in the loaded pages has happened to it in the whole catalog.
-spec fn carries_over(
-  loaded: Pages,
-  pages: Pages,
-  id: Address,
-  before: Pages,
-  after: Pages,
-) -> Bool {
-  slot_at(loaded, id) == slot_at(before, id)
-    and has_loaded(pages, after, id)
-    and keeps_other_entries(before, after, id)
-    and (not leaves_no_strays(loaded, pages, id)
-      or (has_loaded(loaded, before, id) and stays_linked(before, after)))
-    and every content: Content {
-      if records.outgrows_its_page(loaded, id, content) {
-        records.outgrows_its_page(before, id, content)
-      }
-    }
-}
-
-proof fn holds_once_saved(
-  changes: Bodies,
-  loaded: Pages,
-  pages: Pages,
-  id: Address,
-  before: Pages,
-  after: Pages,
-) {
-  require saves_what_changed(changes, loaded, pages), leads_to(changes, before, after)
-  require stays_in_own_slots(loaded, pages, id), has_same_pages(loaded, pages)
-  require records.is_whole_or_deleted(pages, id)
-  require are_slotted(pages), are_loaded_from(loaded, before)
-
-  claim carries_over(loaded, pages, id, before, after)
-
-  records.holds_of_catalog(loaded, pages, id, before, after)
 }
