@@ -4,6 +4,10 @@ import system { FakeDisk, OpenFile }
 
 with Fs, Disk, FileInfo, FileControl = FakeDisk.new()
 
+// ## Models of the file
+
+fn count_pages() -> u32 { pager.open_to_read("shop").page_count }
+
 // Every slot in the file, as it is on the disk.
 fn slots_on_disk() -> Map<Address, Slot> {
   var slots = Map<Address, Slot>()
@@ -66,7 +70,7 @@ fn expect_linked(slots: Map<Address, Slot>) {
 
 // The largest record that each page could take, from the format again. The first item is page 2's.
 fn rooms(slots: Map<Address, Slot>) -> List<Int> {
-  List.filled_by(max(pager.open_to_read("shop").page_count, 2) - 2, index => {
+  List.filled_by(max(count_pages(), 2) - 2, index => {
     number = u32(2 + index)
     free = 8192 - compacted_size(slots, Address { page: number, slot: u16.max_value() }, 0)
     has_vacant_slot = slots.any((address, slot) => address.page == number and slot is :vacant)
@@ -74,9 +78,13 @@ fn rooms(slots: Map<Address, Slot>) -> List<Int> {
   })
 }
 
-fn first_page_with_room(slots: Map<Address, Slot>, record_size: Int) -> Int {
+fn first_page_with_room(slots: Map<Address, Slot>, record_size: Int, damaged: [u32] = []) -> Int {
   known = rooms(slots)
-  2 + (known.find_where(room => room >= record_size) else known.size)
+  for index, room in known {
+    if room >= record_size and not damaged.has(u32(2 + index)) { return 2 + index }
+  }
+
+  2 + known.size
 }
 
 fn expect_map_is_current(slots: Map<Address, Slot>, damaged: [u32] = []) {
@@ -86,54 +94,173 @@ fn expect_map_is_current(slots: Map<Address, Slot>, damaged: [u32] = []) {
   }
 }
 
+// ## Random histories
+
 // Each description has its step's number, so that a stale one can't pass for it.
-fn random_description(edit rng: random.Rng, step: Int) -> Description {
+fn short_description(edit rng: random.Rng, step: Int) -> Description {
   largest = [8, 300, 3000, 3000, 8175][rng.below(5)]
   "{step} ".repeat(largest).first_bytes(rng.below(largest + 1))
 }
 
+// Many are close to the most that one page holds, and cuts fall in the middle of characters.
+fn description_of_any_size(edit rng: random.Rng, step: Int) -> Description {
+  (least, spread) = [(1, 300), (1, 9000), (8170, 12), (8176, 30_000)][rng.below(4)]
+  size = least + rng.below(spread)
+  "{step} €{rng.below(1000)} ".repeat(size / 6 + 1).first_bytes(size)
+}
+
+type Action = add | update(Address) | append(Address) | delete(Address)
+
+// A delete has no use for its text.
+data Change { action: Action, text: Description }
+
+// The entry that it names, unless it adds one.
+fn Change.target(self) -> Address? {
+  if @action is :update(id) | :append(id) | :delete(id) { id } else { none }
+}
+
+// Returns the identifier of the entry that it added or changed.
+fn Change.make(self, folder: Path) -> Address {
+  match @action {
+    :add => return add(folder, @text)
+    :update(id) => update(folder, id, @text)
+    :append(id) => append(folder, id, @text)
+    :delete(id) => delete(folder, id)
+  }
+
+  @target() else panic("only an add has no target")
+}
+
+// The changes that a history draws. Each number is a weight for that action.
+data Mix {
+  adds: Size = 0,
+  updates: Size = 0,
+  appends: Size = 0,
+  deletes: Size = 0,
+  has_long_ones: Bool = true,
+  names_deleted_entries: Bool = false,
+}
+
+// Makes random changes to the catalog `shop`, and keeps a plain map of what that should hold.
+data History {
+  rng: random.Rng,
+  mix: Mix,
+  model: Map<Address, Description> = Map(),
+  ids: List<Address> = [],  // all that have been given out
+  steps: Int = 0,
+}
+
+fn History.begin(seed: u32, mix: Mix) -> History {
+  pager.create("shop")
+  History { rng: random.new(seed), mix }
+}
+
+fn History.draw_text(edit self) -> Description {
+  @steps += 1
+  if @mix.has_long_ones {
+    description_of_any_size(edit @rng, @steps)
+  } else {
+    short_description(edit @rng, @steps)
+  }
+}
+
+fn History.draw_change(edit self) -> Change {
+  text = @draw_text()
+  targets = if @mix.names_deleted_entries { @ids } else { @model.keys() }
+  if targets.is_empty() { return Change { action: :add, text } }
+
+  id = targets[@rng.below(targets.size)]
+  actions = List.filled(@mix.adds, Action.add)
+    + List.filled(@mix.updates, Action.update(id))
+    + List.filled(@mix.appends, Action.append(id))
+    + List.filled(@mix.deletes, Action.delete(id))
+  Change { action: actions[@rng.below(actions.size)], text }
+}
+
+// Makes the change in both the catalog and the model, and returns its entry's identifier.
+fn History.apply(edit self, change: Change) -> Address {
+  id = change.make("shop")
+  match change.action {
+    :add => {
+      expect not @ids.has(id)
+      @ids.push(id)
+      @model[id] = change.text
+    }
+    :update(_) => @model[id] = change.text
+    :append(_) => @model[id] = "{@model[id]}\n{change.text}"
+    :delete(_) => _ = @model.swap_remove(id)
+  }
+
+  id
+}
+
+fn History.advance(edit self, steps: Size = 1) {
+  for _ in 0..steps {
+    change = @draw_change()
+    _ = @apply(change)
+  }
+}
+
+fn History.expect_catalog_to_match(self) {
+  expect_linked(slots_on_disk())
+  expect list("shop") == Listing { entries: entries_of(@model) }
+}
+
+fn entries_of(model: Map<Address, Description>) -> List<Entry> {
+  entries = model.map((id, description) => Entry { id, description })
+  entries.sorted_by(entry => (entry.id.page, entry.id.slot))
+}
+
+// ## Short descriptions
+
 test "the catalog agrees with a plain map, and moves a record just when it must" (seed: u32) {
   set_time_limit(120s)
-  pager.create("shop")
-  var rng = random.new(seed), model = Map<Address, Description>(), ids = List<Address>()
-  for step in 0..60 {
-    description = random_description(edit rng, step)
-    action = rng.below(10)
-    if ids.is_empty() or action < 2 {
-      expected_page = first_page_with_room(slots_on_disk(), max(description.size, 6))
-      id = add("shop", description)
-      expect not ids.has(id) and id.page == expected_page
-      ids.push(id)
-      model[id] = description
+  mix = Mix { adds: 2, updates: 7, deletes: 1, has_long_ones: false, names_deleted_entries: true }
+  var history = History.begin(seed, mix)
+  for _ in 0..60 {
+    change = history.draw_change()
+    if change.target() is some(id) and not history.model.has(id) {
+      expect update("shop", id, change.text) fails records.Error.no_such_entry(_)
+      expect read("shop", id) fails records.Error.no_such_entry(_)
     } else {
-      id = ids[rng.below(ids.size)]
-      if not model.has(id) {
-        expect update("shop", id, description) fails records.Error.no_such_entry(_)
-        expect read("shop", id) fails records.Error.no_such_entry(_)
-      } else if action == 2 {
-        delete("shop", id)
-        _ = model.swap_remove(id)
-      } else {
-        before = slots_on_disk()
-        place = place_of(before, id)
-        update("shop", id, description)
-        model[id] = description
-        new_place = place_of(slots_on_disk(), id)
-        has_moved = new_place != place
-        expect has_moved == (compacted_size(before, place, description.size) > 8192)
-        if has_moved and new_place != id {
-          expect new_place.page == first_page_with_room(before, 6 + description.size)
-        }
-
-        expect read("shop", id) == description
-      }
+      before = slots_on_disk()
+      id = history.apply(change)
+      expect_rightly_placed(change, id, before)
+      if change.action is :update(_) { expect read("shop", id) == change.text }
     }
 
-    slots = slots_on_disk()
-    expect_linked(slots)
-    expect_map_is_current(slots)
-    expect list("shop") == Listing { entries: entries_of(model) }
+    history.expect_catalog_to_match()
+    expect_map_is_current(slots_on_disk())
   }
+}
+
+// A short description's record moves just when it must. One that's new, or can neither stay nor go
+// home, gets the first sound page with room.
+fn expect_rightly_placed(
+  change: Change,
+  id: Address,
+  before: Map<Address, Slot>,
+  damaged: [u32] = [],
+) {
+  size = change.text.size
+  place = place_of(slots_on_disk(), id)
+  if change.action is :add {
+    expect place.page == first_page_with_room(before, max(size, 6), damaged)
+  } else if change.action is :update(_) {
+    old_place = place_of(before, id)
+    if compacted_size(before, old_place, size) <= 8192 {
+      expect place == old_place
+    } else if fits_at_home(before, id, size) {
+      expect place == id
+    } else {
+      expect place != old_place and place.page == first_page_with_room(before, 6 + size, damaged)
+    }
+  }
+}
+
+fn fits_at_home(take slots: Map<Address, Slot>, id: Address, size: Int) -> Bool {
+  slots[id] = :entry(:short(""))
+  compacted_size(slots, id, size) <= 8192
 }
 
 test "after many moves, a read takes the header, the home and one more page" {
@@ -224,49 +351,22 @@ test "a page that's filled to its last byte gets no more entries" {
 
 // ## Long descriptions
 
-// Many are close to the most that one page holds, and cuts fall in the middle of characters.
-fn description_of_any_size(edit rng: random.Rng, step: Int) -> Description {
-  (least, spread) = [(1, 300), (1, 9000), (8170, 12), (8176, 30_000)][rng.below(4)]
-  size = least + rng.below(spread)
-  "{step} €{rng.below(1000)} ".repeat(size / 6 + 1).first_bytes(size)
-}
-
 test "long and short descriptions agree with a plain map, and no room is lost" (seed: u32) {
   set_time_limit(120s)
-  pager.create("shop")
-  var rng = random.new(seed), model = Map<Address, Description>(), ids = Set<Address>()
-  for step in 0..40 {
-    page_count = pager.open_to_read("shop").page_count
-    text = description_of_any_size(edit rng, step)
-    action = rng.below(10)
-    if model.is_empty() or action < 2 {
-      id = add("shop", text)
-      expect ids.add(id)
-      model[id] = text
-    } else {
-      id = model.keys()[rng.below(model.size)]
-      if action == 2 {
-        delete("shop", id)
-        _ = model.swap_remove(id)
-      } else if action < 6 {
-        update("shop", id, text)
-        model[id] = text
-      } else {
-        append("shop", id, text)
-        model[id] = "{model[id]}\n{text}"
-      }
-    }
+  var history = History.begin(seed, Mix { adds: 2, updates: 3, appends: 4, deletes: 1 })
+  for _ in 0..40 {
+    page_count = count_pages()
+    history.advance()
+    history.expect_catalog_to_match()
 
     slots = slots_on_disk()
-    expect_linked(slots)
     expect_map_is_current(slots)
-    expect list("shop") == Listing { entries: entries_of(model) }
-    for id, description in model {
+    for id, description in history.model {
       expect listed_parts(slots, id).is_empty() == (description.size <= 8175)
     }
 
     // The file grows only when none of its pages is empty.
-    if pager.open_to_read("shop").page_count > page_count {
+    if count_pages() > page_count {
       expect layout("shop").all((_, found) => found != Page.empty())
     }
   }
@@ -441,26 +541,12 @@ fn bytes_of(flips: Flips) -> List<List<u8>> {
   flips.map((number, _) => copy Fs.files["shop/pages"][8192 * Int(number)..][..8192])
 }
 
-fn first_sound_page_with_room(slots: Map<Address, Slot>, flips: Flips, record_size: Int) -> Int {
-  known = rooms(slots)
-  for index, room in known {
-    if room >= record_size and not flips.has(u32(2 + index)) { return 2 + index }
-  }
-
-  2 + known.size
-}
-
 fn addresses_of(slots: Map<Address, Slot>, id: Address) -> List<Address> {
   [id, place_of(slots, id)] + listed_parts(slots, id)
 }
 
 fn is_on_damaged_page(slots: Map<Address, Slot>, flips: Flips, id: Address) -> Bool {
   addresses_of(slots, id).any(address => flips.has(address.page))
-}
-
-fn entries_of(model: Map<Address, Description>) -> List<Entry> {
-  entries = model.map((id, description) => Entry { id, description })
-  entries.sorted_by(entry => (entry.id.page, entry.id.slot))
 }
 
 // Tries each command on an entry that's on one of these damaged pages, and then puts the file back.
@@ -487,7 +573,7 @@ test "damage stops only the work on its own entries, and is never written over" 
   var rng = random.new(seed), model = Map<Address, Description>(), ids = Set<Address>()
   var flips = Flips()
   for step in 0..40 {
-    page_count = pager.open_to_read("shop").page_count
+    page_count = count_pages()
     if page_count > 2 and rng.below(8) == 0 {
       flips[u32(2 + rng.below(page_count - 2))] = rng.below(8 * 8192)
     }
@@ -502,14 +588,14 @@ test "damage stops only the work on its own entries, and is never written over" 
 
     // If a record needs a page, this has its entry and the page that it should get.
     var placed: (Address, Int)? = none
-    description = random_description(edit rng, step)
+    description = short_description(edit rng, step)
     action = rng.below(10)
     if model.is_empty() or action < 4 {
       id = add("shop", description)
       expect not ids.has(id)
       ids.add(id)
       model[id] = description
-      placed = (id, first_sound_page_with_room(before, flips, max(description.size, 6)))
+      placed = (id, first_page_with_room(before, max(description.size, 6), flips.keys()))
     } else {
       id = model.keys()[rng.below(model.size)]
       if is_on_damaged_page(before, flips, id) {
@@ -523,7 +609,7 @@ test "damage stops only the work on its own entries, and is never written over" 
         if [id, place_of(before, id)].all(
           at => compacted_size(before, at, description.size) > 8192
         ) {
-          placed = (id, first_sound_page_with_room(before, flips, 6 + description.size))
+          placed = (id, first_page_with_room(before, 6 + description.size, flips.keys()))
         }
       }
     }
@@ -549,7 +635,7 @@ test "long descriptions keep clear of damaged pages" (seed: u32) {
   pager.create("shop")
   var rng = random.new(seed), model = Map<Address, Description>(), flips = Flips()
   for step in 0..25 {
-    page_count = pager.open_to_read("shop").page_count
+    page_count = count_pages()
     if page_count > 2 and rng.below(4) == 0 {
       flips[u32(2 + rng.below(page_count - 2))] = rng.below(8 * 8192)
     }
@@ -665,30 +751,17 @@ fn expect_to_replace(id: Address, text: Description?, flips: Flips) {
   }
 }
 
-// Returns the catalog's entries.
+// Its last change may fail, and leave a journal and pages that the header doesn't count. Returns
+// the catalog's entries.
 fn create_at_random(edit rng: random.Rng, has_long_ones: Bool) -> List<Entry> {
-  pager.create("shop")
-  var ids = List<Address>()
-  for step in 0..20 {
-    description = if has_long_ones {
-      description_of_any_size(edit rng, step)
-    } else {
-      random_description(edit rng, step)
-    }
+  var history = History.begin(u32(rng.below(1 << 32)), Mix { adds: 1, updates: 1, has_long_ones })
+  history.advance(steps: 20)
 
-    if ids.is_empty() or rng.below(2) == 0 {
-      ids.push(add("shop", description))
-    } else {
-      update("shop", ids[rng.below(ids.size)], description)
-    }
-  }
-
-  // This may leave a journal, and pages that the header doesn't count.
   Disk.failing_changes = [rng.below(24)]
-  update("shop", ids[0], "n".repeat(8175)) catch io.Error(_) | pager.Error.unconfirmed(_) {}
+  update("shop", history.ids[0], "n".repeat(8175)) catch io.Error(_) | pager.Error.unconfirmed(_) {}
 
   entries = list("shop").entries
-  expect entries.size == ids.size
+  expect entries.size == history.ids.size
   entries
 }
 
@@ -804,27 +877,14 @@ test "wherever a change is killed, damage to its journal hides no entry that's w
 
 test "no header from earlier in a catalog's life loses an entry or an identifier" (seed: u32) {
   set_time_limit(120s)
-  pager.create("shop")
-  var rng = random.new(seed), model = Map<Address, Description>(), headers = List<List<u8>>()
-  for step in 0..20 {
+  var history = History.begin(seed, Mix { adds: 1, updates: 2, deletes: 1 })
+  var headers = List<List<u8>>()
+  for _ in 0..20 {
     headers.push(copy Fs.files["shop/pages"][..8192])
-    text = description_of_any_size(edit rng, step)
-    action = rng.below(4)
-    if model.is_empty() or action == 0 {
-      model[add("shop", text)] = text
-    } else {
-      id = model.keys()[rng.below(model.size)]
-      if action == 1 {
-        delete("shop", id)
-        _ = model.swap_remove(id)
-      } else {
-        update("shop", id, text)
-        model[id] = text
-      }
-    }
+    history.advance()
 
     sound = io.read("shop/pages")
-    expect_header_to_lose_nothing(headers[rng.below(headers.size)], model)
+    expect_header_to_lose_nothing(headers[history.rng.below(headers.size)], history.model)
     Fs.files["shop/pages"] = sound
   }
 }
@@ -1006,26 +1066,13 @@ test "a change never goes on past a failed read of the disk, as it does past dam
 // The twin gets the same changes, but is never shrunk.
 test "a shrink cuts just the empty pages at the end, and alters no later change" (seed: u32) {
   set_time_limit(120s)
-  folders: List<Path> = ["shop", "twin"]
-  for folder in folders { pager.create(folder) }
-  var rng = random.new(seed), live = List<Address>(), ids = Set<Address>()
-  for step in 0..40 {
-    text = description_of_any_size(edit rng, step)
-    action = rng.below(10)
-    if live.is_empty() or action < 2 {
-      id = add("shop", text)
-      expect ids.add(id) and add("twin", text) == id
-      live.push(id)
-    } else if action < 4 {
-      id = live.swap_remove(rng.below(live.size))
-      for folder in folders { delete(folder, id) }
-    } else {
-      id = live[rng.below(live.size)]
-      for folder in folders { update(folder, id, text) }
-    }
-
+  var history = History.begin(seed, Mix { adds: 2, updates: 6, deletes: 2 })
+  pager.create("twin")
+  for _ in 0..40 {
+    change = history.draw_change()
+    expect history.apply(change) == change.make("twin")
     expect_map_is_current(slots_on_disk())
-    if rng.below(2) == 0 { continue }
+    if history.rng.below(2) == 0 { continue }
 
     last = slots_on_disk().map((address, _) => address.page).max() else panic("there's been an add")
     size = 8192 * (Int(last) + 1)
@@ -1043,7 +1090,7 @@ test "a map goes with the last of its pages, even if it's damaged, and comes bac
   create_with_full_pages(last: 4093)
   id = add("shop", "x".repeat(40_000))
   update("shop", id, "x".repeat(16_000))
-  expect shrink("shop") == 3 * 8192 and pager.open_to_read("shop").page_count == 4098
+  expect shrink("shop") == 3 * 8192 and count_pages() == 4098
 
   if each(true, false) {
     delete("shop", id)
