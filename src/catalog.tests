@@ -521,7 +521,8 @@ test "a description that has lost a part can only be replaced or deleted" {
   expect append("shop", id, "worn") fails records.Error.broken_parts(_)
   expect list("shop") == Listing { entries: [dime_entry], faults: only_damaged(:parts(id)) }
 
-  expect_to_replace(id, if each(true, false) { "cent" } else { none }, Flips())
+  text: Description? = if each(true, false) { "cent" } else { none }
+  replace_while_damaged(id, text, Flips()).expect_every_rule()
   expect_linked(slots_on_disk())
 }
 
@@ -541,6 +542,28 @@ fn bytes_of(flips: Flips) -> List<List<u8>> {
   flips.map((number, _) => copy Fs.files["shop/pages"][8192 * Int(number)..][..8192])
 }
 
+// Damages these pages just while the work is done, and expects it not to write over them.
+fn while_damaged<T, E>(flips: Flips, work: fn() -> T fails E) -> T {
+  flip(flips)
+  damaged_bytes = bytes_of(flips)
+  answer = work()
+  expect bytes_of(flips) == damaged_bytes
+  flip(flips)
+  answer
+}
+
+fn listed_while_damaged(flips: Flips) -> List<Entry> {
+  while_damaged(flips, () => list("shop").entries)
+}
+
+// One time in `odds`, this adds a bit in some page of entries.
+fn spread_damage(edit flips: Flips, edit rng: random.Rng, odds: Size) {
+  page_count = count_pages()
+  if page_count > 2 and rng.below(odds) == 0 {
+    flips[u32(2 + rng.below(page_count - 2))] = rng.below(8 * 8192)
+  }
+}
+
 fn addresses_of(slots: Map<Address, Slot>, id: Address) -> List<Address> {
   [id, place_of(slots, id)] + listed_parts(slots, id)
 }
@@ -549,124 +572,147 @@ fn is_on_damaged_page(slots: Map<Address, Slot>, flips: Flips, id: Address) -> B
   addresses_of(slots, id).any(address => flips.has(address.page))
 }
 
-// Tries each command on an entry that's on one of these damaged pages, and then puts the file back.
+// Tries each command on an entry that's on one of these pages, and then puts the file back.
 fn try_damaged_entry(id: Address, text: Description, flips: Flips) {
-  expect read("shop", id) fails pager.Error.damaged_page(_)
-  expect append("shop", id, text) fails pager.Error.damaged_page(_)
-  if flips.has(id.page) {
-    expect update("shop", id, text) fails pager.Error.damaged_page(_)
-    expect delete("shop", id) fails pager.Error.damaged_page(_)
-    return
-  }
+  while_damaged(flips, () => {
+    expect read("shop", id) fails pager.Error.damaged_page(_)
+    expect append("shop", id, text) fails pager.Error.damaged_page(_)
+    if flips.has(id.page) {
+      expect update("shop", id, text) fails pager.Error.damaged_page(_)
+      expect delete("shop", id) fails pager.Error.damaged_page(_)
+    }
+  })
+
+  if flips.has(id.page) { return }
 
   pages = io.read("shop/pages")
   for replacement in [some(text), none] {
-    flip(flips)
-    expect_to_replace(id, replacement, flips)
+    replace_while_damaged(id, replacement, flips).expect_every_rule()
     io.save("shop/pages", pages)
   }
 }
 
+// Makes the change while these pages are damaged, and returns its entry's identifier. If that entry
+// is on one of them, this only tries the commands on it, and returns none.
+fn History.apply_while_damaged(edit self, change: Change, flips: Flips) -> Address? {
+  if change.target() is some(id) and is_on_damaged_page(slots_on_disk(), flips, id) {
+    try_damaged_entry(id, change.text, flips)
+    return none
+  }
+
+  while_damaged(flips, () => @apply(change))
+}
+
+// The damage hides just the entries that are on its pages, and without it nothing has been lost.
+fn History.expect_damage_to_hide_no_more(self, flips: Flips) {
+  slots = slots_on_disk()
+  expect listed_while_damaged(flips)
+    == entries_of(@model).filter(entry => not is_on_damaged_page(slots, flips, entry.id))
+  @expect_catalog_to_match()
+}
+
 test "damage stops only the work on its own entries, and is never written over" (seed: u32) {
   set_time_limit(120s)
-  pager.create("shop")
-  var rng = random.new(seed), model = Map<Address, Description>(), ids = Set<Address>()
+  var history = History.begin(seed, Mix { adds: 4, updates: 5, deletes: 1, has_long_ones: false })
   var flips = Flips()
-  for step in 0..40 {
-    page_count = count_pages()
-    if page_count > 2 and rng.below(8) == 0 {
-      flips[u32(2 + rng.below(page_count - 2))] = rng.below(8 * 8192)
+  for _ in 0..40 {
+    spread_damage(edit flips, edit history.rng, odds: 8)
+    var map_flips = Flips()
+    if count_pages() > 1 and history.rng.below(3) == 0 {
+      map_flips[1] = history.rng.below(8 * 8192)
     }
 
     before = slots_on_disk()
-    flip(flips)
-    damaged_bytes = bytes_of(flips)
-
-    var map_flips = Flips()
-    if page_count > 1 and rng.below(3) == 0 { map_flips[1] = rng.below(8 * 8192) }
     flip(map_flips)
-
-    // If a record needs a page, this has its entry and the page that it should get.
-    var placed: (Address, Int)? = none
-    description = short_description(edit rng, step)
-    action = rng.below(10)
-    if model.is_empty() or action < 4 {
-      id = add("shop", description)
-      expect not ids.has(id)
-      ids.add(id)
-      model[id] = description
-      placed = (id, first_page_with_room(before, max(description.size, 6), flips.keys()))
-    } else {
-      id = model.keys()[rng.below(model.size)]
-      if is_on_damaged_page(before, flips, id) {
-        try_damaged_entry(id, description, flips)
-      } else if action == 4 {
-        delete("shop", id)
-        _ = model.swap_remove(id)
-      } else {
-        update("shop", id, description)
-        model[id] = description
-        if [id, place_of(before, id)].all(
-          at => compacted_size(before, at, description.size) > 8192
-        ) {
-          placed = (id, first_page_with_room(before, 6 + description.size, flips.keys()))
-        }
-      }
+    change = history.draw_change()
+    if history.apply_while_damaged(change, flips) is some(id) {
+      expect_rightly_placed(change, id, before, damaged: flips.keys())
     }
 
-    expect bytes_of(flips) == damaged_bytes
-    listed = list("shop").entries
-
-    // With the damage undone, nothing has been lost.
-    flip(flips)
+    history.expect_damage_to_hide_no_more(flips)
     after = slots_on_disk()
     if after == before { flip(map_flips) }  // With nothing to save, it had no need of the map.
     expect_map_is_current(after, damaged: flips.keys())
-    expect_linked(after)
-    expect list("shop") == Listing { entries: entries_of(model) }
-    expect listed
-      == entries_of(model).filter(entry => not is_on_damaged_page(after, flips, entry.id))
-    if placed is some((id, number)) { expect place_of(after, id).page == number }
   }
 }
 
 test "long descriptions keep clear of damaged pages" (seed: u32) {
   set_time_limit(120s)
-  pager.create("shop")
-  var rng = random.new(seed), model = Map<Address, Description>(), flips = Flips()
-  for step in 0..25 {
-    page_count = count_pages()
-    if page_count > 2 and rng.below(4) == 0 {
-      flips[u32(2 + rng.below(page_count - 2))] = rng.below(8 * 8192)
-    }
+  var history = History.begin(seed, Mix { adds: 1, updates: 1, appends: 1 }), flips = Flips()
+  for _ in 0..25 {
+    spread_damage(edit flips, edit history.rng, odds: 4)
+    change = history.draw_change()
+    _ = history.apply_while_damaged(change, flips)
+    history.expect_damage_to_hide_no_more(flips)
+  }
+}
 
-    before = slots_on_disk()
-    flip(flips)
-    damaged_bytes = bytes_of(flips)
-    text = description_of_any_size(edit rng, step)
-    if model.is_empty() or rng.below(3) == 0 {
-      model[add("shop", text)] = text
-    } else {
-      id = model.keys()[rng.below(model.size)]
-      if is_on_damaged_page(before, flips, id) {
-        try_damaged_entry(id, text, flips)
-      } else if rng.below(2) == 0 {
-        update("shop", id, text)
-        model[id] = text
-      } else {
-        append("shop", id, text)
-        model[id] = "{model[id]}\n{text}"
-      }
-    }
+// ## Replacing a damaged entry
 
-    expect bytes_of(flips) == damaged_bytes
-    listed = list("shop").entries
-    flip(flips)
-    after = slots_on_disk()
-    expect_linked(after)
-    expect list("shop") == Listing { entries: entries_of(model) }
-    expect listed
-      == entries_of(model).filter(entry => not is_on_damaged_page(after, flips, entry.id))
+// What the file holds, and what a listing shows of that while some pages are damaged.
+data Snapshot { slots: Map<Address, Slot>, listed: List<Entry> }
+
+fn take_snapshot(flips: Flips) -> Snapshot {
+  Snapshot { slots: slots_on_disk(), listed: listed_while_damaged(flips) }
+}
+
+// An update that has been made, or a delete if there's no text.
+data Replacement {
+  id: Address,
+  text: Description?,
+  flips: Flips,
+  before: Snapshot,
+  after: Snapshot,
+}
+
+fn replace_while_damaged(id: Address, text: Description?, flips: Flips) -> Replacement {
+  before = take_snapshot(flips)
+  while_damaged(flips, () => {
+    if text is some(description) { update("shop", id, description) } else { delete("shop", id) }
+  })
+
+  Replacement { id, text, flips, before, after: take_snapshot(flips) }
+}
+
+fn Replacement.expect_every_rule(self) {
+  @expect_it_to_show()
+  @expect_other_slots_kept()
+  @expect_own_slots_freed()
+}
+
+// A listing has the new description, or none, and is otherwise as it was.
+fn Replacement.expect_it_to_show(self) {
+  var model = Map.of(@before.listed, entry => (entry.id, entry.description))
+  if @text is some(description) {
+    model[@id] = description
+  } else {
+    _ = model.swap_remove(@id)
+    while_damaged(@flips, () => {
+      expect read("shop", @id) fails records.Error.no_such_entry(_)
+    })
+  }
+
+  expect @after.listed == entries_of(model)
+}
+
+fn Replacement.expect_other_slots_kept(self) {
+  for address, slot in @before.slots {
+    if slot is :vacant or belongs_to(@id, address, slot) { continue }
+    expect @after.slots[address] == slot
+  }
+}
+
+// It leaves behind neither its record nor any sound part that its index led to.
+fn Replacement.expect_own_slots_freed(self) {
+  place = place_of(@before.slots, @id)
+  record = @before.slots.get(place) else return
+  if record is :part(_) or not belongs_to(@id, place, record) or @flips.has(place.page) { return }
+
+  for address in addresses_of(@before.slots, @id) {
+    if @after.slots.get(address) is some(slot) and belongs_to(@id, address, slot) {
+      if slot is :moved(_, _) and address != place { continue }  // A stray on an out-of-date page.
+      expect @flips.has(address.page) or addresses_of(@after.slots, @id).has(address)
+    }
   }
 }
 
@@ -684,16 +730,18 @@ test "however an entry is damaged, it can be replaced or deleted, and no other i
   seed: u32,
 ) {
   set_time_limit(120s)
-  pager.create("shop")
-  var rng = random.new(seed), ids = List<Address>(), versions = List<List<u8>>()
-  for step in 0..24 {
-    text = description_of_any_size(edit rng, step)
-    if step < 6 { ids.push(add("shop", text)) } else { update("shop", ids[rng.below(6)], text) }
-    if step >= 5 { versions.push(io.read("shop/pages")) }
+  var history = History.begin(seed, Mix { adds: 1 })
+  history.advance(steps: 6)
+  history.mix = Mix { updates: 1 }
+  var versions: List<List<u8>> = [io.read("shop/pages")]
+  for _ in 0..18 {
+    history.advance()
+    versions.push(io.read("shop/pages"))
   }
 
   var flips = Flips()
   for number in 2..Fs.files["shop/pages"].size / 8192 {
+    edit rng = history.rng
     if rng.below(6) == 0 { flips[u32(number)] = rng.below(8 * 8192) }
     at = 8192 * number
     if rng.below(3) == 0
@@ -703,51 +751,11 @@ test "however an entry is damaged, it can be replaced or deleted, and no other i
   }
 
   pages = io.read("shop/pages")
-  for id in ids {
+  for id in copy history.ids {
     if flips.has(id.page) { continue }
     Fs.files["shop/pages"] = pages
-    text: Description? = if rng.below(3) == 0 {
-      none
-    } else {
-      description_of_any_size(edit rng, 99)
-    }
-
-    expect_to_replace(id, text, flips)
-  }
-}
-
-// Damages these pages just while it updates an entry, or deletes it if there's no text.
-fn expect_to_replace(id: Address, text: Description?, flips: Flips) {
-  before = slots_on_disk()
-  flip(flips)
-  damaged_bytes = bytes_of(flips)
-  var model = Map.of(list("shop").entries, entry => (entry.id, entry.description))
-  if text is some(description) {
-    update("shop", id, description)
-    model[id] = description
-  } else {
-    delete("shop", id)
-    _ = model.swap_remove(id)
-    expect read("shop", id) fails records.Error.no_such_entry(_)
-  }
-
-  expect list("shop").entries == entries_of(model) and bytes_of(flips) == damaged_bytes
-  flip(flips)
-  after = slots_on_disk()
-  for address, slot in before {
-    if slot is not :vacant and not belongs_to(id, address, slot) { expect after[address] == slot }
-  }
-
-  // It leaves behind neither its record nor any sound part that its index led to.
-  place = place_of(before, id)
-  has_record =
-    before.get(place) is some(record) and record is not :part(_) and belongs_to(id, place, record)
-  if not has_record or flips.has(place.page) { return }
-  for address in addresses_of(before, id) {
-    if after.get(address) is some(slot) and belongs_to(id, address, slot) {
-      if slot is :moved(_, _) and address != place { continue }  // A stray on an out-of-date page.
-      expect flips.has(address.page) or addresses_of(after, id).has(address)
-    }
+    text: Description? = if history.rng.below(3) == 0 { none } else { history.draw_text() }
+    replace_while_damaged(id, text, flips).expect_every_rule()
   }
 }
 
