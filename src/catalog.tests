@@ -1,6 +1,6 @@
-import crc
+// The tests in catalog/ use this file's models and random histories too.
 import random
-import system { FakeDisk, OpenFile }
+import system { FakeDisk }
 
 with Fs, Disk, FileInfo, FileControl = FakeDisk.new()
 
@@ -92,6 +92,28 @@ fn expect_map_is_current(slots: Map<Address, Slot>, damaged: [u32] = []) {
   for index, room in rooms(slots) {
     if not damaged.has(u32(2 + index)) { expect map.load_le16(2 * index) == room }
   }
+}
+
+// ## Writing pages by hand
+
+// Writes over a page, with a good checksum.
+fn overwrite(number: u32, body: pager.Body) {
+  pager.open_to_write("shop").commit(Map.of_pairs([(number, body)]))
+}
+
+fn overwrite_slots(number: u32, slots: List<Slot>) {
+  overwrite(number, page_format.encode(Page.of_slots(slots) else panic("the slots fit")))
+}
+
+fn create_with_full_pages(last: Int) {
+  pager.create("shop")
+  full = page_format.encode(Page.of_slots([:entry(:short("x".repeat(8175)))]) else panic("it fits"))
+  var bodies = Bodies()
+  for number in 1..=last {
+    bodies[u32(number)] = if number is 1 | 4096 { List.filled(8188, u8(0)) } else { full }
+  }
+
+  pager.open_to_write("shop").commit(bodies)
 }
 
 // ## Random histories
@@ -300,12 +322,9 @@ test "the header, a map and a page past the end have no entries" {
   expect delete("shop", id) fails records.Error.no_such_entry(_)
 }
 
-fn only_damaged(item: Item) -> Faults { Map.of_pairs([(item, Fault.damaged)]) }
+// ## Damage
 
-// Writes over a page, with a good checksum.
-fn overwrite(number: u32, body: pager.Body) {
-  pager.open_to_write("shop").commit(Map.of_pairs([(number, body)]))
-}
+fn only_damaged(item: Item) -> Faults { Map.of_pairs([(item, Fault.damaged)]) }
 
 test "a pointer that doesn't lead to its record is reported" {
   pager.create("shop")
@@ -327,206 +346,12 @@ test "a pointer that doesn't lead to its record is reported" {
   expect_linked(slots_on_disk())
 }
 
-test "a map that promises room that isn't there is reported, and is rebuilt" {
-  pager.create("shop")
-  _ = add("shop", "x".repeat(8000))
-  overwrite(1, List.filled(page_format.body_size, u8(0xff)))
-  expect add("shop", "y".repeat(8000)) == Address { page: 3, slot: 0 }
-  expect Log.line.calls.size == 1 and "{Log.line.calls[0].args.s}".contains("page 1 is damaged")
-  expect_map_is_current(slots_on_disk())
-}
-
 test "a page that has a good checksum but no slot directory is reported" {
   pager.create("shop")
   cent = add("shop", "cent")
   overwrite(2, List.filled(page_format.body_size, u8(0xff)))
   expect read("shop", cent) fails pager.Error.damaged_page(2)
 }
-
-test "a page that's filled to its last byte gets no more entries" {
-  pager.create("shop")
-  ids = ["x".repeat(8170), "sixsix", ""].map(text => "{add("shop", text)}")
-  expect ids == ["2:0", "2:1", "3:0"] and layout("shop")[2].free_space() == 0
-}
-
-// ## Long descriptions
-
-test "long and short descriptions agree with a plain map, and no room is lost" (seed: u32) {
-  set_time_limit(120s)
-  var history = History.begin(seed, Mix { adds: 2, updates: 3, appends: 4, deletes: 1 })
-  for _ in 0..40 {
-    page_count = count_pages()
-    history.advance()
-    history.expect_catalog_to_match()
-
-    slots = slots_on_disk()
-    expect_map_is_current(slots)
-    for id, description in history.model {
-      expect listed_parts(slots, id).is_empty() == (description.size <= 8175)
-    }
-
-    // The file grows only when none of its pages is empty.
-    if count_pages() > page_count {
-      expect layout("shop").all((_, found) => found != Page.empty())
-    }
-  }
-}
-
-test "a long description's room is used again, even after short entries have been through it" {
-  pager.create("shop")
-  coin = add("shop", "x".repeat(100_000))
-  size = Fs.files["shop/pages"].size
-  update("shop", coin, "y".repeat(100_000))
-  if each(true, false) { delete("shop", coin) } else { update("shop", coin, "cent") }
-
-  // Each of these leaves a retired identifier on its page.
-  for id in List.filled_by(13, _ => add("shop", "s".repeat(8000))) { delete("shop", id) }
-  _ = add("shop", "z".repeat(100_000))
-  expect Fs.files["shop/pages"].size == size
-}
-
-test "a long description is read from the header, its home, its index and its parts" {
-  pager.create("shop")
-  coin = add("shop", "cent")
-  for _ in 0..5 { _ = add("shop", "x".repeat(8170)) }
-  update("shop", coin, "c".repeat(20_000))
-  slots = slots_on_disk()
-  expect place_of(slots, coin) != coin and listed_parts(slots, coin).size == 3
-
-  reads_before = Disk.read_at.calls.size
-  expect read("shop", coin) == "c".repeat(20_000)
-  expect Disk.read_at.calls[reads_before..].map(call => call.args.at / 8192) == [0, 2, 9, 7, 8]
-}
-
-// Returns the number of bytes that it wrote, to the journal too.
-fn append_and_count(id: Address, note: Description) -> Int {
-  earlier = Disk.write_at.calls.size
-  append("shop", id, note)
-  Disk.write_at.calls[earlier..].sum(call => call.args.data.size)
-}
-
-test "a short note writes at most five pages twice, and a history of them is packed tightly" {
-  set_time_limit(120s)
-  pager.create("shop")
-  coin = add("shop", "")
-  notes = List.filled_by(400, number => "{number}".pad_end(100, '.'))
-  for note in notes { expect 6 * 8192 <= append_and_count(coin, note) < 11 * 8192 }
-
-  expect read("shop", coin) == notes.join("\n")
-
-  // The header, the map, the index, and the five pages that 40,399 bytes need, or one more.
-  expect Fs.files["shop/pages"].size <= 9 * 8192
-}
-
-// Each of those four may have a map of its own, and with the header that's 9 pages, or 147,456
-// bytes when they're written twice.
-test "a short note changes at most four pages of entries, however crowded they are" (seed: u32) {
-  set_time_limit(120s)
-  pager.create("shop")
-  var rng = random.new(seed), history = "h".repeat([7900, 8170, 12_000, 20_000][rng.below(4)])
-  for _ in 0..rng.below(4) { _ = add("shop", "x".repeat(rng.below(8176))) }
-  coin = add("shop", history)
-  for step in 0..50 {
-    // This leaves the index, or the last part, with no room to grow.
-    if rng.below(4) == 0 {
-      place = place_of(slots_on_disk(), coin)
-      crowded = if rng.below(2) == 0 {
-        place
-      } else {
-        listed_parts(slots_on_disk(), coin).last() else place
-      }
-
-      _ = add("shop", "x".repeat(layout("shop")[crowded.page].room().clamp(0, 8175)))
-    }
-
-    before = layout("shop")
-    note = "{step}".pad_end(100, '.')
-    append("shop", coin, note)
-    history.add("\n{note}")
-    expect layout("shop").count((number, found) => before.get(number) != found) <= 4
-  }
-
-  expect read("shop", coin) == history
-}
-
-test "notes don't leave a trail of small parts, even if each finds the last part's page full" {
-  set_time_limit(120s)
-  pager.create("shop")
-  coin = add("shop", "h".repeat(8176))
-  for _ in 0..30 {
-    last = listed_parts(slots_on_disk(), coin).last() else panic("it's long")
-    _ = add("shop", "x".repeat(layout("shop")[last.page].room().clamp(0, 8175)))
-    append("shop", coin, "n")
-  }
-
-  expect listed_parts(slots_on_disk(), coin).size == 2
-}
-
-// Entry 2:0 is "1804 dollar", in parts on pages 4 and 3. Entry 2:1 is short.
-fn create_with_parts() -> Address {
-  pager.create("shop")
-  for size in [1, 1, 8175, 8175] { _ = add("shop", "x".repeat(size)) }
-  id = Address { page: 2, slot: 0 }
-  index = page.Index {
-    checksum: crc.crc32c(0, "1804 dollar"),
-    parts: [Address { page: 4, slot: 0 }, Address { page: 3, slot: 0 }],
-  }
-
-  overwrite_slots(2, [:entry(:long(index)), :entry(:short("dime"))])
-  overwrite_slots(3, [:part(page.Part { home: id, position: 1, bytes: copy "dollar".bytes })])
-  overwrite_slots(4, [:part(page.Part { home: id, position: 0, bytes: copy "1804 ".bytes })])
-  id
-}
-
-fn overwrite_slots(number: u32, slots: List<Slot>) {
-  overwrite(number, page_format.encode(Page.of_slots(slots) else panic("the slots fit")))
-}
-
-const dime_entry = Entry { id: Address { page: 2, slot: 1 }, description: "dime" }
-
-test "a description in parts is read and listed whole, and deleting it frees them" {
-  id = create_with_parts()
-  expect read("shop", id) == "1804 dollar"
-  expect list("shop") == Listing { entries: [Entry { id, description: "1804 dollar" }, dime_entry] }
-
-  delete("shop", id)
-  expect layout("shop")[3] == Page.empty() and layout("shop")[4] == Page.empty()
-  expect list("shop") == Listing { entries: [dime_entry] }
-}
-
-test "a record that has to move can take the room of its own old parts" {
-  id = create_with_parts()
-  update("shop", id, "x".repeat(8175))
-  expect slots_on_disk()[id] == :forward(Address { page: 3, slot: 0 })
-  expect layout("shop").size == 3 and layout("shop")[4] == Page.empty()
-  expect_map_is_current(slots_on_disk())
-}
-
-test "a record doesn't move if freeing its own parts makes room for it" {
-  pager.create("shop")
-  id = add("shop", "")
-  text = "x".repeat(8000)
-  index = page.Index { checksum: crc.crc32c(0, text), parts: [Address { page: 2, slot: 1 }] }
-  part = page.Part { home: id, position: 0, bytes: copy text.bytes }
-  overwrite_slots(2, [:entry(:long(index)), :part(part)])
-
-  update("shop", id, "y".repeat(8175))
-  expect layout("shop")[2].slots == [:entry(:short("y".repeat(8175)))]
-}
-
-test "a description that has lost a part can only be replaced or deleted" {
-  id = create_with_parts()
-  overwrite_slots(each(u32(3), 4), [])
-  expect read("shop", id) fails records.Error.broken_parts(_)
-  expect append("shop", id, "worn") fails records.Error.broken_parts(_)
-  expect list("shop") == Listing { entries: [dime_entry], faults: only_damaged(:parts(id)) }
-
-  text: Description? = if each(true, false) { "cent" } else { none }
-  replace_while_damaged(id, text, Flips()).expect_every_rule()
-  expect_linked(slots_on_disk())
-}
-
-// ## Damage
 
 // A bit to flip in each of these pages, by its place in the page.
 type Flips = Map<u32, Size>
@@ -759,129 +584,7 @@ test "however an entry is damaged, it can be replaced or deleted, and no other i
   }
 }
 
-// Its last change may fail, and leave a journal and pages that the header doesn't count. Returns
-// the catalog's entries.
-fn create_at_random(edit rng: random.Rng, has_long_ones: Bool) -> List<Entry> {
-  var history = History.begin(u32(rng.below(1 << 32)), Mix { adds: 1, updates: 1, has_long_ones })
-  history.advance(steps: 20)
-
-  Disk.failing_changes = [rng.below(24)]
-  update("shop", history.ids[0], "n".repeat(8175)) catch io.Error(_) | pager.Error.unconfirmed(_) {}
-
-  entries = list("shop").entries
-  expect entries.size == history.ids.size
-  entries
-}
-
-test "damage to any one page hides no entry that's wholly on other pages" (
-  seed: u32,
-  has_long_ones: Bool,
-) {
-  set_time_limit(120s)
-  var rng = random.new(seed)
-  entries = create_at_random(edit rng, has_long_ones)
-  slots = slots_on_disk()
-  for number in 0..Fs.files["shop/pages"].size / 8192 {
-    flips = Map.of_pairs([(u32(number), Size(rng.below(8 * 8192)))])
-    flip(flips)
-    listed = list("shop").entries
-    flip(flips)
-
-    expect listed == entries.filter(entry => {
-      listed.has(entry) or not is_on_damaged_page(slots, flips, entry.id)
-    })
-  }
-}
-
-// A disk on which every read of these pages fails.
-data BadSectors { pages: List<u32> }
-
-BadSectors is Disk {
-  fn read_at(self, file: OpenFile, at: Int, edit into: [u8]) -> Disk.read_at {
-    if @pages.any(number => number == at / 8192) { return :failed(:other) }
-    Disk.read_at(file, at, edit into)
-  }
-
-  forward open, open_like, open_to_change, open_above, save_target, draft, draft_in_turn, draft_like
-  forward create_to_replace, publish, copy_range, read_at_yielding, write_at, sync, sync_yielding
-  forward resize, reserve, truncate_and_reopen, size, stat_file, lock, is_locked, sync_parent
-  forward unlink, keep_open, free_space, close, real_path
-}
-
-test "pages that can't be read hide no entry that's wholly on other pages" (
-  seed: u32,
-  has_long_ones: Bool,
-) {
-  set_time_limit(120s)
-  var rng = random.new(seed)
-  entries = create_at_random(edit rng, has_long_ones)
-  slots = slots_on_disk()
-  page_count = Fs.files["shop/pages"].size / 8192
-  for number in 0..page_count {
-    pages: List<u32> = [u32(number), u32(rng.below(page_count))]
-    listing = with Disk = BadSectors { pages } { list("shop") }
-    expect listing.entries == entries.filter(entry => {
-      listing.entries.has(entry) or not addresses_of(slots, entry.id).any(at => pages.has(at.page))
-    })
-
-    // None of it is taken for damage, and no other page is blamed.
-    expect listing.faults.all((_, fault) => fault is :unreadable(failed) and pages.has(failed.page))
-    expect not listing.faults.has(:header) and listing.faults.has(:page(0)) == pages.has(0)
-  }
-}
-
-// Every entry that's whole in the file's sound pages, whatever its header and journal say.
-fn entries_as_they_stand() -> List<Entry> {
-  var pages = Pages(), entries = List<Entry>()
-  for number in 2..Fs.files["shop/pages"].size / 8192 {
-    sealed = Fs.files["shop/pages"][8192 * number..][..8192]
-    if crc.crc32c(0, concat([u32(number).le_bytes(), sealed[..8188]])) == sealed.load_le32(8188) {
-      pages[u32(number)] = page_format.decode(sealed[..8188]) else panic("it was written whole")
-    }
-  }
-
-  for id in pages.keys().flat_map(number => records.ids_on_page(pages, number)) {
-    entries.push(Entry { id, description: records.read(pages, id) catch _ { continue } })
-  }
-
-  entries
-}
-
-test "wherever a change is killed, damage to its journal hides no entry that's whole" (seed: u32) {
-  set_time_limit(120s)
-  var rng = random.new(seed)
-  before = create_at_random(edit rng, has_long_ones: true)
-  changed = Entry {
-    id: before[rng.below(before.size)].id,
-    description: description_of_any_size(edit rng, 99),
-  }
-
-  _ = pager.open_to_write("shop")
-  pages = io.read("shop/pages")
-  for changes_before_kill in 0..100 {
-    with Fs, Disk, FileInfo, FileControl = FakeDisk.new() {
-      Fs.files["shop/pages"] = pages
-      Disk.snapshot_at = changes_before_kill
-      update("shop", changed.id, changed.description)
-      if not Disk.has_snapshot() { return }
-
-      with Fs, Disk, FileInfo, FileControl = Disk.at_snapshot() {
-        if io.exists("shop/journal") {
-          var journal = io.read("shop/journal")
-          journal[rng.below(journal.size)] ^= 1
-          io.save("shop/journal", journal)
-
-          listing = list("shop")
-          expect listing.entries == entries_as_they_stand() and not listing.faults.has(:header)
-          expect listing.entries.all(entry => before.has(entry) or entry == changed)
-          expect before.all(entry => listing.entries.has(entry) or entry.id == changed.id)
-        }
-      }
-    }
-  }
-
-  panic("the update made more changes than were tried")
-}
+// ## Old headers
 
 test "no header from earlier in a catalog's life loses an entry or an identifier" (seed: u32) {
   set_time_limit(120s)
@@ -938,177 +641,4 @@ test "a map past the header's count isn't taken for a page in use, whatever its 
   overwrite_slots(1, [:entry(:short("cent"))])
   Fs.files["shop/pages"][..8192].copy_from(header)
   expect list("shop") == Listing {} and shrink("shop") == 8192
-}
-
-test "a page is passed over however it's damaged, and its identifiers aren't used again" {
-  pager.create("shop")
-  _ = add("shop", "x".repeat(8175))
-  _ = add("shop", "cent")
-  match each("zeroed", "misplaced", "malformed", "cut short", "cut off") {
-    "zeroed" => Fs.files["shop/pages"][3 * 8192..].fill(0)
-    "misplaced" => Fs.files["shop/pages"].copy_items(2 * 8192, 3 * 8192, 8192)
-    "malformed" => overwrite(3, List.filled(page_format.body_size, u8(0xff)))
-    "cut short" => Fs.files["shop/pages"].truncate(3 * 8192 + 100)
-    else => Fs.files["shop/pages"].truncate(3 * 8192)
-  }
-
-  damaged_bytes = copy Fs.files["shop/pages"][3 * 8192..]
-  expect add("shop", "dime") == Address { page: 4, slot: 0 }
-  expect Fs.files["shop/pages"][3 * 8192..].starts_with(damaged_bytes)
-  expect list("shop").faults == only_damaged(:page(3))
-}
-
-fn create_with_full_pages(last: Int) {
-  pager.create("shop")
-  full = page_format.encode(Page.of_slots([:entry(:short("x".repeat(8175)))]) else panic("it fits"))
-  var bodies = Bodies()
-  for number in 1..=last {
-    bodies[u32(number)] = if number is 1 | 4096 { List.filled(8188, u8(0)) } else { full }
-  }
-
-  pager.open_to_write("shop").commit(bodies)
-}
-
-// Every page is full but 4098, which is the second one after the second map.
-fn create_with_two_maps() {
-  create_with_full_pages(last: 4097)
-  expect add("shop", "1909-S VDB cent") == Address { page: 4098, slot: 0 }
-}
-
-test "a long description's new pages leave a place for the second map" {
-  set_time_limit(120s)
-  create_with_full_pages(last: 4093)
-  id = add("shop", "x".repeat(40_000))
-  expect read("shop", id) == "x".repeat(40_000)
-  expect listed_parts(slots_on_disk(), id).map(part => part.page) == [4095, 4097, 4098, 4099, 4100]
-  expect add("shop", "y".repeat(8175)).page == 4101
-}
-
-test "a change leaves sound each map that it read, even one that had no room" {
-  set_time_limit(120s)
-  create_with_two_maps()
-  flip(Map.of_pairs([(u32(1), Size(800)), (u32(4096), Size(800))]))
-  if each(true, false) {
-    expect add("shop", "1916-D dime") == Address { page: 4098, slot: 1 }
-    expect pager.open_to_read("shop").read(1).load_le16(2 * 4093) == 1
-  } else {
-    delete("shop", Address { page: 4097, slot: 0 })
-    expect pager.open_to_read("shop").read(1) fails pager.Error.damaged_page(1)
-  }
-
-  map = pager.open_to_read("shop").read(4096)
-  for number, found in layout("shop") {
-    if number > 4096 { expect map.load_le16(2 * Int(number - 4097)) == found.room() }
-  }
-}
-
-// Pages 2, 3 and 4 have 5,000 bytes each. Entry 2:1 is short, and has to move to page 4 to grow,
-// because page 3 is damaged. The map may be damaged too.
-fn create_with_damage(has_damaged_map: Bool) -> Flips {
-  pager.create("shop")
-  for letter in ["a", "b", "c"] { _ = add("shop", letter.repeat(5000)) }
-  for description in ["cent", "x".repeat(3000)] { _ = add("shop", description) }
-
-  flips = Map.of_pairs([(u32(3), Size(800))])
-  flip(flips)
-  if has_damaged_map { flip(Map.of_pairs([(u32(1), Size(800))])) }
-  flips
-}
-
-const cent_id = Address { page: 2, slot: 1 }
-
-test "after a power cut in a move past damage, the next change goes on with a true map" {
-  set_time_limit(120s)
-  flips = create_with_damage(has_damaged_map: each(false, true))
-  damaged_bytes = bytes_of(flips)
-  others = list("shop").entries.filter(entry => entry.id != cent_id)
-
-  Disk.garbles_torn_writes = true
-  changes_before_cut = each(0..=18)
-  Disk.power_loss_after = changes_before_cut
-  var is_confirmed = true
-  update("shop", cent_id, "n".repeat(3000)) catch _ { is_confirmed = false }
-  if changes_before_cut == 18 { expect is_confirmed }  // So no point was left out.
-  Disk.restart(each(0..10))
-
-  found = read("shop", cent_id)
-  expect found == "n".repeat(3000) or (found == "cent" and not is_confirmed)
-  expect list("shop").entries.filter(entry => entry.id != cent_id) == others
-
-  // Page 4 has room for just one of the two.
-  expect add("shop", "y".repeat(3000)).page == if found == "cent" { 4 } else { 5 }
-  expect read("shop", cent_id) == found and bytes_of(flips) == damaged_bytes
-  flip(flips)
-  expect_map_is_current(slots_on_disk(), damaged: flips.keys())
-}
-
-test "a change never goes on past a failed read of the disk, as it does past damage" {
-  _ = create_with_damage(has_damaged_map: each(false, true))
-  pages = io.read("shop/pages")
-  reads_before = Disk.read_at.calls.size
-  update("shop", cent_id, "n".repeat(3000))
-  read_count = Disk.read_at.calls.size - reads_before
-
-  var failed_reads = 0
-  for calls_that_pass in 0..40 {
-    Fs.files["shop/pages"] = pages
-    earlier_reads = Disk.read_at.calls.size
-    Disk.failing_calls = [calls_that_pass]
-    var is_stopped = false
-    update("shop", cent_id, "n".repeat(3000)) catch io.Error(_) | FailedRead(_) {
-      is_stopped = true
-    }
-
-    if not Disk.read_at.calls[earlier_reads..].any(call => call.result is :failed(_)) { continue }
-
-    expect is_stopped and io.read("shop/pages") == pages
-    failed_reads += 1
-    if failed_reads == read_count { return }
-  }
-
-  panic("not every read had its turn to fail")
-}
-
-// ## Shrinking
-
-// The twin gets the same changes, but is never shrunk.
-test "a shrink cuts just the empty pages at the end, and alters no later change" (seed: u32) {
-  set_time_limit(120s)
-  var history = History.begin(seed, Mix { adds: 2, updates: 6, deletes: 2 })
-  pager.create("twin")
-  for _ in 0..40 {
-    change = history.draw_change()
-    expect history.apply(change) == change.make("twin")
-    expect_map_is_current(slots_on_disk())
-    if history.rng.below(2) == 0 { continue }
-
-    last = slots_on_disk().map((address, _) => address.page).max() else panic("there's been an add")
-    size = 8192 * (Int(last) + 1)
-    excess = Fs.files["shop/pages"].size - size
-    expect shrink("shop") == excess and Fs.files["shop/pages"].size == size
-
-    var expected = layout("twin")
-    expected.retain((number, found) => number <= last or found != Page.empty())
-    expect layout("shop") == expected and list("shop") == list("twin")
-  }
-}
-
-test "a map goes with the last of its pages, even if it's damaged, and comes back with them" {
-  set_time_limit(120s)
-  create_with_full_pages(last: 4093)
-  id = add("shop", "x".repeat(40_000))
-  update("shop", id, "x".repeat(16_000))
-  expect shrink("shop") == 3 * 8192 and count_pages() == 4098
-
-  if each(true, false) {
-    delete("shop", id)
-    flip(Map.of_pairs([(u32(4096), Size(800))]))
-  } else {
-    update("shop", id, "cent")
-  }
-
-  expect shrink("shop") == 3 * 8192 and Fs.files["shop/pages"].size == 4095 * 8192
-  again = add("shop", "y".repeat(16_000))
-  expect listed_parts(slots_on_disk(), again).map(part => part.page) == [4095, 4097]
-  expect read("shop", again) == "y".repeat(16_000) and Log.line never called
 }

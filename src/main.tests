@@ -22,6 +22,10 @@ fn shop(command: Str, input: Str = "") -> Text {
   outcome.stdout
 }
 
+fn read_pages() -> List<u8> {
+  read_file_bytes("shop/pages") else panic("the catalog exists")
+}
+
 fn failure(exit_code: u8, message: Str) -> CommandResult {
   CommandResult { exit_code, stderr: "coins: {message}\n" }
 }
@@ -119,7 +123,7 @@ test "any input has the same outcome with a dash as with no argument" (text: Tex
   )
   with_catalog(() => {
     expect shop("add cent") == "2:0\n"
-    pages = read_file_bytes("shop/pages") else panic("the catalog exists")
+    pages = read_pages()
     expected = (run_command("shop {command}", input: input), shop("list"))
 
     write_file("shop/pages", pages)
@@ -172,19 +176,19 @@ test "a description can have 1,000,000 bytes, and a longer one is refused" with 
     expect shop("add", input: "{longest}\n") == "2:0\n"
     expect shop("add", input: longest[6..]) == "2:1\n"
     expect shop("append 2:1 proof") == ""
-    pages = read_file_bytes("shop/pages")
+    pages = read_pages()
 
     too_long = failure(1, "a description can have at most 1000000 bytes")
     expect run_command("shop update 2:0 {longest}y") == too_long
     expect run_command("shop update 2:0", input: "{longest}y") == too_long
     expect run_command("shop add", input: "{longest}yy") == too_long
     expect run_command("shop append 2:1 y") == too_long
-    expect read_file_bytes("shop/pages") == pages
+    expect read_pages() == pages
     expect shop("list") == "2:0\t{longest}\n2:1\t{longest[6..]}\\nproof\n"
   })
 }
 
-test "the ticket's example: a history outgrows its page" with scenarios {
+test "a history that outgrows its page by notes is listed whole" with scenarios {
   with_catalog(() => {
     var sales = ""
     for lot in 1..=140 {
@@ -216,7 +220,7 @@ test "a note goes on a line of its own, unless the description was empty" with s
 test "a note that's empty or can't be added is refused, and changes nothing" with scenarios {
   with_catalog(() => {
     expect shop("add cent") == "2:0\n"
-    pages = read_file_bytes("shop/pages")
+    pages = read_pages()
     for (argument, input) in [("''", "ignored"), ("", ""), ("-", ""), ("", "\n"), ("-", "\n")] {
       expect run_command("shop append 2:0 {argument}", input: input)
         == failure(1, "the note is empty")
@@ -228,14 +232,14 @@ test "a note that's empty or can't be added is refused, and changes nothing" wit
     expect run_command("shop append 2:0", input: "x".repeat(999_996))
       == failure(1, "a description can have at most 1000000 bytes")
     expect run_command("shop append").exit_code == 2
-    expect read_file_bytes("shop/pages") == pages
+    expect read_pages() == pages
   })
 }
 
 test "an update to an empty description is refused, however it's given" with scenarios {
   with_catalog(() => {
     expect shop("add '1909-S VDB cent'") + shop("add", input: "\n") == "2:0\n2:1\n"
-    pages = read_file_bytes("shop/pages")
+    pages = read_pages()
     for id in ["2:0", "2:1"] {
       for (argument, input) in [("", "\n"), ("-", "\n"), ("''", "not this\n"), ("-- ''", "")] {
         expect run_command("shop update {id} {argument}", input: input)
@@ -243,7 +247,7 @@ test "an update to an empty description is refused, however it's given" with sce
       }
     }
 
-    expect read_file_bytes("shop/pages") == pages
+    expect read_pages() == pages
 
     // A newline or a space is still text.
     expect shop("update 2:1", input: "\n\n") == ""
@@ -271,7 +275,7 @@ test "a mistaken command changes nothing" with scenarios {
 }
 
 fn damage_page(number: Size, at: Size = 8000) {
-  var pages = read_file_bytes("shop/pages") else panic("the catalog exists")
+  var pages = read_pages()
   pages[number * 8192 + at] ^= 1
   write_file("shop/pages", pages)
 }
@@ -290,7 +294,7 @@ test "a damaged description is reported, and isn't shown" with scenarios {
 
 // Changes a byte of a page, and gives the page a checksum to match.
 fn forge_byte(number: u32, at: Size, byte: u8) {
-  var pages = read_file_bytes("shop/pages") else panic("the catalog exists")
+  var pages = read_pages()
   start = Int(number) * 8192
   pages[start + at] = byte
   checksum = crc.crc32c(0, concat([number.le_bytes(), pages[start..start + 8188]]))
@@ -301,7 +305,7 @@ fn forge_byte(number: u32, at: Size, byte: u8) {
 // Every command that opens the catalog has to fail like this, and leave its files alone. `list` has
 // to print `listed` first, and `named` on standard error.
 fn expect_every_command_to_give(expected: CommandResult, listed: Str = "", named: Str = "") {
-  files = (read_file_bytes("shop/pages"), read_file_bytes("shop/journal"))
+  files = (read_pages(), read_file_bytes("shop/journal"))
   for command in [
     "add dime", "read 2:0", "update 2:0 dime", "append 2:0 worn", "delete 2:0", "shrink", "list",
     "layout",
@@ -309,7 +313,7 @@ fn expect_every_command_to_give(expected: CommandResult, listed: Str = "", named
     stdout = if command == "list" { listed } else { "" }
     stderr = if command == "list" { named + expected.stderr } else { expected.stderr }
     expect run_command("shop {command}") == CommandResult { ..expected, stdout, stderr }
-    expect (read_file_bytes("shop/pages"), read_file_bytes("shop/journal")) == files
+    expect (read_pages(), read_file_bytes("shop/journal")) == files
   }
 }
 
@@ -362,13 +366,10 @@ fn with_damaged_pages(numbers: [Size], scene: fn()) {
   })
 }
 
-fn page_bytes(number: Size) -> List<u8> {
-  pages = read_file_bytes("shop/pages") else panic("the catalog exists")
-  copy pages[number * 8192..(number + 1) * 8192]
-}
+fn page_bytes(number: Size) -> List<u8> { copy read_pages()[number * 8192..(number + 1) * 8192] }
 
 fn put_back_page(number: Size, bytes: [u8]) {
-  var pages = read_file_bytes("shop/pages") else panic("the catalog exists")
+  var pages = read_pages()
   pages[number * 8192..(number + 1) * 8192].copy_from(bytes)
   write_file("shop/pages", pages)
 }
@@ -411,7 +412,7 @@ test "a damaged map hides no entry, and a change does just what it would have" w
   (command, stdout) =
     each(("add 'new coin'", "2:1\n"), ("update 4:0 short", ""), ("delete 4:0", ""))
   with_damaged_pages([], () => {
-    sound = read_file_bytes("shop/pages") else panic("the catalog exists")
+    sound = read_pages()
     listing = shop("list")
     expect shop(command) == stdout
     expected = [1, 2, 3, 4].map(number => page_bytes(number))
@@ -435,11 +436,11 @@ test "a map is rebuilt without a page of entries that's damaged too" with scenar
 
 test "a change that's refused doesn't write the map" with scenarios {
   with_damaged_pages([1], () => {
-    pages = read_file_bytes("shop/pages")
+    pages = read_pages()
     for command in ["update 4:1 dime", "delete 4:1"] {
       outcome = run_command("shop {command}")
       expect outcome.exit_code == 1 and outcome.stderr.ends_with("there's no entry 4:1\n")
-      expect read_file_bytes("shop/pages") == pages
+      expect read_pages() == pages
     }
   })
 }
@@ -458,7 +459,7 @@ test "with a damaged header, a listing has what it can from every whole page" wi
       stderr: "coins: page 3 is damaged, so any entries on it are left out\n" + stopped.stderr,
     }
 
-    pages = read_file_bytes("shop/pages") else panic("the catalog exists")
+    pages = read_pages()
     for (size, listed) in [(4 * 8192 - 1, a), (3 * 8192, a), (8192, ""), (100, ""), (0, "")] {
       write_file("shop/pages", pages[..size])
       expect_every_command_to_give(stopped, listed)
@@ -473,7 +474,7 @@ test "an old header that leaves out an entry's page is damaged" with scenarios {
     header = page_bytes(0)
     expect shop("add dime") == "3:0\n"
     put_back_page(0, header)
-    pages = read_file_bytes("shop/pages")
+    pages = read_pages()
 
     stopped = failure(3, "page 0 is damaged")
     expect run_command("shop list")
@@ -483,7 +484,7 @@ test "an old header that leaves out an entry's page is damaged" with scenarios {
       "delete 3:0", "read 3:0",
     ] {
       expect run_command("shop {command}") == stopped
-      expect read_file_bytes("shop/pages") == pages and read_file_bytes("shop/journal") is none
+      expect read_pages() == pages and read_file_bytes("shop/journal") is none
     }
 
     expect shop("read 2:0") == "{full}\n"
@@ -535,7 +536,7 @@ test "the layout shows a record that has moved twice, one pointer away" with sce
 test "an append places a record just as an update would" with scenarios {
   (id, size) = (each("2:0", "2:1"), each(1, 170, 171, 1154, 1155, 3000, 6174))
   with_crowded_catalog(() => {
-    pages = read_file_bytes("shop/pages") else panic("the catalog exists")
+    pages = read_pages()
     _ = shop("update {id}", input: shop("read {id}") + "n".repeat(size))
     expected = (shop("layout"), shop("list"))
 
@@ -756,7 +757,7 @@ test "not even a listing uses a journal beside a file that has lost its header" 
 
 test "a leftover journal isn't rolled back into a backup that's copied in" with scenarios {
   with_crowded_catalog(() => {
-    backup = read_file_bytes("shop/pages") else panic("the catalog exists")
+    backup = read_pages()
     listing = shop("list")
     _ = shop("delete 2:1")
     interrupt("update 2:0 penny")
@@ -886,12 +887,12 @@ test "damage to any page of a long description stops the work that needs it" wit
   number = each(2..=5)
   with_long_entry(() => {
     damage_page(number)
-    pages = read_file_bytes("shop/pages")
+    pages = read_pages()
     var commands: List<Text> = ["read 2:0", "append 2:0 worn"]
     if number == 2 { commands.extend(["update 2:0 cent", "delete 2:0"]) }
     for command in commands {
       expect run_command("shop {command}") == failure(3, "page {number} is damaged")
-      expect read_file_bytes("shop/pages") == pages
+      expect read_pages() == pages
     }
 
     (a, b) = ("2:1\t{"a".repeat(8000)}\n", "5:1\t{"b".repeat(200)}\n")
@@ -965,7 +966,7 @@ test "with a damaged header, a long description is listed whole or not at all" w
     damage_page(0)
     expect_every_command_to_give(failure(3, "page 0 is damaged"), listed: listing)
 
-    pages = read_file_bytes("shop/pages") else panic("the catalog exists")
+    pages = read_pages()
     write_file("shop/pages", pages[..5 * 8192])
     outcome = run_command("shop list")
     expect outcome.exit_code == 3 and outcome.stdout == "2:1\t{"a".repeat(8000)}\n"
@@ -995,7 +996,7 @@ table LongChange  | command: Str | size: Size {
   grow_last_part  | "append 2:0" | 100
   add_part        | "append 2:0" | 9000
   replace         | "update 2:0" | 26_000
-  shrink          | "update 2:0" | 3000
+  shorten         | "update 2:0" | 3000
   delete          | "delete 2:0" | 0
 }
 
@@ -1046,9 +1047,7 @@ test "a command beside a long append acts as if one ran after the other" with sc
 
 // ## Shrinking
 
-fn file_size() -> Int {
-  (read_file_bytes("shop/pages") else panic("the catalog exists")).size
-}
+fn file_size() -> Int { read_pages().size }
 
 // It's cut to `size` bytes with a full stop, and has a final newline as well.
 fn sales_history(coin: Str, size: Size) -> Text {
@@ -1060,7 +1059,7 @@ fn sales_history(coin: Str, size: Size) -> Text {
   "{history.first_bytes(size - 1)}.\n"
 }
 
-test "the ticket's example: a sold coin's pages are cut off, but only at the end" with scenarios {
+test "a sold coin's pages are cut off, but only at the end" with scenarios {
   with_catalog(() => {
     expect shop("add", input: sales_history("1804 dollar", 20_000)) == "2:0\n"
     expect shop("add", input: sales_history("1916-D dime", 8170)) == "6:0\n"
@@ -1085,13 +1084,13 @@ test "a shrink with nothing to cut, or with an argument, changes nothing" with s
   with_catalog(() => {
     expect shop("shrink") == "0\n" and file_size() == 8192
     expect shop("add ''") == "2:0\n"
-    pages = read_file_bytes("shop/pages")
+    pages = read_pages()
     expect shop("shrink") == "0\n"
     outcome = run_command("shop shrink 2:0")
     expect outcome.exit_code == 2 and outcome.stdout == ""
     expect run_command("shpo shrink")
       == failure(1, "there's no catalog in that folder (init makes one)")
-    expect read_file_bytes("shop/pages") == pages
+    expect read_pages() == pages
   })
 }
 
@@ -1132,11 +1131,11 @@ test "a shrink stops at a damaged page of entries, and names it" with scenarios 
 test "a shrink doesn't hide that the end of the file has been lost" with scenarios {
   size = each(4 * 8192, 5 * 8192, 6 * 8192 - 1)
   with_unused_pages(() => {
-    pages = read_file_bytes("shop/pages") else panic("the catalog exists")
+    pages = read_pages()
     write_file("shop/pages", pages[..size])
     expect run_command("shop shrink")
       == CommandResult { stdout: "0\n", stderr: "coins: page 5 is damaged, so it isn't cut off\n" }
-    expect read_file_bytes("shop/pages") == copy pages[..size]
+    expect read_pages() == copy pages[..size]
   })
 }
 
