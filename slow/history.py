@@ -1,14 +1,14 @@
 #!/usr/bin/env python3
 """Builds a history from 9,000 notes. Run it with the built program's path in $PROGRAM."""
 import os
-import subprocess
+import sys
 import tempfile
 
-with tempfile.TemporaryDirectory() as folder:
-    def shop(*words):
-        command = [os.environ["PROGRAM"], f"{folder}/shop", *words]
-        return subprocess.run(command, check=True, stdout=subprocess.PIPE, text=True).stdout
+sys.path.insert(0, os.path.join(os.path.dirname(os.path.abspath(__file__)), "..", "test"))
+from built import shop
 
+with tempfile.TemporaryDirectory() as folder:
+    os.chdir(folder)
     shop("init")
     assert shop("add", "") == "2:0\n"
     notes = [f"{number}".ljust(100, ".") for number in range(9000)]

@@ -7,12 +7,9 @@ import subprocess
 import tempfile
 import time
 
+from built import SHOP, shop
+
 PAGE_SIZE = 8192
-SHOP = [os.environ["PROGRAM"], "shop"]
-
-
-def shop(*words):
-    return subprocess.run(SHOP + list(words), check=True, stdout=subprocess.PIPE, text=True).stdout
 
 
 def listing():
@@ -21,8 +18,8 @@ def listing():
     return dict(rows)
 
 
-def add(entries, description):
-    identifier = shop("add", description).strip()
+def add(entries, description, may_warn=False):
+    identifier = shop("add", description, may_warn=may_warn).strip()
     assert identifier not in entries
     entries[identifier] = description
     return identifier
@@ -136,6 +133,6 @@ for _ in range(8):
 tear_a_page(catalog)
 kill_at_random(catalog)
 kill_at_random(catalog, before_each=damage_map)
-add(catalog, "new coin")
+add(catalog, "new coin", may_warn=True)  # The last kill may have left the map damaged.
 kill_long_changes(catalog)
 assert listing() == catalog

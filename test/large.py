@@ -2,14 +2,9 @@
 """Fills a catalog with the longest descriptions, until it has two maps, and then damages it."""
 import os
 import re
-import subprocess
 from concurrent.futures import ThreadPoolExecutor
 
-SHOP = [os.environ["PROGRAM"], "shop"]
-
-
-def shop(*words):
-    return subprocess.run(SHOP + list(words), check=True, stdout=subprocess.PIPE, text=True).stdout
+from built import run_shop, shop
 
 
 def damage(*numbers):
@@ -21,7 +16,7 @@ def damage(*numbers):
 
 def shop_with_damage(*words):
     """Returns the exit code, the output, and the pages that were called damaged."""
-    outcome = subprocess.run(SHOP + list(words), capture_output=True, text=True)
+    outcome = run_shop(*words)
     named = [int(number) for number in re.findall(r"page (\d+) is damaged", outcome.stderr)]
     return outcome.returncode, outcome.stdout, named
 

@@ -1,16 +1,9 @@
 #!/usr/bin/env python3
 """Runs the longest descriptions, and many notes at once, through the built program."""
 import os
-import subprocess
 from concurrent.futures import ThreadPoolExecutor
 
-SHOP = [os.environ["PROGRAM"], "shop"]
-
-
-def shop(*words, text=""):
-    return subprocess.run(
-        SHOP + list(words), input=text, check=True, stdout=subprocess.PIPE, text=True
-    ).stdout
+from built import shop
 
 
 def longest(number):

@@ -6,11 +6,7 @@ import shutil
 import subprocess
 import time
 
-SHOP = [os.environ["PROGRAM"], "shop"]
-
-
-def shop(*words):
-    return subprocess.run(SHOP + list(words), check=True, stdout=subprocess.PIPE, text=True).stdout
+from built import SHOP, shop
 
 
 def wait_until_it_opens(process, file):

@@ -6,13 +6,7 @@ import shutil
 import subprocess
 import time
 
-SHOP = [os.environ["PROGRAM"], "shop"]
-
-
-def shop(*words, text=""):
-    outcome = subprocess.run(SHOP + list(words), input=text, capture_output=True, text=True)
-    assert (outcome.returncode, outcome.stderr) == (0, ""), outcome.stderr
-    return outcome.stdout
+from built import SHOP, shop
 
 
 def file_size():
