@@ -154,7 +154,8 @@ page damaged if the program refuses it.
   that they're enough. Each kind of change, and `shrink`, gets a simulated kill, power cut and disk
   error at each file operation. The built program is also killed at random.
 - That a sound catalog is accepted, that each command reads what the last one saved, and that locking
-  keeps commands apart. Random histories are compared with a plain map, and commands run side by side.
+  keeps commands apart. Random histories are compared with a plain map, and commands run side by
+  side.
 - That checksums catch damage, that commands name it and go on as the table above says, and that a
   map is rebuilt rightly. Random catalogs get flipped bits, failed reads, old pages and old headers.
 - That a journal is told from another copy's and has the permissions of `pages`, and that a command

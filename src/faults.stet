@@ -39,4 +39,9 @@ pub fn note_all(edit faults: Faults, more: Faults) {
   for item, fault in more { note(edit faults, item, fault) }
 }
 
-pub fn has_failed_read(faults: Faults) -> Bool { faults.any((_, fault) => fault is :unreadable(_)) }
+pub fn has_failed_read(faults: Faults) -> Bool {
+  // Other claims are written in terms of this function, so it needs one of its own.
+  claim result == any _, fault in faults { fault is :unreadable(_) }
+
+  faults.any((_, fault) => fault is :unreadable(_))
+}
