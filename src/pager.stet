@@ -174,6 +174,10 @@ fn open(folder: Path, purpose: Purpose) -> Pager {
     result.faults.is_empty() and has_counted_pages(result)
   }
 
+  claim if succeeds and not result.faults.has(:header) {
+    has_counted_pages(result) or (Pager.read_header failed FailedRead(_) and has_every_page(result))
+  }
+
   claim if fails Error.damaged_page(number) { number == 0 }
 
   file = lock_pages(folder, is_writer: purpose is :write)

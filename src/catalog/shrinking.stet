@@ -55,6 +55,7 @@ fn count_pages_to_keep(file: Pager) -> u32 {
   claim if succeeds { io.File.read_exact never failed }
 
   for number in reverse 0..file.page_count {
+    // Every page that it has gone past can be cut off.
     invariant is_unused_from(file, number) and io.File.read_exact never failed
 
     if not is_slotted_page(number) { continue }
