@@ -126,7 +126,7 @@ fn print_listing(listing: catalog.Listing) {
   claim if succeeds { listing.faults.is_empty() }
 
   io.with_stdout(add => for entry in listing.entries { add(report.listing_line(entry)) })
-  for line in report.fault_lines(listing.faults) { Log.line("coins: {line}") }
+  report.each_fault_line(listing.faults, line => Log.line("coins: {line}"))
 
   if has_failed_read(listing.faults) { fail FaultyListing { exit_code: io_failed } }
   if not listing.faults.is_empty() { fail FaultyListing { exit_code: damaged } }

@@ -19,24 +19,26 @@ pub fn listing_line(entry: Entry) -> Text {
 spec fn is_printable(byte: u8) -> Bool { byte >= 0x20 and byte != 0x7f }
 
 // Failed reads come first, then damaged pages and entries, and last the header and the journal.
-pub fn fault_lines(faults: Faults) -> List<LogLine> {
-  var lines = List<LogLine>(), damage = List<LogLine>()
+pub fn each_fault_line(faults: Faults, handle: fn(LogLine)) {
   for item, fault in faults {
-    if fault is :unreadable(_) {
-      lines.push(fault_line(item, fault))
-    } else if item is not :header | :journal {
-      damage.push(fault_line(item, fault))
+    if fault is :unreadable(_) { handle(fault_line(item, fault)) }
+  }
+
+  var is_incomplete = false
+  for item, fault in faults {
+    if fault is :damaged and item is not :header | :journal {
+      handle(fault_line(item, fault))
+      is_incomplete = true
     }
   }
 
-  if faults.get(:header) is some(fault) {
-    damage.push(fault_line(:header, fault))
-  } else if not damage.is_empty() {
-    damage.push("the listing is incomplete")
+  if faults.has(:header) {
+    handle(fault_line(:header, :damaged))
+  } else if is_incomplete {
+    handle("the listing is incomplete")
   }
 
-  if faults.get(:journal) is some(fault) { damage.push(fault_line(:journal, fault)) }
-  lines + damage
+  if faults.has(:journal) { handle(fault_line(:journal, :damaged)) }
 }
 
 fn fault_line(item: Item, fault: Fault) -> LogLine {
