@@ -90,6 +90,7 @@ can't be read, `list` stops with 4 too, and prints no entries.
 - **`shrink` may give back little.** A deleted identifier near the end of the file keeps every page
   before it. So does a moved record there, which stays put even when it's shortened.
 - **A restore gives identifiers out again,** if they were first given after the backup was made.
+  Those envelopes need new labels.
 - **A pipeline that fails partway** still replaces a description with whatever text it printed.
 - **Replacing the catalog under a running command** can lose that command's change. A backup made by
   hard links (`cp -al`) changes along with the catalog, and using both can lose changes.
@@ -128,9 +129,9 @@ page damaged if the program refuses it.
 - **A change does what it says.** After `add`, `update` or `append`, the identifier finds exactly the
   text that it should. `delete` retires its identifier, and `add` never takes one that's in use or
   retired. `update` is never given an empty description.
-- **It harms nothing else.** No change alters or moves another entry, or writes on a damaged page of
-  entries. It leaves no chain of pointers, broken pointer, or stray record or part, unless the
-  catalog had one already or the entry was damaged.
+- **It harms nothing else.** No change alters or moves another entry, and each page of entries that it
+  writes is new or was found sound. It leaves no chain of pointers, broken pointer, or stray record
+  or part, unless the catalog had such a fault already or the entry was damaged.
 - **A record moves only if it's lost, or wouldn't fit in its compacted page.** Counting that page's
   bytes is only tested.
 - **`read` prints the whole description,** and looks only at the header and the entry's own pages.
@@ -139,10 +140,10 @@ page damaged if the program refuses it.
   the line is the description is only tested.
 - **`shrink` changes no entry.** Of the pages of entries that the header counts, it cuts only sound,
   empty ones, and leaves none of those at the end.
-- **The steps of recovery come in the right order.** A page's old contents are safely in the journal
-  before it's overwritten, and the journal is removed only once the new pages are safely on disk. A
-  change reports success only after that. A reader uses a leftover journal, and a writer first puts
-  its pages back.
+- **The steps of recovery come in the right order.** Before a page is overwritten, the journal safely
+  has its old contents, or the rebuilt ones of a damaged map. The journal is removed only once the new
+  pages are safely on disk, and a change reports success only after that. A reader uses a leftover
+  journal, and a writer first puts its pages back.
 - **A page of entries decodes to what was encoded,** and the program's own code has no overflow or
   index out of range.
 
